@@ -1,0 +1,96 @@
+// A field is a grid of square cells. Column 0 is at its west edge, and row 0 at its north edge.
+// A point on the ground is given in millimeters from the north-west corner, x east and y south.
+import json { Json }
+
+// In kg/ha. The limit leaves room for a heavy dressing of lime.
+pub type Rate = Int where 0 <= it <= 6000, "Enter a whole number from 0 to 6,000."
+
+pub type Cell = excluded | crop(Rate)
+pub Cell is Json
+
+pub const max_cells_a_side = 100
+
+pub type CellCount = Int where 1 <= it <= max_cells_a_side
+pub type CellMeters = Int where 5 <= it <= 50
+
+pub data Place { column: Int, row: Int }
+
+pub type Field {
+  pub readonly columns: CellCount,
+  pub readonly rows: CellCount,
+  pub readonly cell_meters: CellMeters,
+  pub readonly cells: List<Cell>,
+}
+  claim @cells.size == @columns * @rows
+
+pub Field is Json
+
+pub fn Cell.rate(self) -> Rate? {
+  match self {
+    :crop(rate) => rate
+    :excluded => none
+  }
+}
+
+// The four places that share a side with this one.
+pub fn Place.neighbors(self) -> [Place; 4] {
+  [
+    Place { column: @column - 1, row: @row },
+    Place { column: @column + 1, row: @row },
+    Place { column: @column, row: @row - 1 },
+    Place { column: @column, row: @row + 1 },
+  ]
+}
+
+pub fn Field.new(
+  columns: CellCount,
+  rows: CellCount,
+  cell_meters: CellMeters,
+  fill: Cell,
+) -> Field {
+  Field { columns, rows, cell_meters, cells: List.filled(columns * rows, fill) }
+}
+
+pub fn Field.cell_mm(self) -> Int { @cell_meters * 1000 }
+
+pub fn Field.width_meters(self) -> Int { @columns * @cell_meters }
+
+pub fn Field.height_meters(self) -> Int { @rows * @cell_meters }
+
+pub fn Field.has(self, place: Place) -> Bool {
+  0 <= place.column < @columns and 0 <= place.row < @rows
+}
+
+// Everything beyond the map counts as excluded, since it may be someone else's land.
+pub fn Field.cell(self, place: Place) -> Cell {
+  if @has(place) { @cells[@index_of(place)] } else { :excluded }
+}
+
+pub fn Field.cell_under(self, x: Int, y: Int) -> Cell {
+  @cell(Place { column: x.floor_div(@cell_mm()), row: y.floor_div(@cell_mm()) })
+}
+
+pub fn Field.index_of(self, place: Place) -> Int { place.row * @columns + place.column }
+
+pub fn Field.place_of(self, index: Int) -> Place {
+  Place { column: index % @columns, row: index / @columns }
+}
+
+// A place beyond the map is left alone, so that a brush can overhang the edge.
+pub fn Field.paint(edit self, place: Place, cell: Cell) {
+  if @has(place) { @cells[@index_of(place)] = cell }
+}
+
+pub fn Field.hectares(self, cell_count: Int) -> F64 {
+  F64(cell_count * @cell_meters * @cell_meters) / 10_000.0
+}
+
+pub fn Field.crop_hectares(self) -> F64 { @hectares(@cells.count(cell => cell is :crop(_))) }
+
+pub fn Field.highest_rate(self) -> Rate { @cells.filter_map(cell => cell.rate()).max() else 0 }
+
+// What a spreader that followed the map perfectly would put down, to the nearest kilogram.
+pub fn Field.painted_kilograms(self) -> Int {
+  rates = @cells.sum(cell => Int(cell.rate() else 0))
+  (rates * @cell_meters * @cell_meters + 5000) / 10_000
+}

@@ -1,0 +1,30 @@
+import ./sketches { sketch }
+
+test "a point belongs to the cell that starts at it, and beyond the map is excluded" {
+  field = sketch(["12#", "345"])
+  expect field.cell_under(9999, 9999) == :crop(100)
+  expect field.cell_under(10_000, 9999) == :crop(200)
+  expect field.cell_under(9999, 10_000) == :crop(300)
+  for (x, y) in [(20_000, 0), (-1, 0), (0, -1), (30_000, 0), (0, 20_000)] {
+    expect field.cell_under(x, y) == :excluded
+  }
+}
+
+test "the area and the product leave out excluded cells, but a rate of 0 is still crop" {
+  field = sketch(["10#", "345"])
+  expect field.crop_hectares() == 0.05
+  expect field.painted_kilograms() == 13
+  expect field.highest_rate() == 500
+}
+
+test "paint beyond the edge doesn't wrap round to the next row" {
+  var field = sketch(["11", "11"])
+  field.paint(Place { column: 2, row: 0 }, :excluded)
+  expect field == sketch(["11", "11"])
+}
+
+test "a saved field with the wrong number of cells is refused" {
+  saved = json.encode(sketch(["1#"]))
+  expect json.try_decode<Field>(saved) == sketch(["1#"])
+  expect json.try_decode<Field>(saved.replace(`"rows":1`, `"rows":2`)) is none
+}

@@ -1,0 +1,15 @@
+import ./field { Cell, CellCount, Field, Place, Rate }
+
+// A field of 10 m cells, drawn a row at a time. A digit is hundreds of kg/ha, and # is excluded.
+pub fn sketch(rows: [Str]) -> Field {
+  var drawn = Field(rows[0].size, rows.size, 10, :excluded)
+  for row, line in rows {
+    for column, letter in line.bytes {
+      if letter.to_digit(10) is some(digit) {
+        drawn.paint(Place { column, row }, :crop(Int(digit) * 100))
+      }
+    }
+  }
+
+  drawn
+}
