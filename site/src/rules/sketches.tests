@@ -13,3 +13,16 @@ pub fn sketch(rows: [Str]) -> Field {
 
   drawn
 }
+
+pub type SmallCount = Int where 1 <= it <= 7
+
+// Makes a field out of generated values, by repeating the cells as often as it takes.
+pub fn tiled(columns: SmallCount, rows: SmallCount, cells: [Cell]) -> Field {
+  var drawn = Field(columns, rows, 10, :crop(100))
+  if cells.is_empty() { return drawn }
+  for index in 0..drawn.cells.size {
+    drawn.paint(drawn.place_of(index), cells[index % cells.size])
+  }
+
+  drawn
+}

@@ -1,0 +1,100 @@
+// Where the passes lie. Side by side they are swaths, a swath has a lane for each section, and a
+// lane is cut into short steps. The first swath starts at the edge of the crop.
+import ./field { Field }
+import ./geometry { Bearing, Footprint, Heading, Span, units_per_mm }
+import ./shutoff
+import ./spreader { Sections, Spreader }
+
+pub const steps_per_cell = 4
+
+pub data Layout {
+  heading: Heading,
+  along_start: Int,
+  across_start: Int,
+  step_mm: Int,
+  section_mm: Int,
+  sections: Sections,
+  steps: Size,
+  swaths: Size,
+} where step_mm > 0 and section_mm > 0
+
+pub fn Layout.new(field: Field, spreader: Spreader, bearing: Bearing) -> Layout {
+  heading = Heading(bearing)
+  crop = crop_footprint(field, heading)
+  (step_mm, section_mm) = (field.cell_mm() / steps_per_cell, spreader.section_mm())
+  Layout {
+    heading,
+    along_start: crop.along.low,
+    across_start: crop.across.low,
+    step_mm,
+    section_mm,
+    sections: spreader.sections,
+    steps: slices_in(crop.along, step_mm),
+    swaths: slices_in(crop.across, section_mm * spreader.sections),
+  }
+}
+
+fn crop_footprint(field: Field, heading: Heading) -> Footprint {
+  var whole: Footprint? = none
+  for index, cell in field.cells {
+    if cell == :excluded { continue }
+    part = shutoff.bounds_of(field, field.place_of(index)).footprint(heading)
+    so_far = whole else part
+    whole = Footprint {
+      heading,
+      along: so_far.along.joined(part.along),
+      across: so_far.across.joined(part.across),
+    }
+  }
+
+  nothing = Span { low: 0, high: -1 }
+  whole else Footprint { heading, along: nothing, across: nothing }
+}
+
+fn slices_in(span: Span, mm: Int) -> Size { (span.high - span.low + 1).ceil_div(mm * units_per_mm) }
+
+fn slice(start: Int, mm: Int, index: Int) -> Span {
+  require mm > 0
+  claim every units: Int {
+    result.has(units) == ((units - start).floor_div(mm * units_per_mm) == index)
+  }
+
+  size = mm * units_per_mm
+  Span { low: start + index * size, high: start + index * size + size - 1 }
+}
+
+// The lane and the step that a point on the ground is in. They may be beyond those that are driven.
+pub spec fn Layout.lane_of(self, x: Int, y: Int) -> Int {
+  (y * @heading.east - x * @heading.south - @across_start).floor_div(@section_mm * units_per_mm)
+}
+
+pub spec fn Layout.step_of(self, x: Int, y: Int) -> Int {
+  (x * @heading.east + y * @heading.south - @along_start).floor_div(@step_mm * units_per_mm)
+}
+
+pub fn Layout.lane_under(self, x: Int, y: Int) -> Int {
+  claim result == @lane_of(x, y)
+
+  (@heading.across(x, y) - @across_start).floor_div(@section_mm * units_per_mm)
+}
+
+pub fn Layout.step_under(self, x: Int, y: Int) -> Int {
+  claim result == @step_of(x, y)
+
+  (@heading.along(x, y) - @along_start).floor_div(@step_mm * units_per_mm)
+}
+
+// All the ground that a section is over at any moment of one step.
+pub fn Layout.footprint(self, lane: Int, step: Int) -> Footprint {
+  claim every x: Int {
+    every y: Int {
+      result.covers(x, y) == (@lane_of(x, y) == lane and @step_of(x, y) == step)
+    }
+  }
+
+  Footprint {
+    heading: @heading,
+    along: slice(@along_start, @step_mm, step),
+    across: slice(@across_start, @section_mm, lane),
+  }
+}

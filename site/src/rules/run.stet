@@ -1,0 +1,131 @@
+// Drives the spreader over the whole field, back and forth.
+import ./field { Field }
+import ./geometry { Bearing, Footprint, Span }
+import ./layout { Layout }
+import ./metering { Response, Stretch, grams_per_kg }
+import ./shutoff
+import ./spreader { Spreader }
+
+const square_mm_per_hectare = 10_000_000_000
+
+// A swath that's driven. `steps` runs from the first step at which a section is open to the last.
+pub data Pass { swath: Int, is_return: Bool, steps: Span, grams: Size }
+
+pub type Run {
+  pub readonly field: Field,
+  pub readonly spreader: Spreader,
+  pub readonly bearing: Bearing,
+  pub readonly layout: Layout,
+  // Every lane is in the order of its steps, whichever way it's driven.
+  pub readonly lanes: List<List<Stretch>>,
+  pub readonly passes: List<Pass>,
+}
+  // A section is shut off whenever any part of it is over an excluded cell.
+  claim every lane in 0..@lanes.size { keeps_off(@field, @layout, lane, @lanes[lane]) }
+
+spec fn keeps_off(field: Field, layout: Layout, lane: Int, stretches: [Stretch]) -> Bool {
+  every step in 0..stretches.size {
+    stretches[step] == :shut or is_all_crop(field, layout, lane, step)
+  }
+}
+
+spec fn is_all_crop(field: Field, layout: Layout, lane: Int, step: Int) -> Bool {
+  every x: Int {
+    every y: Int {
+      if layout.lane_of(x, y) == lane and layout.step_of(x, y) == step {
+        field.cell_under(x, y) != :excluded
+      }
+    }
+  }
+}
+
+pub fn Run.new(field: Field, spreader: Spreader, bearing: Bearing) -> Run {
+  claim result.field == field
+
+  layout = Layout(field, spreader, bearing)
+  response = Response {
+    change_per_step: spreader.dose_change_over(layout.step_mm),
+    steps_ahead: (spreader.look_ahead_mm() + layout.step_mm / 2) / layout.step_mm,
+  }
+
+  var lanes = List<List<Stretch>>(), passes = List<Pass>()
+  for swath in 0..layout.swaths {
+    is_return = passes.size % 2 == 1
+    first_lane = lanes.size
+    for _ in 0..layout.sections {
+      lanes.push(drive_lane(field, layout, lanes.size, is_return, response))
+    }
+
+    // A swath in which no section can open isn't worth driving.
+    steps = open_steps(lanes[first_lane..]) else continue
+    passes.push(Pass { swath, is_return, steps, grams: grams_spread(lanes[first_lane..], layout) })
+  }
+
+  Run { field, spreader, bearing, layout, lanes, passes }
+}
+
+fn drive_lane(
+  field: Field,
+  layout: Layout,
+  lane: Int,
+  is_return: Bool,
+  response: Response,
+) -> List<Stretch> {
+  claim keeps_off(field, layout, lane, result)
+
+  var doses = List<Int?>()
+  for step in 0..layout.steps { doses.push(wanted_dose(field, layout, lane, step)) }
+  if not is_return { return metering.follow(doses, response) }
+  metering.follow(doses.reversed(), response).reversed()
+}
+
+// This is none if the section has to be shut.
+fn wanted_dose(field: Field, layout: Layout, lane: Int, step: Int) -> Int? {
+  claim result is none or is_all_crop(field, layout, lane, step)
+
+  footprint = layout.footprint(lane, step)
+  if not shutoff.is_clear(field, footprint) { return none }
+  mean_dose(field, footprint, layout.section_mm.ceil_div(layout.step_mm))
+}
+
+// A section has one rate for its whole width, so it aims at the mean of some points across it.
+fn mean_dose(field: Field, footprint: Footprint, points: Int) -> Int {
+  along = (footprint.along.low + footprint.along.high) / 2
+  width = footprint.across.high - footprint.across.low
+  var total = 0
+  for point in 0..points {
+    (x, y) =
+      footprint.heading.ground(along, footprint.across.low + width * (2 * point + 1) / (2 * points))
+    total += field.cell_under(x, y).rate() else panic("a clear footprint is all crop")
+  }
+
+  total * grams_per_kg / points
+}
+
+fn open_steps(lanes: [List<Stretch>]) -> Span? {
+  low = try lanes.filter_map(lane => lane.find_where(stretch => stretch != :shut)).min()
+  high = try lanes.filter_map(lane => lane.find_last_where(stretch => stretch != :shut)).max()
+  Span { low, high }
+}
+
+// This rounds up, so that a pass is never thought to need less than it does.
+fn grams_spread(lanes: [List<Stretch>], layout: Layout) -> Size {
+  doses = lanes.sum(lane => lane.sum(stretch => stretch.given()))
+  doses.mul_div(layout.section_mm * layout.step_mm, square_mm_per_hectare, :up)
+    else panic("a pass weighs less than an Int holds")
+}
+
+// What the section that went over a point was doing.
+pub fn Run.stretch_over(self, x: Int, y: Int) -> Stretch {
+  // The harm that the shutoff is there to prevent: nothing lands on excluded ground.
+  claim if @field.cell_under(x, y) == :excluded { result.given() == 0 }
+
+  lane = @lanes.get(@layout.lane_under(x, y)) else return :shut
+  lane.get(@layout.step_under(x, y)) else :shut
+}
+
+pub fn Run.lanes_of(self, pass: Pass) -> [List<Stretch>] {
+  @lanes[pass.swath * @layout.sections..(pass.swath + 1) * @layout.sections]
+}
+
+pub fn Pass.step_count(self) -> Int { @steps.high - @steps.low + 1 }

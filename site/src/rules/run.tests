@@ -1,0 +1,75 @@
+import ./field { Cell }
+import ./sketches { SmallCount, sketch, tiled }
+
+// Two sections of 10 m, whose rate changes by 10 kg/ha for each meter.
+const small = Spreader { width_meters: 20, sections: 2, rate_change: 50, speed_kmh: 18 }
+
+fn kg_per_hectare(run: Run, east_meters: Int, south_meters: Int) -> F64 {
+  F64(run.stretch_over(east_meters * 1000, south_meters * 1000).given()) / 1000.0
+}
+
+test "an even field takes its rate times its area, in passes that go back and forth" {
+  run = Run(sketch(["22222", "22222", "22222"]), small, 0)
+  expect run.passes.map(pass => pass.grams) == [12_000, 12_000, 6000]
+  expect run.passes.map(pass => pass.is_return) == [false, true, false]
+  expect run.passes.map(pass => pass.step_count()) == [12, 12, 12]
+}
+
+test "the rate lags on opposite sides of a border in opposite passes" {
+  run = Run(sketch(["111333", "111333", "111333", "111333"]), small, 90)
+
+  // The first pass is the northern one, and goes east.
+  expect [29, 31, 41, 51].map(east => kg_per_hectare(run, east, 5)) == [100.0, 112.5, 212.5, 300.0]
+  expect [31, 29, 19, 9].map(east => kg_per_hectare(run, east, 25)) == [300.0, 287.5, 187.5, 100.0]
+  expect run.passes.map(pass => pass.grams) == [20_000, 28_000]
+}
+
+test "a section that lies over two rates gives both their mean" {
+  run = Run(sketch(["13", "13"]), Spreader { ..small, sections: 1 }, 0)
+  expect [5, 15].map(east => kg_per_hectare(run, east, 5)) == [200.0, 200.0]
+}
+
+test "an excluded cell shuts off the whole of its section, and no other" {
+  run = Run(sketch(["1111", "1#11", "1111"]), Spreader { ..small, width_meters: 40 }, 0)
+  expect [5, 15, 25, 35].map(east => kg_per_hectare(run, east, 15)) == [0.0, 0.0, 100.0, 100.0]
+  expect [9, 11, 19, 21].map(south => kg_per_hectare(run, 5, south)) == [100.0, 0.0, 0.0, 100.0]
+}
+
+test "a swath with nothing to spread is skipped, and the next pass still comes back" {
+  run = Run(sketch(["11##11"]), small, 0)
+  expect run.passes.map(pass => (pass.swath, pass.is_return)) == [(0, false), (2, true)]
+}
+
+test "a field with no crop has no passes" {
+  expect Run(sketch(["##"]), small, each(0, 37)).passes == []
+}
+
+test "at any angle, the middle of a field is all spread, and little is lost at the edges" {
+  field = Field(20, 20, 10, :crop(100))
+  run = Run(field, Spreader { ..small, sections: 8 }, each(1, 30, 45, 89, 120, 179))
+  for east in 5..=195 by 10 {
+    for south in 5..=195 by 10 { expect kg_per_hectare(run, east, south) == 100.0 }
+  }
+
+  // A footprint is 2.5 m square, so no more than its diagonal is lost along each edge.
+  expect 372_000 <= run.passes.sum(pass => pass.grams) <= 400_000
+}
+
+test "no ground gets more than the highest rate, and excluded ground gets nothing" (
+  columns: SmallCount,
+  rows: SmallCount,
+  cells: List<Cell>,
+  machine: Spreader,
+  bearing: Bearing,
+) {
+  field = tiled(columns, rows, cells)
+  run = Run(field, machine, bearing)
+  highest = field.highest_rate() * 1000
+  for index, cell in field.cells {
+    bounds = shutoff.bounds_of(field, field.place_of(index))
+    limit = if cell == :excluded { 0 } else { highest }
+    for x in [bounds.x.low, bounds.x.high] {
+      for y in [bounds.y.low, bounds.y.high] { expect 0 <= run.stretch_over(x, y).given() <= limit }
+    }
+  }
+}
