@@ -1,0 +1,88 @@
+// When to refill the hopper, and with how much. It's only refilled between passes.
+import ./metering { grams_per_kg }
+import ./spreader { Hopper }
+
+// What goes into the hopper just before `first_pass`. It lasts until the end of `last_pass`.
+pub data Load { first_pass: Int, last_pass: Int, kilograms: Int }
+
+// A pass needs more than the hopper holds, so there's no plan.
+pub data HopperTooSmall {}
+
+pub type Plan {
+  pub readonly pass_grams: List<Size>,
+  pub readonly hopper_kg: Hopper,
+  pub readonly loads: List<Load>,
+}
+  // The loads add up exactly to the product spread, in whole kilograms.
+  claim @loads.sum(load => load.kilograms) == @pass_grams.sum().ceil_div(1000)
+  // No pass begins without enough product to finish it.
+  claim every pass in 0..@pass_grams.size {
+    loaded_by(@loads, pass) * 1000 - @pass_grams[..pass].sum() >= @pass_grams[pass]
+  }
+  // Nobody is asked to load more than the hopper holds, or to stop and load nothing.
+  claim every load in @loads { 0 < load.kilograms <= @hopper_kg }
+
+// The kilograms that have gone into the hopper by the time that a pass begins.
+spec fn loaded_by(loads: [Load], pass: Int) -> Int {
+  loads.sum(load => if load.first_pass <= pass { load.kilograms } else { 0 })
+}
+
+// The product spread, rounded up to a whole kilogram.
+pub fn total_kilograms(pass_grams: [Size]) -> Int {
+  claim result == pass_grams.sum().ceil_div(1000)
+
+  pass_grams.sum().ceil_div(grams_per_kg)
+}
+
+// What each pass takes, in whole kilograms. It's the running total that's rounded up, so the
+// crumbs left by one pass go toward the next, and the rounding doesn't build up.
+pub fn pass_kilograms(pass_grams: [Size]) -> List<Int> {
+  claim result.size == pass_grams.size
+  claim every kilograms in result { kilograms >= 0 }
+  claim every count in 0..=result.size {
+    result[..count].sum() == pass_grams[..count].sum().ceil_div(1000)
+  }
+
+  var needs = List<Int>(), grams_so_far = 0
+  for grams in pass_grams {
+    needs.push((grams_so_far + grams).ceil_div(grams_per_kg) - grams_so_far.ceil_div(grams_per_kg))
+    grams_so_far += grams
+  }
+
+  needs
+}
+
+pub fn Plan.new(pass_grams: [Size], hopper_kg: Hopper) -> Plan fails HopperTooSmall {
+  claim if every grams in pass_grams { grams <= hopper_kg * 1000 } { succeeds }
+
+  needs = pass_kilograms(pass_grams)
+  if needs.any(need => need > hopper_kg) { fail HopperTooSmall {} }
+  Plan { pass_grams, hopper_kg, loads: fill_hopper(needs, hopper_kg) }
+}
+
+// Each load covers as many passes as fit, which makes for the fewest stops.
+fn fill_hopper(needs: [Int], hopper_kg: Hopper) -> List<Load> {
+  proved require every need in needs { 0 <= need <= hopper_kg }
+  claim result.sum(load => load.kilograms) == needs.sum()
+  claim every pass in 0..needs.size { loaded_by(result, pass) >= needs[..pass + 1].sum() }
+  claim every load in result { 0 < load.kilograms <= hopper_kg }
+
+  var loads = List<Load>()
+  var load = Load { first_pass: 0, last_pass: 0, kilograms: 0 }
+  for pass, need in needs {
+    invariant loads.sum(full => full.kilograms) + load.kilograms == needs[..pass].sum()
+    invariant every full in loads { 0 < full.kilograms <= hopper_kg and full.first_pass <= pass }
+    invariant 0 <= load.kilograms <= hopper_kg and load.first_pass <= pass
+    invariant every done in 0..pass { loaded_by(loads + [load], done) >= needs[..done + 1].sum() }
+    if load.kilograms + need > hopper_kg {
+      loads.push(load)
+      load = Load { first_pass: pass, last_pass: pass, kilograms: 0 }
+    }
+
+    load.last_pass = pass
+    load.kilograms += need
+  }
+
+  if load.kilograms > 0 { loads.push(load) }
+  loads
+}

@@ -1,0 +1,49 @@
+fn loads_for(pass_grams: [Size], hopper_kg: Hopper) -> List<(Int, Int, Int)> {
+  Plan(pass_grams, hopper_kg).loads.map(load => (load.first_pass, load.last_pass, load.kilograms))
+}
+
+test "a load covers as many whole passes as fit, even to the brim" {
+  expect loads_for([400_000, 600_000, 1000, 999_000, 2000], 1000)
+    == [(0, 1, 1000), (2, 3, 1000), (4, 4, 2)]
+}
+
+test "part of a kilogram is carried over to the next pass" {
+  expect pass_kilograms([40_300, 40_300, 40_300, 40_300]) == [41, 40, 40, 41]
+  expect total_kilograms([40_300, 40_300, 40_300, 40_300]) == 162
+}
+
+test "there's no plan if one pass would empty the hopper" {
+  expect loads_for([10_000, 100_000], 100) == [(0, 0, 10), (1, 1, 100)]
+  expect loads_for([10_000, 100_001], 100) fails HopperTooSmall {}
+}
+
+test "passes that spread nothing need no load" {
+  expect loads_for([], 100) == []
+  expect loads_for([0, 0], 100) == []
+  expect loads_for([0, 100_000, 0], 100) == [(0, 2, 100)]
+}
+
+type Grams = Int where 0 <= it <= 100_000
+
+test "a hopper is empty at each refill, and is only refilled when it has to be" (
+  passes: List<Grams>,
+) {
+  pass_grams = passes.map(grams => Size(grams))
+  (loads, needs) = (Plan(pass_grams, 100).loads, pass_kilograms(pass_grams))
+  var on_board = 0
+  for pass, grams in passes {
+    if loads.first_where(load => load.first_pass == pass) is some(refill) {
+      expect on_board < 1000
+      on_board += refill.kilograms * 1000
+    }
+
+    on_board -= grams
+    expect on_board >= 0
+  }
+
+  expect on_board < 1000
+  for later in 1..loads.size {
+    expect loads[later].first_pass == loads[later - 1].last_pass + 1
+    expect loads[later - 1].kilograms + needs[loads[later].first_pass] > 100
+  }
+}
