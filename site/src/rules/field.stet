@@ -81,6 +81,14 @@ pub fn Field.paint(edit self, place: Place, cell: Cell) {
   if @has(place) { @cells[@index_of(place)] = cell }
 }
 
+pub fn Field.paint_all(edit self, places: [Place], cell: Cell) {
+  for place in places { @paint(place, cell) }
+}
+
+pub fn Field.crop_places(self) -> List<Place> {
+  List.filled_by(@cells.size, index => @place_of(index)).filter(place => @cell(place) != :excluded)
+}
+
 pub fn Field.hectares(self, cell_count: Int) -> F64 {
   F64(cell_count * @cell_meters * @cell_meters) / 10_000.0
 }

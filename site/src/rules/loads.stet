@@ -74,6 +74,7 @@ fn fill_hopper(needs: [Int], hopper_kg: Hopper) -> List<Load> {
     invariant every full in loads { 0 < full.kilograms <= hopper_kg and full.first_pass <= pass }
     invariant 0 <= load.kilograms <= hopper_kg and load.first_pass <= pass
     invariant every done in 0..pass { loaded_by(loads + [load], done) >= needs[..done + 1].sum() }
+
     if load.kilograms + need > hopper_kg {
       loads.push(load)
       load = Load { first_pass: pass, last_pass: pass, kilograms: 0 }

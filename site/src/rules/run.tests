@@ -1,8 +1,5 @@
 import ./field { Cell }
-import ./sketches { SmallCount, sketch, tiled }
-
-// Two sections of 10 m, whose rate changes by 10 kg/ha for each meter.
-const small = Spreader { width_meters: 20, sections: 2, rate_change: 50, speed_kmh: 18 }
+import ./sketches { SmallCount, sketch, small, tiled }
 
 fn kg_per_hectare(run: Run, east_meters: Int, south_meters: Int) -> F64 {
   F64(run.stretch_over(east_meters * 1000, south_meters * 1000).given()) / 1000.0

@@ -1,4 +1,8 @@
 import ./field { Cell, CellCount, Field, Place, Rate }
+import ./spreader { Spreader }
+
+// Two sections of 10 m, whose rate changes by 10 kg/ha for each meter.
+pub const small = Spreader { width_meters: 20, sections: 2, rate_change: 50, speed_kmh: 18 }
 
 // A field of 10 m cells, drawn a row at a time. A digit is hundreds of kg/ha, and # is excluded.
 pub fn sketch(rows: [Str]) -> Field {

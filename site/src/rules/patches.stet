@@ -1,0 +1,81 @@
+// A patch is a connected group of cells that are all painted alike.
+import ./coverage { Cause, Tolerance }
+import ./field { Field, Place, Rate }
+import ./run { Run }
+
+// A patch that's too small to follow, because less than half of it gets its rate.
+pub data SmallPatch { rate: Rate, places: List<Place>, percent_on_target: F64, cause: Cause }
+
+// The cells that can be reached from `start` by their sides, without crossing a different cell.
+pub fn patch_at(field: Field, start: Place) -> List<Place> {
+  var is_seen = List.filled(field.cells.size, false)
+  flood(field, start, edit is_seen)
+}
+
+fn flood(field: Field, start: Place, edit is_seen: [Bool]) -> List<Place> {
+  var places = List<Place>(), waiting: List<Place> = [start]
+  while waiting.pop() is some(place) {
+    if not field.has(place) or field.cell(place) != field.cell(start) { continue }
+    if replace(edit is_seen[field.index_of(place)], true) { continue }
+    places.push(place)
+    waiting.extend(place.neighbors())
+  }
+
+  places
+}
+
+// The largest come first.
+pub fn too_small(run: Run, tolerance: Tolerance) -> List<SmallPatch> {
+  var found = List<SmallPatch>(), is_seen = List.filled(run.field.cells.size, false)
+  for index, cell in run.field.cells {
+    rate = cell.rate() else continue
+    if is_seen[index] { continue }
+    places = flood(run.field, run.field.place_of(index), edit is_seen)
+    tally = coverage.tally_places(run, places, tolerance)
+    if tally.on_target * 2 >= tally.total() { continue }
+    cause =
+      Cause.all.max_by(each_cause => tally.caused_by(each_cause)) else panic("there are causes")
+    found.push(SmallPatch {
+      rate,
+      places,
+      percent_on_target: tally.percent(tally.on_target),
+      cause,
+    })
+  }
+
+  found.sorted_by(patch => -patch.places.size)
+}
+
+// The patch's own cell that's nearest to its middle, which a ring or a crescent doesn't cover.
+pub fn SmallPatch.anchor(self) -> Place {
+  count = @places.size
+  (columns, rows) = (@places.sum(place => place.column), @places.sum(place => place.row))
+  @places.min_by(place => (place.column * count - columns).abs() + (place.row * count - rows).abs())
+    else panic("a patch has a cell")
+}
+
+// The other rate that has the longest border with a patch. A tie goes to the lower rate.
+pub fn surrounding_rate(field: Field, places: [Place]) -> Rate? {
+  var borders = Map<Rate, Int>()
+  for place in places {
+    for neighbor in place.neighbors() {
+      rate = field.cell(neighbor).rate() else continue
+      if field.cell(neighbor) != field.cell(place) { borders.get_or_insert(rate, 0) += 1 }
+    }
+  }
+
+  borders.keys().max_by(rate => (borders[rate], -rate))
+}
+
+// Repaints each of these patches at the rate around it, starting with the smallest.
+pub fn merge(edit field: Field, patches: [SmallPatch]) {
+  chosen = Set.of(patches.flat_map(patch => patch.places))
+  for patch in patches.sorted_by(it => it.places.size) {
+    // An earlier merge may have joined this patch to others. If they aren't all being merged, then
+    // it has found a home already.
+    places = patch_at(field, patch.anchor())
+    if not places.all(place => chosen.has(place)) { continue }
+    rate = surrounding_rate(field, places) else continue
+    field.paint_all(places, :crop(rate))
+  }
+}

@@ -1,0 +1,48 @@
+import ./sketches { sketch, small }
+import ./spreader { Spreader }
+
+fn flagged(run: Run) -> List<(Int, Int, Cause)> {
+  too_small(run, 10).map(patch => (Int(patch.rate), Int(patch.places.size), patch.cause))
+}
+
+fn stripe() -> Field { sketch(["11111311111111", "11111311111111"]) }
+
+test "a stripe can be followed along its length, but not across it" {
+  expect flagged(Run(stripe(), small, 0)) == []
+  expect flagged(Run(stripe(), small, 90)) == [(300, 2, :lag)]
+}
+
+test "a stripe that's narrower than a section can't be followed even along its length" {
+  expect flagged(Run(stripe(), Spreader { ..small, sections: 1 }, 0)) == [(300, 2, :width)]
+}
+
+test "cells that only touch at a corner are separate patches" {
+  expect patch_at(sketch(["21", "12"]), Place { column: 0, row: 0 }).size == 1
+}
+
+// Merges the patches that are at these columns of the first row.
+fn merged(rows: [Str], columns: [Int]) -> Field {
+  var field = sketch(rows)
+  chosen = columns.map(column => SmallPatch {
+    rate: 0,
+    places: patch_at(field, Place { column, row: 0 }),
+    percent_on_target: 0.0,
+    cause: :lag,
+  })
+
+  merge(edit field, chosen)
+  field
+}
+
+test "a patch merges into the rate that it has the longest border with" {
+  expect merged(["1522", "1222"], [1]) == sketch(["1222", "1222"])
+  expect merged(["#5#1"], [1]) == sketch(["#5#1"])
+}
+
+test "small patches side by side leave no island behind" {
+  expect merged(["9994339999"], [3, 4]) == sketch(["9999999999"])
+}
+
+test "merging never repaints a patch that wasn't chosen" {
+  expect merged(["1111511999"], [4, 5]) == sketch(["1111111999"])
+}
