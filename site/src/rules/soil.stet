@@ -1,0 +1,57 @@
+// Soil samples, and the rates that they suggest.
+import json { Json }
+import ./field { Field, Place, Rate }
+import ./spreader { Tenths }
+
+// A soil test's result, in mg/dm³.
+pub type Reading = Tenths where 0 <= it <= 100_000, "Enter 0 to 100,000, with one decimal at most."
+
+// Its position is in meters from the south-west corner of the map, as a surveyor would give it.
+pub data Sample { key number: Int, east: Int, north: Int, reading: Reading }
+pub Sample is Json
+
+pub data Band { up_to: Reading, rate: Rate }
+pub Band is Json
+
+// The rate for each range of readings. These defaults are only an example, for potash.
+pub data Guide {
+  bands: List<Band> = [
+    Band { up_to: 25, rate: 250 },
+    Band { up_to: 50, rate: 200 },
+    Band { up_to: 80, rate: 150 },
+    Band { up_to: 120, rate: 100 },
+  ],
+  rate_above: Rate = 50,
+}
+
+pub Guide is Json
+
+// The bands needn't be in order, since they won't be while someone is retyping them.
+pub fn Guide.rate_for(self, reading: Reading) -> Rate {
+  @bands.filter(band => reading <= band.up_to).min_by(band => band.up_to)?.rate else @rate_above
+}
+
+// A mean of the samples, each weighted by the inverse cube of its distance from the cell's middle.
+// The usual inverse square leaves a bull's-eye round every sample, which no spreader could follow.
+pub fn estimate(field: Field, samples: [Sample], place: Place) -> Reading? {
+  if samples.is_empty() { return none }
+  east = (F64(place.column) + 0.5) * F64(field.cell_meters)
+  north = (F64(field.rows - place.row) - 0.5) * F64(field.cell_meters)
+  var total = 0.0, weights = 0.0
+  for sample in samples {
+    (dx, dy) = (east - F64(sample.east), north - F64(sample.north))
+    distance = max((dx * dx + dy * dy).sqrt(), 0.01)
+    weight = 1.0 / (distance * distance * distance)
+    total += weight * F64(sample.reading.units)
+    weights += weight
+  }
+
+  Reading.of(Tenths.units(try (total / weights).round().to_int()))
+}
+
+pub fn paint_from(edit field: Field, samples: [Sample], guide: Guide) {
+  for place in field.crop_places() {
+    reading = estimate(field, samples, place) else return
+    field.paint(place, :crop(guide.rate_for(reading)))
+  }
+}

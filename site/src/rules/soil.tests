@@ -1,0 +1,27 @@
+import ./sketches { sketch }
+
+const two_ends: List<Sample> = [
+  Sample { number: 1, east: 5, north: 45, reading: 10 },
+  Sample { number: 2, east: 5, north: 5, reading: 150 },
+]
+
+test "a reading on a band's limit is in that band, whatever order the bands are in" {
+  guide = each(Guide {}, Guide { bands: Guide {}.bands.reversed() })
+  expect guide.rate_for(25) == 250 and guide.rate_for(25.1) == 200
+  expect guide.rate_for(120) == 100 and guide.rate_for(120.1) == 50
+}
+
+test "an estimate matches a sample where it was taken, and leans to the nearer one elsewhere" {
+  field = sketch(["0", "0", "0", "0", "0"])
+  expect estimate(field, two_ends, Place { column: 0, row: 0 }) == 10
+  expect estimate(field, two_ends, Place { column: 0, row: 1 }) == 15
+  expect estimate(field, two_ends, Place { column: 0, row: 2 }) == 80
+}
+
+test "painting from samples leaves excluded cells alone, and does nothing with no samples" {
+  var field = sketch(["0", "#", "0", "0", "0"])
+  paint_from(edit field, [], Guide {})
+  expect field == sketch(["0", "#", "0", "0", "0"])
+  paint_from(edit field, two_ends, Guide {})
+  expect field.cells == [:crop(250), :excluded, :crop(150), :crop(50), :crop(50)]
+}
