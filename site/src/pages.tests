@@ -1,0 +1,23 @@
+// Helpers for the page tests.
+import json
+import test_tabs { BrowserTab, css, open_blank_tab }
+import ./rules/job { Job }
+import ./rules/sketches { sketch, small }
+
+pub fn open_job(job: Job) -> BrowserTab {
+  tab = open_blank_tab()
+  tab.resize(1400, 1000)
+  tab.store(:local, "job", json.encode(job))
+  tab.visit("/")
+  tab
+}
+
+pub fn job_on(rows: [Str]) -> Job { Job { name: "Plot", field: sketch(rows), spreader: small } }
+
+// The color of a map at a point, which is given in shares of its width and height.
+pub fn color_on(tab: BrowserTab, map_id: Str, across: F64, down: F64) -> Text {
+  canvas = css("#{map_id} canvas")
+  box = tab.bounding_box(canvas)
+  color = tab.color_at(canvas, across * box.width, down * box.height)
+  if color.a == 0 { "clear" } else { "{color.r.hex(2)}{color.g.hex(2)}{color.b.hex(2)}" }
+}

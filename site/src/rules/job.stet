@@ -1,0 +1,22 @@
+// Everything that the agronomist enters. All that the page shows is worked out from this.
+import json { Json }
+import ./coverage { Tolerance }
+import ./field { Field }
+import ./geometry { Bearing }
+import ./order { Terms }
+import ./soil { Guide, Sample }
+import ./spreader { Spreader }
+
+pub data Job {
+  name: Text,
+  field: Field,
+  product: Text = "Potash (KCl)",
+  samples: List<Sample> = [],
+  guide: Guide = Guide {},
+  spreader: Spreader = Spreader {},
+  bearing: Bearing = 0,
+  tolerance: Tolerance = 10,
+  terms: Terms = Terms {},
+}
+
+pub Job is Json

@@ -1,0 +1,37 @@
+// The job that's open, which is saved in the browser after every change.
+import storage
+import extra/undo
+import ../rules/example
+import ../rules/job { Job }
+
+var history = undo.History<Job>.new(max_steps: 200)
+
+// Undo would erase another tab's work, so a change from there starts the history afresh.
+live saved = storage.slot("job", example.job(), on.outside_change: @history.clear())
+
+pub live current = @saved.value
+pub live field = @current.field
+pub live spreader = @current.spreader
+pub live bearing = @current.bearing
+pub live tolerance = @current.tolerance
+pub live can_undo = @history.can_undo()
+pub live can_redo = @history.can_redo()
+
+// Makes a change as one step of the history.
+pub fn change(make_change: fn(edit Job)) {
+  var next = copy @current
+  make_change(edit next)
+  if next == @current { return }
+  @history.record(@current)
+  @saved.set(next)
+}
+
+pub fn step_back() {
+  var next = copy @current
+  if @history.undo(edit next) { @saved.set(next) }
+}
+
+pub fn step_forward() {
+  var next = copy @current
+  if @history.redo(edit next) { @saved.set(next) }
+}
