@@ -15,7 +15,7 @@
   );
 }
 
-body { background: var(--desk) }
+html, body { background: var(--desk) }
 
 /* The frame */
 
@@ -29,7 +29,7 @@ body { background: var(--desk) }
   border-bottom: 1px solid var(--border);
 }
 
-.top-bar h1 { display: flex; align-items: center; gap: 0.4rem; font-size: 1.1rem; color: var(--primary-text) }
+.top-bar h1 { display: flex; align-items: center; gap: 0.4rem; margin: 0; font-size: 1.1rem; color: var(--primary-text) }
 .job-title { color: var(--muted-foreground); overflow-wrap: anywhere }
 
 main { display: grid; grid-template-columns: minmax(0, 1fr); gap: 0.75rem; max-width: 110rem; margin-inline: auto; padding: 0.75rem 1rem 2rem }
@@ -48,7 +48,9 @@ main { display: grid; grid-template-columns: minmax(0, 1fr); gap: 0.75rem; max-w
 }
 
 .panel > header { display: flex; flex-wrap: wrap; align-items: center; justify-content: space-between; gap: 0.5rem; min-height: 2rem }
-.panel h2 { font-size: 1rem }
+.panel h2 { display: flex; align-items: center; gap: 0.4rem; margin: 0; font-size: 1rem }
+.panel p { margin: 0 }
+.panel [role="tabpanel"] { margin: 0; padding: 0 }
 
 /* The maps */
 
@@ -79,3 +81,26 @@ main { display: grid; grid-template-columns: minmax(0, 1fr); gap: 0.75rem; max-w
 .legend li { display: flex; align-items: center; gap: 0.25rem; margin: 0 }
 .color-chip { display: inline-block; flex: none; width: 0.85rem; height: 0.85rem; border-radius: 3px; box-shadow: inset 0 0 0 1px #8885 }
 .hatched { background: var(--hatch) }
+
+.pass { stroke: #22271f40; stroke-width: 0.75 }
+.pass-arrow { fill: light-dark(#4b4a3c, #9a9784) }
+
+/* The spreader's settings */
+
+.settings { flex-flow: row wrap; align-items: center; gap: 0.5rem 0.75rem; padding-block: 0.5rem 0.65rem }
+.settings h2 { margin-right: 0.5rem }
+.settings .entry { flex: 1 1 7.5rem }
+
+.entry { gap: 0.15rem; min-width: 0; margin: 0; font-size: 0.8rem }
+.entry input { width: 100%; min-width: 2.5rem; font-weight: 600; font-variant-numeric: tabular-nums }
+.entry .input:has(:invalid) { border-color: var(--destructive) }
+.unit { font-size: 0.72rem; font-weight: 400; white-space: nowrap; color: var(--muted-foreground) }
+
+/* The summary */
+
+.summary { flex-flow: row wrap; justify-content: space-between; gap: 0.75rem 1.5rem; margin: 0; padding-inline: 1.25rem }
+.summary dt { display: flex; align-items: center; gap: 0.35rem; font-size: 0.8rem; font-weight: 600; color: var(--foreground) }
+.summary dd { margin: 0; font-size: 0.8rem; color: var(--muted-foreground); font-variant-numeric: tabular-nums }
+.summary .figure { font-size: 1.6rem; font-weight: 650; line-height: 1.25; color: var(--foreground) }
+.causes dd { display: flex; justify-content: space-between; gap: 1rem; line-height: 1.35 }
+.causes b { color: var(--foreground) }

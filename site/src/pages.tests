@@ -1,6 +1,6 @@
 // Helpers for the page tests.
 import json
-import test_tabs { BrowserTab, css, open_blank_tab }
+import test_tabs { BrowserTab, css, open_blank_tab, role }
 import ./rules/job { Job }
 import ./rules/sketches { sketch, small }
 
@@ -20,4 +20,12 @@ pub fn color_on(tab: BrowserTab, map_id: Str, across: F64, down: F64) -> Text {
   box = tab.bounding_box(canvas)
   color = tab.color_at(canvas, across * box.width, down * box.height)
   if color.a == 0 { "clear" } else { "{color.r.hex(2)}{color.g.hex(2)}{color.b.hex(2)}" }
+}
+
+// 60 m by 40 m, with 100 kg/ha in the west and 300 in the east.
+pub fn two_halves() -> Job { job_on(["111333", "111333", "111333", "111333"]) }
+
+pub fn enter(tab: BrowserTab, label: Str, entry: Str) {
+  tab.type(role(:field, label), entry)
+  tab.press("tab")
 }

@@ -1,4 +1,6 @@
+import ../rules/coverage { Spot }
 import ../rules/field { Rate }
+import ../rules/metering { grams_per_kg }
 
 pub data Color { red: u8, green: u8, blue: u8 }
 
@@ -40,4 +42,24 @@ fn mix(from: Color, to: Color, part: Int, whole: Int) -> Color {
 
 fn between(from: Int, to: Int, part: Int, whole: Int) -> u8 {
   u8(from + (to - from) * part / whole)
+}
+
+// Orange and purple can be told apart with any common kind of color blindness.
+pub table Shade | label: Str      | code: Int {
+  far_under     | "Under half"    | 0xc2501a
+  under         | "Too little"    | 0xf3b061
+  on_target     | "On target"     | 0xf4f6ec
+  over          | "Too much"      | 0xab9bd6
+  far_over      | "Over 1½ times" | 0x54348f
+}
+
+pub fn Shade.color(self) -> Color { hex(@code) }
+
+pub fn shade_of(spot: Spot) -> Shade {
+  painted = spot.painted * grams_per_kg
+  match spot.verdict {
+    :on_target => :on_target
+    :too_little(_) => if spot.given * 2 < painted { :far_under } else { :under }
+    :too_much(_) => if spot.given * 2 > painted * 3 { :far_over } else { :over }
+  }
 }

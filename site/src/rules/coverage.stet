@@ -1,5 +1,6 @@
 // Compares what was spread with what was painted, at a fine grid of spots on the ground.
 import ./field { Field, Place, Rate }
+import ./limits
 import ./metering { Stretch, grams_per_kg }
 import ./run { Run }
 
@@ -7,7 +8,7 @@ import ./run { Run }
 pub const spots_per_cell = 4
 
 // How far from its painted rate a spot can be and still be on target, as a percentage.
-pub type Tolerance = Int where 1 <= it <= 50, "Enter a whole number from 1 to 50."
+pub type Tolerance = Int where limits.tolerance.least <= it <= limits.tolerance.most
 
 pub table Cause | label: Str {
   lag           | "Rate still changing"

@@ -1,9 +1,10 @@
 // A field is a grid of square cells. Column 0 is at its west edge, and row 0 at its north edge.
 // A point on the ground is given in millimeters from the north-west corner, x east and y south.
 import json { Json }
+import ./limits
 
-// In kg/ha. The limit leaves room for a heavy dressing of lime.
-pub type Rate = Int where 0 <= it <= 6000, "Enter a whole number from 0 to 6,000."
+// In kg/ha.
+pub type Rate = Int where limits.rate.least <= it <= limits.rate.most
 
 pub type Cell = excluded | crop(Rate)
 pub Cell is Json

@@ -2,12 +2,13 @@
 // pass and across it. All of this is in whole numbers, so that no rounding can let a section
 // slip over an excluded cell.
 import math { tau }
+import ./limits
 
 // A length in a heading's frame is in units, and a millimeter is this many of them.
 pub const units_per_mm = 10_000
 
 // Degrees clockwise from north. Passes go back and forth, so half a turn has every direction.
-pub type Bearing = Int where 0 <= it <= 179, "Enter a whole number from 0 to 179."
+pub type Bearing = Int where limits.bearing.least <= it <= limits.bearing.most
 
 // The whole numbers from low to high, including both.
 pub data Span { low: Int, high: Int }

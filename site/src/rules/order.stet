@@ -1,10 +1,11 @@
 // How much to order from the supplier.
 import json { Json }
+import ./limits
 
 pub type Reais = Decimal(2)
-pub type BagSize = Int where 1 <= it <= 50_000, "Enter whole kilograms, from 1 to 50,000."
-pub type Reserve = Int where 0 <= it <= 100, "Enter a whole number from 0 to 100."
-pub type Price = Reais where 0 <= it <= 1_000_000, "Enter a price from 0 to 1,000,000."
+pub type BagSize = Int where limits.bag.least <= it <= limits.bag.most
+pub type Reserve = Int where limits.reserve.least <= it <= limits.reserve.most
+pub type Price = Reais where limits.price.least <= it.units <= limits.price.most
 
 pub data Terms {
   bag_kg: BagSize = 1000,

@@ -124,6 +124,8 @@ pub fn Run.stretch_over(self, x: Int, y: Int) -> Stretch {
   lane.get(@layout.step_under(x, y)) else :shut
 }
 
+pub fn Run.pass_grams(self) -> List<Size> { @passes.map(pass => pass.grams) }
+
 pub fn Run.lanes_of(self, pass: Pass) -> [List<Stretch>] {
   @lanes[pass.swath * @layout.sections..(pass.swath + 1) * @layout.sections]
 }

@@ -1,10 +1,11 @@
 // Soil samples, and the rates that they suggest.
 import json { Json }
 import ./field { Field, Place, Rate }
+import ./limits
 import ./spreader { Tenths }
 
 // A soil test's result, in mg/dm³.
-pub type Reading = Tenths where 0 <= it <= 100_000, "Enter 0 to 100,000, with one decimal at most."
+pub type Reading = Tenths where limits.reading.least <= it.units <= limits.reading.most
 
 // Its position is in meters from the south-west corner of the map, as a surveyor would give it.
 pub data Sample { key number: Int, east: Int, north: Int, reading: Reading }

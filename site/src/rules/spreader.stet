@@ -1,12 +1,13 @@
 import json { Json }
+import ./limits
 
 pub type Tenths = Decimal(1)
-pub type Width = Tenths where 4 <= it <= 60, "Enter 4 to 60 m."
-pub type Sections = Int where 1 <= it <= 16, "Enter a whole number from 1 to 16."
-pub type Hopper = Int where 50 <= it <= 50_000, "Enter whole kilograms, from 50 to 50,000."
-pub type RateChange = Int where 1 <= it <= 6000, "Enter a whole number from 1 to 6,000."
-pub type Speed = Int where 1 <= it <= 40, "Enter a whole number from 1 to 40."
-pub type LookAhead = Int where 0 <= it <= 15, "Enter whole seconds, from 0 to 15."
+pub type Width = Tenths where limits.width.least <= it.units <= limits.width.most
+pub type Sections = Int where limits.sections.least <= it <= limits.sections.most
+pub type Hopper = Int where limits.hopper.least <= it <= limits.hopper.most
+pub type RateChange = Int where limits.rate_change.least <= it <= limits.rate_change.most
+pub type Speed = Int where limits.speed.least <= it <= limits.speed.most
+pub type LookAhead = Int where limits.look_ahead.least <= it <= limits.look_ahead.most
 
 pub data Spreader {
   width_meters: Width = 30,

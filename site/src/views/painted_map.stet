@@ -2,6 +2,7 @@ import ../drawing/colors
 import ../drawing/pictures
 import ../state/desk
 import ./map { FieldMap, Marker, RateLegend }
+import ./words
 
 pub view PaintedMap() {
   live top = colors.scale_top(desk.field.highest_rate())
@@ -21,7 +22,7 @@ view SampleMarkers() {
     y = F64(desk.field.height_meters() - sample.north)
     <Marker field={desk.field} x={F64(sample.east)} y={y} class="sample">
       <circle r="3"/>
-      <text y="-10">"{sample.reading}"</text>
+      <text y="-10">{words.reading(sample.reading)}</text>
     </Marker>
   }
 }

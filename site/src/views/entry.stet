@@ -1,0 +1,35 @@
+import widgets/toasts
+import ../rules/typed { Limits }
+
+// A field for a number, with its unit. `on.change` only hears of a finished entry that's within
+// the limits. Any other is taken back, with a word on what's allowed.
+pub view Entry(
+  label: Str,
+  unit: Str,
+  limits: Limits,
+  amount: Int,
+  on.change: Int,
+  hint: Str? = none,
+  shows_label: Bool = true,
+) {
+  fn enter(text: Str) {
+    match limits.read(text) {
+      some(units) => on.change(units)
+      none => toasts.show("{label} has to be {limits.describe()}.", kind: :warning)
+    }
+  }
+
+  <label class="entry" data-tip={hint}>
+    if shows_label { <span>{label}</span> }
+    <span class="input">
+      <input
+        inputmode="decimal"
+        aria-label={label}
+        aria-description={unit}
+        value={limits.write(amount)}
+        on.change={enter(value)}
+      />
+      <span class="unit">{unit}</span>
+    </span>
+  </label>
+}

@@ -1,0 +1,69 @@
+import widgets/tabs
+import ../drawing/colors { Shade }
+import ../drawing/pictures
+import ../drawing/route
+import ../state/desk
+import ../state/outcome
+import ./map { Chip, FieldMap, Marker, RateLegend }
+
+table Layer | label: Str {
+  misses    | "Too much or too little"
+  rates     | "Rates"
+}
+
+pub view SpreadMap() {
+  var layer = Layer.misses
+  live picture = match @layer {
+    :misses => pictures.misses(outcome.driven, desk.tolerance)
+    :rates => pictures.spread(outcome.driven, outcome.scale_top)
+  }
+
+  <section class="panel" aria-labelledby="spread-title">
+    <header>
+      <h2 id="spread-title">"What the ground gets"</h2>
+      <tabs.Tabs
+        id="layers"
+        aria-label="Show"
+        items={Layer.all}
+        selected={@layer}
+        on.select={@layer = value}
+      >
+        view label(choice) { {choice.label} }
+      </tabs.Tabs>
+    </header>
+    <tabs.Panel id="layers">
+      <FieldMap
+        id="spread"
+        field={desk.field}
+        picture={@picture}
+        role="img"
+        aria-label="Map of what the spreader puts down"
+      >
+        <PassLines/>
+      </FieldMap>
+    </tabs.Panel>
+    match @layer {
+      :misses => <MissLegend/>
+      :rates => <RateLegend top={outcome.scale_top}/>
+    }
+  </section>
+}
+
+view PassLines() {
+  driven = outcome.driven
+
+  for index, pass in driven.passes key index {
+    (start, end) =
+      (route.position(driven, pass, 0), route.position(driven, pass, pass.step_count()))
+    <line class="pass" x1={start.x} y1={start.y} x2={end.x} y2={end.y}/>
+    <Marker field={driven.field} x={end.x} y={end.y} class="pass-arrow">
+      <polygon points="0,-4 3,3 -3,3" transform="rotate({route.bearing(driven, pass)})"/>
+    </Marker>
+  }
+}
+
+view MissLegend() {
+  <ul class="legend" aria-label="Legend">
+    for shade in Shade.all { <li><Chip color={shade.color()}/>{shade.label}</li> }
+  </ul>
+}
