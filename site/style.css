@@ -31,6 +31,7 @@ html, body { background: var(--desk) }
 
 .top-bar h1 { display: flex; align-items: center; gap: 0.4rem; margin: 0; font-size: 1.1rem; color: var(--primary-text) }
 .job-title { color: var(--muted-foreground); overflow-wrap: anywhere }
+.actions { display: flex; flex-wrap: wrap; align-items: center; gap: 0.25rem; margin-left: auto }
 
 main { display: grid; grid-template-columns: minmax(0, 1fr); gap: 0.75rem; max-width: 110rem; margin-inline: auto; padding: 0.75rem 1rem 2rem }
 
@@ -47,7 +48,7 @@ main { display: grid; grid-template-columns: minmax(0, 1fr); gap: 0.75rem; max-w
   border-radius: 12px;
 }
 
-.panel > header { display: flex; flex-wrap: wrap; align-items: center; justify-content: space-between; gap: 0.5rem; min-height: 2rem }
+.panel > header { display: flex; flex-wrap: wrap; align-items: center; justify-content: space-between; gap: 0.5rem; min-height: 2.25rem }
 .panel h2 { display: flex; align-items: center; gap: 0.4rem; margin: 0; font-size: 1rem }
 .panel p { margin: 0 }
 .panel [role="tabpanel"] { margin: 0; padding: 0 }
@@ -104,3 +105,19 @@ main { display: grid; grid-template-columns: minmax(0, 1fr); gap: 0.75rem; max-w
 .summary .figure { font-size: 1.6rem; font-weight: 650; line-height: 1.25; color: var(--foreground) }
 .causes dd { display: flex; justify-content: space-between; gap: 1rem; line-height: 1.35 }
 .causes b { color: var(--foreground) }
+
+/* Painting */
+
+#painted { cursor: crosshair; touch-action: none }
+.halo { stroke: white; stroke-width: 3.5 }
+.cursor { stroke: var(--ink); stroke-width: 1.25 }
+.tools { display: flex; align-items: center; gap: 0.75rem }
+.brush-size { display: flex; align-items: center; gap: 0.4rem; margin: 0; font-size: 0.78rem; white-space: nowrap; color: var(--muted-foreground) }
+.brush-size input { width: 5.5rem }
+
+.inks { display: flex; flex-wrap: wrap; align-items: center; gap: 0.15rem }
+.inks .entry { width: 6rem; margin-inline: 0.2rem auto }
+.ink { display: flex; align-items: center; gap: 0.25rem; width: auto; padding: 0.3rem; font-size: 0.78rem; border-radius: 6px }
+.ink .color-chip { width: 1.15rem; height: 1.15rem }
+.ink:hover { background: var(--muted) }
+.ink[aria-pressed="true"] { box-shadow: inset 0 0 0 2px var(--foreground) }

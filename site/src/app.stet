@@ -1,18 +1,15 @@
-import icons { Icon }
 import widgets/toasts
 import widgets/tooltips
-import ./state/desk
+import ./state/keys
 import ./views/painted_map { PaintedMap }
 import ./views/settings { Settings }
 import ./views/spread_map { SpreadMap }
 import ./views/summary { Summary }
+import ./views/top_bar { TopBar }
 
 view Page() {
-  <div class="app">
-    <header class="top-bar">
-      <h1><Icon name={icons.sprout}/>"Fertilizer Rate Map"</h1>
-      <p class="job-title">"{desk.current.name} · {desk.field.crop_hectares().to_fixed(2)} ha"</p>
-    </header>
+  <div class="app" on.keydown={keys.press(event)}>
+    <TopBar/>
     <main>
       <Settings/>
       <div class="maps"><PaintedMap/><SpreadMap/></div>

@@ -29,3 +29,13 @@ pub fn enter(tab: BrowserTab, label: Str, entry: Str) {
   tab.type(role(:field, label), entry)
   tab.press("tab")
 }
+
+// Moves the mouse to a point of a map, which is given in shares of its width and height.
+pub fn point(tab: BrowserTab, map_id: Str, across: F64, down: F64) {
+  box = tab.bounding_box(css("#{map_id}"))
+  tab.point_at(css("#{map_id}"), across * box.width, down * box.height)
+}
+
+pub fn saved_job(tab: BrowserTab) -> Job {
+  json.decode<Job>(tab.stored(:local, "job") else panic("no job is saved"))
+}

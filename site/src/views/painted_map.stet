@@ -1,20 +1,79 @@
-import ../drawing/colors
 import ../drawing/pictures
+import ../drawing/shapes
+import ../rules/field { Place }
 import ../state/desk
-import ./map { FieldMap, Marker, RateLegend }
+import ../state/outcome
+import ../state/painting
+import ./map { FieldMap, Marker }
+import ./paint_box { Inks, Tools }
 import ./words
 
 pub view PaintedMap() {
-  live top = colors.scale_top(desk.field.highest_rate())
-  live picture = pictures.painted(desk.field, @top)
+  live picture = pictures.painted(painting.preview, outcome.scale_top)
 
   <section class="panel" aria-labelledby="painted-title">
-    <header><h2 id="painted-title">"What you paint"</h2></header>
-    <FieldMap id="painted" field={desk.field} picture={@picture}>
+    <header><h2 id="painted-title">"What you paint"</h2><Tools/></header>
+    <FieldMap
+      id="painted"
+      field={painting.preview}
+      picture={@picture}
+      role="application"
+      tabindex="0"
+      aria-label="Painted rates. The arrow keys move, and Space starts and finishes a stroke."
+      on.pointerdown={
+        if event.button == 0 { painting.press(:pointer(event.id), place_under(event)) }
+      }
+      on.pointermove={painting.move(:pointer(event.id), place_under(event))}
+      on.pointerup={painting.release(:pointer(event.id))}
+      on.pointercancel={painting.cancel()}
+      on.pointerleave={painting.hide_cursor()}
+      on.keydown={steer(event)}
+      on.blur={
+        painting.cancel()
+        painting.hide_cursor()
+      }
+    >
       <SampleMarkers/>
+      <Cursor/>
     </FieldMap>
-    <RateLegend top={@top}/>
+    <Inks/>
   </section>
+}
+
+fn place_under(event: PointerEvent) -> Place {
+  Place {
+    column: (event.x / event.width * F64(desk.field.columns)).floor().to_int_clamped(-1000, 1000),
+    row: (event.y / event.height * F64(desk.field.rows)).floor().to_int_clamped(-1000, 1000),
+  }
+}
+
+fn steer(event: KeyEvent) {
+  middle = Place { column: desk.field.columns / 2, row: desk.field.rows / 2 }
+  here = if painting.cursor is some(place) and desk.field.has(place) { place } else { middle }
+  [west, east, north, south] = here.neighbors()
+  match event.key {
+    "ArrowLeft" => step_to(west)
+    "ArrowRight" => step_to(east)
+    "ArrowUp" => step_to(north)
+    "ArrowDown" => step_to(south)
+    " " if event.repeat => {}
+    " " if painting.is_held_by(:keyboard) => painting.release(:keyboard)
+    " " => painting.press(:keyboard, here)
+    else => return
+  }
+
+  event.prevent_default()
+}
+
+fn step_to(place: Place) {
+  if desk.field.has(place) { painting.move(:keyboard, place) }
+}
+
+view Cursor() {
+  outline = shapes.outline(desk.field, painting.under_cursor)
+
+  <path class="halo" d={outline}/>
+  <path class="cursor" d={outline}/>
 }
 
 view SampleMarkers() {

@@ -1,0 +1,95 @@
+// The painting tools. A stroke only changes the job when it's finished, so that it's one step to
+// undo, and one that's interrupted leaves no trace.
+import ../rules/field { Cell, Field, Place, Rate }
+import ../rules/patches
+import ../rules/strokes
+import ./desk
+
+pub table Tool | label: Str  | shortcut: Str {
+  brush        | "Brush"     | "b"
+  rectangle    | "Rectangle" | "r"
+  fill         | "Fill"      | "f"
+}
+
+// What's making a stroke. Any other finger is ignored until it's done.
+pub type Hand = keyboard | pointer(id: Int)
+
+data Stroke { hand: Hand, start: Place, end: Place, places: Set<Place> }
+
+pub var tool = Tool.brush
+pub var rate: Rate = 200
+pub var is_excluding = false
+pub var radius = 3
+pub var cursor: Place? = none
+var stroke: Stroke? = none
+
+pub live ink: Cell = if @is_excluding { :excluded } else { :crop(@rate) }
+
+// The field as it will be if the stroke is finished now.
+pub live preview = with_paint(desk.field, @stroke?.places.keys() else [], @ink)
+
+pub live under_cursor: List<Place> = match @cursor {
+  some(place) => strokes.brush(desk.field, place, place, if @tool == :brush { @radius } else { 0 })
+  none => []
+}
+
+fn with_paint(take field: Field, places: [Place], cell: Cell) -> Field {
+  field.paint_all(places, cell)
+  field
+}
+
+pub fn choose_tool(tool: Tool) {
+  cancel()
+  @tool = tool
+}
+
+pub fn choose_ink(cell: Cell) {
+  @is_excluding = cell == :excluded
+  @rate = cell.rate() else @rate
+}
+
+pub fn choose_radius(radius: Int) { @radius = radius }
+
+pub fn is_held_by(hand: Hand) -> Bool { @stroke?.hand == hand }
+
+pub fn press(hand: Hand, place: Place) {
+  if @stroke?.hand is some(:pointer(_)) and not is_held_by(hand) { return }
+  match @tool {
+    :fill => paint(patches.patch_at(desk.field, place))
+    :brush | :rectangle => @stroke = Stroke { hand, start: place, end: place, places: Set() }
+  }
+
+  move(hand, place)
+}
+
+pub fn move(hand: Hand, place: Place) {
+  if edit @stroke is some(held) {
+    if held.hand != hand { return }
+    if @tool == :rectangle {
+      held.places = Set.of(strokes.rectangle(desk.field, held.start, place))
+    } else {
+      for covered in strokes.brush(desk.field, held.end, place, @radius) {
+        held.places.add(covered)
+      }
+    }
+
+    held.end = place
+  }
+
+  @cursor = place
+}
+
+pub fn release(hand: Hand) {
+  if is_held_by(hand) and @stroke.take() is some(finished) { paint(finished.places.keys()) }
+}
+
+pub fn cancel() { @stroke = none }
+
+pub fn hide_cursor() {
+  if @stroke is none { @cursor = none }
+}
+
+fn paint(places: [Place]) {
+  cell = @ink
+  desk.change(job => job.field.paint_all(places, cell))
+}

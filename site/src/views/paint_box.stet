@@ -1,0 +1,80 @@
+// The controls that choose what to paint with.
+import icons { Icon }
+import ../drawing/colors
+import ../rules/field { Cell }
+import ../rules/limits
+import ../state/desk
+import ../state/outcome
+import ../state/painting { Tool }
+import ./entry { Entry }
+import ./map { Chip }
+
+pub view Tools() {
+  <div class="tools">
+    if painting.tool == :brush {
+      <label class="brush-size">
+        "{(2 * painting.radius + 1) * desk.field.cell_meters} m"
+        <input
+          type="range"
+          aria-label="Brush size"
+          min="0"
+          max="8"
+          value={painting.radius}
+          on.input={painting.choose_radius(value)}
+        />
+      </label>
+    }
+    <div class="segmented" role="group" aria-label="Tool">
+      for tool in Tool.all {
+        <button
+          class="small"
+          aria-pressed={painting.tool == tool}
+          aria-label={tool.label}
+          data-tip={tool.label}
+          data-tip-keys={tool.shortcut.upper_ascii()}
+          on.click={painting.choose_tool(tool)}
+        >
+          match tool {
+            :brush => <Icon name={icons.paintbrush}/>
+            :rectangle => <Icon name={icons.square_dashed}/>
+            :fill => <Icon name={icons.paint_bucket}/>
+          }
+        </button>
+      }
+    </div>
+  </div>
+}
+
+// This is the painted map's legend too.
+pub view Inks() {
+  <div class="inks" role="group" aria-label="What to paint">
+    for rate in colors.scale_marks(outcome.scale_top) {
+      <Ink cell={:crop(rate)} aria-label="{rate} kg/ha">
+        <Chip color={colors.of_rate(rate, outcome.scale_top)}/>"{rate}"
+      </Ink>
+    }
+    <Entry
+      label="Rate"
+      unit="kg/ha"
+      hint="Type any other rate to paint"
+      shows_label={false}
+      limits={limits.rate}
+      amount={painting.rate}
+      on.change={painting.choose_ink(:crop(value))}
+    />
+    <Ink cell={:excluded} data-tip="Water, forest or anything else that must get nothing">
+      <span class="color-chip hatched"></span>"Excluded"
+    </Ink>
+  </div>
+}
+
+view Ink(cell: Cell, children: view(), ...button) {
+  <button
+    class="plain ink"
+    aria-pressed={painting.ink == cell}
+    on.click={painting.choose_ink(cell)}
+    ...
+  >
+    children()
+  </button>
+}

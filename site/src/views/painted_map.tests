@@ -1,0 +1,88 @@
+import test_tabs { BrowserTab, css, open_tab, wait }
+import ../pages { color_on, enter, job_on, open_job, point, saved_job }
+import ../rules/sketches { sketch }
+
+with test_tabs
+
+const blank = ["0000", "0000", "0000"]
+
+fn open_with_fine_brush() -> BrowserTab {
+  tab = open_job(job_on(blank))
+  tab.type("Brush size", "0")
+  tab
+}
+
+fn start_stroke_along_top(tab: BrowserTab) {
+  point(tab, "painted", 0.1, 0.1)
+  tab.pointer_down()
+  point(tab, "painted", 0.6, 0.1)
+}
+
+test "a stroke shows as it's drawn, and is one step to undo and redo" {
+  tab = open_with_fine_brush()
+  tab.click("300 kg/ha")
+  start_stroke_along_top(tab)
+  expect color_on(tab, "painted", 0.4, 0.1) == "0e4d37"
+  tab.pointer_up()
+  point(tab, "painted", 0.9, 0.9)
+  expect saved_job(tab).field == sketch(["3330", "0000", "0000"])
+  expect tab.is_visible("9 kg painted")
+  tab.click("Undo")
+  expect saved_job(tab).field == sketch(blank) and tab.is_disabled("Undo")
+  tab.press("ctrl+shift+z")
+  expect tab.is_visible("9 kg painted") and tab.is_disabled("Redo")
+}
+
+test "Escape or a change of tool drops the stroke" {
+  tab = open_with_fine_brush()
+  start_stroke_along_top(tab)
+  tab.press(each("escape", "r"))
+  tab.pointer_up()
+  expect color_on(tab, "painted", 0.4, 0.1) == "fbf8e3" and tab.is_disabled("Undo")
+}
+
+test "a second finger doesn't join a stroke, and a canceled touch paints nothing" {
+  tab = open_with_fine_brush()
+  tab.finger_down(css("#painted"), 10.0, 10.0)
+  tab.cancel_touch()
+  expect tab.is_disabled("Undo")
+  tab.finger_down(css("#painted"), 10.0, 10.0)
+  tab.finger_down(css("#painted"), 400.0, 300.0, finger: 2)
+  tab.finger_move(css("#painted"), 410.0, 310.0, finger: 2)
+  tab.finger_up(finger: 2)
+  tab.finger_up()
+  expect saved_job(tab).field == sketch(["2000", "0000", "0000"])
+}
+
+test "a rectangle can be shrunk and can overhang the map, and a fill stops at it" {
+  tab = open_job(job_on(blank))
+  tab.click("Rectangle")
+  tab.click("Excluded")
+  point(tab, "painted", 0.3, 0.1)
+  tab.pointer_down()
+  point(tab, "painted", 0.9, 0.5)
+  point(tab, "painted", 0.3, 1.1)
+  tab.pointer_up()
+  tab.click("Fill")
+  enter(tab, "Rate", "700")
+  point(tab, "painted", 0.9, 0.5)
+  tab.pointer_down()
+  tab.pointer_up()
+  expect saved_job(tab).field == sketch(["0#77", "0#77", "0#77"])
+}
+
+test "the keyboard can paint" {
+  tab = open_with_fine_brush()
+  tab.focus(css("#painted"))
+  for key in ["space", "right", "right", "right", "down", "space", "left"] { tab.press(key) }
+  expect saved_job(tab).field == sketch(["0000", "0022", "0002"])
+}
+
+test "Undo doesn't erase what another tab has done" {
+  tab = open_job(job_on(blank))
+  enter(tab, "Width", "24")
+  expect tab.is_enabled("Undo")
+  enter(open_tab("/"), "Hopper", "900")
+  wait(1s)
+  expect tab.is_disabled("Undo")
+}
