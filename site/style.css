@@ -121,3 +121,27 @@ main { display: grid; grid-template-columns: minmax(0, 1fr); gap: 0.75rem; max-w
 .ink .color-chip { width: 1.15rem; height: 1.15rem }
 .ink:hover { background: var(--muted) }
 .ink[aria-pressed="true"] { box-shadow: inset 0 0 0 2px var(--foreground) }
+
+/* The findings below the maps */
+
+.findings { display: grid; grid-template-columns: repeat(auto-fit, minmax(min(24rem, 100%), 1fr)); gap: 0.75rem }
+.pair { display: grid; grid-template: 1fr auto / minmax(0, 1fr); gap: 0.75rem }
+.note { font-size: 0.8rem; color: var(--muted-foreground) }
+.entries { display: flex; gap: 0.6rem }
+.entries > * { flex: 1 }
+main > .alert { margin: 0 }
+
+.rows { max-height: 28rem; font-size: 0.85rem; font-variant-numeric: tabular-nums }
+.rows :is(td, th) { height: auto; padding: 0.3rem 0.5rem }
+#refills .rows { max-height: 15rem }
+
+.pin { display: inline-grid; place-items: center; min-width: 1.3rem; height: 1.3rem; font-size: 0.72rem; font-weight: 650; color: white; background: var(--pin); border-radius: 1rem }
+.refill { --pin: #1565b8 }
+.map .refill circle { fill: var(--pin); stroke: white; stroke-width: 1.5 }
+.map .refill text { fill: white }
+
+.total { display: flex; justify-content: space-between; padding-inline: 0.5rem }
+.order-line { display: flex; flex-wrap: wrap; align-items: baseline; gap: 0.2rem 0.75rem }
+.order-line strong { font-size: 1.6rem; color: var(--primary-text) }
+.order-line span { color: var(--muted-foreground) }
+.order-line b { margin-left: auto }

@@ -2,6 +2,7 @@ import widgets/toasts
 import widgets/tooltips
 import ./state/keys
 import ./views/painted_map { PaintedMap }
+import ./views/refills { OrderSheet, PlanTrouble, Refills }
 import ./views/settings { Settings }
 import ./views/spread_map { SpreadMap }
 import ./views/summary { Summary }
@@ -12,8 +13,12 @@ view Page() {
     <TopBar/>
     <main>
       <Settings/>
+      <PlanTrouble/>
       <div class="maps"><PaintedMap/><SpreadMap/></div>
       <Summary/>
+      <div class="findings">
+        <div class="pair"><Refills/><OrderSheet/></div>
+      </div>
     </main>
     <toasts.ToastList/>
     <tooltips.Tooltips/>

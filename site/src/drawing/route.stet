@@ -1,5 +1,5 @@
 // Where on the map the spreader drives, in meters from the north-west corner.
-import ../rules/geometry { units_per_mm }
+import ../rules/geometry { Heading, units_per_mm }
 import ../rules/run { Pass, Run }
 
 pub data Point { x: F64, y: F64 }
@@ -9,11 +9,26 @@ pub fn position(driven: Run, pass: Pass, steps_done: Int) -> Point {
   layout = driven.layout
   step = if pass.is_return { pass.steps.high + 1 - steps_done } else { pass.steps.low + steps_done }
   swath_units = layout.section_mm * layout.sections * units_per_mm
-  (x, y) = layout.heading.ground(
+  on_map(
+    layout.heading,
     layout.along_start + step * layout.step_mm * units_per_mm,
     layout.across_start + pass.swath * swath_units + swath_units / 2,
   )
+}
 
+// Where a pass first spreads, as near to its middle as can be. This is always on the crop, so it
+// suits a refill, where the middle of a pass that skirts a stream may not.
+pub fn first_spread(driven: Run, pass: Pass) -> Point {
+  (lanes, step) = (driven.lanes_of(pass), pass.step_after(0))
+  open = List.filled_by(lanes.size, index => index).filter(index => lanes[index][step] != :shut)
+  nearest = open.min_by(index => (2 * index + 1 - lanes.size).abs())
+    else panic("a pass starts where a section opens")
+  footprint = driven.layout.footprint(pass.swath * lanes.size + nearest, step)
+  on_map(footprint.heading, footprint.along.middle(), footprint.across.middle())
+}
+
+fn on_map(heading: Heading, along: Int, across: Int) -> Point {
+  (x, y) = heading.ground(along, across)
   Point { x: to_meters(x), y: to_meters(y) }
 }
 

@@ -15,6 +15,8 @@ pub data Span { low: Int, high: Int }
 
 pub fn Span.has(self, value: Int) -> Bool { @low <= value <= @high }
 
+pub fn Span.middle(self) -> Int { (@low + @high) / 2 }
+
 pub fn Span.overlaps(self, other: Span) -> Bool { @low <= other.high and other.low <= @high }
 
 pub fn Span.joined(self, other: Span) -> Span {

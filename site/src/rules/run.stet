@@ -90,7 +90,7 @@ fn wanted_dose(field: Field, layout: Layout, lane: Int, step: Int) -> Int? {
 
 // A section has one rate for its whole width, so it aims at the mean of some points across it.
 fn mean_dose(field: Field, footprint: Footprint, points: Int) -> Int {
-  along = (footprint.along.low + footprint.along.high) / 2
+  along = footprint.along.middle()
   width = footprint.across.high - footprint.across.low
   var total = 0
   for point in 0..points {
@@ -131,3 +131,8 @@ pub fn Run.lanes_of(self, pass: Pass) -> [List<Stretch>] {
 }
 
 pub fn Pass.step_count(self) -> Int { @steps.high - @steps.low + 1 }
+
+// The step that comes next once this many of the pass's steps are done.
+pub fn Pass.step_after(self, steps_done: Int) -> Int {
+  if @is_return { @steps.high - steps_done } else { @steps.low + steps_done }
+}

@@ -12,7 +12,7 @@ pub type LookAhead = Int where limits.look_ahead.least <= it <= limits.look_ahea
 pub data Spreader {
   width_meters: Width = 30,
   sections: Sections = 4,
-  hopper_kg: Hopper = 2500,
+  hopper_kg: Hopper = 1500,
   // The most that a section's rate can change in a second, in kg/ha.
   rate_change: RateChange = 10,
   speed_kmh: Speed = 18,

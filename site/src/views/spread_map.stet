@@ -5,6 +5,7 @@ import ../drawing/route
 import ../state/desk
 import ../state/outcome
 import ./map { Chip, FieldMap, Marker, RateLegend }
+import ./refills { RefillMarkers }
 
 table Layer | label: Str {
   misses    | "Too much or too little"
@@ -40,6 +41,7 @@ pub view SpreadMap() {
         aria-label="Map of what the spreader puts down"
       >
         <PassLines/>
+        <RefillMarkers/>
       </FieldMap>
     </tabs.Panel>
     match @layer {

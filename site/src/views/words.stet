@@ -1,4 +1,7 @@
 // How the page writes its figures.
+import ../drawing/route { Point }
+import ../rules/field { Field }
+import ../rules/order { Reais }
 import ../rules/soil { Reading }
 
 pub fn kilograms(amount: Int) -> Text { "{amount.with_commas()} kg" }
@@ -8,3 +11,11 @@ pub fn hectares(area: F64) -> Text { "{area.to_fixed(2)} ha" }
 pub fn percent(share: F64) -> Text { "{share.to_fixed(1)}%" }
 
 pub fn reading(value: Reading) -> Text { "{value}".replace(".0", "") }
+
+pub fn reais(amount: Reais) -> Text {
+  "R$ {(amount.units / 100).with_commas()}.{(amount.units % 100).zero_pad(2)}"
+}
+
+pub fn position(field: Field, point: Point) -> Text {
+  "{point.x.to_fixed(0)} m E, {(F64(field.height_meters()) - point.y).to_fixed(0)} m N"
+}

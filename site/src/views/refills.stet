@@ -1,0 +1,135 @@
+// The hopper loads, where each one goes in, and the order that covers them.
+import fields
+import extra/data_table
+import ../drawing/route
+import ../rules/limits
+import ../rules/loads { Load }
+import ../rules/order { Reais }
+import ../state/desk
+import ../state/outcome
+import ./entry { Entry }
+import ./map { Marker }
+import ./words
+
+data Stop { number: Int, point: route.Point, passes: Text, kilograms: Int }
+Stop is fields.Fields
+
+live stops = List.filled_by(
+  outcome.hopper_loads.size,
+  index => stop_for(index + 1, outcome.hopper_loads[index]),
+)
+
+fn stop_for(number: Int, load: Load) -> Stop {
+  (first, last) = (load.first_pass + 1, load.last_pass + 1)
+  Stop {
+    number,
+    point: route.first_spread(outcome.driven, outcome.driven.passes[load.first_pass]),
+    passes: if first == last { "{first}" } else { "{first}–{last}" },
+    kilograms: load.kilograms,
+  }
+}
+
+pub view Refills() {
+  live columns = [
+    data_table.column("number", "Stop", sortable: false),
+    data_table.column("where", "Where", has_data: false),
+    data_table.column("passes", "Passes", sortable: false),
+    data_table.column("kilograms", "Load", sortable: false),
+  ]
+  live table = data_table.table(@stops, stop => "{stop.number}", @columns, is_paged: false)
+
+  <section class="panel" id="refills" aria-labelledby="refills-title">
+    <header><h2 id="refills-title">"Refill points"</h2></header>
+    <data_table.Table
+      table={@table}
+      label="Hopper loads"
+      empty="No loads are planned."
+      cards={false}
+      class="rows"
+    >
+      view cell(stop, column) {
+        match column {
+          "number" => <span class="pin refill">"{stop.number}"</span>
+          "where" => "{words.position(desk.field, stop.point)}"
+          "passes" => "{stop.passes}"
+          else => "{words.kilograms(stop.kilograms)}"
+        }
+      }
+    </data_table.Table>
+    if not @stops.is_empty() {
+      <p class="total">
+        "Total loaded " <b>{words.kilograms(@stops.sum(stop => stop.kilograms))}</b>
+      </p>
+    }
+    <p class="note">
+      "Each load lasts for whole passes. Positions are from the map's south-west corner."
+    </p>
+  </section>
+}
+
+pub view RefillMarkers() {
+  for stop in @stops key stop.number {
+    <Marker field={desk.field} x={stop.point.x} y={stop.point.y} class="refill">
+      <circle r="8"/>
+      <text>"{stop.number}"</text>
+    </Marker>
+  }
+}
+
+// Says why there's no plan, if there isn't one.
+pub view PlanTrouble() {
+  if outcome.driven.passes.is_empty() {
+    <p class="alert warning" role="alert">
+      "No section fits on the crop, so nothing is spread. Paint more crop, or use narrower sections."
+    </p>
+  } else if outcome.plan is none {
+    needs = loads.pass_kilograms(outcome.driven.pass_grams())
+    most = needs.max() else return
+    heaviest = needs.find(most) else return
+    <p class="alert danger" role="alert">
+      "Pass {heaviest + 1} needs {words.kilograms(most)} and the hopper holds {words.kilograms(desk.spreader.hopper_kg)}, "
+      "so no loads are planned. Try a larger hopper, a narrower width or a direction with shorter passes."
+    </p>
+  }
+}
+
+pub view OrderSheet() {
+  (terms, ordered) = (desk.current.terms, outcome.ordered)
+
+  <section class="panel" id="order" aria-labelledby="order-title">
+    <header>
+      <h2 id="order-title">"Order"</h2><span class="note">{desk.current.product}</span>
+    </header>
+    <p class="order-line">
+      <strong>{words.kilograms(ordered.kilograms)}</strong>
+      <span>"{ordered.bags.with_noun("bag", "bags")}"</span>
+      <span>"{words.kilograms(ordered.kilograms - outcome.spread_kg)} to spare"</span>
+      <b>{words.reais(ordered.cost)}</b>
+    </p>
+    <div class="entries">
+      <Entry
+        label="Bag size"
+        unit="kg"
+        hint="Enter 1 to buy in bulk"
+        limits={limits.bag}
+        amount={terms.bag_kg}
+        on.change={desk.change(job => job.terms.bag_kg = value)}
+      />
+      <Entry
+        label="Reserve"
+        unit="%"
+        hint="Extra, for spills and calibration"
+        limits={limits.reserve}
+        amount={terms.reserve_percent}
+        on.change={desk.change(job => job.terms.reserve_percent = value)}
+      />
+      <Entry
+        label="Price"
+        unit="R$/t"
+        limits={limits.price}
+        amount={terms.price_per_tonne.units}
+        on.change={desk.change(job => job.terms.price_per_tonne = Reais.units(value))}
+      />
+    </div>
+  </section>
+}

@@ -1,0 +1,47 @@
+import test_tabs { css }
+import ../pages { enter, job_on, open_job }
+
+with test_tabs
+
+// Driven north and south, the four passes take 20, 28, 36 and 6 kg.
+const strips = ["55779912", "55779912"]
+
+test "the loads fit the hopper, and add up to the product spread" {
+  tab = open_job(job_on(strips))
+  enter(tab, "Hopper", "50")
+  expect tab.texts(css("#refills tbody td")) == [
+    "1", "5 m E, 1 m N", "1–2", "48 kg",
+    "2", "45 m E, 1 m N", "3–4", "42 kg",
+  ]
+  expect tab.texts(css(".total b")) == ["90 kg"] and tab.texts(css("#product .figure")) == ["90 kg"]
+  expect tab.count(css(`#spread .refill[transform^="translate(45 18.7)"]`)) == 1
+  enter(tab, "Hopper", "84")
+  expect tab.texts(css("#refills tbody td"))[4..] == ["2", "65 m E, 19 m N", "4", "6 kg"]
+}
+
+test "a pass that would empty the hopper is never planned" {
+  tab = open_job(job_on(strips))
+
+  // Going east, the slow meter gives 8 kg less than is painted on the way up, and 26 kg more after.
+  enter(tab, "Hopper", "107")
+  enter(tab, "Direction", "90")
+  expect tab.has_text(css(".alert"), "Pass 1 needs 108 kg and the hopper holds 107 kg")
+  expect tab.is_visible("No loads are planned.") and tab.count(css("#spread .refill")) == 0
+  enter(tab, "Hopper", "108")
+  expect tab.count(css(".alert")) == 0 and tab.count(css("#spread .refill")) == 1
+}
+
+test "a field that no section fits on says so, and orders nothing" {
+  tab = open_job(job_on(["1#"]))
+  enter(tab, "Sections", "1")
+  expect tab.has_text(css(".alert"), "No section fits on the crop")
+  expect tab.texts(css(".order-line > *")) == ["0 kg", "0 bags", "0 kg to spare", "R$ 0.00"]
+}
+
+test "the order has the reserve in it, in whole bags" {
+  tab = open_job(job_on(strips))
+  enter(tab, "Bag size", "25")
+  enter(tab, "Reserve", "12")
+  enter(tab, "Price", "9000,40")
+  expect tab.texts(css(".order-line > *")) == ["125 kg", "5 bags", "35 kg to spare", "R$ 1,125.05"]
+}
