@@ -30,7 +30,7 @@ html, body { background: var(--desk) }
 }
 
 .top-bar h1 { display: flex; align-items: center; gap: 0.4rem; margin: 0; font-size: 1.1rem; color: var(--primary-text) }
-.job-title { color: var(--muted-foreground); overflow-wrap: anywhere }
+.job-title { margin: 0; color: var(--muted-foreground); overflow-wrap: anywhere }
 .actions { display: flex; flex-wrap: wrap; align-items: center; gap: 0.25rem; margin-left: auto }
 
 main { display: grid; grid-template-columns: minmax(0, 1fr); gap: 0.75rem; max-width: 110rem; margin-inline: auto; padding: 0.75rem 1rem 2rem }
@@ -38,6 +38,7 @@ main { display: grid; grid-template-columns: minmax(0, 1fr); gap: 0.75rem; max-w
 .maps { display: grid; grid-template-columns: repeat(auto-fit, minmax(min(28rem, 100%), 1fr)); gap: 0.75rem }
 
 .panel {
+  --background: var(--card);
   display: flex;
   flex-direction: column;
   gap: 0.6rem;
@@ -145,3 +146,13 @@ main > .alert { margin: 0 }
 .order-line strong { font-size: 1.6rem; color: var(--primary-text) }
 .order-line span { color: var(--muted-foreground) }
 .order-line b { margin-left: auto }
+
+.bearing { display: flex; align-items: center; justify-content: space-between; gap: 0.4rem; width: 100%; font-weight: 600; color: var(--primary-text) }
+.bearing:hover { text-decoration: underline }
+.bearing span { display: grid }
+tr:has(.bearing[aria-pressed="true"]) { --row-background: light-dark(#e6f1dc, #1d3324) }
+.score { display: flex; align-items: center; justify-content: end; gap: 0.5rem }
+.bar { display: flex; flex: 1; min-width: 1.5rem; height: 0.5rem; overflow: hidden; background: #8883; border-radius: 1rem }
+.bar span { background: #8fc572 }
+.best { color: var(--primary-text); font-weight: 700 }
+.best .bar span { background: #277a4a }

@@ -1,6 +1,7 @@
 import widgets/toasts
 import widgets/tooltips
 import ./state/keys
+import ./views/direction_table { DirectionTable }
 import ./views/painted_map { PaintedMap }
 import ./views/refills { OrderSheet, PlanTrouble, Refills }
 import ./views/settings { Settings }
@@ -13,10 +14,11 @@ view Page() {
     <TopBar/>
     <main>
       <Settings/>
-      <PlanTrouble/>
       <div class="maps"><PaintedMap/><SpreadMap/></div>
+      <PlanTrouble/>
       <Summary/>
       <div class="findings">
+        <DirectionTable/>
         <div class="pair"><Refills/><OrderSheet/></div>
       </div>
     </main>

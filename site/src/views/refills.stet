@@ -31,7 +31,7 @@ fn stop_for(number: Int, load: Load) -> Stop {
 
 pub view Refills() {
   live columns = [
-    data_table.column("number", "Stop", sortable: false),
+    data_table.column("number", "Stop", sortable: false, width: 48),
     data_table.column("where", "Where", has_data: false),
     data_table.column("passes", "Passes", sortable: false),
     data_table.column("kilograms", "Load", sortable: false),

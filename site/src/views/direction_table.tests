@@ -1,0 +1,41 @@
+import test_tabs { BrowserTab, becomes_true, css }
+import ../pages { enter, open_job, saved_job, two_halves }
+
+with test_tabs
+
+fn row_for(tab: BrowserTab, bearing: Int) -> List<Text> {
+  expect becomes_true(10s, () => not tab.is_visible("Comparing…"))
+  tab.texts(css("#directions tr:has([aria-label='Drive at {bearing}°']) td"))
+}
+
+test "each direction has its own figures, and any of them can be chosen" {
+  tab = open_job(two_halves())
+  expect row_for(tab, 0) == ["0°", "100.0%", "3", "1", "48"]
+  expect row_for(tab, 90) == ["90°", "68.8%", "2", "1", "48"]
+  expect tab.count(css("#directions .bearing")) == 12 and tab.is_visible("0° is the best of these")
+  tab.click("Drive at 90°")
+  expect tab.texts(css(".share .figure"))[0] == "68.8%"
+  tab.click("Use the best, 0°")
+  expect saved_job(tab).bearing == 0
+}
+
+test "no direction is recommended from figures that are out of date" {
+  tab = open_job(two_halves())
+  expect row_for(tab, 90)[1] == "68.8%"
+  enter(tab, "Speed", "30")
+  enter(tab, "Speed", "9")
+  expect tab.is_visible("Comparing…") and not tab.is_visible("0° is the best of these")
+  expect row_for(tab, 90)[1] == "85.4%"
+}
+
+test "a direction that's typed in joins the list" {
+  tab = open_job(two_halves())
+  enter(tab, "Direction", "37")
+  expect row_for(tab, 37)[1] == tab.texts(css(".share .figure"))[0]
+}
+
+test "a direction that would empty the hopper says so" {
+  tab = open_job(pages.job_on(["9999", "9999"]))
+  enter(tab, "Hopper", "50")
+  expect row_for(tab, 0)[3] == "2" and row_for(tab, 90)[3] == "Runs out"
+}
