@@ -7,6 +7,7 @@
   --spacing: 3.5px;
   --radius: 8px;
   --desk: light-dark(#f3f0e8, #151412);
+  --flag: #d1275f;
   --ink: #22271f;
   --hatch: repeating-linear-gradient(
     135deg,
@@ -156,3 +157,14 @@ tr:has(.bearing[aria-pressed="true"]) { --row-background: light-dark(#e6f1dc, #1
 .bar span { background: #8fc572 }
 .best { color: var(--primary-text); font-weight: 700 }
 .best .bar span { background: #277a4a }
+
+.pin.flag { --pin: var(--flag); border-radius: 5px }
+.map .flag rect { fill: var(--flag); stroke: white }
+.map .flag text { font-size: 8.5px; fill: white }
+.flag-outline { stroke: var(--flag); stroke-width: 1.25 }
+.flag-outline.pointed { stroke-width: 4 }
+.patch-list { max-height: 25rem; margin: 0; padding: 0; overflow-y: auto; list-style: none }
+.patch-list li { display: flex; align-items: center; gap: 0.6rem; margin: 0; padding-block: 0.4rem; border-top: 1px solid var(--border) }
+.patch-list div { display: grid; flex: 1; font-size: 0.88rem }
+.patch-list small { font-size: 0.78rem; color: var(--muted-foreground) }
+.patch-list button { color: var(--primary-text); white-space: nowrap }

@@ -5,6 +5,7 @@ import ./views/direction_table { DirectionTable }
 import ./views/painted_map { PaintedMap }
 import ./views/refills { OrderSheet, PlanTrouble, Refills }
 import ./views/settings { Settings }
+import ./views/small_patches { SmallPatches }
 import ./views/spread_map { SpreadMap }
 import ./views/summary { Summary }
 import ./views/top_bar { TopBar }
@@ -19,6 +20,7 @@ view Page() {
       <Summary/>
       <div class="findings">
         <DirectionTable/>
+        <SmallPatches/>
         <div class="pair"><Refills/><OrderSheet/></div>
       </div>
     </main>

@@ -6,6 +6,7 @@ import ../state/outcome
 import ../state/painting
 import ./map { FieldMap, Marker }
 import ./paint_box { Inks, Tools }
+import ./small_patches { PatchOutlines }
 import ./words
 
 pub view PaintedMap() {
@@ -33,6 +34,7 @@ pub view PaintedMap() {
         painting.hide_cursor()
       }
     >
+      <PatchOutlines/>
       <SampleMarkers/>
       <Cursor/>
     </FieldMap>
