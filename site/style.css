@@ -113,7 +113,7 @@ main { display: grid; grid-template-columns: minmax(0, 1fr); gap: 0.75rem; max-w
 #painted { cursor: crosshair; touch-action: none }
 .halo { stroke: white; stroke-width: 3.5 }
 .cursor { stroke: var(--ink); stroke-width: 1.25 }
-.tools { display: flex; align-items: center; gap: 0.75rem }
+.tools { display: flex; flex-wrap: wrap; align-items: center; gap: 0.4rem 0.6rem }
 .brush-size { display: flex; align-items: center; gap: 0.4rem; margin: 0; font-size: 0.78rem; white-space: nowrap; color: var(--muted-foreground) }
 .brush-size input { width: 5.5rem }
 
@@ -130,7 +130,7 @@ main { display: grid; grid-template-columns: minmax(0, 1fr); gap: 0.75rem; max-w
 .pair { display: grid; grid-template: 1fr auto / minmax(0, 1fr); gap: 0.75rem }
 .note { font-size: 0.8rem; color: var(--muted-foreground) }
 .entries { display: flex; gap: 0.6rem }
-.entries > * { flex: 1 }
+.entries > * { flex: 1; min-width: 0; align-content: start }
 main > .alert { margin: 0 }
 
 .rows { max-height: 28rem; font-size: 0.85rem; font-variant-numeric: tabular-nums }
@@ -168,3 +168,16 @@ tr:has(.bearing[aria-pressed="true"]) { --row-background: light-dark(#e6f1dc, #1
 .patch-list div { display: grid; flex: 1; font-size: 0.88rem }
 .patch-list small { font-size: 0.78rem; color: var(--muted-foreground) }
 .patch-list button { color: var(--primary-text); white-space: nowrap }
+
+/* The soil samples */
+
+.soil { width: min(29rem, 100vw); max-width: none }
+.soil::backdrop { background: #0002; backdrop-filter: none }
+.soil header { display: flex; align-items: center; gap: 0.5rem }
+.soil header > :first-child { flex: 1 }
+.soil h2 { font-size: 1.2rem }
+.soil h3 { margin: 0; font-size: 0.95rem }
+.soil .primary { width: 100%; margin-bottom: 1.25rem }
+.soil .rows { max-height: none }
+.bands { display: grid; grid-template-columns: auto 1fr auto 1fr; align-items: center; gap: 0.35rem 0.5rem; margin-block: 0.75rem }
+.bands .above { grid-column: span 3; text-align: right }

@@ -1,9 +1,11 @@
 import widgets/toasts
 import widgets/tooltips
 import ./state/keys
+import ./state/sampling
 import ./views/direction_table { DirectionTable }
 import ./views/painted_map { PaintedMap }
 import ./views/refills { OrderSheet, PlanTrouble, Refills }
+import ./views/sample_form { SampleForm }
 import ./views/settings { Settings }
 import ./views/small_patches { SmallPatches }
 import ./views/spread_map { SpreadMap }
@@ -24,6 +26,7 @@ view Page() {
         <div class="pair"><Refills/><OrderSheet/></div>
       </div>
     </main>
+    if sampling.draft is some(draft) { <SampleForm draft={draft}/> }
     <toasts.ToastList/>
     <tooltips.Tooltips/>
   </div>

@@ -1,4 +1,5 @@
 // Soil samples, and the rates that they suggest.
+import fields
 import json { Json }
 import ./field { Field, Place, Rate }
 import ./limits
@@ -10,6 +11,17 @@ pub type Reading = Tenths where limits.reading.least <= it.units <= limits.readi
 // Its position is in meters from the south-west corner of the map, as a surveyor would give it.
 pub data Sample { key number: Int, east: Int, north: Int, reading: Reading }
 pub Sample is Json
+pub Sample is fields.Fields
+
+pub fn next_number(samples: [Sample]) -> Int {
+  (samples.map(sample => sample.number).max() else 0) + 1
+}
+
+// The nearest sample to a point, if any is within reach of it both ways.
+pub fn nearest(samples: [Sample], east: Int, north: Int, reach: Int) -> Sample? {
+  near = samples.filter(it => (it.east - east).abs() <= reach and (it.north - north).abs() <= reach)
+  near.min_by(it => (it.east - east).pow(2) + (it.north - north).pow(2))
+}
 
 pub data Band { up_to: Reading, rate: Rate }
 pub Band is Json

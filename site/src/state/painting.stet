@@ -4,11 +4,13 @@ import ../rules/field { Cell, Field, Place, Rate }
 import ../rules/patches
 import ../rules/strokes
 import ./desk
+import ./sampling
 
 pub table Tool | label: Str  | shortcut: Str {
   brush        | "Brush"     | "b"
   rectangle    | "Rectangle" | "r"
   fill         | "Fill"      | "f"
+  sample       | "Sample"    | "s"
 }
 
 // What's making a stroke. Any other finger is ignored until it's done.
@@ -56,7 +58,12 @@ pub fn press(hand: Hand, place: Place) {
   if @stroke?.hand is some(:pointer(_)) and not is_held_by(hand) { return }
   match @tool {
     :fill => paint(patches.patch_at(desk.field, place))
-    :brush | :rectangle => @stroke = Stroke { hand, start: place, end: place, places: Set() }
+    :brush | :rectangle | :sample => @stroke = Stroke {
+      hand,
+      start: place,
+      end: place,
+      places: Set(),
+    }
   }
 
   move(hand, place)
@@ -67,7 +74,7 @@ pub fn move(hand: Hand, place: Place) {
     if held.hand != hand { return }
     if @tool == :rectangle {
       held.places = Set.of(strokes.rectangle(desk.field, held.start, place))
-    } else {
+    } else if @tool == :brush {
       for covered in strokes.brush(desk.field, held.end, place, @radius) {
         held.places.add(covered)
       }
@@ -80,7 +87,9 @@ pub fn move(hand: Hand, place: Place) {
 }
 
 pub fn release(hand: Hand) {
-  if is_held_by(hand) and @stroke.take() is some(finished) { paint(finished.places.keys()) }
+  if not is_held_by(hand) { return }
+  finished = @stroke.take() else return
+  if @tool == :sample { sampling.open_at(finished.end) } else { paint(finished.places.keys()) }
 }
 
 pub fn cancel() { @stroke = none }

@@ -33,3 +33,25 @@ pub view Entry(
     </span>
   </label>
 }
+
+// A field for a number in a form. Once the form has been sent, it says what's wrong with its text.
+pub view FormEntry(label: Str, unit: Str, limits: Limits, edit text: Text, was_sent: Bool) {
+  is_wrong = was_sent and limits.read(@text) is none
+
+  <label>
+    {label}
+    <span class="input">
+      <input
+        inputmode="decimal"
+        aria-label={label}
+        aria-description={unit}
+        aria-invalid={is_wrong}
+        value={edit @text}
+      />
+      <span class="unit">{unit}</span>
+    </span>
+    if is_wrong {
+      <small class="danger" role="alert">"Enter {limits.describe()}."</small>
+    }
+  </label>
+}

@@ -8,8 +8,11 @@ import ../state/outcome
 import ../state/painting { Tool }
 import ./entry { Entry }
 import ./map { Chip }
+import ./soil_sheet { SoilSheet }
 
 pub view Tools() {
+  var shows_soil = false
+
   <div class="tools">
     if painting.tool == :brush {
       <label class="brush-size">
@@ -37,12 +40,17 @@ pub view Tools() {
           match tool {
             :brush => <Icon name={icons.paintbrush}/>
             :rectangle => <Icon name={icons.square_dashed}/>
+            :sample => <Icon name={icons.map_pin_plus}/>
             :fill => <Icon name={icons.paint_bucket}/>
           }
         </button>
       }
     </div>
+    <button class="small" on.click={@shows_soil = true}>
+      <Icon name={icons.flask_conical}/>"Soil samples"
+    </button>
   </div>
+  if @shows_soil { <SoilSheet on.close={@shows_soil = false}/> }
 }
 
 // This is the painted map's legend too.

@@ -1,0 +1,72 @@
+import test_tabs { BrowserTab, css }
+import ../pages { enter, job_on, open_job, point, saved_job }
+import ../rules/sketches { sketch }
+
+with test_tabs
+
+fn click_map(tab: BrowserTab, across: F64, down: F64) {
+  point(tab, "painted", across, down)
+  tab.pointer_down()
+  tab.pointer_up()
+}
+
+fn open_with_one_sample() -> BrowserTab {
+  tab = open_job(job_on(["0000", "000#"]))
+  tab.click("Sample")
+  click_map(tab, 0.1, 0.1)
+  tab.type("Reading", "12,5")
+  tab.click("Save sample")
+  tab
+}
+
+test "a sample is placed, changed and removed on the map" {
+  tab = open_with_one_sample()
+  expect saved_job(tab).samples == [soil.Sample { number: 1, east: 5, north: 15, reading: 12.5 }]
+  expect tab.count(css(`.sample[transform^="translate(5 5)"]`)) == 1
+  click_map(tab, 0.1, 0.1)
+  tab.type("Reading", "40")
+  tab.click("Save sample")
+  expect saved_job(tab).samples == [soil.Sample { number: 1, east: 5, north: 15, reading: 40 }]
+  click_map(tab, 0.1, 0.1)
+  tab.click("Remove")
+  expect saved_job(tab) == job_on(["0000", "000#"])
+}
+
+test "a sample that's half filled in, or off the map, isn't saved" {
+  tab = open_with_one_sample()
+  click_map(tab, 0.9, 0.1)
+  tab.click("Save sample")
+  expect tab.has_text(css("dialog"), "Enter a number from 0 to 100000")
+  tab.type("Reading", "9")
+  tab.type("North", "21")
+  tab.click("Save sample")
+  expect tab.texts(css("dialog small")) == ["Enter a whole number from 0 to 20."]
+  tab.press("escape")
+  expect saved_job(tab).samples.size == 1 and tab.count(css("dialog")) == 0
+}
+
+test "the field is repainted by the guide as it has been edited" {
+  tab = open_with_one_sample()
+  tab.click("Soil samples")
+  tab.click("Add a sample")
+  for (label, text) in [("Reading", "300"), ("East", "35"), ("North", "15")] {
+    tab.type(label, text)
+  }
+
+  tab.click("Save sample")
+  expect tab.texts(css(".soil tbody td"))
+    == ["1", "5", "15", "12.5", "", "2", "35", "15", "300", ""]
+  enter(tab, "Rate of band 1", "900")
+  enter(tab, "Limit of band 2", "75")
+  enter(tab, "Rate above the bands", "100")
+  tab.click("Repaint the whole field from the samples")
+
+  // The second column's estimates are 44 and 70.
+  expect saved_job(tab).field == sketch(["9211", "921#"])
+}
+
+test "with no samples, there's nothing to repaint from" {
+  tab = open_job(job_on(["11"]))
+  tab.click("Soil samples")
+  expect tab.is_disabled("Repaint the whole field from the samples")
+}
