@@ -36,7 +36,7 @@ html, body { background: var(--desk) }
 
 main { display: grid; grid-template-columns: minmax(0, 1fr); gap: 0.75rem; max-width: 110rem; margin-inline: auto; padding: 0.75rem 1rem 2rem }
 
-.maps { display: grid; grid-template-columns: repeat(auto-fit, minmax(min(28rem, 100%), 1fr)); gap: 0.75rem }
+.halves { display: grid; grid-template-columns: repeat(auto-fit, minmax(min(28rem, 100%), 1fr)); gap: 0.75rem }
 
 .panel {
   --background: var(--card);
@@ -181,3 +181,22 @@ tr:has(.bearing[aria-pressed="true"]) { --row-background: light-dark(#e6f1dc, #1
 .soil .rows { max-height: none }
 .bands { display: grid; grid-template-columns: auto 1fr auto 1fr; align-items: center; gap: 0.35rem 0.5rem; margin-block: 0.75rem }
 .bands .above { grid-column: span 3; text-align: right }
+
+/* The drive */
+
+.transport { display: flex; flex-wrap: wrap; align-items: center; gap: 0.4rem 0.75rem; font-size: 0.82rem; font-variant-numeric: tabular-nums }
+.transport button { width: 5.75rem }
+.transport input { flex: 1; width: 4rem }
+#pass { min-width: 5.5rem }
+.hopper { display: flex; align-items: center; gap: 0.4rem }
+.hopper .bar { flex: none; width: 3.5rem }
+.hopper .bar span { background: #3d8ad8 }
+.hopper b { min-width: 3.6rem; text-align: right }
+.gates { display: flex; flex-wrap: wrap; gap: 0.25rem }
+.gate { display: flex; align-items: center; gap: 0.3rem; width: auto; min-width: 3.4rem; padding: 0.15rem 0.35rem; font-size: 0.8rem; font-variant-numeric: tabular-nums; border-radius: 6px }
+
+.map .bare-soil { clip-path: url(#crop); stroke: #c9a585; stroke-linecap: butt; vector-effect: none }
+.machine .wheels { fill: var(--ink) }
+.machine .body { fill: #f5c518; stroke: var(--ink) }
+.machine .section { fill: #1faa59; stroke: var(--ink); stroke-width: 0.75; vector-effect: non-scaling-stroke }
+.machine .shut { fill: #e5322d }

@@ -2,6 +2,7 @@ import widgets/toasts
 import widgets/tooltips
 import ./state/keys
 import ./state/sampling
+import ./views/cab { Cab }
 import ./views/direction_table { DirectionTable }
 import ./views/painted_map { PaintedMap }
 import ./views/refills { OrderSheet, PlanTrouble, Refills }
@@ -17,9 +18,9 @@ view Page() {
     <TopBar/>
     <main>
       <Settings/>
-      <div class="maps"><PaintedMap/><SpreadMap/></div>
+      <div class="halves"><PaintedMap/><SpreadMap/></div>
       <PlanTrouble/>
-      <Summary/>
+      <div class="halves"><Summary/><Cab/></div>
       <div class="findings">
         <DirectionTable/>
         <SmallPatches/>

@@ -1,5 +1,6 @@
 // Where on the map the spreader drives, in meters from the north-west corner.
 import ../rules/geometry { Heading, units_per_mm }
+import ../rules/progress { Progress }
 import ../rules/run { Pass, Run }
 
 pub data Point { x: F64, y: F64 }
@@ -37,4 +38,20 @@ fn to_meters(mm: Int) -> F64 { F64((mm + 50).floor_div(100)) / 10.0 }
 // In degrees clockwise from north.
 pub fn bearing(driven: Run, pass: Pass) -> Int {
   if pass.is_return { driven.bearing + 180 } else { driven.bearing }
+}
+
+pub fn swath_meters(driven: Run) -> F64 {
+  F64(driven.layout.section_mm * driven.layout.sections) / 1000.0
+}
+
+// An SVG path down the middle of the passes that are left.
+pub fn still_to_drive(driven: Run, now: Progress) -> Text {
+  var path = ""
+  for later, pass in driven.passes[now.pass_index..] {
+    start = position(driven, pass, if later == 0 { now.steps_done } else { 0 })
+    end = position(driven, pass, pass.step_count())
+    path.add("M{start.x} {start.y}L{end.x} {end.y}")
+  }
+
+  path
 }

@@ -17,6 +17,21 @@ pub fn outline(field: Field, places: [Place]) -> Text {
   path
 }
 
+// A path that fills every cell of crop.
+pub fn crop_area(field: Field) -> Text {
+  size = field.cell_meters
+  var path = ""
+  for place in field.crop_places() {
+    // Cells that are side by side share one rectangle.
+    [west, east, _, _] = place.neighbors()
+    (x, y) = (place.column * size, place.row * size)
+    if field.cell(west) == :excluded { path.add("M{x} {y}v{size}") }
+    if field.cell(east) == :excluded { path.add("H{x + size}V{y}z") }
+  }
+
+  path
+}
+
 // A round length for a scale bar, at most a fifth as wide as the map.
 pub fn scale_bar_meters(field: Field) -> Int {
   [1000, 500, 200, 100, 50, 20, 10, 5, 2].first_where(meters => meters * 5 <= field.width_meters())

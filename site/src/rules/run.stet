@@ -109,7 +109,7 @@ fn open_steps(lanes: [List<Stretch>]) -> Span? {
 }
 
 // This rounds up, so that a pass is never thought to need less than it does.
-fn grams_spread(lanes: [List<Stretch>], layout: Layout) -> Size {
+pub fn grams_spread(lanes: [List<Stretch>], layout: Layout) -> Size {
   doses = lanes.sum(lane => lane.sum(stretch => stretch.given()))
   doses.mul_div(layout.section_mm * layout.step_mm, square_mm_per_hectare, :up)
     else panic("a pass weighs less than an Int holds")

@@ -4,6 +4,7 @@ import ../drawing/pictures
 import ../drawing/route
 import ../state/desk
 import ../state/outcome
+import ./cab { BareSoil, Machine }
 import ./map { Chip, FieldMap, Marker, RateLegend }
 import ./refills { RefillMarkers }
 
@@ -40,7 +41,9 @@ pub view SpreadMap() {
         role="img"
         aria-label="Map of what the spreader puts down"
       >
+        <BareSoil/>
         <PassLines/>
+        <Machine/>
         <RefillMarkers/>
       </FieldMap>
     </tabs.Panel>

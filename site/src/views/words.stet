@@ -1,10 +1,14 @@
 // How the page writes its figures.
 import ../drawing/route { Point }
 import ../rules/field { Field }
+import ../rules/metering { grams_per_kg }
 import ../rules/order { Reais }
 import ../rules/soil { Reading }
 
 pub fn kilograms(amount: Int) -> Text { "{amount.with_commas()} kg" }
+
+// A dose to the nearest kg/ha, with no unit.
+pub fn dose(grams: Int) -> Text { "{(grams + grams_per_kg / 2) / grams_per_kg}" }
 
 pub fn hectares(area: F64) -> Text { "{area.to_fixed(2)} ha" }
 
