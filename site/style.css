@@ -61,7 +61,7 @@ main { display: grid; grid-template-columns: minmax(0, 1fr); gap: 0.75rem; max-w
 
 .map {
   position: relative;
-  width: min(100%, max(20rem, 100vh - 26rem) * var(--shape));
+  width: min(100%, max(20rem, 100vh - 27rem) * var(--shape));
   aspect-ratio: var(--shape);
   user-select: none;
 }
@@ -101,12 +101,13 @@ main { display: grid; grid-template-columns: minmax(0, 1fr); gap: 0.75rem; max-w
 
 /* The summary */
 
-.summary { flex-flow: row wrap; justify-content: space-between; gap: 0.75rem 1.5rem; margin: 0; padding-inline: 1.25rem }
+.summary { display: grid; grid-template-columns: repeat(3, 1fr); align-content: space-around; gap: 0.5rem 1.25rem; margin: 0; padding-inline: 1.25rem }
 .summary dt { display: flex; align-items: center; gap: 0.35rem; font-size: 0.8rem; font-weight: 600; color: var(--foreground) }
 .summary dd { margin: 0; font-size: 0.8rem; color: var(--muted-foreground); font-variant-numeric: tabular-nums }
-.summary .figure { font-size: 1.6rem; font-weight: 650; line-height: 1.25; color: var(--foreground) }
+.summary .figure { white-space: nowrap; font-size: clamp(1.2rem, 5vw, 1.6rem); font-weight: 650; line-height: 1.25; color: var(--foreground) }
+.causes { grid-column: span 2; max-width: 19rem }
 .causes dd { display: flex; justify-content: space-between; gap: 1rem; line-height: 1.35 }
-.causes b { color: var(--foreground) }
+.causes b { white-space: nowrap; color: var(--foreground) }
 
 /* Painting */
 
@@ -192,7 +193,7 @@ tr:has(.bearing[aria-pressed="true"]) { --row-background: light-dark(#e6f1dc, #1
 .hopper .bar { flex: none; width: 3.5rem }
 .hopper .bar span { background: #3d8ad8 }
 .hopper b { min-width: 3.6rem; text-align: right }
-.gates { display: flex; flex-wrap: wrap; gap: 0.25rem }
+.gates { display: flex; align-items: center; flex-wrap: wrap; gap: 0.25rem }
 .gate { display: flex; align-items: center; gap: 0.3rem; width: auto; min-width: 3.4rem; padding: 0.15rem 0.35rem; font-size: 0.8rem; font-variant-numeric: tabular-nums; border-radius: 6px }
 
 .map .bare-soil { clip-path: url(#crop); stroke: #c9a585; stroke-linecap: butt; vector-effect: none }
@@ -200,3 +201,20 @@ tr:has(.bearing[aria-pressed="true"]) { --row-background: light-dark(#e6f1dc, #1
 .machine .body { fill: #f5c518; stroke: var(--ink) }
 .machine .section { fill: #1faa59; stroke: var(--ink); stroke-width: 0.75; vector-effect: non-scaling-stroke }
 .machine .shut { fill: #e5322d }
+
+#spread { cursor: pointer }
+.readout { position: absolute; top: 0.35rem; left: 0.35rem; padding: 0.15rem 0.5rem; font-size: 0.78rem; color: white; background: #22271fd9; border-radius: 5px; pointer-events: none }
+.gate[aria-pressed="true"] { box-shadow: inset 0 0 0 1.5px var(--foreground) }
+
+.profile { display: grid; grid-template-columns: auto minmax(0, 1fr); gap: 0.15rem 0.4rem; margin: 0; font-size: 0.72rem; color: var(--muted-foreground) }
+.profile .axis { display: flex; flex-direction: column; justify-content: space-between; line-height: 1; text-align: right }
+.profile svg { width: 100%; height: 4.5rem; overflow: visible; border-block: 1px solid var(--border) }
+.profile svg * { vector-effect: non-scaling-stroke }
+.profile .wanted { fill: #8fc57299 }
+.profile .given { fill: none; stroke: var(--foreground); stroke-width: 2; stroke-linejoin: round }
+.profile line { stroke: #d9a400; stroke-width: 2 }
+.profile figcaption { grid-column: 2; display: flex; flex-wrap: wrap; gap: 0 0.75rem; margin: 0; font-size: inherit }
+.profile figcaption :first-child { margin-right: auto }
+.key-wanted::before, .key-given::before { content: ""; display: inline-block; width: 0.9rem; margin-right: 0.3rem; vertical-align: middle }
+.key-wanted::before { height: 0.6rem; background: #8fc57299 }
+.key-given::before { height: 2px; background: var(--foreground) }

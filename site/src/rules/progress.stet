@@ -21,6 +21,18 @@ pub fn after(driven: Run, steps: Int) -> Progress? {
   none
 }
 
+// How many steps into the job a point is passed over, and by which section from the driver's left.
+pub fn when_over(driven: Run, x: Int, y: Int) -> (Int, Int)? {
+  (lane, step) = (driven.layout.lane_under(x, y), driven.layout.step_under(x, y))
+  sections = driven.layout.sections
+  pass_index = try driven.passes.find_where(it => it.swath == lane.floor_div(sections))
+  pass = driven.passes[pass_index]
+  if not pass.steps.has(step) { return none }
+  earlier = driven.passes[..pass_index].sum(it => it.step_count())
+  section = if pass.is_return { sections - 1 - lane % sections } else { lane % sections }
+  (earlier + (step - pass.step_after(0)).abs(), section)
+}
+
 // What each section does along a pass as its driver sees it: from left to right, and start to end.
 pub fn from_the_cab(driven: Run, pass_index: Int) -> List<List<Stretch>> {
   pass = driven.passes[pass_index]

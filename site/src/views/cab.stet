@@ -9,6 +9,7 @@ import ../state/desk
 import ../state/driving
 import ../state/outcome
 import ./map { Chip }
+import ./profile { Profile }
 import ./words
 
 live pass_index = driving.now?.pass_index
@@ -41,17 +42,24 @@ pub view Cab() {
       <HopperGauge now={now}/>
     </div>
     <div class="gates" role="group" aria-label="Sections, from the driver's left">
+      <span class="note">"Sections"</span>
       for index, gate in @gates key index {
-        <span class="gate">
+        <button
+          class="plain gate"
+          aria-pressed={index == driving.section}
+          data-tip="Chart section {index + 1}"
+          on.click={driving.choose_section(index)}
+        >
           if gate == :shut {
             <span class="color-chip hatched"></span>"Off"
           } else {
             <Chip color={colors.of_rate(gate.given() / grams_per_kg, outcome.scale_top)}/>
             {words.dose(gate.given())}
           }
-        </span>
+        </button>
       }
     </div>
+    <Profile lane={@lanes[driving.section]} section={driving.section} steps_done={now.steps_done}/>
   </section>
 }
 

@@ -5,7 +5,7 @@ import ../drawing/shapes
 import ../rules/field { Field, Rate }
 
 // A picture of the field with its boundary and a scale. The children are SVG, drawn in meters.
-pub view FieldMap(field: Field, picture: Picture, children: view(), ...div) {
+pub view FieldMap(field: Field, picture: Picture, readout: Text?, children: view(), ...div) {
   live boundary = shapes.outline(field, field.crop_places())
 
   (width, height) = (field.width_meters(), field.height_meters())
@@ -19,6 +19,9 @@ pub view FieldMap(field: Field, picture: Picture, children: view(), ...div) {
       </svg>
       <span class="compass" aria-hidden="true">"N ↑"</span>
       <span class="scale-bar" style.width="{F64(bar) * 100.0 / F64(width)}%">"{bar} m"</span>
+    </div>
+    <div aria-live="polite">
+      if readout is some(text) { <p class="readout">{text}</p> }
     </div>
   </div>
 }

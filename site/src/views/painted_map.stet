@@ -1,4 +1,5 @@
 import ../drawing/pictures
+import ../drawing/route { Point }
 import ../drawing/shapes
 import ../rules/field { Place }
 import ../state/desk
@@ -18,6 +19,7 @@ pub view PaintedMap() {
       id="painted"
       field={painting.preview}
       picture={@picture}
+      readout={painting.cursor.map(describe)}
       role="application"
       tabindex="0"
       aria-label="Painted rates. The arrow keys move, and Space starts and finishes a stroke."
@@ -40,6 +42,13 @@ pub view PaintedMap() {
     </FieldMap>
     <Inks/>
   </section>
+}
+
+fn describe(place: Place) -> Text {
+  size = F64(desk.field.cell_meters)
+  middle = Point { x: (F64(place.column) + 0.5) * size, y: (F64(place.row) + 0.5) * size }
+  paint = if painting.preview.cell(place) is :crop(rate) { "{rate} kg/ha" } else { "Excluded" }
+  "{paint} · {words.position(desk.field, middle)}"
 }
 
 fn place_under(event: PointerEvent) -> Place {

@@ -2,11 +2,14 @@ import widgets/tabs
 import ../drawing/colors { Shade }
 import ../drawing/pictures
 import ../drawing/route
+import ../rules/coverage
 import ../state/desk
+import ../state/driving
 import ../state/outcome
 import ./cab { BareSoil, Machine }
 import ./map { Chip, FieldMap, Marker, RateLegend }
 import ./refills { RefillMarkers }
+import ./words
 
 table Layer | label: Str {
   misses    | "Too much or too little"
@@ -15,6 +18,7 @@ table Layer | label: Str {
 
 pub view SpreadMap() {
   var layer = Layer.misses
+  var pointed: (Int, Int)? = none
   live picture = match @layer {
     :misses => pictures.misses(outcome.driven, desk.tolerance)
     :rates => pictures.spread(outcome.driven, outcome.scale_top)
@@ -40,6 +44,13 @@ pub view SpreadMap() {
         picture={@picture}
         role="img"
         aria-label="Map of what the spreader puts down"
+        readout={@pointed.map(((x, y)) => describe(x, y))}
+        on.pointermove={@pointed = ground_under(event)}
+        on.pointerleave={@pointed = none}
+        on.click={
+          (x, y) = ground_under(event)
+          driving.stop_over(x, y)
+        }
       >
         <BareSoil/>
         <PassLines/>
@@ -52,6 +63,19 @@ pub view SpreadMap() {
       :rates => <RateLegend top={outcome.scale_top}/>
     }
   </section>
+}
+
+fn ground_under(event: PointerEvent) -> (Int, Int) {
+  (width, height) = (desk.field.width_meters() * 1000, desk.field.height_meters() * 1000)
+  x = (event.x / event.width * F64(width)).to_int_clamped(0, width)
+  y = (event.y / event.height * F64(height)).to_int_clamped(0, height)
+  (x, y)
+}
+
+fn describe(x: Int, y: Int) -> Text {
+  spot = coverage.spot_at(outcome.driven, x, y, desk.tolerance) else return "Excluded"
+  verdict = spot.verdict.cause()?.label else "On target"
+  "Gets {words.dose(spot.given)} kg/ha, painted {spot.painted} · {verdict}"
 }
 
 view PassLines() {

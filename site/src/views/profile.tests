@@ -1,0 +1,31 @@
+import test_tabs { css }
+import ../pages { enter, job_on, open_job, point, two_halves }
+
+with test_tabs
+
+test "a click on the map charts the section that went over that spot" {
+  tab = open_job(job_on(["11", "11", "11", "13"]))
+  enter(tab, "Direction", "90")
+
+  // The second pass goes west, so its left section is the southern one.
+  point(tab, "spread", 0.3, 0.9)
+  tab.pointer_down()
+  tab.pointer_up()
+  expect tab.texts(css("#pass, .gate")) == ["Pass 2 of 2", "263", "100"]
+  expect tab.is_visible("Section 1, along this pass's 20 m")
+  expect tab.attribute(css(".wanted"), "d") == "M0 300V0H1V0H2V0H3V0H4V200H5V200H6V200H7V200H8V300z"
+  expect tab.attribute(css(".given"), "d") == "M0.5 0L1.5 0L2.5 0L3.5 0L4.5 13L5.5 38L6.5 63L7.5 88"
+  tab.click(css(".gate", text: "100"))
+  expect tab.attribute(css(".given"), "d")?.starts_with("M0.5 200") == true
+  enter(tab, "Sections", "1")
+  expect tab.is_visible("Section 1, along this pass's 20 m")
+}
+
+test "each map says what's under the pointer" {
+  tab = open_job(two_halves())
+  enter(tab, "Direction", "90")
+  point(tab, "painted", 0.6, 0.1)
+  expect tab.texts(css(".readout")) == ["300 kg/ha · 35 m E, 35 m N"]
+  point(tab, "spread", 0.52, 0.1)
+  expect tab.texts(css(".readout")) == ["Gets 113 kg/ha, painted 300 · Rate still changing"]
+}
