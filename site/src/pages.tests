@@ -39,3 +39,10 @@ pub fn point(tab: BrowserTab, map_id: Str, across: F64, down: F64) {
 pub fn saved_job(tab: BrowserTab) -> Job {
   json.decode<Job>(tab.stored(:local, "job") else panic("no job is saved"))
 }
+
+// Gives a file with this text to the file button that's inside an element.
+pub fn choose_file(tab: BrowserTab, within: Str, text: Str) {
+  name = "{text.size}-bytes.txt"
+  tab.add_file(name, "text/plain", text.bytes)
+  tab.type(css("{within} input[type=file]"), name)
+}

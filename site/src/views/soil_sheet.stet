@@ -1,5 +1,6 @@
 // The soil samples, and the guide that turns their readings into rates.
 import icons { Icon }
+import uploads
 import extra/data_table
 import widgets/dialog
 import widgets/toasts
@@ -7,6 +8,7 @@ import ../rules/limits
 import ../rules/soil
 import ../rules/spreader { Tenths }
 import ../state/desk
+import ../state/files
 import ../state/sampling
 import ./entry { Entry }
 import ./words
@@ -39,7 +41,18 @@ pub view SoilSheet(on.close) {
       >
         "Add a sample"
       </button>
+      <uploads.FileButton
+        class="small"
+        accept=".csv,text/csv"
+        multiple={false}
+        on.files={for file in value { files.import_samples(file) }}
+      >
+        "Import CSV"
+      </uploads.FileButton>
     </header>
+    <p class="note">
+      "A CSV file replaces these. It needs the columns east, north and reading. Positions are in meters from the map's south-west corner."
+    </p>
     <SampleTable/>
   </dialog.Sheet>
 }

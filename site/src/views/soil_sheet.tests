@@ -1,5 +1,5 @@
-import test_tabs { BrowserTab, css }
-import ../pages { enter, job_on, open_job, point, saved_job }
+import test_tabs { BrowserTab, becomes_true, css }
+import ../pages { choose_file, enter, job_on, open_job, point, saved_job }
 import ../rules/sketches { sketch }
 
 with test_tabs
@@ -69,4 +69,14 @@ test "with no samples, there's nothing to repaint from" {
   tab = open_job(job_on(["11"]))
   tab.click("Soil samples")
   expect tab.is_disabled("Repaint the whole field from the samples")
+}
+
+test "a good file replaces the samples, and a bad one leaves them alone" {
+  tab = open_with_one_sample()
+  tab.click("Soil samples")
+  choose_file(tab, ".soil", "east;north;reading\n1;2;3\n99;2;3")
+  expect becomes_true(5s, () => tab.has_text(css("body"), "Row 3 is off the map"))
+  expect tab.texts(css(".soil tbody td")) == ["1", "5", "15", "12.5", ""]
+  choose_file(tab, ".soil", "east;north;reading\n30;2;7,5")
+  expect becomes_true(5s, () => tab.texts(css(".soil tbody td")) == ["1", "30", "2", "7.5", ""])
 }

@@ -1,0 +1,29 @@
+fn plot() -> Field { Field(10, 5, 10, :crop(0)) }
+
+test "either kind of CSV is read, whatever order its columns are in" {
+  text = each(
+    "east,north,reading\n100,20.4,35.26\n",
+    "\u{feff}Reading;Lab no;North;East\r\n35,26;A7;20,4;100\r\n;;;\r\n",
+  )
+  expect read(text, plot()) == [Sample { number: 1, east: 100, north: 20, reading: 35.3 }]
+}
+
+fn refusal(text: Str) -> Text? {
+  _ = read(text, plot()) catch problem { return problem.reason }
+  none
+}
+
+test "a bad file is refused, with the reason" {
+  for (rows, reason) in [
+    ("", "The file has no samples in it."),
+    ("1,2,3\n1,2,low", "Row 3 needs three numbers."),
+    ("1,51,3", "Row 2 is off the map, which is 100 m east by 50 m north."),
+    ("1,2,-3", "Row 2 has a reading that's out of range."),
+    ("1,2,\"3", "Line 2 isn't valid CSV."),
+    ("1,2,3,5", "Row 2 has more cells than the first row."),
+  ] {
+    expect refusal("east,north,reading\n{rows}") == reason
+  }
+
+  expect read(each("", "x,y,k\n1,2,3"), plot()) fails Unreadable { .. }
+}

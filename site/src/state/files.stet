@@ -1,0 +1,28 @@
+// Files that come into the page, or go out of it. Whatever comes in can be undone.
+import browser
+import widgets/toasts
+import ../rules/sample_file
+import ./desk
+
+pub action import_samples(file: File) {
+  queue if running
+
+  text = await read_text(file) else return
+  samples = sample_file.read(text, desk.field) catch problem {
+    toasts.show("No samples were imported. {problem.reason}", kind: :error, duration: 12s)
+    return
+  }
+
+  desk.change(job => job.samples = samples)
+  toasts.show(
+    "The field now has the file's {samples.size.with_noun("sample", "samples")}.",
+    kind: :success,
+  )
+}
+
+// A spreadsheet may write its accents in an old encoding, which does no harm to the numbers.
+fn read_text(file: File) -> Text? {
+  bytes = await Files.read_bytes(file)
+  if bytes is none { toasts.show("That file couldn't be read.", kind: :error) }
+  bytes?.utf8_lossy()
+}
