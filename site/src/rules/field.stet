@@ -11,6 +11,7 @@ pub Cell is Json
 
 pub const max_cells_a_side = 100
 
+pub type Side = Int where limits.field_side.least <= it <= limits.field_side.most
 pub type CellCount = Int where 1 <= it <= max_cells_a_side
 pub type CellMeters = Int where 5 <= it <= 50
 
@@ -50,6 +51,13 @@ pub fn Field.new(
   fill: Cell,
 ) -> Field {
   Field { columns, rows, cell_meters, cells: List.filled(columns * rows, fill) }
+}
+
+// A rectangle of crop, in the finest cells that it has room for. What's left of a side after the
+// last whole cell is dropped, so that the map never reaches past the real boundary.
+pub fn Field.of_size(width: Side, height: Side, rate: Rate) -> Field {
+  size = [5, 10, 20, 25].first_where(it => max(width, height) / it <= max_cells_a_side) else 50
+  Field(width / size, height / size, size, :crop(rate))
 }
 
 pub fn Field.cell_mm(self) -> Int { @cell_meters * 1000 }

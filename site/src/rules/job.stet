@@ -20,3 +20,10 @@ pub data Job {
 }
 
 pub Job is Json
+
+// Reads a saved job, or gives none if it's damaged.
+pub fn read(text: Str) -> Job? {
+  saved = try json.try_decode<Job>(text)
+  numbers = Set.of(saved.samples.map(sample => sample.number))
+  if numbers.size == saved.samples.size { saved } else { none }
+}

@@ -4,6 +4,7 @@ import ./typed { Limits }
 
 // This leaves room for a heavy dressing of lime.
 pub const rate = Limits { least: 0, most: 6000 }
+pub const field_side = Limits { least: 50, most: 5000 }
 pub const width = Limits { least: 40, most: 600, places: 1 }
 pub const sections = Limits { least: 1, most: 16 }
 pub const hopper = Limits { least: 50, most: 50_000 }

@@ -8,8 +8,10 @@ import ./spreader { Tenths }
 // A soil test's result, in mg/dm³.
 pub type Reading = Tenths where limits.reading.least <= it.units <= limits.reading.most
 
+pub type Meters = Int where 0 <= it <= limits.field_side.most
+
 // Its position is in meters from the south-west corner of the map, as a surveyor would give it.
-pub data Sample { key number: Int, east: Int, north: Int, reading: Reading }
+pub data Sample { key number: Int, east: Meters, north: Meters, reading: Reading }
 pub Sample is Json
 pub Sample is fields.Fields
 

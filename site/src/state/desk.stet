@@ -7,7 +7,8 @@ import ../rules/job { Job }
 var history = undo.History<Job>.new(max_steps: 200)
 
 // Undo would erase another tab's work, so a change from there starts the history afresh.
-live saved = storage.slot("job", example.job(), on.outside_change: @history.clear())
+live saved =
+  storage.slot("job", example.job(), from_text: job.read, on.outside_change: @history.clear())
 
 pub live current = @saved.value
 pub live field = @current.field
@@ -25,6 +26,8 @@ pub fn change(make_change: fn(edit Job)) {
   @history.record(@current)
   @saved.set(next)
 }
+
+pub fn open(other: Job) { change(it => it = other) }
 
 pub fn step_back() {
   var next = copy @current

@@ -1,8 +1,24 @@
 // Files that come into the page, or go out of it. Whatever comes in can be undone.
 import browser
+import json
 import widgets/toasts
+import ../rules/job
 import ../rules/sample_file
 import ./desk
+
+pub fn save_job() {
+  Files.download(File([json.encode(desk.current)], "{desk.current.name}.json"))
+}
+
+pub action open_job(file: File) {
+  queue if running
+
+  text = await read_text(file) else return
+  match job.read(text) {
+    some(opened) => desk.open(opened)
+    none => toasts.show("That file wasn't saved by this page, or it's damaged.", kind: :error)
+  }
+}
 
 pub action import_samples(file: File) {
   queue if running

@@ -1,8 +1,17 @@
 import icons { Icon }
+import uploads
+import widgets/menus
+import ../rules/example
 import ../state/desk
+import ../state/files
+import ./field_forms { NewFieldForm, RenameForm }
 import ./words
 
+type Showing = nothing | new_field | names
+
 pub view TopBar() {
+  var showing = Showing.nothing
+
   <header class="top-bar">
     <h1><Icon name={icons.sprout}/>"Fertilizer Rate Map"</h1>
     <p class="job-title">"{desk.current.name} · {words.hectares(desk.field.crop_hectares())}"</p>
@@ -25,6 +34,29 @@ pub view TopBar() {
       >
         <Icon name={icons.redo_2}/>
       </button>
+      <menus.Menu class="ghost">
+        view label() { "Field" <Icon name={icons.chevron_down}/> }
+        <menus.MenuItem on.click={@showing = :new_field}>"New field…"</menus.MenuItem>
+        <menus.MenuItem on.click={@showing = :names}>"Rename…"</menus.MenuItem>
+        <menus.MenuItem on.click={desk.open(example.job())}>"Open the example"</menus.MenuItem>
+      </menus.Menu>
+      <uploads.FileButton
+        class="ghost"
+        accept=".json"
+        multiple={false}
+        data-tip="Open a file that was saved here"
+        on.files={for file in value { files.open_job(file) }}
+      >
+        "Open"
+      </uploads.FileButton>
+      <button class="ghost" data-tip="Download this field as a file" on.click={files.save_job()}>
+        "Save"
+      </button>
     </div>
   </header>
+  match @showing {
+    :nothing => {}
+    :new_field => <NewFieldForm on.close={@showing = :nothing}/>
+    :names => <RenameForm on.close={@showing = :nothing}/>
+  }
 }

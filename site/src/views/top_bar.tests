@@ -1,0 +1,60 @@
+import json
+import test_tabs { becomes_true, css }
+import ../pages { choose_file, color_on, enter, open_job, saved_job, two_halves }
+
+with test_tabs
+
+test "a new field keeps the spreader, and can be undone" {
+  tab = open_job(two_halves())
+  tab.click("Field")
+  tab.click("New field…")
+  tab.type("West to east", "1210")
+  tab.type("South to north", "")
+  tab.click("Create field")
+  expect tab.is_visible("Enter a whole number from 50 to 5000.") and saved_job(tab) == two_halves()
+  tab.type("South to north", "100")
+  expect tab.is_visible("60 by 5 cells of 20 m, 12.00 ha")
+  tab.click("Create field")
+  expect tab.texts(css(".job-title, #product .figure, #pass"))
+    == ["New field · 12.00 ha", "1,800 kg", "Pass 1 of 60"]
+  expect color_on(tab, "painted", 0.9, 0.5) == "8fc572"
+  tab.click("Undo")
+  expect saved_job(tab) == two_halves()
+}
+
+test "a job that's saved to a file opens as it was" {
+  tab = open_job(two_halves())
+  enter(tab, "Hopper", "777")
+  tab.click("Field")
+  tab.click("Rename…")
+  tab.type("Name", "Talhão 3")
+  tab.type("Product", "MAP")
+  tab.click("Save names")
+  expect tab.texts(css("#order .note")) == ["MAP"]
+  before = saved_job(tab)
+  tab.click("Save")
+  tab.click("Field")
+  tab.click("Open the example")
+  expect tab.has_text(css(".job-title"), "Boa Vista")
+  download = tab.downloads()[0]
+  expect download.name == "Talhão 3.json"
+  choose_file(tab, ".top-bar", download.text())
+  expect becomes_true(5s, () => saved_job(tab) == before)
+}
+
+test "a file that isn't a job is refused" {
+  tab = open_job(two_halves())
+  sample = `{"number":1,"east":0,"north":0,"reading":5}`
+  good = json.encode(two_halves())
+  choose_file(
+    tab,
+    ".top-bar",
+    each(
+      "hello",
+      good.replace(`"sections":2`, `"sections":0`),
+      good.replace(`"samples":[`, "\"samples\":[{sample},{sample}"),
+    ),
+  )
+  expect becomes_true(5s, () => tab.has_text(css("body"), "wasn't saved by this page"))
+  expect saved_job(tab) == two_halves()
+}
