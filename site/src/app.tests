@@ -1,5 +1,7 @@
 import test_tabs { css, open_tab }
 import ./pages { color_on, job_on, open_job }
+import ./rules/field
+import ./rules/job
 
 with test_tabs
 
@@ -16,4 +18,34 @@ test "the painted map shows each cell's rate, with north at the top" {
   expect color_on(tab, "painted", 0.75, 0.25) == "0e4d37"
   expect color_on(tab, "painted", 0.25, 0.75) == "c4df8e"
   expect color_on(tab, "painted", 0.75, 0.75) == "clear"
+}
+
+test "the example can be painted, turned and driven" {
+  tab = open_tab("/")
+  tab.resize(1400, 1000)
+  pages.enter(tab, "Direction", "60")
+  expect tab.is_visible("Pass 1 of 20")
+  pages.point(tab, "painted", 0.3, 0.3)
+  tab.pointer_down()
+  pages.point(tab, "painted", 0.5, 0.5)
+  tab.pointer_up()
+  expect not tab.is_visible("4,555 kg painted")
+  pages.enter(tab, "Reserve", "5")
+  tab.click("Undo")
+  tab.click("Undo")
+  expect tab.is_visible("4,555 kg painted")
+  test_tabs.wait(1s)
+  tab.click("Drive it")
+  test_tabs.wait(2s)
+}
+
+test "the largest field can be planned" {
+  tab = open_job(job.Job { name: "Large", field: field.Field.of_size(5000, 5000, 100) })
+  expect tab.is_visible("250,000 kg painted")
+  pages.enter(tab, "Direction", "45")
+  expect tab.is_visible("250,000 kg painted")
+  pages.enter(tab, "Width", "4")
+  expect tab.is_visible("250,000 kg painted")
+  pages.enter(tab, "Sections", "16")
+  expect tab.is_visible("250,000 kg painted")
 }
