@@ -63,6 +63,7 @@ main { display: grid; grid-template-columns: minmax(0, 1fr); gap: 0.75rem; max-w
   position: relative;
   width: min(100%, max(20rem, 100vh - 27rem) * var(--shape));
   aspect-ratio: var(--shape);
+  box-shadow: 0 0 0 1px var(--card);
   user-select: none;
 }
 
@@ -140,6 +141,7 @@ main > .alert { margin: 0 }
 
 .pin { display: inline-grid; place-items: center; min-width: 1.3rem; height: 1.3rem; font-size: 0.72rem; font-weight: 650; color: white; background: var(--pin); border-radius: 1rem }
 .refill { --pin: #1565b8 }
+.color-chip.refill { background: var(--pin); border-radius: 50% }
 .map .refill circle { fill: var(--pin); stroke: white; stroke-width: 1.5 }
 .map .refill text { fill: white }
 
@@ -194,6 +196,7 @@ tr:has(.bearing[aria-pressed="true"]) { --row-background: light-dark(#e6f1dc, #1
 .hopper .bar span { background: #3d8ad8 }
 .hopper b { min-width: 3.6rem; text-align: right }
 .gates { display: flex; align-items: center; flex-wrap: wrap; gap: 0.25rem }
+.gates .note { margin-right: 0.3rem }
 .gate { display: flex; align-items: center; gap: 0.3rem; width: auto; min-width: 3.4rem; padding: 0.15rem 0.35rem; font-size: 0.8rem; font-variant-numeric: tabular-nums; border-radius: 6px }
 
 .map .bare-soil { clip-path: url(#crop); stroke: #c9a585; stroke-linecap: butt; vector-effect: none }
@@ -218,3 +221,23 @@ tr:has(.bearing[aria-pressed="true"]) { --row-background: light-dark(#e6f1dc, #1
 .key-wanted::before, .key-given::before { content: ""; display: inline-block; width: 0.9rem; margin-right: 0.3rem; vertical-align: middle }
 .key-wanted::before { height: 0.6rem; background: #8fc57299 }
 .key-given::before { height: 2px; background: var(--foreground) }
+
+/* Help */
+
+.help { width: min(38rem, 94vw); max-width: none }
+.help h2 { outline: none }
+.help h3 { margin-block: 1rem 0.4rem; font-size: 0.95rem }
+
+/* On paper, it's a job sheet for the driver. */
+
+@media print {
+  :root { --desk: white; font-size: 12px; --font-size: 11px; print-color-adjust: exact }
+  .actions, .tools, .readout, .cab, .machine, .cursor, .halo, .inks .entry, [role="tablist"], #directions, #patches { display: none }
+  main { padding: 0.5rem 0 }
+  .halves { grid-template-columns: repeat(auto-fit, minmax(40%, 1fr)) }
+  .map { width: min(100%, 24rem * var(--shape)) }
+  .ink[aria-pressed="true"] { box-shadow: none }
+  .summary { grid-template-columns: repeat(6, 1fr) }
+  .pair { grid-template: auto / 1fr 1fr }
+  #refills .rows { max-height: none }
+}

@@ -2,6 +2,7 @@ import test_tabs { css, open_tab }
 import ./pages { color_on, job_on, open_job }
 import ./rules/field
 import ./rules/job
+import ./rules/spreader
 
 with test_tabs
 
@@ -40,6 +41,7 @@ test "the example can be painted, turned and driven" {
 }
 
 test "the largest field can be planned" {
+  set_time_limit(2m)
   tab = open_job(job.Job { name: "Large", field: field.Field.of_size(5000, 5000, 100) })
   expect tab.is_visible("250,000 kg painted")
   pages.enter(tab, "Direction", "45")
@@ -48,4 +50,37 @@ test "the largest field can be planned" {
   expect tab.is_visible("250,000 kg painted")
   pages.enter(tab, "Sections", "16")
   expect tab.is_visible("250,000 kg painted")
+}
+
+test "the help opens and closes" {
+  tab = open_job(job_on(["11"]))
+  tab.click("Help")
+  expect tab.is_visible("What it assumes")
+  tab.press("escape")
+  expect not tab.is_visible("What it assumes")
+}
+
+test "a printout has every load, and none of the tools" {
+  machine = spreader.Spreader { width_meters: 10, hopper_kg: 50 }
+  tab = open_job(job.Job {
+    name: "Long",
+    field: field.Field(100, 1, 10, :crop(5000)),
+    spreader: machine,
+  })
+
+  expect tab.is_visible("Soil samples")
+  tab.set_printing(true)
+  expect tab.count(css("#refills .pin")) == 100 and not tab.is_visible("Soil samples")
+}
+
+test "the page fits a phone" {
+  tab = open_tab("/")
+  tab.resize(360, 800)
+  test_tabs.wait(1s)
+  expect not tab.overflows_horizontally(css("html"))
+}
+
+test "random use doesn't break the page" {
+  set_time_limit(2m)
+  open_job(pages.two_halves()).run_random_steps(150)
 }

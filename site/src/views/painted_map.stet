@@ -19,7 +19,7 @@ pub view PaintedMap() {
       id="painted"
       field={painting.preview}
       picture={@picture}
-      readout={painting.cursor.map(describe)}
+      readout={if painting.cursor is some(place) { describe(place) } else { first_hint() }}
       role="application"
       tabindex="0"
       aria-label="Painted rates. The arrow keys move, and Space starts and finishes a stroke."
@@ -42,6 +42,10 @@ pub view PaintedMap() {
     </FieldMap>
     <Inks/>
   </section>
+}
+
+fn first_hint() -> Text? {
+  if desk.can_undo { none } else { "Pick a rate below, and drag to paint" }
 }
 
 fn describe(place: Place) -> Text {

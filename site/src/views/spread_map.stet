@@ -47,7 +47,8 @@ pub view SpreadMap() {
         readout={@pointed.map(((x, y)) => describe(x, y))}
         on.pointermove={@pointed = ground_under(event)}
         on.pointerleave={@pointed = none}
-        on.click={
+        on.pointerup={
+          if event.button != 0 { return }
           (x, y) = ground_under(event)
           driving.stop_over(x, y)
         }
@@ -94,5 +95,6 @@ view PassLines() {
 view MissLegend() {
   <ul class="legend" aria-label="Legend">
     for shade in Shade.all { <li><Chip color={shade.color()}/>{shade.label}</li> }
+    <li><span class="color-chip refill"></span>"Refill point"</li>
   </ul>
 }

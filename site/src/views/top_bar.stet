@@ -5,9 +5,10 @@ import ../rules/example
 import ../state/desk
 import ../state/files
 import ./field_forms { NewFieldForm, RenameForm }
+import ./help { Help }
 import ./words
 
-type Showing = nothing | new_field | names
+type Showing = nothing | new_field | names | help
 
 pub view TopBar() {
   var showing = Showing.nothing
@@ -52,11 +53,14 @@ pub view TopBar() {
       <button class="ghost" data-tip="Download this field as a file" on.click={files.save_job()}>
         "Save"
       </button>
+      <button class="ghost wide-only" on.click={Window.print()}>"Print"</button>
+      <button on.click={@showing = :help}><Icon name={icons.circle_question_mark}/>"Help"</button>
     </div>
   </header>
   match @showing {
     :nothing => {}
     :new_field => <NewFieldForm on.close={@showing = :nothing}/>
+    :help => <Help on.close={@showing = :nothing}/>
     :names => <RenameForm on.close={@showing = :nothing}/>
   }
 }
