@@ -39,7 +39,6 @@ main { display: grid; grid-template-columns: minmax(0, 1fr); gap: 0.75rem; max-w
 .halves { display: grid; grid-template-columns: repeat(auto-fit, minmax(min(28rem, 100%), 1fr)); gap: 0.75rem }
 
 .panel {
-  --background: var(--card);
   display: flex;
   flex-direction: column;
   gap: 0.6rem;
@@ -61,7 +60,7 @@ main { display: grid; grid-template-columns: minmax(0, 1fr); gap: 0.75rem; max-w
 
 .map {
   position: relative;
-  width: min(100%, max(20rem, 100vh - 27rem) * var(--shape));
+  width: min(100%, max(26rem, 100vh - 27rem) * var(--shape));
   aspect-ratio: var(--shape);
   box-shadow: 0 0 0 1px var(--card);
   user-select: none;
@@ -91,12 +90,11 @@ main { display: grid; grid-template-columns: minmax(0, 1fr); gap: 0.75rem; max-w
 
 /* The spreader's settings */
 
-.settings { flex-flow: row wrap; align-items: center; gap: 0.5rem 0.75rem; padding-block: 0.5rem 0.65rem }
+.settings { display: grid; grid-template-columns: auto repeat(8, minmax(min-content, 1fr)); align-items: center; gap: 0.5rem 0.75rem; padding-block: 0.5rem 0.65rem }
 .settings h2 { margin-right: 0.5rem }
-.settings .entry { flex: 1 1 7.5rem }
 
 .entry { gap: 0.15rem; min-width: 0; margin: 0; font-size: 0.8rem }
-.entry input { width: 100%; min-width: 2.5rem; font-weight: 600; font-variant-numeric: tabular-nums }
+.entry input { flex: 1 0 auto; width: 3.1rem; padding-right: 0; font-weight: 600; font-variant-numeric: tabular-nums }
 .entry .input:has(:invalid) { border-color: var(--destructive) }
 .unit { font-size: 0.72rem; font-weight: 400; white-space: nowrap; color: var(--muted-foreground) }
 
@@ -128,7 +126,7 @@ main { display: grid; grid-template-columns: minmax(0, 1fr); gap: 0.75rem; max-w
 
 /* The findings below the maps */
 
-.findings { display: grid; grid-template-columns: repeat(auto-fit, minmax(min(24rem, 100%), 1fr)); gap: 0.75rem }
+.findings { display: grid; grid-template-columns: repeat(3, minmax(0, 1fr)); gap: 0.75rem }
 .pair { display: grid; grid-template: 1fr auto / minmax(0, 1fr); gap: 0.75rem }
 .note { font-size: 0.8rem; color: var(--muted-foreground) }
 .entries { display: flex; gap: 0.6rem }
@@ -136,7 +134,9 @@ main { display: grid; grid-template-columns: minmax(0, 1fr); gap: 0.75rem; max-w
 main > .alert { margin: 0 }
 
 .rows { max-height: 28rem; font-size: 0.85rem; font-variant-numeric: tabular-nums }
-.rows :is(td, th) { height: auto; padding: 0.3rem 0.5rem }
+.rows table { min-width: 0 }
+.rows tr { --row-background: var(--card) }
+.rows :is(td, th) { height: auto; padding: 0.3rem 0.4rem }
 #refills .rows { max-height: 15rem }
 
 .pin { display: inline-grid; place-items: center; min-width: 1.3rem; height: 1.3rem; font-size: 0.72rem; font-weight: 650; color: white; background: var(--pin); border-radius: 1rem }
@@ -154,9 +154,9 @@ main > .alert { margin: 0 }
 .bearing { display: flex; align-items: center; justify-content: space-between; gap: 0.4rem; width: 100%; font-weight: 600; color: var(--primary-text) }
 .bearing:hover { text-decoration: underline }
 .bearing span { display: grid }
-tr:has(.bearing[aria-pressed="true"]) { --row-background: light-dark(#e6f1dc, #1d3324) }
+.rows tr:has(.bearing[aria-pressed="true"]) { --row-background: light-dark(#e6f1dc, #1d3324) }
 .score { display: flex; align-items: center; justify-content: end; gap: 0.5rem }
-.bar { display: flex; flex: 1; min-width: 1.5rem; height: 0.5rem; overflow: hidden; background: #8883; border-radius: 1rem }
+.bar { display: flex; flex: 1; min-width: 3rem; height: 0.5rem; overflow: hidden; background: #8883; border-radius: 1rem }
 .bar span { background: #8fc572 }
 .best { color: var(--primary-text); font-weight: 700 }
 .best .bar span { background: #277a4a }
@@ -228,6 +228,35 @@ tr:has(.bearing[aria-pressed="true"]) { --row-background: light-dark(#e6f1dc, #1
 .help h2 { outline: none }
 .help h3 { margin-block: 1rem 0.4rem; font-size: 0.95rem }
 
+/* Smaller screens */
+
+@media (width < 78rem) {
+  .findings { grid-template-columns: repeat(2, minmax(0, 1fr)) }
+  .pair { grid-column: 1 / -1; grid-template: auto / subgrid }
+  .brush-size input { width: 4rem }
+  .halves > .panel > header h2 { flex-basis: 100% }
+}
+
+@media (width < 70rem) {
+  .settings { grid-template-columns: repeat(4, minmax(0, 1fr)) }
+  .settings h2 { grid-column: 1 / -1 }
+}
+
+@media screen and (width < 50rem) {
+  .findings { grid-template-columns: minmax(0, 1fr) }
+}
+
+@media screen and (width < 36rem) {
+  main { padding-inline: 0.4rem }
+  .panel { padding-inline: 0.6rem }
+  .settings { grid-template-columns: repeat(3, minmax(min-content, 1fr)); column-gap: 0.4rem }
+  .settings h2 { grid-column: auto; margin: 0 }
+  .summary { column-gap: 0.6rem }
+  .marker { scale: 1.45 }
+  .score .bar { display: none }
+  #directions :is(td, th) { padding-inline: 0.15rem }
+}
+
 /* On paper, it's a job sheet for the driver. */
 
 @media print {
@@ -238,6 +267,6 @@ tr:has(.bearing[aria-pressed="true"]) { --row-background: light-dark(#e6f1dc, #1
   .map { width: min(100%, 24rem * var(--shape)) }
   .ink[aria-pressed="true"] { box-shadow: none }
   .summary { grid-template-columns: repeat(6, 1fr) }
-  .pair { grid-template: auto / 1fr 1fr }
+  .marker { scale: 1.3 }
   #refills .rows { max-height: none }
 }

@@ -73,11 +73,13 @@ test "a printout has every load, and none of the tools" {
   expect tab.count(css("#refills .pin")) == 100 and not tab.is_visible("Soil samples")
 }
 
-test "the page fits a phone" {
+test "the page and its tables fit a phone, a tablet and a laptop" {
   tab = open_tab("/")
-  tab.resize(360, 800)
+  tab.resize(each(360, 820, 1280), 800)
   test_tabs.wait(1s)
-  expect not tab.overflows_horizontally(css("html"))
+  for part in ["html", "#directions .rows", "#refills .rows", ".settings"] {
+    expect not tab.overflows_horizontally(css(part))
+  }
 }
 
 test "random use doesn't break the page" {

@@ -24,8 +24,8 @@ fn drive_toward(bearing: Bearing) { desk.change(job => job.bearing = bearing) }
 
 pub view DirectionTable() {
   live columns = [
-    data_table.column("bearing", "Drive", width: 76),
-    data_table.column("on_target", "On target", width: 130),
+    data_table.column("bearing", "Drive"),
+    data_table.column("on_target", "On target"),
     data_table.column("passes", "Passes"),
     data_table.column("loads", "Loads"),
     data_table.column("kilograms", "kg"),

@@ -44,7 +44,9 @@ view Raster(picture: Picture) {
 
 // Puts its children at a point on a map, at a size that doesn't depend on the field's.
 pub view Marker(field: Field, x: F64, y: F64, children: view(), ...g) {
-  <g transform="translate({x} {y}) scale({shapes.marker_scale(field)})" ...>children()</g>
+  <g transform="translate({x} {y}) scale({shapes.marker_scale(field)})" ...>
+    <g class="marker">children()</g>
+  </g>
 }
 
 pub view Chip(color: colors.Color) {

@@ -14,19 +14,18 @@ pub view Tools() {
   var shows_soil = false
 
   <div class="tools">
-    if painting.tool == :brush {
-      <label class="brush-size">
-        "{(2 * painting.radius + 1) * desk.field.cell_meters} m"
-        <input
-          type="range"
-          aria-label="Brush size"
-          min="0"
-          max="8"
-          value={painting.radius}
-          on.input={painting.choose_radius(value)}
-        />
-      </label>
-    }
+    <label class="brush-size">
+      "{(2 * painting.radius + 1) * desk.field.cell_meters} m"
+      <input
+        type="range"
+        disabled={painting.tool != :brush}
+        aria-label="Brush size"
+        min="0"
+        max="8"
+        value={painting.radius}
+        on.input={painting.choose_radius(value)}
+      />
+    </label>
     <div class="segmented" role="group" aria-label="Tool">
       for tool in Tool.all {
         <button

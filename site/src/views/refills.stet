@@ -32,9 +32,9 @@ fn stop_for(number: Int, load: Load) -> Stop {
 pub view Refills() {
   live columns = [
     data_table.column("number", "Stop", sortable: false, width: 48),
-    data_table.column("where", "Where", has_data: false),
-    data_table.column("passes", "Passes", sortable: false),
-    data_table.column("kilograms", "Load", sortable: false),
+    data_table.column("where", "Where", width: 124, cell_class: "wrap", has_data: false),
+    data_table.column("passes", "Passes", sortable: false, width: 64, cell_class: "wrap"),
+    data_table.column("kilograms", "Load", sortable: false, width: 80),
   ]
   live table = data_table.table(@stops, stop => "{stop.number}", @columns, is_paged: false)
 
