@@ -54,8 +54,10 @@ pub view Tools() {
 
 // This is the painted map's legend too.
 pub view Inks() {
+  marks = colors.scale_marks(outcome.scale_top)
+  rates = if marks.has(painting.rate) { marks } else { marks + [painting.rate] }
   <div class="inks" role="group" aria-label="What to paint">
-    for rate in colors.scale_marks(outcome.scale_top) {
+    for rate in rates {
       <Ink cell={:crop(rate)} aria-label="{rate} kg/ha">
         <Chip color={colors.of_rate(rate, outcome.scale_top)}/>"{rate}"
       </Ink>

@@ -86,3 +86,13 @@ test "Undo doesn't erase what another tab has done" {
   wait(1s)
   expect tab.is_disabled("Undo")
 }
+
+test "a typed rate can be picked again after excluding" {
+  tab = open_with_fine_brush()
+  enter(tab, "Rate", "400")
+  tab.click("Excluded")
+  tab.click("400 kg/ha")
+  start_stroke_along_top(tab)
+  tab.pointer_up()
+  expect saved_job(tab).field == sketch(["4440", "0000", "0000"])
+}
