@@ -21,6 +21,10 @@ pub type Plan {
   }
   // Nobody is asked to load more than the hopper holds, or to stop and load nothing.
   claim every load in @loads { 0 < load.kilograms <= @hopper_kg }
+  // Nor is a load tipped on top of another. At most a part of a kilogram is left from the last one.
+  claim every pass in 0..@pass_grams.size {
+    loaded_by(@loads, pass) * 1000 - @pass_grams[..pass].sum() < (@hopper_kg + 1) * 1000
+  }
 
 // The kilograms that have gone into the hopper by the time that a pass begins.
 spec fn loaded_by(loads: [Load], pass: Int) -> Int {
@@ -65,6 +69,7 @@ fn fill_hopper(needs: [Int], hopper_kg: Hopper) -> List<Load> {
   proved require every need in needs { 0 <= need <= hopper_kg }
   claim result.sum(load => load.kilograms) == needs.sum()
   claim every pass in 0..needs.size { loaded_by(result, pass) >= needs[..pass + 1].sum() }
+  claim every pass in 0..needs.size { loaded_by(result, pass) <= needs[..pass].sum() + hopper_kg }
   claim every load in result { 0 < load.kilograms <= hopper_kg }
 
   var loads = List<Load>()
@@ -72,8 +77,14 @@ fn fill_hopper(needs: [Int], hopper_kg: Hopper) -> List<Load> {
   for pass, need in needs {
     invariant loads.sum(full => full.kilograms) + load.kilograms == needs[..pass].sum()
     invariant every full in loads { 0 < full.kilograms <= hopper_kg and full.first_pass <= pass }
-    invariant 0 <= load.kilograms <= hopper_kg and load.first_pass <= pass
+    invariant 0 <= load.kilograms <= hopper_kg and 0 <= load.first_pass <= pass
     invariant every done in 0..pass { loaded_by(loads + [load], done) >= needs[..done + 1].sum() }
+    invariant loads.sum(full => full.kilograms) == needs[..load.first_pass].sum()
+    invariant every done in 0..load.first_pass {
+      loaded_by(loads, done) <= needs[..done].sum() + hopper_kg
+    }
+
+    invariant every done in load.first_pass..=pass { loaded_by(loads, done) <= needs[..done].sum() }
 
     if load.kilograms + need > hopper_kg {
       loads.push(load)

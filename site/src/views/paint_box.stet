@@ -56,6 +56,7 @@ pub view Tools() {
 pub view Inks() {
   marks = colors.scale_marks(outcome.scale_top)
   rates = if marks.has(painting.rate) { marks } else { marks + [painting.rate] }
+
   <div class="inks" role="group" aria-label="What to paint">
     for rate in rates {
       <Ink cell={:crop(rate)} aria-label="{rate} kg/ha">
