@@ -115,6 +115,7 @@ pub fn Footprint.bounds(self) -> Bounds {
       }
     }
   } by {
+    // Each coordinate is a sum of two products, and each of those stays between its span's ends.
     turns_back(x, y, east, south)
     stays_between(@along, x * east + y * south, east)
     stays_between(@along, x * east + y * south, south)

@@ -47,7 +47,7 @@ pub fn Guide.rate_for(self, reading: Reading) -> Rate {
 }
 
 // A mean of the samples, each weighted by the inverse cube of its distance from the cell's middle.
-// The usual inverse square leaves a bull's-eye round every sample, which no spreader could follow.
+// That gives each sample a broader zone than the usual inverse square, which is easier to follow.
 pub fn estimate(field: Field, samples: [Sample], place: Place) -> Reading? {
   if samples.is_empty() { return none }
   east = (F64(place.column) + 0.5) * F64(field.cell_meters)

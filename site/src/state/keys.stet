@@ -5,16 +5,17 @@ import ./painting { Tool }
 
 pub type Action = choose(Tool) | cancel_stroke | undo | redo
 
-pub live commands: List<Command<Action>> = Tool.all.map(tool => Command {
-  id: Action.choose(tool),
-  label: tool.label,
-  keys: tool.shortcut,
-})
-  + [
-    Command { id: Action.cancel_stroke, label: "Cancel a stroke", keys: "escape" },
-    Command { id: Action.undo, label: "Undo", keys: "mod+z" },
-    Command { id: Action.redo, label: "Redo", keys: "mod+shift+z" },
-  ]
+pub live commands = Tool.all.map(command_for) + editing_commands
+
+const editing_commands: List<Command<Action>> = [
+  Command { id: Action.cancel_stroke, label: "Cancel a stroke", keys: "escape" },
+  Command { id: Action.undo, label: "Undo", keys: "mod+z" },
+  Command { id: Action.redo, label: "Redo", keys: "mod+shift+z" },
+]
+
+fn command_for(tool: Tool) -> Command<Action> {
+  Command { id: Action.choose(tool), label: tool.label, keys: tool.shortcut }
+}
 
 var listener = shortcuts.Listener()
 
