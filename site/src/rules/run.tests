@@ -70,3 +70,26 @@ test "no ground gets more than the highest rate, and excluded ground gets nothin
     }
   }
 }
+
+test "the passes weigh what lands on the ground, and the meter never outruns its limit" {
+  field = sketch(["115599", "1#5599", "115599", "995511", "99551#"])
+  run = Run(field, Spreader { ..small, sections: 3 }, each(0, 20, 90, 133))
+
+  // Add up the ground in squares of 20 cm, of which a hectare has 250,000.
+  var doses = 0
+  for x in 100..60_000 by 200 {
+    for y in 100..50_000 by 200 { doses += run.stretch_over(x, y).given() }
+  }
+
+  grams = run.pass_grams().sum()
+  expect (doses / 250_000 - grams).abs() < grams / 200
+
+  // A step is 2.5 m, in which this spreader can change by 25 kg/ha.
+  for lane in run.lanes {
+    for step in 1..lane.size {
+      if lane[step - 1] is :open(_, before) and lane[step] is :open(_, after) {
+        expect (after - before).abs() <= 25_000
+      }
+    }
+  }
+}
