@@ -26,6 +26,7 @@ test "the cab shows the pass, the hopper and each section" {
   tab.type("Progress", "875")
   expect dashboard(tab) == ["Pass 2 of 2", "4 kg", "Off", "700"]
   expect tab.attribute(css(".machine"), "transform") == "translate(30 15) rotate(180)"
+  expect tab.attribute(css(".machine .shut"), "x") == "-10"
 }
 
 test "a drive can be paused, runs to the end, and starts over" {

@@ -39,3 +39,13 @@ test "a direction that would empty the hopper says so" {
   enter(tab, "Hopper", "50")
   expect row_for(tab, 0)[3] == "2" and row_for(tab, 90)[3] == "Runs out"
 }
+
+test "the figures are of what's spread, and follow the painting" {
+  tab = open_job(pages.job_on(["55779912", "55779912"]))
+  expect row_for(tab, 0)[4] == "90" and row_for(tab, 90)[4] == "108"
+  tab.click("Fill")
+  pages.point(tab, "painted", 0.1, 0.5)
+  tab.pointer_down()
+  tab.pointer_up()
+  expect row_for(tab, 0)[4] == "78"
+}
