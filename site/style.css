@@ -95,7 +95,7 @@ main { display: grid; grid-template-columns: minmax(0, 1fr); gap: 0.75rem; max-w
 
 .entry { gap: 0.15rem; min-width: 0; margin: 0; font-size: 0.8rem }
 .entry input { flex: 1 0 auto; width: 3.1rem; padding-right: 0; font-weight: 600; font-variant-numeric: tabular-nums }
-.entry .input:has(:invalid) { border-color: var(--destructive) }
+.entry .input { flex-wrap: nowrap }
 .unit { font-size: 0.72rem; font-weight: 400; white-space: nowrap; color: var(--muted-foreground) }
 
 /* The summary */
