@@ -90,11 +90,11 @@ main { display: grid; grid-template-columns: minmax(0, 1fr); gap: 0.75rem; max-w
 
 /* The spreader's settings */
 
-.settings { display: grid; grid-template-columns: auto repeat(8, minmax(min-content, 1fr)); align-items: center; gap: 0.5rem 0.75rem; padding-block: 0.5rem 0.65rem }
+.settings { display: grid; grid-template-columns: auto repeat(3, 1fr) 1.3fr repeat(4, 1fr); align-items: center; gap: 0.5rem 0.75rem; padding-block: 0.5rem 0.65rem }
 .settings h2 { margin-right: 0.5rem }
 
 .entry { gap: 0.15rem; min-width: 0; margin: 0; font-size: 0.8rem }
-.entry input { flex: 1 0 auto; width: 3.1rem; padding-right: 0; font-weight: 600; font-variant-numeric: tabular-nums }
+.entry input { flex: 1 1 auto; width: 3.1rem; min-width: 2rem; padding-right: 0; font-weight: 600; font-variant-numeric: tabular-nums }
 .entry .input { flex-wrap: nowrap }
 .unit { font-size: 0.72rem; font-weight: 400; white-space: nowrap; color: var(--muted-foreground) }
 
@@ -247,9 +247,9 @@ main > .alert { margin: 0 }
 }
 
 @media screen and (width < 36rem) {
-  main { padding-inline: 0.4rem }
+  main, .top-bar { padding-inline: 0.4rem }
   .panel { padding-inline: 0.6rem }
-  .settings { grid-template-columns: repeat(3, minmax(min-content, 1fr)); column-gap: 0.4rem }
+  .settings { grid-template-columns: 1fr 1.4fr 1.05fr; column-gap: 0.4rem }
   .settings h2 { grid-column: auto; margin: 0 }
   .summary { column-gap: 0.6rem }
   .marker { scale: 1.45 }
