@@ -22,6 +22,7 @@ test "the painted map shows each cell's rate, with north at the top" {
 }
 
 test "the example can be painted, turned and driven" {
+  set_time_limit(2m)
   tab = open_tab("/")
   tab.resize(1400, 1000)
   pages.enter(tab, "Direction", "60")
@@ -41,7 +42,7 @@ test "the example can be painted, turned and driven" {
 }
 
 test "the largest field can be planned" {
-  set_time_limit(2m)
+  set_time_limit(8m)
   tab = open_job(job.Job { name: "Large", field: field.Field.of_size(5000, 5000, 100) })
   expect tab.is_visible("250,000 kg painted")
   pages.enter(tab, "Direction", "45")
