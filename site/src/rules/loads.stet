@@ -38,9 +38,21 @@ pub fn total_kilograms(pass_grams: [Size]) -> Int {
   pass_grams.sum().ceil_div(grams_per_kg)
 }
 
+// Which pass is the heaviest, and the smallest hopper that would hold it, in kilograms.
+pub fn heaviest(pass_grams: [Size]) -> (Int, Int)? {
+  claim (result is none) == pass_grams.is_empty()
+  claim if result is some((pass, kilograms)) {
+    pass_grams[pass] > (kilograms - 1) * 1000
+      and every grams in pass_grams { grams <= kilograms * 1000 }
+  }
+
+  most = try pass_grams.max()
+  (try pass_grams.find(most), most.ceil_div(grams_per_kg))
+}
+
 // What each pass takes, in whole kilograms. It's the running total that's rounded up, so the
 // crumbs left by one pass go toward the next, and the rounding doesn't build up.
-pub fn pass_kilograms(pass_grams: [Size]) -> List<Int> {
+fn pass_kilograms(pass_grams: [Size]) -> List<Int> {
   claim result.size == pass_grams.size
   claim every kilograms in result { kilograms >= 0 }
   claim every count in 0..=result.size {
@@ -57,11 +69,10 @@ pub fn pass_kilograms(pass_grams: [Size]) -> List<Int> {
 }
 
 pub fn Plan.new(pass_grams: [Size], hopper_kg: Hopper) -> Plan fails HopperTooSmall {
-  claim if every grams in pass_grams { grams <= hopper_kg * 1000 } { succeeds }
+  claim succeeds == every grams in pass_grams { grams <= hopper_kg * 1000 }
 
-  needs = pass_kilograms(pass_grams)
-  if needs.any(need => need > hopper_kg) { fail HopperTooSmall {} }
-  Plan { pass_grams, hopper_kg, loads: fill_hopper(needs, hopper_kg) }
+  if pass_grams.any(grams => grams > hopper_kg * grams_per_kg) { fail HopperTooSmall {} }
+  Plan { pass_grams, hopper_kg, loads: fill_hopper(pass_kilograms(pass_grams), hopper_kg) }
 }
 
 // Each load covers as many passes as fit, which makes for the fewest stops.

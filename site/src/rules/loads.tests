@@ -17,6 +17,11 @@ test "there's no plan if one pass would empty the hopper" {
   expect loads_for([10_000, 100_001], 100) fails HopperTooSmall {}
 }
 
+test "what's left from one pass doesn't let the next be larger than the hopper" {
+  expect loads_for([each(10_000, 10_001, 10_100), 100_500], 100) fails HopperTooSmall {}
+  expect loads_for([1, 100_001], 100) fails HopperTooSmall {}
+}
+
 test "passes that spread nothing need no load" {
   expect loads_for([], 100) == []
   expect loads_for([0, 0], 100) == []

@@ -15,7 +15,7 @@ test "the smallest hopper that's allowed never runs dry, and ends the job empty"
   bearing: Bearing,
 ) {
   driven = Run(tiled(columns, rows, cells), small, bearing)
-  heaviest = loads.pass_kilograms(driven.pass_grams()).max() else return
+  (_, heaviest) = loads.heaviest(driven.pass_grams()) else return
   plan = Plan(driven.pass_grams(), max(heaviest, 50))
   for steps in 0..=total_steps(driven) {
     now = after(driven, steps) else panic("there's a pass")

@@ -1,5 +1,6 @@
 import test_tabs { css }
 import ../pages { enter, job_on, open_job }
+import ../rules/field { Place }
 
 with test_tabs
 
@@ -29,6 +30,21 @@ test "a pass that would empty the hopper is never planned" {
   expect tab.is_visible("No loads are planned.") and tab.count(css("#spread .refill")) == 0
   enter(tab, "Hopper", "108")
   expect tab.count(css(".alert")) == 0 and tab.count(css("#spread .refill")) == 1
+}
+
+test "a pass that's half a kilogram too heavy is refused, and the hopper that's asked for will do" {
+  // The two passes take 10.1 and 100.5 kg.
+  var job = job_on(["0000"])
+  for column, rate in [505, 505, 5025, 5025] {
+    job.field.paint(Place { column, row: 0 }, :crop(rate))
+  }
+
+  tab = open_job(job)
+  enter(tab, "Hopper", "100")
+  expect tab.has_text(css(".alert"), "Pass 2 needs 101 kg and the hopper holds 100 kg")
+  expect tab.is_visible("No loads are planned.")
+  enter(tab, "Hopper", "101")
+  expect tab.count(css(".alert")) == 0 and tab.texts(css(".total b")) == ["111 kg"]
 }
 
 test "a field that no section fits on says so, and orders nothing" {
