@@ -25,6 +25,27 @@ pub type Plan {
   claim every pass in 0..@pass_grams.size {
     loaded_by(@loads, pass) * 1000 - @pass_grams[..pass].sum() < (@hopper_kg + 1) * 1000
   }
+  // The driver goes by the loads' ranges. Unless there's nothing to load, they have every pass
+  // once.
+  claim @loads.is_empty() or follow_on(@loads, @pass_grams.size)
+  // Each load lasts to the end of its range, and less than a kilogram of it is left there.
+  claim every load in @loads {
+    0 <= loaded_by(@loads, load.first_pass) * 1000 - @pass_grams[..load.last_pass + 1].sum() < 1000
+  }
+
+// The ranges begin at pass 0, each begins where the one before left off, and they stop at `end`.
+spec fn follow_on(loads: [Load], end: Int) -> Bool {
+  next_pass(loads, loads.size) == end and every index, load in loads {
+    load.first_pass == next_pass(loads, index) and 0 <= load.first_pass <= load.last_pass < end
+  }
+}
+
+// The pass that comes after the first `count` loads.
+spec fn next_pass(loads: [Load], count: Int) -> Int {
+  require 0 <= count <= loads.size
+
+  if count == 0 { 0 } else { loads[count - 1].last_pass + 1 }
+}
 
 // The kilograms that have gone into the hopper by the time that a pass begins.
 spec fn loaded_by(loads: [Load], pass: Int) -> Int {
@@ -82,6 +103,10 @@ fn fill_hopper(needs: [Int], hopper_kg: Hopper) -> List<Load> {
   claim every pass in 0..needs.size { loaded_by(result, pass) >= needs[..pass + 1].sum() }
   claim every pass in 0..needs.size { loaded_by(result, pass) <= needs[..pass].sum() + hopper_kg }
   claim every load in result { 0 < load.kilograms <= hopper_kg }
+  claim result.is_empty() or follow_on(result, needs.size)
+  claim every load in result {
+    loaded_by(result, load.first_pass) == needs[..load.last_pass + 1].sum()
+  }
 
   var loads = List<Load>()
   var load = Load { first_pass: 0, last_pass: 0, kilograms: 0 }
@@ -96,6 +121,14 @@ fn fill_hopper(needs: [Int], hopper_kg: Hopper) -> List<Load> {
     }
 
     invariant every done in load.first_pass..=pass { loaded_by(loads, done) <= needs[..done].sum() }
+    invariant follow_on(loads, load.first_pass)
+    invariant if pass > 0 {
+      load.first_pass <= load.last_pass and load.last_pass == pass - 1
+    }
+
+    invariant every full in loads {
+      loaded_by(loads, full.first_pass) == needs[..full.last_pass + 1].sum()
+    }
 
     if load.kilograms + need > hopper_kg {
       loads.push(load)

@@ -52,3 +52,21 @@ test "a hopper is empty at each refill, and is only refilled when it has to be" 
     expect loads[later - 1].kilograms + needs[loads[later].first_pass] > 100
   }
 }
+
+test "a driver who goes by the ranges drives every pass once, and never runs dry" {
+  // These are the weights at which the rounding or the brim could go wrong.
+  weights: List<Size> = [0, 1, 999, 1000, 49_001, 50_000]
+  pass_grams = [weights[each(0..6)], weights[each(0..6)], weights[each(0..6)]]
+  var driven = List<Int>(), on_board = 0
+  for load in Plan(pass_grams, 50).loads {
+    on_board += load.kilograms * 1000
+    for pass in load.first_pass..=load.last_pass {
+      driven.push(pass)
+      on_board -= pass_grams[pass]
+    }
+
+    expect 0 <= on_board < 1000
+  }
+
+  expect driven == [0, 1, 2] or pass_grams.sum() == 0
+}
