@@ -2,7 +2,6 @@
 import ./coverage { Tally, Tolerance }
 import ./field { Field }
 import ./geometry { Bearing }
-import ./loads { Plan }
 import ./run { Run }
 import ./spreader { Spreader }
 
@@ -12,13 +11,12 @@ pub const degrees_apart = 15
 pub data Trial { bearing: Bearing, tally: Tally, passes: Int, kilograms: Int, load_count: Int? }
 
 pub fn Trial.new(driven: Run, tolerance: Tolerance) -> Trial {
-  plan: Plan? = Plan(driven.pass_grams(), driven.spreader.hopper_kg) catch _ { none }
   Trial {
     bearing: driven.bearing,
     tally: coverage.tally_field(driven, tolerance),
     passes: driven.passes.size,
-    kilograms: loads.total_kilograms(driven.pass_grams()),
-    load_count: plan.map(it => Int(it.loads.size)),
+    kilograms: driven.kilograms(),
+    load_count: driven.plan().map(it => Int(it.loads.size)),
   }
 }
 

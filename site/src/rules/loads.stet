@@ -91,6 +91,9 @@ fn pass_kilograms(pass_grams: [Size]) -> List<Int> {
 
 pub fn Plan.new(pass_grams: [Size], hopper_kg: Hopper) -> Plan fails HopperTooSmall {
   claim succeeds == every grams in pass_grams { grams <= hopper_kg * 1000 }
+  claim if succeeds {
+    result.pass_grams == pass_grams and result.hopper_kg == hopper_kg
+  }
 
   if pass_grams.any(grams => grams > hopper_kg * grams_per_kg) { fail HopperTooSmall {} }
   Plan { pass_grams, hopper_kg, loads: fill_hopper(pass_kilograms(pass_grams), hopper_kg) }

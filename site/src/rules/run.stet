@@ -2,6 +2,7 @@
 import ./field { Field }
 import ./geometry { Bearing, Footprint, Span }
 import ./layout { Layout }
+import ./loads { Plan }
 import ./metering { Response, Stretch, grams_per_kg }
 import ./shutoff
 import ./spreader { Spreader }
@@ -125,6 +126,25 @@ pub fn Run.stretch_over(self, x: Int, y: Int) -> Stretch {
 }
 
 pub fn Run.pass_grams(self) -> List<Size> { @passes.map(pass => pass.grams) }
+
+// The product spread, rounded up to a whole kilogram.
+pub fn Run.kilograms(self) -> Int {
+  claim result == @passes.sum(pass => pass.grams).ceil_div(1000)
+
+  loads.total_kilograms(@pass_grams())
+}
+
+// The loads for these passes and this spreader, or none if a pass needs more than its hopper holds.
+pub fn Run.plan(self) -> Plan? {
+  claim (result is none) == any pass in @passes { pass.grams > @spreader.hopper_kg * 1000 }
+  claim if result is some(plan) {
+    plan.pass_grams == @passes.map(pass => pass.grams) and plan.hopper_kg == @spreader.hopper_kg
+  }
+
+  claim if result is some(plan) { plan.loads.sum(load => load.kilograms) == @passes.sum(pass => pass.grams).ceil_div(1000) }
+
+  Plan(@pass_grams(), @spreader.hopper_kg) catch _ { none }
+}
 
 pub fn Run.lanes_of(self, pass: Pass) -> [List<Stretch>] {
   @lanes[pass.swath * @layout.sections..(pass.swath + 1) * @layout.sections]
