@@ -18,7 +18,29 @@ pub data Layout {
   swaths: Size,
 } where step_mm > 0 and section_mm > 0
 
+// The sections share the width that was entered, in whole millimeters that are rounded down.
+pub spec fn Layout.is_for(self, field: Field, spreader: Spreader, bearing: Bearing) -> Bool {
+  @sections == spreader.sections
+    and 0 <= spreader.width_meters.units * 100 - @section_mm * @sections < @sections
+    and @step_mm * 4 == field.cell_meters * 1000
+    and @heading == Heading(bearing)
+}
+
+// No point of the crop is beyond the last lane or step, or before the first.
+pub spec fn Layout.takes_in_crop(self, field: Field) -> Bool {
+  every x: Int {
+    every y: Int {
+      if field.cell_under(x, y) != :excluded {
+        0 <= @lane_of(x, y) < @swaths * @sections and 0 <= @step_of(x, y) < @steps
+      }
+    }
+  }
+}
+
 pub fn Layout.new(field: Field, spreader: Spreader, bearing: Bearing) -> Layout {
+  claim result.is_for(field, spreader, bearing)
+  claim result.takes_in_crop(field)
+
   heading = Heading(bearing)
   crop = crop_footprint(field, heading)
   (step_mm, section_mm) = (field.cell_mm() / steps_per_cell, spreader.section_mm())
@@ -35,8 +57,26 @@ pub fn Layout.new(field: Field, spreader: Spreader, bearing: Bearing) -> Layout 
 }
 
 fn crop_footprint(field: Field, heading: Heading) -> Footprint {
+  claim result.heading == heading
+  claim every x: Int {
+    every y: Int {
+      if field.cell_under(x, y) != :excluded { result.covers(x, y) }
+    }
+  }
+
   var whole: Footprint? = none
   for index, cell in field.cells {
+    invariant if whole is some(found) { found.heading == heading }
+    invariant every x: Int {
+      every y: Int {
+        if field.cell_under(x, y) != :excluded
+            and y.floor_div(field.cell_mm()) * field.columns + x.floor_div(field.cell_mm())
+              < index {
+          whole is some(found) and found.covers(x, y)
+        }
+      }
+    }
+
     if cell == :excluded { continue }
     part = shutoff.bounds_of(field, field.place_of(index)).footprint(heading)
     so_far = whole else part

@@ -21,6 +21,10 @@ pub type Run {
   pub readonly lanes: List<List<Stretch>>,
   pub readonly passes: List<Pass>,
 }
+  // The layout is this spreader's, and there's a stretch for every point of the crop.
+  claim @layout.is_for(@field, @spreader, @bearing) and @layout.takes_in_crop(@field)
+  claim @lanes.size == @layout.swaths * @layout.sections
+  claim every lane in @lanes { lane.size == @layout.steps }
   // A section is shut off whenever any part of it is over an excluded cell.
   claim every lane in 0..@lanes.size { keeps_off(@field, @layout, lane, @lanes[lane]) }
 
@@ -41,7 +45,7 @@ spec fn is_all_crop(field: Field, layout: Layout, lane: Int, step: Int) -> Bool 
 }
 
 pub fn Run.new(field: Field, spreader: Spreader, bearing: Bearing) -> Run {
-  claim result.field == field
+  claim result.field == field and result.spreader == spreader and result.bearing == bearing
 
   layout = Layout(field, spreader, bearing)
   response = Response {
@@ -72,6 +76,7 @@ fn drive_lane(
   is_return: Bool,
   response: Response,
 ) -> List<Stretch> {
+  claim result.size == layout.steps
   claim keeps_off(field, layout, lane, result)
 
   var doses = List<Int?>()
@@ -141,7 +146,9 @@ pub fn Run.plan(self) -> Plan? {
     plan.pass_grams == @passes.map(pass => pass.grams) and plan.hopper_kg == @spreader.hopper_kg
   }
 
-  claim if result is some(plan) { plan.loads.sum(load => load.kilograms) == @passes.sum(pass => pass.grams).ceil_div(1000) }
+  claim if result is some(plan) {
+    plan.loads.sum(load => load.kilograms) == @passes.sum(pass => pass.grams).ceil_div(1000)
+  }
 
   Plan(@pass_grams(), @spreader.hopper_kg) catch _ { none }
 }
