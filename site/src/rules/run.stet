@@ -27,6 +27,41 @@ pub type Run {
   claim every lane in @lanes { lane.size == @layout.steps }
   // A section is shut off whenever any part of it is over an excluded cell.
   claim every lane in 0..@lanes.size { keeps_off(@field, @layout, lane, @lanes[lane]) }
+  // Wherever a section is open, it's in a pass. That's only one, since no swath is driven twice.
+  claim every lane, stretches in @lanes {
+    every step, stretch in stretches {
+      stretch == :shut or any pass in @passes { drives(pass, @layout, lane, step) }
+    }
+  }
+  claim go_back_and_forth(@passes)
+  // A pass weighs what its sections put down.
+  claim every pass in @passes {
+    0 <= pass.swath < @layout.swaths
+      and weighs(swath_lanes(@lanes, @layout, pass.swath), @layout, pass.grams)
+  }
+
+spec fn drives(pass: Pass, layout: Layout, lane: Int, step: Int) -> Bool {
+  pass.swath == lane / layout.sections and pass.steps.low <= step <= pass.steps.high
+}
+
+spec fn go_back_and_forth(passes: [Pass]) -> Bool {
+  every index, pass in passes {
+    pass.is_return == (index % 2 == 1) and (index == 0 or passes[index - 1].swath < pass.swath)
+  }
+}
+
+spec fn swath_lanes(lanes: [List<Stretch>], layout: Layout, swath: Int) -> [List<Stretch>] {
+  require 0 <= swath and (swath + 1) * layout.sections <= lanes.size
+
+  lanes[swath * layout.sections..(swath + 1) * layout.sections]
+}
+
+// Each stretch puts down its dose times its area. Their sum is `grams`, or under a gram less.
+spec fn weighs(lanes: [List<Stretch>], layout: Layout, grams: Int) -> Bool {
+  hectare = 100_000 * 100_000
+  doses = lanes.sum(lane => lane.sum(stretch => stretch.given()))
+  (grams - 1) * hectare < doses * layout.section_mm * layout.step_mm <= grams * hectare
+}
 
 spec fn keeps_off(field: Field, layout: Layout, lane: Int, stretches: [Stretch]) -> Bool {
   every step in 0..stretches.size {
@@ -55,9 +90,24 @@ pub fn Run.new(field: Field, spreader: Spreader, bearing: Bearing) -> Run {
 
   var lanes = List<List<Stretch>>(), passes = List<Pass>()
   for swath in 0..layout.swaths {
+    invariant lanes.size == swath * layout.sections
+    invariant go_back_and_forth(passes)
+    invariant every pass in passes {
+      0 <= pass.swath < swath and weighs(swath_lanes(lanes, layout, pass.swath), layout, pass.grams)
+    }
+
+    invariant every lane, stretches in lanes {
+      every step, stretch in stretches {
+        stretch == :shut or any pass in passes { drives(pass, layout, lane, step) }
+      }
+    }
+
     is_return = passes.size % 2 == 1
     first_lane = lanes.size
-    for _ in 0..layout.sections {
+    spec earlier = lanes
+    for section in 0..layout.sections {
+      invariant lanes.size == first_lane + section and lanes[..first_lane] == earlier
+
       lanes.push(drive_lane(field, layout, lanes.size, is_return, response))
     }
 
@@ -109,6 +159,12 @@ fn mean_dose(field: Field, footprint: Footprint, points: Int) -> Int {
 }
 
 fn open_steps(lanes: [List<Stretch>]) -> Span? {
+  claim every lane in lanes {
+    every step, stretch in lane {
+      stretch == :shut or (result is some(steps) and steps.has(step))
+    }
+  }
+
   low = try lanes.filter_map(lane => lane.find_where(stretch => stretch != :shut)).min()
   high = try lanes.filter_map(lane => lane.find_last_where(stretch => stretch != :shut)).max()
   Span { low, high }
@@ -116,6 +172,8 @@ fn open_steps(lanes: [List<Stretch>]) -> Span? {
 
 // This rounds up, so that a pass is never thought to need less than it does.
 pub fn grams_spread(lanes: [List<Stretch>], layout: Layout) -> Size {
+  claim weighs(lanes, layout, result)
+
   doses = lanes.sum(lane => lane.sum(stretch => stretch.given()))
   doses.mul_div(layout.section_mm * layout.step_mm, square_mm_per_hectare, :up)
     else panic("a pass weighs less than an Int holds")

@@ -1,4 +1,4 @@
-import ./field { Cell }
+import ./field { Cell, CellMeters }
 import ./sketches { SmallCount, sketch, small, tiled }
 
 fn kg_per_hectare(run: Run, east_meters: Int, south_meters: Int) -> F64 {
@@ -92,4 +92,36 @@ test "the passes weigh what lands on the ground, and the meter never outruns its
       }
     }
   }
+}
+
+type SectionMeters = Int where 4 <= it <= 8
+
+test "going north and south, each pass weighs what lands on its strip of ground, to the gram" (
+  columns: SmallCount,
+  rows: SmallCount,
+  cells: List<Cell>,
+  cell_meters: CellMeters,
+  sections: SmallCount,
+  section_meters: SectionMeters,
+) {
+  // With crop in its first column, the field's first swath starts at the map's west edge.
+  field = tiled(columns, rows, [Cell.crop(333)] + cells, cell_meters: cell_meters)
+  width = sections * section_meters
+  run = Run(field, Spreader { width_meters: spreader.Tenths.units(width * 10), sections }, 0)
+
+  // No stretch's edge crosses a tile that's a meter wide and a quarter of a cell long.
+  tile_mm = cell_meters * 250
+  var grams = List<Int>()
+  for west in 0..field.width_meters() by width {
+    var doses = 0
+    for east in west..west + width {
+      for tile in 0..rows * 4 {
+        doses += run.stretch_over(east * 1000, tile * tile_mm).given()
+      }
+    }
+
+    if doses > 0 { grams.push((doses * tile_mm).ceil_div(10_000_000)) }
+  }
+
+  expect run.passes.map(pass => Int(pass.grams)).filter(it => it > 0) == grams
 }

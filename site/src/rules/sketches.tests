@@ -1,4 +1,4 @@
-import ./field { Cell, CellCount, Field, Place, Rate }
+import ./field { Cell, CellCount, CellMeters, Field, Place, Rate }
 import ./spreader { Spreader }
 
 // Two sections of 10 m, whose rate changes by 10 kg/ha for each meter.
@@ -21,8 +21,8 @@ pub fn sketch(rows: [Str]) -> Field {
 pub type SmallCount = Int where 1 <= it <= 7
 
 // Makes a field out of generated values, by repeating the cells as often as it takes.
-pub fn tiled(columns: SmallCount, rows: SmallCount, cells: [Cell]) -> Field {
-  var drawn = Field(columns, rows, 10, :crop(100))
+pub fn tiled(columns: SmallCount, rows: SmallCount, cells: [Cell], cell_meters: CellMeters = 10) -> Field {
+  var drawn = Field(columns, rows, cell_meters, :crop(100))
   if cells.is_empty() { return drawn }
   for index in 0..drawn.cells.size {
     drawn.paint(drawn.place_of(index), cells[index % cells.size])
