@@ -2,6 +2,7 @@
 // lane is cut into short steps. The first swath starts at the edge of the crop.
 import ./field { Field }
 import ./geometry { Bearing, Footprint, Heading, Span, units_per_mm }
+import ./meeting
 import ./shutoff
 import ./spreader { Sections, Spreader }
 
@@ -112,6 +113,15 @@ pub spec fn Layout.step_of(self, x: Int, y: Int) -> Int {
   (x * @heading.east + y * @heading.south - @along_start).floor_div(@step_mm * units_per_mm)
 }
 
+// Whether a point is in this lane and this step, or no more than 2 mm outside each.
+pub spec fn Layout.is_near(self, lane: Int, step: Int, x: Int, y: Int) -> Bool {
+  across =
+    y * @heading.east - x * @heading.south - @across_start - lane * @section_mm * units_per_mm
+  along = x * @heading.east + y * @heading.south - @along_start - step * @step_mm * units_per_mm
+  -2 * units_per_mm <= across < (@section_mm + 2) * units_per_mm
+    and -2 * units_per_mm <= along < (@step_mm + 2) * units_per_mm
+}
+
 pub fn Layout.lane_under(self, x: Int, y: Int) -> Int {
   claim result == @lane_of(x, y)
 
@@ -129,6 +139,12 @@ pub fn Layout.footprint(self, lane: Int, step: Int) -> Footprint {
   claim every x: Int {
     every y: Int {
       result.covers(x, y) == (@lane_of(x, y) == lane and @step_of(x, y) == step)
+    }
+  }
+
+  claim every x: Int {
+    every y: Int {
+      meeting.nearly_covers(result, x, y) == @is_near(lane, step, x, y)
     }
   }
 

@@ -27,6 +27,8 @@ pub type Run {
   claim every lane in @lanes { lane.size == @layout.steps }
   // A section is shut off whenever any part of it is over an excluded cell.
   claim every lane in 0..@lanes.size { keeps_off(@field, @layout, lane, @lanes[lane]) }
+  // It's open everywhere else, so no crop goes without for no reason.
+  claim every lane in 0..@lanes.size { opens_where_it_can(@field, @layout, lane, @lanes[lane]) }
   // Wherever a section is open, it's in a pass. That's only one, since no swath is driven twice.
   claim every lane, stretches in @lanes {
     every step, stretch in stretches {
@@ -75,6 +77,20 @@ spec fn is_all_crop(field: Field, layout: Layout, lane: Int, step: Int) -> Bool 
       if layout.lane_of(x, y) == lane and layout.step_of(x, y) == step {
         field.cell_under(x, y) != :excluded
       }
+    }
+  }
+}
+
+spec fn opens_where_it_can(field: Field, layout: Layout, lane: Int, stretches: [Stretch]) -> Bool {
+  every step in 0..stretches.size {
+    stretches[step] != :shut or is_at_excluded(field, layout, lane, step)
+  }
+}
+
+spec fn is_at_excluded(field: Field, layout: Layout, lane: Int, step: Int) -> Bool {
+  any x: Int {
+    any y: Int {
+      layout.is_near(lane, step, x, y) and field.cell_under(x, y) == :excluded
     }
   }
 }
@@ -128,6 +144,7 @@ fn drive_lane(
 ) -> List<Stretch> {
   claim result.size == layout.steps
   claim keeps_off(field, layout, lane, result)
+  claim opens_where_it_can(field, layout, lane, result)
 
   var doses = List<Int?>()
   for step in 0..layout.steps { doses.push(wanted_dose(field, layout, lane, step)) }
@@ -138,6 +155,7 @@ fn drive_lane(
 // This is none if the section has to be shut.
 fn wanted_dose(field: Field, layout: Layout, lane: Int, step: Int) -> Int? {
   claim result is none or is_all_crop(field, layout, lane, step)
+  claim result is not none or is_at_excluded(field, layout, lane, step)
 
   footprint = layout.footprint(lane, step)
   if not shutoff.is_clear(field, footprint) { return none }
@@ -183,6 +201,9 @@ pub fn grams_spread(lanes: [List<Stretch>], layout: Layout) -> Size {
 pub fn Run.stretch_over(self, x: Int, y: Int) -> Stretch {
   // The harm that the shutoff is there to prevent: nothing lands on excluded ground.
   claim if @field.cell_under(x, y) == :excluded { result.given() == 0 }
+  claim if @field.cell_under(x, y) != :excluded {
+    result == @lanes[@layout.lane_of(x, y)][@layout.step_of(x, y)]
+  }
 
   lane = @lanes.get(@layout.lane_under(x, y)) else return :shut
   lane.get(@layout.step_under(x, y)) else :shut

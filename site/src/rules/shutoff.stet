@@ -1,5 +1,6 @@
 import ./field { Field, Place }
 import ./geometry { Bounds, Footprint, Span }
+import ./meeting
 
 pub fn bounds_of(field: Field, place: Place) -> Bounds {
   claim every x: Int {
@@ -21,13 +22,18 @@ pub fn bounds_of(field: Field, place: Place) -> Bounds {
 // overlap as seen from the sides of each. The loops take the grid's view, and the test inside them
 // takes the heading's.
 pub fn is_clear(field: Field, footprint: Footprint) -> Bool {
+  proved require footprint.along.low <= footprint.along.high
+  proved require footprint.across.low <= footprint.across.high
   claim every x: Int {
     every y: Int {
       if footprint.covers(x, y) and field.cell_under(x, y) == :excluded { not result }
     }
   }
 
+  claim result or is_at_excluded(field, footprint)
+
   bounds = footprint.bounds()
+  prove meeting.is_tight(footprint, bounds)
   (columns, rows) = (cells_under(bounds.x, field.cell_mm()), cells_under(bounds.y, field.cell_mm()))
   for row in rows.low..rows.high + 1 {
     invariant every x: Int {
@@ -47,12 +53,24 @@ pub fn is_clear(field: Field, footprint: Footprint) -> Bool {
 
       place = Place { column, row }
       if field.cell(place) == :excluded and reaches(footprint, bounds_of(field, place)) {
+        spec cell = bounds_of(field, place)
+        prove cell.x.overlaps(bounds.x) and cell.y.overlaps(bounds.y)
+        proof meeting.share_a_point(footprint, bounds, cell)
         return false
       }
     }
   }
 
   true
+}
+
+// Some excluded ground is under the footprint, or within 2 mm of its sides.
+pub spec fn is_at_excluded(field: Field, footprint: Footprint) -> Bool {
+  any x: Int {
+    any y: Int {
+      meeting.nearly_covers(footprint, x, y) and field.cell_under(x, y) == :excluded
+    }
+  }
 }
 
 spec fn trespasses(field: Field, footprint: Footprint, x: Int, y: Int) -> Bool {
@@ -70,6 +88,10 @@ fn cells_under(span: Span, cell_mm: Int) -> Span {
 }
 
 fn reaches(footprint: Footprint, bounds: Bounds) -> Bool {
+  claim if result and bounds.x.low <= bounds.x.high and bounds.y.low <= bounds.y.high {
+    meeting.is_in_line(footprint, bounds)
+  }
+
   claim every x: Int {
     every y: Int {
       if footprint.covers(x, y) and bounds.x.has(x) and bounds.y.has(y) { result }

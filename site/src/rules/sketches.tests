@@ -21,7 +21,12 @@ pub fn sketch(rows: [Str]) -> Field {
 pub type SmallCount = Int where 1 <= it <= 7
 
 // Makes a field out of generated values, by repeating the cells as often as it takes.
-pub fn tiled(columns: SmallCount, rows: SmallCount, cells: [Cell], cell_meters: CellMeters = 10) -> Field {
+pub fn tiled(
+  columns: SmallCount,
+  rows: SmallCount,
+  cells: [Cell],
+  cell_meters: CellMeters = 10,
+) -> Field {
   var drawn = Field(columns, rows, cell_meters, :crop(100))
   if cells.is_empty() { return drawn }
   for index in 0..drawn.cells.size {
