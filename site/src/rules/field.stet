@@ -76,6 +76,14 @@ pub fn Field.cell(self, place: Place) -> Cell {
 }
 
 pub fn Field.cell_under(self, x: Int, y: Int) -> Cell {
+  // The shutoff's claims all read the ground through this, so it's pinned down without its helpers.
+  spec size = @cell_meters * 1000
+  claim if 0 <= x < @columns * size and 0 <= y < @rows * size {
+    result == @cells[y / size * @columns + x / size]
+  } else {
+    result == :excluded
+  }
+
   @cell(Place { column: x.floor_div(@cell_mm()), row: y.floor_div(@cell_mm()) })
 }
 
@@ -87,11 +95,25 @@ pub fn Field.place_of(self, index: Int) -> Place {
 
 // A place beyond the map is left alone, so that a brush can overhang the edge.
 pub fn Field.paint(edit self, place: Place, cell: Cell) {
+  claim every other: Place {
+    @cell(other) == if other == place and @has(place) { cell } else { (old self).cell(other) }
+  }
+
   if @has(place) { @cells[@index_of(place)] = cell }
 }
 
 pub fn Field.paint_all(edit self, places: [Place], cell: Cell) {
+  claim every other: Place {
+    @cell(other) == if places.has(other) and @has(other) { cell } else { (old self).cell(other) }
+  }
+
   for place in places { @paint(place, cell) }
+}
+
+pub spec fn Field.excludes_the_same(self, other: Field) -> Bool {
+  every place: Place {
+    (@cell(place) == :excluded) == (other.cell(place) == :excluded)
+  }
 }
 
 pub fn Field.crop_places(self) -> List<Place> {

@@ -45,7 +45,7 @@ pub fn Layout.new(field: Field, spreader: Spreader, bearing: Bearing) -> Layout 
   heading = Heading(bearing)
   crop = crop_footprint(field, heading)
   (step_mm, section_mm) = (field.cell_mm() / steps_per_cell, spreader.section_mm())
-  Layout {
+  layout = Layout {
     heading,
     along_start: crop.along.low,
     across_start: crop.across.low,
@@ -55,6 +55,17 @@ pub fn Layout.new(field: Field, spreader: Spreader, bearing: Bearing) -> Layout 
     steps: slices_in(crop.along, step_mm),
     swaths: slices_in(crop.across, section_mm * spreader.sections),
   }
+
+  prove every x: Int {
+    every y: Int {
+      if crop.covers(x, y) {
+        0 <= layout.lane_of(x, y) < layout.swaths * layout.sections
+          and 0 <= layout.step_of(x, y) < layout.steps
+      }
+    }
+  }
+
+  layout
 }
 
 fn crop_footprint(field: Field, heading: Heading) -> Footprint {

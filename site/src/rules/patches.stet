@@ -13,6 +13,8 @@ pub fn patch_at(field: Field, start: Place) -> List<Place> {
 }
 
 fn flood(field: Field, start: Place, edit is_seen: [Bool]) -> List<Place> {
+  claim every place in result { field.cell(place) == field.cell(start) }
+
   var places = List<Place>(), waiting: List<Place> = [start]
   while waiting.pop() is some(place) {
     if not field.has(place) or field.cell(place) != field.cell(start) { continue }
@@ -69,8 +71,13 @@ pub fn surrounding_rate(field: Field, places: [Place]) -> Rate? {
 
 // Repaints each of these patches at the rate around it, starting with the smallest.
 pub fn merge(edit field: Field, patches: [SmallPatch]) {
+  claim field.excludes_the_same(old field)
+
   chosen = Set.of(patches.flat_map(patch => patch.places))
   for patch in patches.sorted_by(it => it.places.size) {
+    // The patch may have been found before its ground was excluded.
+    if field.cell(patch.anchor()) == :excluded { continue }
+
     // An earlier merge may have joined this patch to others. If they aren't all being merged, then
     // it has found a home already.
     places = patch_at(field, patch.anchor())

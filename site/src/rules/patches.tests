@@ -46,3 +46,7 @@ test "small patches side by side leave no island behind" {
 test "merging never repaints a patch that wasn't chosen" {
   expect merged(["1111511999"], [4, 5]) == sketch(["1111111999"])
 }
+
+test "merging a patch whose ground is now excluded doesn't turn it back into crop" {
+  expect merged(["1#1"], [1]) == sketch(["1#1"])
+}

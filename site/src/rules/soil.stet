@@ -65,6 +65,8 @@ pub fn estimate(field: Field, samples: [Sample], place: Place) -> Reading? {
 }
 
 pub fn paint_from(edit field: Field, samples: [Sample], guide: Guide) {
+  claim field.excludes_the_same(old field)
+
   for place in field.crop_places() {
     reading = estimate(field, samples, place) else return
     field.paint(place, :crop(guide.rate_for(reading)))
