@@ -24,9 +24,27 @@ pub fn follow(doses: [Int?], response: Response) -> List<Stretch> {
   claim result.size == doses.size
   claim every step in 0..doses.size { (result[step] == :shut) == (doses[step] is none) }
 
+  // The meter never overshoots: it stays within any limits that all the doses are within.
+  claim every low: Int {
+    every high: Int {
+      if are_within(doses, low, high) {
+        every stretch in result { stretch == :shut or low <= stretch.given() <= high }
+      }
+    }
+  }
+
   var stretches = List<Stretch>()
   var setting = first_dose(doses) else 0
   for step, dose in doses {
+    invariant every low: Int {
+      every high: Int {
+        if are_within(doses, low, high) {
+          (low <= setting <= high or every asked in doses { asked is none })
+            and every stretch in stretches { stretch == :shut or low <= stretch.given() <= high }
+        }
+      }
+    }
+
     in_sight = doses[step..min(step + response.steps_ahead + 1, doses.size)]
     next = approach(setting, last_dose(in_sight) else setting, response.change_per_step)
     given = mean_over_step(setting, next, response.change_per_step)
@@ -35,6 +53,12 @@ pub fn follow(doses: [Int?], response: Response) -> List<Stretch> {
   }
 
   stretches
+}
+
+spec fn are_within(doses: [Int?], low: Int, high: Int) -> Bool {
+  every dose in doses {
+    if dose is some(wanted) { low <= wanted <= high }
+  }
 }
 
 fn first_dose(doses: [Int?]) -> Int? { doses[try doses.find_where(dose => dose is not none)] }
@@ -51,6 +75,8 @@ fn approach(setting: Int, target: Int, limit: Int) -> Int {
 
 // The meter moves at full speed until it gets to `to`, and stays there for the rest of the step.
 fn mean_over_step(from: Int, to: Int, limit: Int) -> Int {
+  claim if (to - from).abs() <= limit { min(from, to) <= result <= max(from, to) }
+
   change = to - from
   to - change * change.abs() / (2 * limit)
 }
