@@ -26,3 +26,10 @@ test "wide sections and shutoffs are told apart" {
   run = Run(sketch(["13", "2#"]), Spreader { ..small, sections: 1 }, 0)
   expect tally_field(run, 10) == Tally { too_much: 16, too_little: 32, causes: [0, 32, 16] }
 }
+
+test "the spots are spread over the whole of a larger cell" {
+  // Of 16 steps, those at 125, 175 and 225 kg/ha miss. Each is 4 spots wide, and 5 m by 20 m.
+  run = Run(sketch(["1133"], cell_meters: 20), small, 90)
+  expect tally_field(run, 10) == Tally { on_target: 52, too_little: 12, causes: [12, 0, 0] }
+  expect hectares(run.field, 12) == 0.03
+}

@@ -16,6 +16,14 @@ test "a stripe that's narrower than a section can't be followed even along its l
   expect flagged(Run(stripe(), Spreader { ..small, sections: 1 }, 0)) == [(300, 2, :width)]
 }
 
+test "a patch is flagged if less than half of it is on target, and not at just half" {
+  // The meter takes 8 steps to get within 4%, and 9 if it has 25 kg/ha further to go.
+  var field = sketch(["1333311111111"])
+  expect too_small(Run(field, small, 90), 4) == []
+  field.paint(Place { column: 0, row: 0 }, :crop(75))
+  expect too_small(Run(field, small, 90), 4).map(patch => patch.percent_on_target) == [43.75]
+}
+
 test "cells that only touch at a corner are separate patches" {
   expect patch_at(sketch(["21", "12"]), Place { column: 0, row: 0 }).size == 1
 }
@@ -37,6 +45,10 @@ fn merged(rows: [Str], columns: [Int]) -> Field {
 test "a patch merges into the rate that it has the longest border with" {
   expect merged(["1522", "1222"], [1]) == sketch(["1222", "1222"])
   expect merged(["#5#1"], [1]) == sketch(["#5#1"])
+}
+
+test "between borders of the same length, the lower rate wins" {
+  expect merged(["152"], [1]) == sketch(["112"]) and merged(["251"], [1]) == sketch(["211"])
 }
 
 test "small patches side by side leave no island behind" {

@@ -21,6 +21,30 @@ test "the rate lags on opposite sides of a border in opposite passes" {
   expect run.passes.map(pass => pass.grams) == [20_000, 28_000]
 }
 
+test "the rate changes as fast for each meter when the cells are larger" {
+  // A step is 5 m, in which the rate climbs by 50 kg/ha.
+  run = Run(sketch(["1133"], cell_meters: 20), small, 90)
+  expect [39, 41, 56, 61].map(east => kg_per_hectare(run, east, 5)) == [100.0, 125.0, 275.0, 300.0]
+}
+
+test "the look-ahead is rounded to the nearest step" {
+  // Two seconds is 10 m, which is nearest to two steps of 6.25 m. The border is at 50 m.
+  run = Run(sketch(["1133"], cell_meters: 25), Spreader { ..small, look_ahead_seconds: 2 }, 90)
+  expect [37, 38].map(east => kg_per_hectare(run, east, 5)) == [100.0, 131.25]
+}
+
+test "a wide section's mean counts every cell under it" {
+  run = Run(sketch(["118"]), Spreader { ..small, width_meters: 30, sections: 1 }, 0)
+  expect run.stretch_over(5000, 5000).given() == 333_333
+}
+
+test "a quick meter that crosses a border at a slant favors neither side" {
+  machine = Spreader { ..small, sections: 8, rate_change: 6000, speed_kmh: 1 }
+  run = Run(sketch(["1133"; 12]), machine, each(30, 60, 120))
+  on_border = List.filled_by(1000, index => run.stretch_over(20_000, 10_000 + index * 100).given())
+  expect 190_000 <= on_border.sum() / 1000 <= 210_000
+}
+
 test "a section that lies over two rates gives both their mean" {
   run = Run(sketch(["13", "13"]), Spreader { ..small, sections: 1 }, 0)
   expect [5, 15].map(east => kg_per_hectare(run, east, 5)) == [200.0, 200.0]

@@ -4,9 +4,9 @@ import ./spreader { Spreader }
 // Two sections of 10 m, whose rate changes by 10 kg/ha for each meter.
 pub const small = Spreader { width_meters: 20, sections: 2, rate_change: 50, speed_kmh: 18 }
 
-// A field of 10 m cells, drawn a row at a time. A digit is hundreds of kg/ha, and # is excluded.
-pub fn sketch(rows: [Str]) -> Field {
-  var drawn = Field(rows[0].size, rows.size, 10, :excluded)
+// A field that's drawn a row at a time. A digit is hundreds of kg/ha, and # is excluded.
+pub fn sketch(rows: [Str], cell_meters: CellMeters = 10) -> Field {
+  var drawn = Field(rows[0].size, rows.size, cell_meters, :excluded)
   for row, line in rows {
     for column, letter in line.bytes {
       if letter.to_digit(10) is some(digit) {

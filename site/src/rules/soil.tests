@@ -18,6 +18,17 @@ test "an estimate matches a sample where it was taken, and leans to the nearer o
   expect estimate(field, two_ends, Place { column: 0, row: 2 }) == 80
 }
 
+test "samples are placed in meters from the south-west corner, whatever the size of the cells" {
+  field = sketch(["000", "000"], cell_meters: 50)
+  samples = [
+    Sample { number: 1, east: 125, north: 75, reading: 10 },
+    Sample { number: 2, east: 25, north: 25, reading: 150 },
+  ]
+
+  expect estimate(field, samples, Place { column: 2, row: 0 }) == 10
+  expect estimate(field, samples, Place { column: 0, row: 1 }) == 150
+}
+
 test "painting from samples leaves excluded cells alone, and does nothing with no samples" {
   var field = sketch(["0", "#", "0", "0", "0"])
   paint_from(edit field, [], Guide {})
