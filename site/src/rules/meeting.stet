@@ -19,6 +19,8 @@ pub spec fn nearly_covers(footprint: Footprint, x: Int, y: Int) -> Bool {
 pub spec fn is_tight(footprint: Footprint, bounds: Bounds) -> Bool {
   Pair { xs, ys, along, across, east, south } = pair_of(footprint, bounds)
   scale = east * east + south * south
+
+  // With its ends swapped, to overlap a range is to reach both of them.
   sum_reaches(along, east, across, -south, xs.high * scale, xs.low * scale)
     and sum_reaches(along, south, across, east, ys.high * scale, ys.low * scale)
 }
@@ -30,6 +32,7 @@ pub spec fn is_in_line(footprint: Footprint, bounds: Bounds) -> Bool {
     and sum_reaches(ys, east, xs, -south, across.low, across.high)
 }
 
+// This is what the shutoff knows of a cell when it shuts a section for it.
 pub proof fn share_a_point(footprint: Footprint, around: Bounds, cell: Bounds) {
   require is_tight(footprint, around) and cell.x.overlaps(around.x) and cell.y.overlaps(around.y)
   require is_in_line(footprint, cell)
@@ -201,10 +204,15 @@ proof fn cut_heading_south_east(pair: Pair, x: Int) {
   is_right = ys.high * east - x * south < across.low
   is_east = x * scale < along.low * east - across.high * south
   is_west = x * scale > along.high * east - across.low * south
+
+  // Those are where the footprint can be, as seen from the cut. Each part has three ways to miss
+  // it.
   prove overlap(west_of(pair, x)) or is_east or is_ahead or is_left
   prove overlap(east_of(pair, x)) or is_west or is_behind or is_right
-  prove not (is_ahead and is_right)
-  prove not (is_behind and is_left)
+
+  // No way for one part goes with a way for the other.
+  prove not (is_ahead and is_right)  // It would be beyond the south end.
+  prove not (is_behind and is_left)  // It would be beyond the north end.
   prove not (is_ahead and is_behind)
   prove not (is_left and is_right)
   prove not (is_east and is_west)

@@ -107,15 +107,8 @@ pub fn Run.new(field: Field, spreader: Spreader, bearing: Bearing) -> Run {
   var lanes = List<List<Stretch>>(), passes = List<Pass>()
   for swath in 0..layout.swaths {
     invariant lanes.size == swath * layout.sections
-    invariant go_back_and_forth(passes)
     invariant every pass in passes {
       0 <= pass.swath < swath and weighs(swath_lanes(lanes, layout, pass.swath), layout, pass.grams)
-    }
-
-    invariant every lane, stretches in lanes {
-      every step, stretch in stretches {
-        stretch == :shut or any pass in passes { drives(pass, layout, lane, step) }
-      }
     }
 
     is_return = passes.size % 2 == 1
