@@ -20,17 +20,43 @@ It's written in Stet, whose pages are experimental. This one has only been tried
 
 These are proved for every input, for calls that return. It isn't proved that the code never panics.
 
-- **A section is shut off whenever any part of it is over an excluded cell,** at any driving angle and to the millimeter, so no point of excluded ground gets any product ([run.stet](site/src/rules/run.stet)). That a section is open everywhere else, and that the passes have the width and bearing that were entered, are only tested.
-- **The hopper loads add up exactly to the product spread,** which is rounded up once to a whole kilogram ([loads.stet](site/src/rules/loads.stet)).
-- **No planned pass begins without enough product to finish it.** No load is larger than the hopper, and with what's left of the last one it's less than a kilogram over. There's always a plan if every pass fits in the hopper. These proofs start from each pass's weight in grams. Working out that weight is only tested.
-- The order is the fewest whole bags that cover the product and the reserve ([order.stet](site/src/rules/order.stet)).
+**The shutoff and the passes** ([run.stet](site/src/rules/run.stet))
 
-All the rest is only tested: how the rate lags along a pass, the areas on and off target, the ranking of directions, the small patches, where on the map a refill is, the soil estimates, the cost, files, and everything that the page draws. The page tests compare its figures and drawings with answers that were worked out by hand.
+- **A section is shut off whenever any part of it is over an excluded cell,** at any driving angle, so no point of excluded ground gets any product.
+- It's open everywhere else. A section is only shut for a step if there's excluded ground under it, or within 2 mm of its sides.
+- The spreader has the width and the sections that were entered, with each section rounded down to a whole millimeter. Its lanes take in every point of the crop.
+- Wherever a section is open, it's in exactly one pass, and the passes go back and forth in turn.
+- A pass weighs what its sections put down: each one's rate times its area, added up and rounded up to a gram.
+
+**The hopper** ([loads.stet](site/src/rules/loads.stet)). A run's plan is for those same weights, and for its own spreader's hopper.
+
+- **The hopper loads add up exactly to the product spread,** which is the passes' total, rounded up to a whole kilogram.
+- **No planned pass begins without enough product to finish it.**
+- The loads' ranges of passes follow one another from the first pass to the last, unless there's nothing to load. Each load lasts to the end of its range, where less than a kilogram is left.
+- No load is larger than the hopper, and with what's left of the last one it's less than a kilogram over.
+- There's a plan if every pass fits in the hopper, and none if a pass is even a gram too heavy.
+
+**Other rules**
+
+- The order is the fewest whole bags that cover the product and the reserve ([order.stet](site/src/rules/order.stet)).
+- Repainting from soil samples and merging patches never change which ground is excluded, and painting changes only the cells that it's given. Which cells a brush or a fill covers is only tested.
+- A section's meter never goes above the highest rate that it's asked for along a pass, or below the lowest.
+- The best direction is the one with the most ground on target, and then the fewest passes, of those that have a pass and fit the hopper. Counting that ground is only tested.
+
+### Where the proofs stop
+
+- **The rate that an open section gives is only tested:** the mean that it aims at, its lag and its look-ahead. The weights are proved from those rates.
+- **A bearing is turned into a heading with floats,** which the proofs take as it comes. A test tries all 180, and finds each within 0.005° and true to scale to 1 part in 10,000.
+- **No proof covers the page:** that it hands the rules what was entered, or what it draws and prints. The page tests compare its figures and drawings with answers that were worked out by hand. Another test drives the route that's drawn over generated fields, and checks each section in the cab against the ground under it.
+- **Checked at run time:** that each number that's typed or read from a file is in its range, and that a saved field has the right number of cells.
+
+All the rest is only tested: that the refills are as few as can be and where on the map they are, the hopper's gauge, the areas on and off target, the small patches, the soil estimates, the cost and files.
 
 ## What the brief left open
 
 - **Land outside the field counts as excluded,** since it may be a neighbor's. So wide sections leave a bare margin along a slanted boundary, which the summary reports.
 - **The hopper is only refilled between passes,** at whichever end the next one starts. If one pass needs more than it holds, no loads are planned, and the page says why.
+- **A full hopper is taken to have room for part of a kilogram more,** since loads are whole kilograms. Passes of 10.1 and 100 kg get loads of 11 and 100 kg, so a 100 kg hopper starts the second with 100.9 kg.
 - Each section has its own rate, aims at the mean of the paint under it, and spreads evenly over its own strip, with no overlap or drift. It shuts and opens at once, and starts each pass at the right rate.
 - The spreader moves in steps of a quarter of a cell, and a section is shut for the whole of any step in which it touches excluded ground. Areas are counted at 16 spots in each cell.
 - Passes are straight, even across excluded ground, and the middle of an edge pass can lie outside the field. Turns, detours and headland rounds aren't planned.
