@@ -70,3 +70,8 @@ test "a driver who goes by the ranges drives every pass once, and never runs dry
 
   expect driven == [0, 1, 2] or pass_grams.sum() == 0
 }
+
+test "a load leaves room for what's still in the hopper" {
+  // 900 g is left from the first pass, so 100 kg more wouldn't go in.
+  expect loads_for([10_100, 95_000, 5900], 100) == [(0, 0, 11), (1, 1, 95), (2, 2, 5)]
+}
