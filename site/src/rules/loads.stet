@@ -21,9 +21,9 @@ pub type Plan {
   }
   // Nobody is asked to load more than the hopper holds, or to stop and load nothing.
   claim every load in @loads { 0 < load.kilograms <= @hopper_kg }
-  // Nor is a load tipped on top of another. At most a part of a kilogram is left from the last one.
+  // Nor does it overflow, counting what's left from the last load.
   claim every pass in 0..@pass_grams.size {
-    loaded_by(@loads, pass) * 1000 - @pass_grams[..pass].sum() < (@hopper_kg + 1) * 1000
+    loaded_by(@loads, pass) * 1000 - @pass_grams[..pass].sum() <= @hopper_kg * 1000
   }
   // The driver goes by the loads' ranges. Unless there's nothing to load, they have every pass
   // once.

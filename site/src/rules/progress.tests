@@ -19,7 +19,7 @@ test "the smallest hopper that's allowed never runs dry, and ends the job empty"
   plan = Plan(driven.pass_grams(), max(heaviest, 50))
   for steps in 0..=total_steps(driven) {
     now = after(driven, steps) else panic("there's a pass")
-    expect 0 <= now.grams_in_hopper(driven, plan) < (plan.hopper_kg + 1) * 1000
+    expect 0 <= now.grams_in_hopper(driven, plan) <= plan.hopper_kg * 1000
     if steps == total_steps(driven) { expect now.grams_in_hopper(driven, plan) < 1000 }
   }
 }
