@@ -33,8 +33,8 @@ These are proved for every input, for calls that return. It isn't proved that th
 - **The hopper loads add up exactly to the product spread,** which is the passes' total, rounded up to a whole kilogram.
 - **No planned pass begins without enough product to finish it.**
 - The loads' ranges of passes follow one another from the first pass to the last, unless there's nothing to load. Each load lasts to the end of its range, where less than a kilogram is left.
-- No load is larger than the hopper, and with what's left of the last one it's less than a kilogram over.
-- There's a plan if every pass fits in the hopper, and none if a pass is even a gram too heavy.
+- The hopper never has more in it than it holds, counting what's left of the last load.
+- There's a plan just when the hopper has room for each pass, along with the part of a kilogram that whole loads leave after it. So a hopper that's a kilogram larger than the heaviest pass always has one.
 
 **Other rules**
 
@@ -56,7 +56,7 @@ All the rest is only tested: that the refills are as few as can be and where on 
 
 - **Land outside the field counts as excluded,** since it may be a neighbor's. So wide sections leave a bare margin along a slanted boundary, which the summary reports.
 - **The hopper is only refilled between passes,** at whichever end the next one starts. If one pass needs more than it holds, no loads are planned, and the page says why.
-- **A full hopper is taken to have room for part of a kilogram more,** since loads are whole kilograms. Passes of 10.1 and 100 kg get loads of 11 and 100 kg, so a 100 kg hopper starts the second with 100.9 kg.
+- **What's left in the hopper takes up room.** Passes of 10.1 and 100 kg need a 101 kg hopper, since whole kilograms can't start the second with less than 100.9.
 - Each section has its own rate, aims at the mean of the paint under it, and spreads evenly over its own strip, with no overlap or drift. It shuts and opens at once, and starts each pass at the right rate.
 - The spreader moves in steps of a quarter of a cell, and a section is shut for the whole of any step in which it touches excluded ground. Areas are counted at 16 spots in each cell.
 - Passes are straight, even across excluded ground, and the middle of an edge pass can lie outside the field. Turns, detours and headland rounds aren't planned.

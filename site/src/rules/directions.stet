@@ -11,8 +11,7 @@ pub const degrees_apart = 15
 pub data Trial { bearing: Bearing, tally: Tally, passes: Int, kilograms: Int, load_count: Int? }
 
 pub fn Trial.new(driven: Run, tolerance: Tolerance) -> Trial {
-  claim (result.load_count is none)
-    == any pass in driven.passes { pass.grams > driven.spreader.hopper_kg * 1000 }
+  claim (result.load_count is not none) == driven.fits_hopper()
 
   Trial {
     bearing: driven.bearing,

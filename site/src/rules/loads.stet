@@ -5,7 +5,7 @@ import ./spreader { Hopper }
 // What goes into the hopper just before `first_pass`. It lasts until the end of `last_pass`.
 pub data Load { first_pass: Int, last_pass: Int, kilograms: Int }
 
-// A pass needs more than the hopper holds, so there's no plan.
+// A pass needs more room than the hopper has, so there's no plan.
 pub data HopperTooSmall {}
 
 pub type Plan {
@@ -59,87 +59,114 @@ pub fn total_kilograms(pass_grams: [Size]) -> Int {
   pass_grams.sum().ceil_div(grams_per_kg)
 }
 
-// Which pass is the heaviest, and the smallest hopper that would hold it, in kilograms.
-pub fn heaviest(pass_grams: [Size]) -> (Int, Int)? {
-  claim (result is none) == pass_grams.is_empty()
-  claim if result is some((pass, kilograms)) {
-    pass_grams[pass] > (kilograms - 1) * 1000
-      and every grams in pass_grams { grams <= kilograms * 1000 }
-  }
+// Whether the hopper has room for a pass. Only whole kilograms ever go in, so a pass has to start
+// with its own product and the part of a kilogram that it will leave.
+pub spec fn has_room(pass_grams: [Size], pass: Int, hopper_kg: Int) -> Bool {
+  require 0 <= pass < pass_grams.size
 
-  most = try pass_grams.max()
-  (try pass_grams.find(most), most.ceil_div(grams_per_kg))
+  pass_grams[..pass + 1].sum().ceil_div(1000) * 1000 - pass_grams[..pass].sum() <= hopper_kg * 1000
 }
 
-// What each pass takes, in whole kilograms. It's the running total that's rounded up, so the
-// crumbs left by one pass go toward the next, and the rounding doesn't build up.
-fn pass_kilograms(pass_grams: [Size]) -> List<Int> {
-  claim result.size == pass_grams.size
-  claim every kilograms in result { kilograms >= 0 }
-  claim every count in 0..=result.size {
-    result[..count].sum() == pass_grams[..count].sum().ceil_div(1000)
+// Which pass needs the most room, and the smallest hopper that would do, in kilograms.
+pub fn tightest(pass_grams: [Size]) -> (Int, Int)? {
+  claim (result is none) == pass_grams.is_empty()
+  claim if result is some((pass, kilograms)) {
+    0 <= pass < pass_grams.size
+      and not has_room(pass_grams, pass, kilograms - 1)
+      and every other in 0..pass_grams.size { has_room(pass_grams, other, kilograms) }
   }
 
-  var needs = List<Int>(), grams_so_far = 0
-  for grams in pass_grams {
-    needs.push((grams_so_far + grams).ceil_div(grams_per_kg) - grams_so_far.ceil_div(grams_per_kg))
-    grams_so_far += grams
+  var most: (Int, Int)? = none
+  var spread = 0
+  for pass, grams in pass_grams {
+    room = room_between(spread, spread + grams)
+    if most is not some((_, kilograms)) or room > kilograms { most = (pass, room) }
+    spread += grams
   }
 
-  needs
+  most
+}
+
+// The smallest hopper, in kilograms, that gets from one total of grams spread to another.
+fn room_between(start: Int, end: Int) -> Int {
+  end.ceil_div(grams_per_kg) - start.floor_div(grams_per_kg)
 }
 
 pub fn Plan.new(pass_grams: [Size], hopper_kg: Hopper) -> Plan fails HopperTooSmall {
-  claim succeeds == every grams in pass_grams { grams <= hopper_kg * 1000 }
+  claim succeeds == every pass in 0..pass_grams.size { has_room(pass_grams, pass, hopper_kg) }
+  claim if fails {
+    any grams in pass_grams { grams > (hopper_kg - 1) * 1000 }
+  }
+
   claim if succeeds {
     result.pass_grams == pass_grams and result.hopper_kg == hopper_kg
   }
 
-  if pass_grams.any(grams => grams > hopper_kg * grams_per_kg) { fail HopperTooSmall {} }
-  Plan { pass_grams, hopper_kg, loads: fill_hopper(pass_kilograms(pass_grams), hopper_kg) }
+  if tightest(pass_grams) is some((_, room)) and room > hopper_kg { fail HopperTooSmall {} }
+  Plan { pass_grams, hopper_kg, loads: fill_hopper(pass_grams, hopper_kg) }
 }
 
-// Each load covers as many passes as fit, which makes for the fewest stops.
-fn fill_hopper(needs: [Int], hopper_kg: Hopper) -> List<Load> {
-  proved require every need in needs { 0 <= need <= hopper_kg }
-  claim result.sum(load => load.kilograms) == needs.sum()
-  claim every pass in 0..needs.size { loaded_by(result, pass) >= needs[..pass + 1].sum() }
-  claim every pass in 0..needs.size { loaded_by(result, pass) <= needs[..pass].sum() + hopper_kg }
+// Each load covers as many passes as fit, which makes for the fewest stops. It's the running total
+// that's rounded up, so the crumbs left by one load go toward the next, and don't build up.
+fn fill_hopper(pass_grams: [Size], hopper_kg: Hopper) -> List<Load> {
+  proved require every pass in 0..pass_grams.size { has_room(pass_grams, pass, hopper_kg) }
+  claim result.sum(load => load.kilograms) == pass_grams.sum().ceil_div(1000)
+  claim every pass in 0..pass_grams.size {
+    pass_grams[..pass + 1].sum()
+      <= loaded_by(result, pass) * 1000
+      <= pass_grams[..pass].sum() + hopper_kg * 1000
+  }
+
   claim every load in result { 0 < load.kilograms <= hopper_kg }
-  claim result.is_empty() or follow_on(result, needs.size)
+  claim result.is_empty() or follow_on(result, pass_grams.size)
   claim every load in result {
-    loaded_by(result, load.first_pass) == needs[..load.last_pass + 1].sum()
+    loaded_by(result, load.first_pass) == pass_grams[..load.last_pass + 1].sum().ceil_div(1000)
   }
 
   var loads = List<Load>()
   var load = Load { first_pass: 0, last_pass: 0, kilograms: 0 }
-  for pass, need in needs {
-    invariant loads.sum(full => full.kilograms) + load.kilograms == needs[..pass].sum()
-    invariant every full in loads { 0 < full.kilograms <= hopper_kg and full.first_pass <= pass }
-    invariant 0 <= load.kilograms <= hopper_kg and 0 <= load.first_pass <= pass
-    invariant every done in 0..pass { loaded_by(loads + [load], done) >= needs[..done + 1].sum() }
-    invariant loads.sum(full => full.kilograms) == needs[..load.first_pass].sum()
-    invariant every done in 0..load.first_pass {
-      loaded_by(loads, done) <= needs[..done].sum() + hopper_kg
+  var spread = 0, spread_at_refill = 0
+  for pass, grams in pass_grams {
+    invariant 0 <= load.first_pass <= pass and 0 <= spread_at_refill <= spread
+    invariant spread == pass_grams[..pass].sum()
+    invariant spread_at_refill == pass_grams[..load.first_pass].sum()
+    invariant loads.sum(full => full.kilograms) == spread_at_refill.ceil_div(1000)
+    invariant load.kilograms == spread.ceil_div(1000) - spread_at_refill.ceil_div(1000)
+    invariant spread.ceil_div(1000) * 1000 <= spread_at_refill + hopper_kg * 1000
+    invariant load.first_pass == 0 or load.kilograms > 0
+    invariant every full in loads { 0 < full.kilograms <= hopper_kg }
+    invariant every done in load.first_pass..=pass {
+      spread_at_refill <= pass_grams[..done].sum() <= spread
     }
 
-    invariant every done in load.first_pass..=pass { loaded_by(loads, done) <= needs[..done].sum() }
+    invariant every done in 0..load.first_pass {
+      pass_grams[..done + 1].sum()
+        <= loaded_by(loads, done) * 1000
+        <= pass_grams[..done].sum() + hopper_kg * 1000
+    }
+
+    invariant every later in load.first_pass..pass_grams.size {
+      loaded_by(loads, later) == spread_at_refill.ceil_div(1000)
+    }
+
     invariant follow_on(loads, load.first_pass)
     invariant if pass > 0 {
       load.first_pass <= load.last_pass and load.last_pass == pass - 1
     }
 
     invariant every full in loads {
-      loaded_by(loads, full.first_pass) == needs[..full.last_pass + 1].sum()
+      loaded_by(loads, full.first_pass) == pass_grams[..full.last_pass + 1].sum().ceil_div(1000)
     }
 
-    if load.kilograms + need > hopper_kg {
+    if room_between(spread_at_refill, spread + grams) > hopper_kg {
       loads.push(load)
       load = Load { first_pass: pass, last_pass: pass, kilograms: 0 }
+      spread_at_refill = spread
     }
 
+    spread += grams
     load.last_pass = pass
-    load.kilograms += need
+    load.kilograms = spread.ceil_div(grams_per_kg) - spread_at_refill.ceil_div(grams_per_kg)
   }
 
   if load.kilograms > 0 { loads.push(load) }

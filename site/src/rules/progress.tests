@@ -15,8 +15,8 @@ test "the smallest hopper that's allowed never runs dry, and ends the job empty"
   bearing: Bearing,
 ) {
   driven = Run(tiled(columns, rows, cells), small, bearing)
-  (_, heaviest) = loads.heaviest(driven.pass_grams()) else return
-  plan = Plan(driven.pass_grams(), max(heaviest, 50))
+  (_, room) = loads.tightest(driven.pass_grams()) else return
+  plan = Plan(driven.pass_grams(), max(room, 50))
   for steps in 0..=total_steps(driven) {
     now = after(driven, steps) else panic("there's a pass")
     expect 0 <= now.grams_in_hopper(driven, plan) <= plan.hopper_kg * 1000

@@ -211,9 +211,15 @@ pub fn Run.kilograms(self) -> Int {
   loads.total_kilograms(@pass_grams())
 }
 
-// The loads for these passes and this spreader, or none if a pass needs more than its hopper holds.
+pub spec fn Run.fits_hopper(self) -> Bool {
+  every index in 0..@passes.size {
+    loads.has_room(@passes.map(pass => pass.grams), index, @spreader.hopper_kg)
+  }
+}
+
+// The loads for these passes and this spreader, or none if its hopper has no room for a pass.
 pub fn Run.plan(self) -> Plan? {
-  claim (result is none) == any pass in @passes { pass.grams > @spreader.hopper_kg * 1000 }
+  claim (result is not none) == @fits_hopper()
   claim if result is some(plan) {
     plan.pass_grams == @passes.map(pass => pass.grams) and plan.hopper_kg == @spreader.hopper_kg
   }

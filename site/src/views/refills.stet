@@ -83,9 +83,9 @@ pub view PlanTrouble() {
       "No section fits on the crop, so nothing is spread. Paint more crop, or use narrower sections."
     </p>
   } else if outcome.plan is none {
-    (heaviest, most) = loads.heaviest(outcome.driven.pass_grams()) else return
+    (pass, room) = loads.tightest(outcome.driven.pass_grams()) else return
     <p class="alert danger" role="alert">
-      "Pass {heaviest + 1} needs {words.kilograms(most)} and the hopper holds {words.kilograms(desk.spreader.hopper_kg)}, "
+      "Pass {pass + 1} needs {words.kilograms(room)} and the hopper holds {words.kilograms(desk.spreader.hopper_kg)}, "
       "so no loads are planned. Try a larger hopper, a narrower width or a direction with shorter passes."
     </p>
   }
