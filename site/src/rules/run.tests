@@ -149,3 +149,8 @@ test "going north and south, each pass weighs what lands on its strip of ground,
 
   expect run.passes.map(pass => Int(pass.grams)).filter(it => it > 0) == grams
 }
+
+test "a width that doesn't divide into whole millimeters still lines up with a track" {
+  run = Run(sketch(["11##11"]), Spreader { ..small, sections: each(3, 6, 7) }, 0)
+  expect run.passes.map(pass => pass.grams) == [2000, 2000]
+}
