@@ -19,10 +19,10 @@ pub data Layout {
   swaths: Size,
 } where step_mm > 0 and section_mm > 0
 
-// The sections share the width that was entered, in whole millimeters that are rounded down.
+// The sections share exactly the width that was entered.
 pub spec fn Layout.is_for(self, field: Field, spreader: Spreader, bearing: Bearing) -> Bool {
   @sections == spreader.sections
-    and 0 <= spreader.width_meters.units * 100 - @section_mm * @sections < @sections
+    and @section_mm * @sections == spreader.width_meters.units * 100
     and @step_mm * 4 == field.cell_meters * 1000
     and @heading == Heading(bearing)
 }
