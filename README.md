@@ -24,7 +24,7 @@ These are proved for every input, for calls that return. It isn't proved that th
 
 - **A section is shut off whenever any part of it is over an excluded cell,** at any driving angle, so no point of excluded ground gets any product.
 - It's open everywhere else. A section is only shut for a step if there's excluded ground under it, or within 2 mm of its sides.
-- The spreader has the width and the sections that were entered, with each section rounded down to a whole millimeter. Its lanes take in every point of the crop.
+- The spreader has the width that was entered, and its sections share that equally. Its lanes take in every point of the crop.
 - Wherever a section is open, it's in exactly one pass, and the passes go back and forth in turn.
 - A pass weighs what its sections put down: each one's rate times its area, added up and rounded up to a gram.
 

@@ -9,7 +9,7 @@ pub data Point { x: F64, y: F64 }
 pub fn position(driven: Run, pass: Pass, steps_done: Int) -> Point {
   layout = driven.layout
   step = if pass.is_return { pass.steps.high + 1 - steps_done } else { pass.steps.low + steps_done }
-  swath_units = layout.section_mm * layout.sections * units_per_mm
+  swath_units = layout.swath_mm * units_per_mm
   on_map(
     layout.heading,
     layout.along_start + step * layout.step_mm * units_per_mm,
@@ -40,9 +40,7 @@ pub fn bearing(driven: Run, pass: Pass) -> Int {
   if pass.is_return { driven.bearing + 180 } else { driven.bearing }
 }
 
-pub fn swath_meters(driven: Run) -> F64 {
-  F64(driven.layout.section_mm * driven.layout.sections) / 1000.0
-}
+pub fn swath_meters(driven: Run) -> F64 { F64(driven.layout.swath_mm) / 1000.0 }
 
 // An SVG path down the middle of the passes that are left.
 pub fn still_to_drive(driven: Run, now: Progress) -> Text {

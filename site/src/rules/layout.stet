@@ -13,16 +13,16 @@ pub data Layout {
   along_start: Int,
   across_start: Int,
   step_mm: Int,
-  section_mm: Int,
+  swath_mm: Int,
   sections: Sections,
   steps: Size,
   swaths: Size,
-} where step_mm > 0 and section_mm > 0
+} where step_mm > 0 and swath_mm > 0
 
 // The sections share exactly the width that was entered.
 pub spec fn Layout.is_for(self, field: Field, spreader: Spreader, bearing: Bearing) -> Bool {
   @sections == spreader.sections
-    and @section_mm * @sections == spreader.width_meters.units * 100
+    and @swath_mm == spreader.width_meters.units * 100
     and @step_mm * 4 == field.cell_meters * 1000
     and @heading == Heading(bearing)
 }
@@ -44,16 +44,16 @@ pub fn Layout.new(field: Field, spreader: Spreader, bearing: Bearing) -> Layout 
 
   heading = Heading(bearing)
   crop = crop_footprint(field, heading)
-  (step_mm, section_mm) = (field.cell_mm() / steps_per_cell, spreader.section_mm())
+  (step_mm, swath_mm) = (field.cell_mm() / steps_per_cell, spreader.width_mm())
   layout = Layout {
     heading,
     along_start: crop.along.low,
     across_start: crop.across.low,
     step_mm,
-    section_mm,
+    swath_mm,
     sections: spreader.sections,
     steps: slices_in(crop.along, step_mm),
-    swaths: slices_in(crop.across, section_mm * spreader.sections),
+    swaths: slices_in(crop.across, swath_mm),
   }
 
   prove every x: Int {
@@ -63,9 +63,22 @@ pub fn Layout.new(field: Field, spreader: Spreader, bearing: Bearing) -> Layout 
           and 0 <= layout.step_of(x, y) < layout.steps
       }
     }
+  } by {
+    is_in_a_lane(
+      y * heading.east - x * heading.south - crop.across.low,
+      swath_mm * units_per_mm,
+      layout.swaths,
+      layout.sections,
+    )
   }
 
   layout
+}
+
+// A point that's in one of the swaths is in one of their lanes.
+proof fn is_in_a_lane(across: Int, width: Int, swaths: Int, sections: Int) {
+  require 0 <= across < swaths * width and width > 0 and sections > 0
+  claim 0 <= (across * sections).floor_div(width) < swaths * sections
 }
 
 fn crop_footprint(field: Field, heading: Heading) -> Footprint {
@@ -105,19 +118,26 @@ fn crop_footprint(field: Field, heading: Heading) -> Footprint {
 
 fn slices_in(span: Span, mm: Int) -> Size { (span.high - span.low + 1).ceil_div(mm * units_per_mm) }
 
-fn slice(start: Int, mm: Int, index: Int) -> Span {
+// One of a row of slices, of which there are `parts` to every `mm`. Each edge is worked out from
+// the start, so that a width that doesn't divide evenly can't make them creep.
+fn slice(start: Int, mm: Int, parts: Sections, index: Int) -> Span {
   require mm > 0
+  claim result.low <= result.high
   claim every units: Int {
-    result.has(units) == ((units - start).floor_div(mm * units_per_mm) == index)
+    result.has(units) == (((units - start) * parts).floor_div(mm * units_per_mm) == index)
   }
 
   size = mm * units_per_mm
-  Span { low: start + index * size, high: start + index * size + size - 1 }
+  Span {
+    low: start + (index * size).ceil_div(parts),
+    high: start + (index * size + size).ceil_div(parts) - 1,
+  }
 }
 
 // The lane and the step that a point on the ground is in. They may be beyond those that are driven.
 pub spec fn Layout.lane_of(self, x: Int, y: Int) -> Int {
-  (y * @heading.east - x * @heading.south - @across_start).floor_div(@section_mm * units_per_mm)
+  across = y * @heading.east - x * @heading.south - @across_start
+  (across * @sections).floor_div(@swath_mm * units_per_mm)
 }
 
 pub spec fn Layout.step_of(self, x: Int, y: Int) -> Int {
@@ -126,17 +146,17 @@ pub spec fn Layout.step_of(self, x: Int, y: Int) -> Int {
 
 // Whether a point is in this lane and this step, or no more than 2 mm outside each.
 pub spec fn Layout.is_near(self, lane: Int, step: Int, x: Int, y: Int) -> Bool {
-  across =
-    y * @heading.east - x * @heading.south - @across_start - lane * @section_mm * units_per_mm
+  across = y * @heading.east - x * @heading.south - @across_start
   along = x * @heading.east + y * @heading.south - @along_start - step * @step_mm * units_per_mm
-  -2 * units_per_mm <= across < (@section_mm + 2) * units_per_mm
+  (across + 2 * units_per_mm) * @sections >= lane * @swath_mm * units_per_mm
+    and (across - 2 * units_per_mm) * @sections < (lane + 1) * @swath_mm * units_per_mm
     and -2 * units_per_mm <= along < (@step_mm + 2) * units_per_mm
 }
 
 pub fn Layout.lane_under(self, x: Int, y: Int) -> Int {
   claim result == @lane_of(x, y)
 
-  (@heading.across(x, y) - @across_start).floor_div(@section_mm * units_per_mm)
+  ((@heading.across(x, y) - @across_start) * @sections).floor_div(@swath_mm * units_per_mm)
 }
 
 pub fn Layout.step_under(self, x: Int, y: Int) -> Int {
@@ -161,7 +181,7 @@ pub fn Layout.footprint(self, lane: Int, step: Int) -> Footprint {
 
   Footprint {
     heading: @heading,
-    along: slice(@along_start, @step_mm, step),
-    across: slice(@across_start, @section_mm, lane),
+    along: slice(@along_start, @step_mm, 1, step),
+    across: slice(@across_start, @swath_mm, @sections, lane),
   }
 }

@@ -62,7 +62,9 @@ spec fn swath_lanes(lanes: [List<Stretch>], layout: Layout, swath: Int) -> [List
 spec fn weighs(lanes: [List<Stretch>], layout: Layout, grams: Int) -> Bool {
   hectare = 100_000 * 100_000
   doses = lanes.sum(lane => lane.sum(stretch => stretch.given()))
-  (grams - 1) * hectare < doses * layout.section_mm * layout.step_mm <= grams * hectare
+  (grams - 1) * (hectare * layout.sections)
+    < doses * layout.swath_mm * layout.step_mm
+    <= grams * (hectare * layout.sections)
 }
 
 spec fn keeps_off(field: Field, layout: Layout, lane: Int, stretches: [Stretch]) -> Bool {
@@ -152,7 +154,7 @@ fn wanted_dose(field: Field, layout: Layout, lane: Int, step: Int) -> Int? {
 
   footprint = layout.footprint(lane, step)
   if not shutoff.is_clear(field, footprint) { return none }
-  mean_dose(field, footprint, layout.section_mm.ceil_div(layout.step_mm))
+  mean_dose(field, footprint, layout.swath_mm.ceil_div(layout.sections * layout.step_mm))
 }
 
 // A section has one rate for its whole width, so it aims at the mean of some points across it.
@@ -186,7 +188,7 @@ pub fn grams_spread(lanes: [List<Stretch>], layout: Layout) -> Size {
   claim weighs(lanes, layout, result)
 
   doses = lanes.sum(lane => lane.sum(stretch => stretch.given()))
-  doses.mul_div(layout.section_mm * layout.step_mm, square_mm_per_hectare, :up)
+  doses.mul_div(layout.swath_mm * layout.step_mm, square_mm_per_hectare * layout.sections, :up)
     else panic("a pass weighs less than an Int holds")
 }
 

@@ -22,7 +22,7 @@ pub data Spreader {
 
 pub Spreader is Json
 
-pub fn Spreader.section_mm(self) -> Int { @width_meters.units * 100 / @sections }
+pub fn Spreader.width_mm(self) -> Int { @width_meters.units * 100 }
 
 // How far the spreader goes while its rate changes by this many kg/ha.
 pub fn Spreader.meters_to_change(self, change: Int) -> F64 {

@@ -19,7 +19,7 @@ pub view Settings() {
     />
     <Entry
       label="Sections"
-      unit="× {(F64(machine.section_mm()) / 1000.0).to_fixed(1)} m"
+      unit="× {(F64(machine.width_mm()) / F64(machine.sections * 1000)).to_fixed(1)} m"
       hint="Each section has its own rate and its own shutoff"
       limits={limits.sections}
       amount={machine.sections}
