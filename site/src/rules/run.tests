@@ -154,3 +154,10 @@ test "a width that doesn't divide into whole millimeters still lines up with a t
   run = Run(sketch(["11##11"]), Spreader { ..small, sections: each(3, 6, 7) }, 0)
   expect run.passes.map(pass => pass.grams) == [2000, 2000]
 }
+
+test "looking ahead doesn't move the meter before a pass has begun" {
+  // The first pass starts 30 m east of the second, and should start at 100 kg/ha.
+  field = sketch(["###1333", "#######", "1111111"])
+  run = Run(field, Spreader { ..small, look_ahead_seconds: 6 }, 90)
+  expect kg_per_hectare(run, 31, 5) == 112.5
+}
