@@ -24,6 +24,13 @@ pub fn follow(doses: [Int?], response: Response) -> List<Stretch> {
   claim result.size == doses.size
   claim every step in 0..doses.size { (result[step] == :shut) == (doses[step] is none) }
 
+  // The gate first opens at the dose that's asked for, so that step is off by half a change at most.
+  claim every step, dose in doses {
+    if dose is some(wanted) and every earlier in 0..step { doses[earlier] is none } {
+      (result[step].given() - wanted).abs() * 2 <= response.change_per_step + 1
+    }
+  }
+
   // The meter never overshoots: it stays within any limits that all the doses are within.
   claim every low: Int {
     every high: Int {
