@@ -40,7 +40,7 @@ These are proved for every input, for calls that return. It isn't proved that th
 
 - The order is the fewest whole bags that cover the product and the reserve ([order.stet](site/src/rules/order.stet)).
 - Repainting from soil samples and merging patches never change which ground is excluded, and painting changes only the cells that it's given. Which cells a brush or a fill covers is only tested.
-- A section's meter never goes above the highest rate that it's asked for along a pass, or below the lowest.
+- A section first opens at the rate that it's asked for. Its meter never goes above the highest rate that it's asked for along a pass, or below the lowest.
 - The best direction is the one with the most ground on target, and then the fewest passes, of those that have a pass and fit the hopper. Counting that ground is only tested.
 
 ### Where the proofs stop
