@@ -161,3 +161,9 @@ test "looking ahead doesn't move the meter before a pass has begun" {
   run = Run(field, Spreader { ..small, look_ahead_seconds: 6 }, 90)
   expect kg_per_hectare(run, 31, 5) == 112.5
 }
+
+test "a section that's narrow beside its cells still aims at the mean" {
+  // The sixth section has 5 m over 100 kg/ha, and 4 m over 300.
+  run = Run(sketch(["13"], cell_meters: 50), Spreader { width_meters: 36, sections: 4 }, 0)
+  expect kg_per_hectare(run, 47, 5) == 188.889
+}
