@@ -167,3 +167,37 @@ test "a section that's narrow beside its cells still aims at the mean" {
   run = Run(sketch(["13"], cell_meters: 50), Spreader { width_meters: 36, sections: 4 }, 0)
   expect kg_per_hectare(run, 47, 5) == 188.889
 }
+
+// A plain model: the rates at evenly spaced points across the middle of a footprint.
+fn rates_across(field: Field, footprint: Footprint, points: Int) -> List<Int> {
+  (east, south) = (F64(footprint.heading.east), F64(footprint.heading.south))
+  (along, width) =
+    (F64(footprint.along.middle()), F64(footprint.across.high + 1 - footprint.across.low))
+  List.filled_by(points, point => {
+    across = F64(footprint.across.low) + width * (F64(point) + 0.5) / F64(points)
+    x = (along * east - across * south) / (east * east + south * south)
+    y = (along * south + across * east) / (east * east + south * south)
+    Int(
+      field.cell_under(x.to_int_clamped(0, 1_000_000), y.to_int_clamped(0, 1_000_000)).rate() else 0
+    )
+  })
+}
+
+test "at any angle and any size, a section aims at the mean of the paint under it" (
+  cells: List<Cell>,
+  cell_meters: CellMeters,
+  machine: Spreader,
+  bearing: Bearing,
+  chosen: u8,
+) {
+  field = tiled(5, 4, [Cell.crop(0), Cell.crop(600)] + cells, cell_meters: cell_meters)
+  run = Run(field, machine, bearing)
+  step = Int(chosen) % run.layout.steps
+  for lane, stretches in run.lanes {
+    :open(wanted, _) = stretches[step] else continue
+    rates = rates_across(field, run.layout.footprint(lane, step), 1000)
+
+    // The model can be a point out at each of the 7 borders between these rows and columns.
+    expect (wanted - rates.sum()).abs() <= 7 * field.highest_rate()
+  }
+}
