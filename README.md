@@ -57,7 +57,7 @@ All the rest is only tested: that the refills are as few as can be and where on 
 - **Land outside the field counts as excluded,** since it may be a neighbor's. So wide sections leave a bare margin along a slanted boundary, which the summary reports.
 - **The hopper is only refilled between passes,** at whichever end the next one starts. If one pass needs more than it holds, no loads are planned, and the page says why.
 - **What's left in the hopper takes up room.** Passes of 10.1 and 100 kg need a 101 kg hopper, since whole kilograms can't start the second with less than 100.9.
-- Each section has its own rate, aims at the mean of the paint under it, and spreads evenly over its own strip, with no overlap or drift. It shuts and opens at once, and starts each pass at the right rate.
+- Each section has its own rate, aims at the mean of the paint under it at the middle of each step, and spreads evenly over its own strip, with no overlap or drift. It shuts and opens at once, and starts each pass at the right rate.
 - The spreader moves in steps of a quarter of a cell, and a section is shut for the whole of any step in which it touches excluded ground. Areas are counted at 16 spots in each cell.
 - Passes are straight, even across excluded ground, and the middle of an edge pass can lie outside the field. Turns, detours and headland rounds aren't planned.
 - A patch is too small to follow if less than half of it is within the tolerance of its rate.

@@ -1,6 +1,7 @@
 // Drives the spreader over the whole field, back and forth.
+import ./aim
 import ./field { Field }
-import ./geometry { Bearing, Footprint, Span }
+import ./geometry { Bearing, Span }
 import ./layout { Layout }
 import ./loads { Plan }
 import ./metering { Response, Stretch, grams_per_kg }
@@ -154,21 +155,7 @@ fn wanted_dose(field: Field, layout: Layout, lane: Int, step: Int) -> Int? {
 
   footprint = layout.footprint(lane, step)
   if not shutoff.is_clear(field, footprint) { return none }
-  mean_dose(field, footprint, layout.swath_mm.ceil_div(layout.sections * layout.step_mm))
-}
-
-// A section has one rate for its whole width, so it aims at the mean of some points across it.
-fn mean_dose(field: Field, footprint: Footprint, points: Int) -> Int {
-  along = footprint.along.middle()
-  width = footprint.across.high - footprint.across.low
-  var total = 0
-  for point in 0..points {
-    (x, y) =
-      footprint.heading.ground(along, footprint.across.low + width * (2 * point + 1) / (2 * points))
-    total += field.cell_under(x, y).rate() else panic("a clear footprint is all crop")
-  }
-
-  total * grams_per_kg / points
+  aim.mean_dose(field, footprint)
 }
 
 fn open_steps(lanes: [List<Stretch>]) -> Span? {

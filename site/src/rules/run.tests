@@ -1,4 +1,5 @@
 import ./field { Cell, CellMeters }
+import ./geometry { Footprint }
 import ./sketches { SmallCount, sketch, small, tiled }
 
 fn kg_per_hectare(run: Run, east_meters: Int, south_meters: Int) -> F64 {
