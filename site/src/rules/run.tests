@@ -202,3 +202,8 @@ test "at any angle and any size, a section aims at the mean of the paint under i
     expect (wanted - rates.sum()).abs() <= 7 * field.highest_rate()
   }
 }
+
+test "10 ha at 125 kg/ha is 1,250 kg, even if no pass is a whole number of grams" {
+  run = Run(Field.of_size(400, 250, 125), Spreader { width_meters: 12.5, sections: 2 }, 0)
+  expect run.kilograms() == 1250
+}
