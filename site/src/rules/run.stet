@@ -37,6 +37,8 @@ pub type Run {
     }
   }
   claim go_back_and_forth(@passes)
+  // Together the passes weigh all that's put down, which is only rounded once.
+  claim weighs(@lanes, @layout, @passes.sum(pass => pass.grams))
   // A pass weighs what its sections put down.
   claim every pass in @passes {
     0 <= pass.swath < @layout.swaths
