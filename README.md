@@ -26,7 +26,7 @@ These are proved for every input, for calls that return. It isn't proved that th
 - It's open everywhere else. A section is only shut for a step if there's excluded ground under it, or within 2 mm of its sides.
 - The spreader has the width that was entered, and its sections share that equally. Its lanes take in every point of the crop.
 - Wherever a section is open, it's in exactly one pass, and the passes go back and forth in turn.
-- A pass weighs what its sections put down: each one's rate times its area, added up and rounded up to a gram.
+- At the end of each pass, the passes so far weigh what their sections have put down: each one's rate times its area, added up and rounded up once, to a gram.
 
 **The hopper** ([loads.stet](site/src/rules/loads.stet)). A run's plan is for those same weights, and for its own spreader's hopper.
 

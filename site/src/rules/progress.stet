@@ -46,5 +46,8 @@ pub fn Progress.grams_in_hopper(self, driven: Run, plan: Plan) -> Int {
   earlier = driven.passes[..@pass_index].sum(pass => pass.grams)
   var lanes = from_the_cab(driven, @pass_index)
   for edit lane in lanes { lane.truncate(@steps_done) }
-  loaded * grams_per_kg - earlier - run.grams_spread(lanes, driven.layout)
+
+  // Rounded up by itself, a whole pass can come to a gram more than its share of the total.
+  in_this_pass = run.grams_spread(run.total_dose(lanes), driven.layout)
+  loaded * grams_per_kg - earlier - min(in_this_pass, driven.passes[@pass_index].grams)
 }

@@ -38,12 +38,9 @@ pub type Run {
   }
   claim go_back_and_forth(@passes)
   // Together the passes weigh all that's put down, which is only rounded once.
-  claim weighs(@lanes, @layout, @passes.sum(pass => pass.grams))
-  // A pass weighs what its sections put down.
-  claim every pass in @passes {
-    0 <= pass.swath < @layout.swaths
-      and weighs(swath_lanes(@lanes, @layout, pass.swath), @layout, pass.grams)
-  }
+  claim weighs(doses_in(@lanes), @layout, @passes.sum(pass => pass.grams))
+  // So do the passes so far, at the end of each one.
+  claim add_up(@passes, @lanes, @layout)
 
 spec fn drives(pass: Pass, layout: Layout, lane: Int, step: Int) -> Bool {
   pass.swath == lane / layout.sections and pass.steps.low <= step <= pass.steps.high
@@ -55,16 +52,24 @@ spec fn go_back_and_forth(passes: [Pass]) -> Bool {
   }
 }
 
-spec fn swath_lanes(lanes: [List<Stretch>], layout: Layout, swath: Int) -> [List<Stretch>] {
-  require 0 <= swath and (swath + 1) * layout.sections <= lanes.size
+spec fn add_up(passes: [Pass], lanes: [List<Stretch>], layout: Layout) -> Bool {
+  every index, pass in passes {
+    0 < (pass.swath + 1) * layout.sections <= lanes.size
+      and weighs(
+        doses_in(lanes[..(pass.swath + 1) * layout.sections]),
+        layout,
+        passes[..index + 1].sum(driven => driven.grams),
+      )
+  }
+}
 
-  lanes[swath * layout.sections..(swath + 1) * layout.sections]
+spec fn doses_in(lanes: [List<Stretch>]) -> Int {
+  lanes.sum(lane => lane.sum(stretch => stretch.given()))
 }
 
 // Each stretch puts down its dose times its area. Their sum is `grams`, or under a gram less.
-spec fn weighs(lanes: [List<Stretch>], layout: Layout, grams: Int) -> Bool {
+spec fn weighs(doses: Int, layout: Layout, grams: Int) -> Bool {
   hectare = 100_000 * 100_000
-  doses = lanes.sum(lane => lane.sum(stretch => stretch.given()))
   (grams - 1) * (hectare * layout.sections)
     < doses * layout.swath_mm * layout.step_mm
     <= grams * (hectare * layout.sections)
@@ -110,11 +115,13 @@ pub fn Run.new(field: Field, spreader: Spreader, bearing: Bearing) -> Run {
   }
 
   var lanes = List<List<Stretch>>(), passes = List<Pass>()
+  var doses = 0, spread = 0
   for swath in 0..layout.swaths {
     invariant lanes.size == swath * layout.sections
-    invariant every pass in passes {
-      0 <= pass.swath < swath and weighs(swath_lanes(lanes, layout, pass.swath), layout, pass.grams)
-    }
+    invariant every pass in passes { 0 <= pass.swath < swath }
+    invariant doses == doses_in(lanes) and spread == passes.sum(pass => pass.grams)
+    invariant weighs(doses, layout, spread)
+    invariant add_up(passes, lanes, layout)
 
     is_return = passes.size % 2 == 1
     first_lane = lanes.size
@@ -127,7 +134,12 @@ pub fn Run.new(field: Field, spreader: Spreader, bearing: Bearing) -> Run {
 
     // A swath in which no section can open isn't worth driving.
     steps = open_steps(lanes[first_lane..]) else continue
-    passes.push(Pass { swath, is_return, steps, grams: grams_spread(lanes[first_lane..], layout) })
+
+    // It's the running total that's rounded, so that parts of a gram don't build up.
+    doses += total_dose(lanes[first_lane..])
+    grams = grams_spread(doses, layout) - spread
+    passes.push(Pass { swath, is_return, steps, grams })
+    spread += grams
   }
 
   Run { field, spreader, bearing, layout, lanes, passes }
@@ -161,6 +173,7 @@ fn wanted_dose(field: Field, layout: Layout, lane: Int, step: Int) -> Int? {
 }
 
 fn open_steps(lanes: [List<Stretch>]) -> Span? {
+  claim if result is none { doses_in(lanes) == 0 }
   claim every lane in lanes {
     every step, stretch in lane {
       stretch == :shut or (result is some(steps) and steps.has(step))
@@ -172,13 +185,18 @@ fn open_steps(lanes: [List<Stretch>]) -> Span? {
   Span { low, high }
 }
 
-// This rounds up, so that a pass is never thought to need less than it does.
-pub fn grams_spread(lanes: [List<Stretch>], layout: Layout) -> Size {
-  claim weighs(lanes, layout, result)
+pub fn total_dose(lanes: [List<Stretch>]) -> Int {
+  claim result == doses_in(lanes)
 
-  doses = lanes.sum(lane => lane.sum(stretch => stretch.given()))
-  doses.mul_div(layout.swath_mm * layout.step_mm, square_mm_per_hectare * layout.sections, :up)
-    else panic("a pass weighs less than an Int holds")
+  lanes.sum(lane => lane.sum(stretch => stretch.given()))
+}
+
+// What stretches with this total dose put down. It rounds up, so that enough is always loaded.
+pub fn grams_spread(doses: Int, layout: Layout) -> Int {
+  claim weighs(doses, layout, result)
+
+  doses.mul_div(layout.swath_mm * layout.step_mm, square_mm_per_hectare * layout.sections, :ceiling)
+    else panic("a job weighs less than an Int holds")
 }
 
 // What the section that went over a point was doing.

@@ -121,7 +121,7 @@ test "the passes weigh what lands on the ground, and the meter never outruns its
 
 type SectionMeters = Int where 4 <= it <= 8
 
-test "going north and south, each pass weighs what lands on its strip of ground, to the gram" (
+test "going north and south, the passes so far weigh what has landed, to the gram" (
   columns: SmallCount,
   rows: SmallCount,
   cells: List<Cell>,
@@ -136,19 +136,17 @@ test "going north and south, each pass weighs what lands on its strip of ground,
 
   // No stretch's edge crosses a tile that's a meter wide and a quarter of a cell long.
   tile_mm = cell_meters * 250
-  var grams = List<Int>()
+  var doses = 0
   for west in 0..field.width_meters() by width {
-    var doses = 0
     for east in west..west + width {
       for tile in 0..rows * 4 {
         doses += run.stretch_over(east * 1000, tile * tile_mm).given()
       }
     }
 
-    if doses > 0 { grams.push((doses * tile_mm).ceil_div(10_000_000)) }
+    so_far = run.passes.filter(pass => pass.swath <= west / width)
+    expect so_far.sum(pass => Int(pass.grams)) == (doses * tile_mm).ceil_div(10_000_000)
   }
-
-  expect run.passes.map(pass => Int(pass.grams)).filter(it => it > 0) == grams
 }
 
 test "a width that doesn't divide into whole millimeters still lines up with a track" {
