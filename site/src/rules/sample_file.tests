@@ -27,3 +27,8 @@ test "a bad file is refused, with the reason" {
 
   expect read(each("", "x,y,k\n1,2,3"), plot()) fails Unreadable { .. }
 }
+
+test "a sample at 1.200 m east isn't put at 1 m" {
+  large = Field(100, 100, 50, :crop(0))
+  expect read("east;north;reading\n1.200;2.500;35,5", large) fails Unreadable { .. }
+}
