@@ -32,3 +32,25 @@ test "a sample at 1.200 m east isn't put at 1 m" {
   large = Field(100, 100, 50, :crop(0))
   expect read("east;north;reading\n1.200;2.500;35,5", large) fails Unreadable { .. }
 }
+
+test "however a spreadsheet writes its numbers, they're read as they were meant or not at all" (
+  sample: Sample,
+  is_brazilian: Bool,
+  marks_thousands: Bool,
+  has_semicolons: Bool,
+) {
+  (decimal_mark, other_mark) = if is_brazilian { (",", ".") } else { (".", ",") }
+  cells = [sample.east * 10, sample.north * 10, sample.reading.units].map(tenths => {
+    whole = (tenths / 10).with_commas().replace(",", if marks_thousands { other_mark } else { "" })
+    if tenths % 10 == 0 { "\"{whole}\"" } else { "\"{whole}{decimal_mark}{tenths % 10}\"" }
+  })
+
+  separator = if has_semicolons { ";" } else { "," }
+  text = "east{separator}north{separator}reading\n{cells.join(separator)}"
+  samples = read(text, Field(100, 100, 50, :crop(0))) catch _ {
+    expect marks_thousands
+    return
+  }
+
+  expect samples == [Sample { ..sample, number: 1 }]
+}
