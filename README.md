@@ -62,6 +62,7 @@ All the rest is only tested: that the refills are as few as can be and where on 
 - Passes are straight, even across excluded ground, and the middle of an edge pass can lie outside the field. Turns, detours and headland rounds aren't planned.
 - A patch is too small to follow if less than half of it is within the tolerance of its rate.
 - Directions are compared every 15°, along with any that's typed in. The best has the most ground on target, out of those that the hopper allows.
+- A CSV's decimal mark may be a comma or a point. A file with a number like 1.200 is refused, unless another of its numbers shows that the mark is a decimal one.
 - A field is at most 100 cells a side, and its cells are 5 to 50 m. Positions are in meters from the south-west corner, and not GPS coordinates. A change takes about a tenth of a second on the example, and several seconds on a 2,500 ha field with sections of 25 cm.
 
 ## The code

@@ -19,6 +19,13 @@ pub fn read(text: Str, field: Field) -> List<Sample> fails Unreadable {
     fail Unreadable { reason: "The first row has to name the columns east, north and reading." }
   }
 
+  cells = rows.flat_map(row => columns.filter_map(column => Text((try row.get(column)).trim())))
+  if doubtful_number(cells) is some(number) {
+    fail Unreadable {
+      reason: "{number} could be read two ways. Use no mark between thousands, and at most two decimals.",
+    }
+  }
+
   var samples = List<Sample>()
   for index, row in rows {
     if index == 0 or row.all(cell => cell.is_blank()) { continue }
@@ -38,6 +45,24 @@ pub fn read(text: Str, field: Field) -> List<Sample> fails Unreadable {
 
   if samples.is_empty() { fail Unreadable { reason: "The file has no samples in it." } }
   samples
+}
+
+// 1.200 is over a thousand in Brazil, and 1,200 is elsewhere. So a mark is only taken for a decimal
+// one if it can't be anything else in one of the file's numbers.
+fn doubtful_number(cells: [Text]) -> Text? {
+  for mark in [".", ","] {
+    marked = cells.filter(cell => cell.contains(mark))
+    if not marked.is_empty() and marked.all(cell => may_mark_thousands(mark, cell)) {
+      return marked[0]
+    }
+  }
+
+  none
+}
+
+fn may_mark_thousands(mark: Str, cell: Str) -> Bool {
+  (before, after) = cell.cut_text(mark)
+  1 <= before.size <= 3 and not before.starts_with("0") and (after else "").size == 3
 }
 
 fn number_in(cell: Str) -> F64? { cell.trim().replace(",", ".").to_float() }

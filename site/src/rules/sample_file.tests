@@ -33,6 +33,12 @@ test "a sample at 1.200 m east isn't put at 1 m" {
   expect read("east;north;reading\n1.200;2.500;35,5", large) fails Unreadable { .. }
 }
 
+test "three decimals are read when another number shows that they are decimals" {
+  north = each("0.250", "0.1", "0.0625")
+  expect read("east,north,reading\n12.625,{north},8", plot())
+    == [Sample { number: 1, east: 13, north: 0, reading: 8 }]
+}
+
 test "however a spreadsheet writes its numbers, they're read as they were meant or not at all" (
   sample: Sample,
   is_brazilian: Bool,
