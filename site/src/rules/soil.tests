@@ -36,3 +36,8 @@ test "painting from samples leaves excluded cells alone, and does nothing with n
   paint_from(edit field, two_ends, Guide {})
   expect field.cells == [:crop(250), :excluded, :crop(150), :crop(50), :crop(50)]
 }
+
+test "a sample can be added after one with the largest number that a file can give" {
+  expect next_number([Sample { ..two_ends[0], number: Int.max_value() }]) == 1
+  expect next_number(two_ends) == 3 and next_number(two_ends[1..]) == 3
+}
