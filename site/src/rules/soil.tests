@@ -41,3 +41,8 @@ test "a sample can be added after one with the largest number that a file can gi
   expect next_number([Sample { ..two_ends[0], number: Int.max_value() }]) == 1
   expect next_number(two_ends) == 3 and next_number(two_ends[1..]) == 3
 }
+
+test "there's always a number for a new sample that no other has" (samples: List<Sample>) {
+  number = next_number(samples)
+  expect samples.all(sample => sample.number != number)
+}
