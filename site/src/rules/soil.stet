@@ -16,7 +16,12 @@ pub Sample is Json
 pub Sample is fields.Fields
 
 pub fn next_number(samples: [Sample]) -> Int {
-  (samples.map(sample => sample.number).max() else 0) + 1
+  numbers = samples.map(sample => sample.number)
+
+  // A file can have any numbers, so they go round again after the largest that there is.
+  var next = (numbers.max() else 0).checked_add(1) else 1
+  while numbers.has(next) { next += 1 }
+  next
 }
 
 // The nearest sample to a point, if any is within reach of it both ways.
