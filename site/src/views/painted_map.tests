@@ -1,4 +1,4 @@
-import test_tabs { BrowserTab, css, open_tab, wait }
+import test_tabs { BrowserTab, css, open_tab, role, wait }
 import ../pages { color_on, enter, job_on, open_job, point, saved_job }
 import ../rules/sketches { sketch }
 
@@ -95,4 +95,13 @@ test "a typed rate can be picked again after excluding" {
   start_stroke_along_top(tab)
   tab.pointer_up()
   expect saved_job(tab).field == sketch(["4440", "0000", "0000"])
+}
+
+test "a finger paints the rate that has just been typed" {
+  tab = open_with_fine_brush()
+  tab.type(role(:field, "Rate"), "700")
+  tab.finger_down(css("#painted"), 10.0, 10.0)
+  tab.finger_move(css("#painted"), 60.0, 10.0)
+  tab.finger_up()
+  expect saved_job(tab).field == sketch(["7000", "0000", "0000"])
 }
