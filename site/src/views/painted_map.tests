@@ -105,3 +105,21 @@ test "a finger paints the rate that has just been typed" {
   tab.finger_up()
   expect saved_job(tab).field == sketch(["7000", "0000", "0000"])
 }
+
+test "whatever has been typed takes effect before any tool paints, by mouse or by finger" {
+  set_time_limit(2m)
+  tab = open_job(job_on(["0"]))
+  tab.click(each("Brush", "Rectangle", "Fill"))
+  tab.click("Excluded")
+  tab.type(role(:field, "Rate"), "700")
+  if each(true, false) {
+    tab.finger_down(css("#painted"), 10.0, 10.0)
+    tab.finger_up()
+  } else {
+    point(tab, "painted", 0.5, 0.5)
+    tab.pointer_down()
+    tab.pointer_up()
+  }
+
+  expect saved_job(tab).field == sketch(["7"])
+}
