@@ -56,17 +56,12 @@ pub fn is_held_by(hand: Hand) -> Bool { @stroke?.hand == hand }
 
 pub fn press(hand: Hand, place: Place) {
   if @stroke?.hand is some(:pointer(_)) and not is_held_by(hand) { return }
-  match @tool {
-    :fill => paint(patches.patch_at(desk.field, place))
-    :brush | :rectangle | :sample => @stroke = Stroke {
-      hand,
-      start: place,
-      end: place,
-      places: Set(),
-    }
-  }
-
+  places = if @tool == :fill { patches.patch_at(desk.field, place) } else { [] }
+  @stroke = Stroke { hand, start: place, end: place, places: Set.of(places) }
   move(hand, place)
+
+  // A fill has nowhere to go, so one press of Space does it.
+  if @tool == :fill and hand == :keyboard { release(hand) }
 }
 
 pub fn move(hand: Hand, place: Place) {

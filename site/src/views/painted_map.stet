@@ -1,3 +1,4 @@
+import browser
 import ../drawing/pictures
 import ../drawing/route { Point }
 import ../drawing/shapes
@@ -11,6 +12,7 @@ import ./small_patches { PatchOutlines }
 import ./words
 
 pub view PaintedMap() {
+  var surface: HTMLDivElement? = none
   live picture = pictures.painted(painting.preview, outcome.scale_top)
 
   <section class="panel" aria-labelledby="painted-title">
@@ -23,8 +25,13 @@ pub view PaintedMap() {
       role="application"
       tabindex="0"
       aria-label="Painted rates. The arrow keys move, and Space starts and finishes a stroke."
+      on.mount={@surface = element}
       on.pointerdown={
-        if event.button == 0 { painting.press(:pointer(event.id), place_under(event)) }
+        if event.button != 0 { return }
+
+        // A typed rate only counts once the focus leaves it, which a finger doesn't bring about.
+        if @surface is some(surface) { surface.focus(focus_visible: false, prevent_scroll: true) }
+        painting.press(:pointer(event.id), place_under(event))
       }
       on.pointermove={painting.move(:pointer(event.id), place_under(event))}
       on.pointerup={painting.release(:pointer(event.id))}

@@ -76,6 +76,8 @@ test "the keyboard can paint" {
   tab.focus(css("#painted"))
   for key in ["space", "right", "right", "right", "down", "space", "left"] { tab.press(key) }
   expect saved_job(tab).field == sketch(["0000", "0022", "0002"])
+  for key in ["f", "space"] { tab.press(key) }
+  expect saved_job(tab).field == sketch(["2222", "2222", "2222"])
 }
 
 test "Undo doesn't erase what another tab has done" {
