@@ -125,3 +125,12 @@ test "whatever has been typed takes effect before any tool paints, by mouse or b
 
   expect saved_job(tab).field == sketch(["7"])
 }
+
+test "a palm that the browser rejects doesn't drop the stroke" {
+  tab = open_with_fine_brush()
+  start_stroke_along_top(tab)
+  tab.finger_down(css("#painted"), 400.0, 300.0)
+  tab.cancel_touch()
+  tab.pointer_up()
+  expect saved_job(tab).field == sketch(["2220", "0000", "0000"])
+}
