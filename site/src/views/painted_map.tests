@@ -134,3 +134,17 @@ test "a palm that the browser rejects doesn't drop the stroke" {
   tab.pointer_up()
   expect saved_job(tab).field == sketch(["2220", "0000", "0000"])
 }
+
+test "nothing that a second hand does changes a stroke, whichever tool makes it" {
+  set_time_limit(2m)
+  tab = open_job(job_on(["0#0"]))
+  tab.type("Brush size", "0")
+  tab.click(each("Brush", "Rectangle", "Fill"))
+  point(tab, "painted", 0.9, 0.5)
+  tab.pointer_down()
+  tab.finger_down(css("#painted"), 10.0, 10.0)
+  tab.finger_move(css("#painted"), 50.0, 10.0)
+  if each(true, false) { tab.finger_up() } else { tab.cancel_touch() }
+  tab.pointer_up()
+  expect saved_job(tab).field == sketch(["0#2"])
+}
