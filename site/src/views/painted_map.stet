@@ -35,7 +35,7 @@ pub view PaintedMap() {
       }
       on.pointermove={painting.move(:pointer(event.id), place_under(event))}
       on.pointerup={painting.release(:pointer(event.id))}
-      on.pointercancel={painting.cancel()}
+      on.pointercancel={if painting.is_held_by(:pointer(event.id)) { painting.cancel() }}
       on.pointerleave={painting.hide_cursor()}
       on.keydown={steer(event)}
       on.blur={
