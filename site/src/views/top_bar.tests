@@ -58,3 +58,11 @@ test "a file that isn't a job is refused" {
   expect becomes_true(5s, () => tab.has_text(css("body"), "wasn't saved by this page"))
   expect saved_job(tab) == two_halves()
 }
+
+test "one click on the example doesn't lose the open field" {
+  tab = open_job(two_halves())
+  tab.click("Field")
+  tab.click("Open the example")
+  tab.reload()
+  expect tab.texts(css(".job-title")) == ["Plot · 0.24 ha"]
+}
