@@ -66,3 +66,19 @@ test "one click on the example doesn't lose the open field" {
   tab.reload()
   expect tab.texts(css(".job-title")) == ["Plot · 0.24 ha"]
 }
+
+test "every way to replace the open field says so first, and can be turned down" {
+  set_time_limit(2m)
+  tab = open_job(two_halves())
+  way = each("New field…", "Open the example", "Open")
+  if way == "Open" {
+    choose_file(tab, ".top-bar", json.encode(pages.job_on(["9"])))
+  } else {
+    tab.click("Field")
+    tab.click(way)
+  }
+
+  expect becomes_true(5s, () => tab.has_text(css("body"), "This replaces the open field"))
+  tab.click("Cancel")
+  expect saved_job(tab) == two_halves()
+}
