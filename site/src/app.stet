@@ -1,3 +1,4 @@
+import widgets/dialog
 import widgets/toasts
 import widgets/tooltips
 import ./state/keys
@@ -28,6 +29,7 @@ view Page() {
       </div>
     </main>
     if sampling.draft is some(draft) { <SampleForm draft={draft}/> }
+    <dialog.ConfirmDialog/>
     <toasts.ToastList/>
     <tooltips.Tooltips/>
   </div>

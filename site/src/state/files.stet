@@ -1,8 +1,10 @@
 // Files that come into the page, or go out of it. Whatever comes in can be undone.
 import browser
 import json
+import widgets/dialog
 import widgets/toasts
-import ../rules/job
+import ../rules/example
+import ../rules/job { Job }
 import ../rules/sample_file
 import ./desk
 
@@ -15,9 +17,30 @@ pub action open_job(file: File) {
 
   text = await read_text(file) else return
   match job.read(text) {
-    some(opened) => desk.open(opened)
+    some(opened) => await ask_to_open(opened)
     none => toasts.show("That file wasn't saved by this page, or it's damaged.", kind: :error)
   }
+}
+
+pub action open_example() {
+  skip if running
+
+  await ask_to_open(example.job())
+}
+
+// The browser keeps just one field, and Undo only lasts as long as the tab.
+fn ask_to_open(take other: Job) {
+  if desk.current != example.job() {
+    is_sure = await dialog.confirm(
+      "Open {other.name}?",
+      detail: "This replaces the open field, so save that to a file if you want to keep it.",
+      accept: "Replace",
+      is_destructive: true,
+    )
+    if not is_sure { return }
+  }
+
+  desk.open(other)
 }
 
 pub action import_samples(file: File) {

@@ -1,7 +1,6 @@
 import icons { Icon }
 import uploads
 import widgets/menus
-import ../rules/example
 import ../state/desk
 import ../state/files
 import ./field_forms { NewFieldForm, RenameForm }
@@ -39,7 +38,7 @@ pub view TopBar() {
         view label() { "Field" <Icon name={icons.chevron_down}/> }
         <menus.MenuItem on.click={@showing = :new_field}>"New field…"</menus.MenuItem>
         <menus.MenuItem on.click={@showing = :names}>"Rename…"</menus.MenuItem>
-        <menus.MenuItem on.click={desk.open(example.job())}>"Open the example"</menus.MenuItem>
+        <menus.MenuItem on.click={files.open_example()}>"Open the example"</menus.MenuItem>
       </menus.Menu>
       <uploads.FileButton
         class="ghost"

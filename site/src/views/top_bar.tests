@@ -35,6 +35,7 @@ test "a job that's saved to a file opens as it was" {
   tab.click("Save")
   tab.click("Field")
   tab.click("Open the example")
+  tab.click("Replace")
   expect tab.has_text(css(".job-title"), "Boa Vista")
   download = tab.downloads()[0]
   expect download.name == "Talhão 3.json"
