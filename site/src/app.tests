@@ -87,3 +87,10 @@ test "random use doesn't break the page" {
   set_time_limit(2m)
   open_job(pages.two_halves()).run_random_steps(150)
 }
+
+test "if the browser's copy of the field can't be read, the page says so" {
+  tab = test_tabs.open_blank_tab()
+  tab.store(:local, "job", `{"name":"Plot","fie`)
+  tab.visit("/")
+  expect tab.has_text(css("main"), "can't be read")
+}
