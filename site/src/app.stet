@@ -1,6 +1,7 @@
 import widgets/dialog
 import widgets/toasts
 import widgets/tooltips
+import ./state/desk
 import ./state/keys
 import ./state/sampling
 import ./views/cab { Cab }
@@ -18,6 +19,11 @@ view Page() {
   <div class="app" on.keydown={keys.press(event)}>
     <TopBar/>
     <main>
+      if desk.is_unreadable {
+        <p class="alert warning" role="alert">
+          "The field that this browser kept can't be read, so this is the example. If you saved yours to a file, open that."
+        </p>
+      }
       <Settings/>
       <div class="halves"><PaintedMap/><SpreadMap/></div>
       <PlanTrouble/>

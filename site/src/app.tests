@@ -93,4 +93,6 @@ test "if the browser's copy of the field can't be read, the page says so" {
   tab.store(:local, "job", `{"name":"Plot","fie`)
   tab.visit("/")
   expect tab.has_text(css("main"), "can't be read")
+  pages.enter(tab, "Reserve", "5")
+  expect not tab.has_text(css("main"), "can't be read")
 }

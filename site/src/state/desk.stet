@@ -11,6 +11,7 @@ live saved =
   storage.slot("job", example.job(), from_text: job.read, on.outside_change: @history.clear())
 
 pub live current = @saved.value
+pub live is_unreadable = @saved.is_unreadable
 pub live field = @current.field
 pub live spreader = @current.spreader
 pub live bearing = @current.bearing
