@@ -29,3 +29,11 @@ test "each map says what's under the pointer" {
   point(tab, "spread", 0.52, 0.1)
   expect tab.texts(css(".readout")) == ["Gets 113 kg/ha, painted 300 · Rate still changing"]
 }
+
+test "the keyboard can read what the ground gets" {
+  tab = open_job(two_halves())
+  enter(tab, "Direction", "90")
+  tab.press_in(css("#spread"), "up")
+  expect tab.texts(css("#spread + div .readout"))
+    == ["Gets 113 kg/ha, painted 300 · Rate still changing"]
+}
