@@ -37,3 +37,26 @@ test "the keyboard can read what the ground gets" {
   expect tab.texts(css("#spread + div .readout"))
     == ["Gets 113 kg/ha, painted 300 · Rate still changing"]
 }
+
+test "the keyboard finds out all that the mouse does about each spot of the second map" {
+  set_time_limit(2m)
+  tab = open_job(job_on(["13", "#1"]))
+  enter(tab, "Direction", "90")
+  shown = css("#spread + div .readout, #pass, .gate, .profile figcaption")
+  var by_mouse = List<List<Text>>()
+  for spot in 0..8 {
+    point(tab, "spread", (F64(spot) + 0.5) / 8.0, (7.5 - F64(spot)) / 8.0)
+    tab.pointer_down()
+    tab.pointer_up()
+    by_mouse.push(tab.texts(shown))
+  }
+
+  // This goes to the south-west corner, and then up the same diagonal.
+  tab.hover("Help")
+  for key in ["left", "left", "down", "down"] { tab.press_in(css("#spread"), key) }
+  for seen in by_mouse {
+    tab.press("space")
+    expect tab.texts(shown) == seen
+    for key in ["shift+right", "shift+up"] { tab.press(key) }
+  }
+}
