@@ -29,6 +29,7 @@ pub view Help(on.close) {
     </ul>
     <h3>"Keys"</h3>
     <p>"On the painted map, the arrows move, and Space starts and finishes a stroke."</p>
+    <p>"On the second map, Shift makes their steps smaller, and Space charts the section."</p>
     <shortcuts.Sheet commands={keys.commands}/>
     <footer><button class="primary" on.click={on.close()}>"Close"</button></footer>
   </dialog.Dialog>

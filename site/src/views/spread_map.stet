@@ -2,7 +2,7 @@ import widgets/tabs
 import ../drawing/colors { Shade }
 import ../drawing/pictures
 import ../drawing/route
-import ../rules/coverage
+import ../rules/coverage { spots_per_cell }
 import ../state/desk
 import ../state/driving
 import ../state/outcome
@@ -24,6 +24,23 @@ pub view SpreadMap() {
     :rates => pictures.spread(outcome.driven, outcome.scale_top)
   }
 
+  fn steer(event: KeyEvent) {
+    here = @pointed else (desk.field.width_meters() * 500, desk.field.height_meters() * 500)
+    stride = if event.shift { 1 } else { spots_per_cell }
+    (x, y) = match event.key {
+      "ArrowLeft" => spot_from(here, -stride, 0)
+      "ArrowRight" => spot_from(here, stride, 0)
+      "ArrowUp" => spot_from(here, 0, -stride)
+      "ArrowDown" => spot_from(here, 0, stride)
+      " " => spot_from(here, 0, 0)
+      else => return
+    }
+
+    event.prevent_default()
+    @pointed = (x, y)
+    if event.key == " " { driving.stop_over(x, y) }
+  }
+
   <section class="panel" aria-labelledby="spread-title">
     <header>
       <h2 id="spread-title">"What the ground gets"</h2>
@@ -42,8 +59,9 @@ pub view SpreadMap() {
         id="spread"
         field={desk.field}
         picture={@picture}
-        role="img"
-        aria-label="Map of what the spreader puts down"
+        role="application"
+        tabindex="0"
+        aria-label="What the spreader puts down. The arrow keys move, and Space charts the section."
         readout={@pointed.map(((x, y)) => describe(x, y))}
         on.pointermove={@pointed = ground_under(event)}
         on.pointerleave={@pointed = none}
@@ -52,11 +70,14 @@ pub view SpreadMap() {
           (x, y) = ground_under(event)
           driving.stop_over(x, y)
         }
+        on.keydown={steer(event)}
+        on.blur={@pointed = none}
       >
         <BareSoil/>
         <PassLines/>
         <Machine/>
         <RefillMarkers/>
+        if @pointed is some((x, y)) { <Sight x={x} y={y}/> }
       </FieldMap>
     </tabs.Panel>
     match @layer {
@@ -73,10 +94,26 @@ fn ground_under(event: PointerEvent) -> (Int, Int) {
   (x, y)
 }
 
+// The middle of the spot that's so many east and south of a point's, or the last before the edge.
+fn spot_from(point: (Int, Int), east: Int, south: Int) -> (Int, Int) {
+  field = desk.field
+  spot_mm = field.cell_mm() / spots_per_cell
+  column = (point.0 / spot_mm + east).clamp(0, field.columns * spots_per_cell - 1)
+  row = (point.1 / spot_mm + south).clamp(0, field.rows * spots_per_cell - 1)
+  (coverage.spot_middle(field, column), coverage.spot_middle(field, row))
+}
+
 fn describe(x: Int, y: Int) -> Text {
   spot = coverage.spot_at(outcome.driven, x, y, desk.tolerance) else return "Excluded"
   verdict = spot.verdict.cause()?.label else "On target"
   "Gets {words.dose(spot.given)} kg/ha, painted {spot.painted} · {verdict}"
+}
+
+view Sight(x: Int, y: Int) {
+  <Marker field={desk.field} x={F64(x) / 1000.0} y={F64(y) / 1000.0}>
+    <path class="halo" d="M-4 -4h8v8h-8z"/>
+    <path class="cursor" d="M-4 -4h8v8h-8z"/>
+  </Marker>
 }
 
 view PassLines() {
