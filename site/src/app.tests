@@ -96,3 +96,10 @@ test "if the browser's copy of the field can't be read, the page says so" {
   pages.enter(tab, "Reserve", "5")
   expect not tab.has_text(css("main"), "can't be read")
 }
+
+test "an entry shows its hint when the keyboard comes to it" {
+  tab = open_job(job_on(["11"]))
+  tab.press_in(test_tabs.role(:field, "Hopper"), "tab")
+  test_tabs.wait(1s)
+  expect tab.texts(css("[role=tooltip]")) == ["A change of 100 kg/ha takes 10 m at this speed"]
+}
