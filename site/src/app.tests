@@ -103,3 +103,9 @@ test "an entry shows its hint when the keyboard comes to it" {
   test_tabs.wait(1s)
   expect tab.texts(css("[role=tooltip]")) == ["A change of 100 kg/ha takes 10 m at this speed"]
 }
+
+test "every hint is on something that the keyboard can reach" {
+  tab = open_tab("/")
+  expect tab.count(css("[data-tip]")) > 0
+  expect tab.texts(css("[data-tip]:not(button):not(input)")) == []
+}
