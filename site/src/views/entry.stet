@@ -19,13 +19,14 @@ pub view Entry(
     }
   }
 
-  <label class="entry" data-tip={hint}>
+  <label class="entry">
     if shows_label { <span>{label}</span> }
     <span class="input">
       <input
         inputmode="decimal"
         aria-label={label}
         aria-description={unit}
+        data-tip={hint}
         value={limits.write(amount)}
         on.change={enter(value)}
       />
