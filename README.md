@@ -9,12 +9,19 @@ It's written in Stet, whose pages are experimental. This one has only been tried
     stet test           # runs the tests, which need Chromium
     stet release        # writes the site to site/dist
 
+## Questions for the owner
+
+- **Should a bare strip be counted, however thin it is?** Areas are counted at 16 spots in each cell, so a strip that's under a quarter of a cell wide can be missed, or counted too wide. On 3 by 2 km, a 28 m spreader leaves 0.8 ha bare along one edge, and the page says 100% on target. The kilograms are right. More spots would make large fields slower.
+- **Should the last pass be moved in to fit?** Land outside the field counts as excluded, since it may be a neighbor's, so a section that overhangs it stays shut. One 30 m section leaves the last 20 m of an 800 m field bare. Moving it in would spread 10 m twice.
+- **Should painting a rate leave excluded ground alone?** Now it turns it back into crop, which is how an exclusion is corrected. But a wide brush beside a stream can do that unnoticed, and the shutoff goes by what's painted.
+- **Should a pass stop at a pond or a forest?** Now it goes straight across excluded ground with its sections shut. Detours would change the order of the passes, and so the loads.
+
 ## Using it
 
 1. Start from the example, or choose **Field → New field** and paint *Excluded* round the boundary.
 2. Under **Soil samples**, enter readings or import a CSV, and let them paint a first draft. Touch it up with the brush, the rectangle or the fill. The example's readings and rates are made up, and aren't advice.
-3. Describe the spreader. The second map shows too much and too little. **Drive it** plays the job, and a click on that map charts the section that passed there.
-4. Pick a direction, merge the lettered patches, and **Print** the job sheet. **Save** downloads the field as a file.
+3. Describe the spreader. The second map shows too much and too little. **Drive it** plays the job, and a click on that map, or Space, charts the section that passed there.
+4. Pick a direction, merge the lettered patches, and **Print** the job sheet. **Save** downloads the field as a file. The browser keeps only the open field, so the page asks before it replaces that.
 
 ## The rules it keeps
 
@@ -33,7 +40,7 @@ These are proved for every input, for calls that return. It isn't proved that th
 - **The hopper loads add up exactly to the product spread,** which is the passes' total, rounded up to a whole kilogram.
 - **No planned pass begins without enough product to finish it.**
 - The loads' ranges of passes follow one another from the first pass to the last, unless there's nothing to load. Each load lasts to the end of its range, where less than a kilogram is left.
-- The hopper never has more in it than it holds, counting what's left of the last load.
+- The hopper never has more in it than it holds, to the gram, counting what's left of the last load.
 - There's a plan just when the hopper has room for each pass, along with the part of a kilogram that whole loads leave after it. So a hopper that's a kilogram larger than the heaviest pass always has one.
 
 **Other rules**
@@ -45,7 +52,7 @@ These are proved for every input, for calls that return. It isn't proved that th
 
 ### Where the proofs stop
 
-- **The rate that an open section gives is only tested:** the mean that it aims at, its lag and its look-ahead. The weights are proved from those rates.
+- **The rate that an open section gives is only tested:** the mean that it aims at, its lag and its look-ahead. So is handing a meter its rates in the order that they're driven. Tests draw fields and spreaders, and check the mean against a slow model and the lag against the spreader's pace. The weights are proved from those rates.
 - **A bearing is turned into a heading with floats,** which the proofs take as it comes. A test tries all 180, and finds each within 0.005° and true to scale to 1 part in 10,000.
 - **No proof covers the page:** that it hands the rules what was entered, or what it draws and prints. The page tests compare its figures and drawings with answers that were worked out by hand. Another test drives the route that's drawn over generated fields, and checks each section in the cab against the ground under it.
 - **Checked at run time:** that each number that's typed or read from a file is in its range, and that a saved field has the right number of cells.
@@ -54,12 +61,11 @@ All the rest is only tested: that the refills are as few as can be and where on 
 
 ## What the brief left open
 
-- **Land outside the field counts as excluded,** since it may be a neighbor's. So wide sections leave a bare margin along a slanted boundary, which the summary reports.
 - **The hopper is only refilled between passes,** at whichever end the next one starts. If one pass needs more than it holds, no loads are planned, and the page says why.
 - **What's left in the hopper takes up room.** Passes of 10.1 and 100 kg need a 101 kg hopper, since whole kilograms can't start the second with less than 100.9.
 - Each section has its own rate, aims at the mean of the paint under it at the middle of each step, and spreads evenly over its own strip, with no overlap or drift. It shuts and opens at once, and starts each pass at the right rate.
-- The spreader moves in steps of a quarter of a cell, and a section is shut for the whole of any step in which it touches excluded ground. Areas are counted at 16 spots in each cell.
-- Passes are straight, even across excluded ground, and the middle of an edge pass can lie outside the field. Turns, detours and headland rounds aren't planned.
+- The spreader moves in steps of a quarter of a cell, and a section is shut for the whole of any step in which it touches excluded ground. Its look-ahead is rounded to the nearest step.
+- The middle of an edge pass can lie outside the field, and wide sections leave a bare margin along a slanted boundary. Turns and headland rounds aren't planned.
 - A patch is too small to follow if less than half of it is within the tolerance of its rate.
 - Directions are compared every 15°, along with any that's typed in. The best has the most ground on target, out of those that the hopper allows.
 - A CSV's decimal mark may be a comma or a point. A file with a number like 1.200 is refused, unless another of its numbers shows that the mark is a decimal one.
