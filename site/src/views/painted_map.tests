@@ -148,3 +148,29 @@ test "nothing that a second hand does changes a stroke, whichever tool makes it"
   tab.pointer_up()
   expect saved_job(tab).field == sketch(["0#2"])
 }
+
+// 20 by 20 cells at 100 kg/ha, of which the eleventh column is a stream.
+const banks = ["1111111111#111111111"; 20]
+
+// Presses on one cell of `banks` and moves to another. Columns and rows count from 1.
+fn start_stroke(tab: BrowserTab, from: (Int, Int), to: (Int, Int)) {
+  point(tab, "painted", (F64(from.0) - 0.5) / 20.0, (F64(from.1) - 0.5) / 20.0)
+  tab.pointer_down()
+  point(tab, "painted", (F64(to.0) - 0.5) / 20.0, (F64(to.1) - 0.5) / 20.0)
+}
+
+fn totals(tab: BrowserTab) -> List<Text> {
+  tab.texts(css(".job-title")) + tab.texts(css("#product dd"))[1..]
+}
+
+test "a rate that's painted across a stream leaves it excluded, in the preview too" {
+  tab = open_job(job_on(banks))
+  expect totals(tab) == ["Plot · 3.80 ha", "380 kg painted"]
+  tab.click("300 kg/ha")
+  tab.click("Rectangle")
+  start_stroke(tab, (9, 1), (13, 4))
+  expect [0.475, 0.525].map(across => color_on(tab, "painted", across, 0.1)) == ["0e4d37", "clear"]
+  tab.pointer_up()
+  expect saved_job(tab).field == sketch(["1111111133#331111111"; 4] + banks[4..])
+  expect totals(tab) == ["Plot · 3.80 ha", "412 kg painted"]
+}
