@@ -107,6 +107,9 @@ pub fn Field.paint_all(edit self, places: [Place], cell: Cell) {
     @cell(other) == if places.has(other) and @has(other) { cell } else { (old self).cell(other) }
   }
 
+  // Painting a rate never changes which ground is excluded.
+  claim if cell is :crop(_) { @excludes_the_same(old self) }
+
   for place in places { @paint(place, cell) }
 }
 
