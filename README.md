@@ -13,7 +13,6 @@ It's written in Stet, whose pages are experimental. This one has only been tried
 
 - **Should a bare strip be counted, however thin it is?** Areas are counted at 16 spots in each cell, so a strip that's under a quarter of a cell wide can be missed, or counted too wide. On 3 by 2 km, a 28 m spreader leaves 0.8 ha bare along one edge, and the page says 100% on target. The kilograms are right. More spots would make large fields slower.
 - **Should the last pass be moved in to fit?** Land outside the field counts as excluded, since it may be a neighbor's, so a section that overhangs it stays shut. One 30 m section leaves the last 20 m of an 800 m field bare. Moving it in would spread 10 m twice.
-- **Should painting a rate leave excluded ground alone?** Now it turns it back into crop, which is how an exclusion is corrected. But a wide brush beside a stream can do that unnoticed, and the shutoff goes by what's painted.
 - **Should a pass stop at a pond or a forest?** Now it goes straight across excluded ground with its sections shut. Detours would change the order of the passes, and so the loads.
 
 ## Using it
@@ -46,7 +45,8 @@ These are proved for every input, for calls that return. It isn't proved that th
 **Other rules**
 
 - The order is the fewest whole bags that cover the product and the reserve ([order.stet](site/src/rules/order.stet)).
-- Repainting from soil samples and merging patches never change which ground is excluded, and painting changes only the cells that it's given. Which cells a brush or a fill covers is only tested.
+- **Painting a rate never changes which ground is excluded** ([field.stet](site/src/rules/field.stet)). Nor does repainting from soil samples, or merging patches.
+- A stroke changes only the cells that it covers, and a rate goes on all the crop among them. Which cells a brush or a fill covers is only tested.
 - A section first opens at the rate that it's asked for. Its meter never goes above the highest rate that it's asked for along a pass, or below the lowest.
 - The best direction is the one with the most ground on target, and then the fewest passes, of those that have a pass and fit the hopper. Counting that ground is only tested.
 

@@ -9,6 +9,9 @@ pub type Rate = Int where limits.rate.least <= it <= limits.rate.most
 pub type Cell = excluded | crop(Rate)
 pub Cell is Json
 
+// What a stroke paints with.
+pub type Ink = crop(Rate) | excluded
+
 pub const max_cells_a_side = 100
 
 pub type Side = Int where limits.field_side.least <= it <= limits.field_side.most
@@ -32,6 +35,13 @@ pub fn Cell.rate(self) -> Rate? {
     :crop(rate) => rate
     :excluded => none
   }
+}
+
+// What a cell becomes when it's painted with this ink.
+table Ink.over(self, cell: Cell) -> Cell {
+  :crop(rate) | :crop(_) => :crop(rate)
+  :excluded   | _        => :excluded
+  _           | _        => cell
 }
 
 // The four places that share a side with this one.
@@ -102,15 +112,20 @@ pub fn Field.paint(edit self, place: Place, cell: Cell) {
   if @has(place) { @cells[@index_of(place)] = cell }
 }
 
-pub fn Field.paint_all(edit self, places: [Place], cell: Cell) {
-  claim every other: Place {
-    @cell(other) == if places.has(other) and @has(other) { cell } else { (old self).cell(other) }
+pub fn Field.paint_all(edit self, places: [Place], ink: Ink) {
+  claim every place: Place {
+    spec before = (old self).cell(place)
+    @cell(place) == match ink {
+      :crop(rate) if places.has(place) and before != :excluded => :crop(rate)
+      :excluded if places.has(place) => :excluded
+      else => before
+    }
   }
 
   // Painting a rate never changes which ground is excluded.
-  claim if cell is :crop(_) { @excludes_the_same(old self) }
+  claim if ink is :crop(_) { @excludes_the_same(old self) }
 
-  for place in places { @paint(place, cell) }
+  for place in places { @paint(place, ink.over(@cell(place))) }
 }
 
 pub spec fn Field.excludes_the_same(self, other: Field) -> Bool {

@@ -1,6 +1,6 @@
 // The painting tools. A stroke only changes the job when it's finished, so that it's one step to
 // undo, and one that's interrupted leaves no trace.
-import ../rules/field { Cell, Field, Place, Rate }
+import ../rules/field { Field, Ink, Place, Rate }
 import ../rules/patches
 import ../rules/strokes
 import ./desk
@@ -25,7 +25,7 @@ pub var radius = 3
 pub var cursor: Place? = none
 var stroke: Stroke? = none
 
-pub live ink: Cell = if @is_excluding { :excluded } else { :crop(@rate) }
+pub live ink: Ink = if @is_excluding { :excluded } else { :crop(@rate) }
 
 // The field as it will be if the stroke is finished now.
 pub live preview = with_paint(desk.field, @stroke?.places.keys() else [], @ink)
@@ -35,8 +35,8 @@ pub live under_cursor: List<Place> = match @cursor {
   none => []
 }
 
-fn with_paint(take field: Field, places: [Place], cell: Cell) -> Field {
-  field.paint_all(places, cell)
+fn with_paint(take field: Field, places: [Place], ink: Ink) -> Field {
+  field.paint_all(places, ink)
   field
 }
 
@@ -45,9 +45,9 @@ pub fn choose_tool(tool: Tool) {
   @tool = tool
 }
 
-pub fn choose_ink(cell: Cell) {
-  @is_excluding = cell == :excluded
-  @rate = cell.rate() else @rate
+pub fn choose_ink(ink: Ink) {
+  @is_excluding = ink == :excluded
+  if ink is :crop(rate) { @rate = rate }
 }
 
 pub fn choose_radius(radius: Int) { @radius = radius }
@@ -94,6 +94,6 @@ pub fn hide_cursor() {
 }
 
 fn paint(places: [Place]) {
-  cell = @ink
-  desk.change(job => job.field.paint_all(places, cell))
+  chosen = @ink
+  desk.change(job => job.field.paint_all(places, chosen))
 }

@@ -1,7 +1,7 @@
 // The controls that choose what to paint with.
 import icons { Icon }
 import ../drawing/colors
-import ../rules/field { Cell }
+import ../rules/field { Ink }
 import ../rules/limits
 import ../state/desk
 import ../state/outcome
@@ -59,9 +59,9 @@ pub view Inks() {
 
   <div class="inks" role="group" aria-label="What to paint">
     for rate in rates {
-      <Ink cell={:crop(rate)} aria-label="{rate} kg/ha">
+      <InkButton ink={:crop(rate)} aria-label="{rate} kg/ha">
         <Chip color={colors.of_rate(rate, outcome.scale_top)}/>"{rate}"
-      </Ink>
+      </InkButton>
     }
     <Entry
       label="Rate"
@@ -72,17 +72,17 @@ pub view Inks() {
       amount={painting.rate}
       on.change={painting.choose_ink(:crop(value))}
     />
-    <Ink cell={:excluded} data-tip="Water, forest or anything else that must get nothing">
+    <InkButton ink={:excluded} data-tip="Water, forest or anything else that must get nothing">
       <span class="color-chip hatched"></span>"Excluded"
-    </Ink>
+    </InkButton>
   </div>
 }
 
-view Ink(cell: Cell, children: view(), ...button) {
+view InkButton(ink: Ink, children: view(), ...button) {
   <button
     class="plain ink"
-    aria-pressed={painting.ink == cell}
-    on.click={painting.choose_ink(cell)}
+    aria-pressed={painting.ink == ink}
+    on.click={painting.choose_ink(ink)}
     ...
   >
     children()
