@@ -17,7 +17,7 @@ It's written in Stet, whose pages are experimental. This one has only been tried
 
 ## Using it
 
-1. Start from the example, or choose **Field → New field** and paint *Excluded* round the boundary.
+1. Start from the example, or choose **Field → New field** and paint *Excluded* round the boundary. A rate leaves excluded ground alone, so correct an exclusion with *Back to crop*, which paints at the rate in the Rate box. It stays chosen when you type another rate there.
 2. Under **Soil samples**, enter readings or import a CSV, and let them paint a first draft. Touch it up with the brush, the rectangle or the fill. The example's readings and rates are made up, and aren't advice.
 3. Describe the spreader. The second map shows too much and too little. **Drive it** plays the job, and a click on that map, or Space, charts the section that passed there.
 4. Pick a direction, merge the lettered patches, and **Print** the job sheet. **Save** downloads the field as a file. The browser keeps only the open field, so the page asks before it replaces that.
@@ -46,7 +46,8 @@ These are proved for every input, for calls that return. It isn't proved that th
 
 - The order is the fewest whole bags that cover the product and the reserve ([order.stet](site/src/rules/order.stet)).
 - **Painting a rate never changes which ground is excluded** ([field.stet](site/src/rules/field.stet)). Nor does repainting from soil samples, or merging patches.
-- A stroke changes only the cells that it covers, and a rate goes on all the crop among them. Which cells a brush or a fill covers is only tested.
+- **Back to crop never changes ground that's already crop.**
+- A stroke changes only the cells that it covers. A rate goes on all the crop among them, and Back to crop on all that are excluded. Which cells a brush or a fill covers is only tested.
 - A section first opens at the rate that it's asked for. Its meter never goes above the highest rate that it's asked for along a pass, or below the lowest.
 - The best direction is the one with the most ground on target, and then the fewest passes, of those that have a pass and fit the hopper. Counting that ground is only tested.
 

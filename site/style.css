@@ -119,6 +119,8 @@ main { display: grid; grid-template-columns: minmax(0, 1fr); gap: 0.75rem; max-w
 
 .inks { display: flex; flex-wrap: wrap; align-items: center; gap: 0.15rem }
 .inks .entry { width: 6rem; margin-inline: 0.2rem auto }
+/* These have their own line, so that a typed rate's new chip can't push them from under a click. */
+.exclusions { display: flex; flex-basis: 100%; gap: 0.15rem }
 .ink { display: flex; align-items: center; gap: 0.25rem; width: auto; padding: 0.3rem; font-size: 0.78rem; border-radius: 6px }
 .ink .color-chip { width: 1.15rem; height: 1.15rem }
 .ink:hover { background: var(--muted) }
@@ -261,11 +263,12 @@ main > .alert { margin: 0 }
 
 @media print {
   :root { --desk: white; font-size: 12px; --font-size: 11px; print-color-adjust: exact }
-  .actions, .tools, .readout, .cab, .machine, .cursor, .halo, .inks .entry, [role="tablist"], #directions, #patches { display: none }
+  .actions, .tools, .readout, .cab, .machine, .cursor, .halo, .inks .entry, #back-to-crop, [role="tablist"], #directions, #patches { display: none }
   main { padding: 0.5rem 0 }
   .halves { grid-template-columns: repeat(auto-fit, minmax(40%, 1fr)) }
   .map { width: min(100%, 24rem * var(--shape)) }
   .ink[aria-pressed="true"] { box-shadow: none }
+  .exclusions { flex-basis: auto }
   .summary { grid-template-columns: repeat(6, 1fr) }
   .marker { scale: 1.3 }
   #refills .rows { max-height: none }

@@ -56,7 +56,7 @@ test "the largest field can be planned" {
 test "the help opens and closes" {
   tab = open_job(job_on(["11"]))
   tab.click("Help")
-  expect tab.is_visible("What it assumes")
+  expect tab.is_visible("What it assumes") and tab.has_text(css(".help"), "choose Back to crop")
   tab.press("escape")
   expect not tab.is_visible("What it assumes")
 }
@@ -69,9 +69,10 @@ test "a printout has every load, and none of the tools" {
     spreader: machine,
   })
 
-  expect tab.is_visible("Soil samples")
+  expect tab.is_visible("Soil samples") and tab.is_visible("Back to crop")
   tab.set_printing(true)
   expect tab.count(css("#refills .pin")) == 100 and not tab.is_visible("Soil samples")
+  expect not tab.is_visible("Back to crop")
 }
 
 test "the page and its tables fit a phone, a tablet and a laptop" {

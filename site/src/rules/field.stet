@@ -9,8 +9,8 @@ pub type Rate = Int where limits.rate.least <= it <= limits.rate.most
 pub type Cell = excluded | crop(Rate)
 pub Cell is Json
 
-// What a stroke paints with.
-pub type Ink = crop(Rate) | excluded
+// What a stroke paints with. `crop` gives crop a new rate, and `back_to_crop` lifts an exclusion.
+pub type Ink = crop(Rate) | excluded | back_to_crop(Rate)
 
 pub const max_cells_a_side = 100
 
@@ -39,9 +39,10 @@ pub fn Cell.rate(self) -> Rate? {
 
 // What a cell becomes when it's painted with this ink.
 table Ink.over(self, cell: Cell) -> Cell {
-  :crop(rate) | :crop(_) => :crop(rate)
-  :excluded   | _        => :excluded
-  _           | _        => cell
+  :crop(rate)         | :crop(_)  => :crop(rate)
+  :back_to_crop(rate) | :excluded => :crop(rate)
+  :excluded           | _         => :excluded
+  _                   | _         => cell
 }
 
 // The four places that share a side with this one.
@@ -115,15 +116,24 @@ pub fn Field.paint(edit self, place: Place, cell: Cell) {
 pub fn Field.paint_all(edit self, places: [Place], ink: Ink) {
   claim every place: Place {
     spec before = (old self).cell(place)
+    spec is_covered = places.has(place) and @has(place)
     @cell(place) == match ink {
-      :crop(rate) if places.has(place) and before != :excluded => :crop(rate)
-      :excluded if places.has(place) => :excluded
+      :crop(rate) if is_covered and before != :excluded => :crop(rate)
+      :back_to_crop(rate) if is_covered and before == :excluded => :crop(rate)
+      :excluded if is_covered => :excluded
       else => before
     }
   }
 
   // Painting a rate never changes which ground is excluded.
   claim if ink is :crop(_) { @excludes_the_same(old self) }
+
+  // Back to crop never changes ground that's already crop.
+  claim every place: Place {
+    if ink is :back_to_crop(_) and (old self).cell(place) is :crop(_) {
+      @cell(place) == (old self).cell(place)
+    }
+  }
 
   for place in places { @paint(place, ink.over(@cell(place))) }
 }

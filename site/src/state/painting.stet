@@ -1,5 +1,6 @@
 // The painting tools. A stroke only changes the job when it's finished, so that it's one step to
 // undo, and one that's interrupted leaves no trace.
+import widgets/toasts
 import ../rules/field { Field, Ink, Place, Rate }
 import ../rules/patches
 import ../rules/strokes
@@ -20,12 +21,10 @@ data Stroke { hand: Hand, start: Place, end: Place, places: Set<Place> }
 
 pub var tool = Tool.brush
 pub var rate: Rate = 200
-pub var is_excluding = false
+pub var ink = Ink.crop(@rate)
 pub var radius = 3
 pub var cursor: Place? = none
 var stroke: Stroke? = none
-
-pub live ink: Ink = if @is_excluding { :excluded } else { :crop(@rate) }
 
 // The field as it will be if the stroke is finished now.
 pub live preview = with_paint(desk.field, @stroke?.places.keys() else [], @ink)
@@ -46,8 +45,13 @@ pub fn choose_tool(tool: Tool) {
 }
 
 pub fn choose_ink(ink: Ink) {
-  @is_excluding = ink == :excluded
-  if ink is :crop(rate) { @rate = rate }
+  @ink = ink
+  if ink is :crop(rate) | :back_to_crop(rate) { @rate = rate }
+}
+
+// Back to crop paints at the typed rate too, so typing one doesn't switch away from it.
+pub fn type_rate(rate: Rate) {
+  choose_ink(if @ink is :back_to_crop(_) { :back_to_crop(rate) } else { :crop(rate) })
 }
 
 pub fn choose_radius(radius: Int) { @radius = radius }
@@ -95,5 +99,10 @@ pub fn hide_cursor() {
 
 fn paint(places: [Place]) {
   chosen = @ink
+  covers_crop = places.any(place => desk.field.cell(place) != :excluded)
+  if chosen is :crop(_) and not places.is_empty() and not covers_crop {
+    toasts.show("A rate leaves excluded ground alone. To change it, choose “Back to crop”.")
+  }
+
   desk.change(job => job.field.paint_all(places, chosen))
 }

@@ -11,6 +11,10 @@ pub view Help(on.close) {
         " Pick a rate and drag over the first map. The numbers on it are soil readings, and Soil samples can paint a first draft from them."
       </li>
       <li>
+        <b>"Exclude"</b>
+        " water and forest with Excluded. A rate never paints over them. To correct an exclusion, choose Back to crop, which turns the excluded cells that you cover into crop at the rate in the Rate box, and leaves crop alone."
+      </li>
+      <li>
         <b>"Describe the spreader."</b>
         " The second map shows what it would put down. Click anywhere on it to chart the section that passed there."
       </li>

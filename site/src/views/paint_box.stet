@@ -70,11 +70,20 @@ pub view Inks() {
       shows_label={false}
       limits={limits.rate}
       amount={painting.rate}
-      on.change={painting.choose_ink(:crop(value))}
+      on.change={painting.type_rate(value)}
     />
-    <InkButton ink={:excluded} data-tip="Water, forest or anything else that must get nothing">
-      <span class="color-chip hatched"></span>"Excluded"
-    </InkButton>
+    <div class="exclusions">
+      <InkButton ink={:excluded} data-tip="Water, forest or anything else that must get nothing">
+        <span class="color-chip hatched"></span>"Excluded"
+      </InkButton>
+      <InkButton
+        ink={:back_to_crop(painting.rate)}
+        id="back-to-crop"
+        data-tip="Turns excluded ground into crop at {painting.rate} kg/ha"
+      >
+        <Icon name={icons.sprout}/>"Back to crop"
+      </InkButton>
+    </div>
   </div>
 }
 

@@ -174,3 +174,66 @@ test "a rate that's painted across a stream leaves it excluded, in the preview t
   expect saved_job(tab).field == sketch(["1111111133#331111111"; 4] + banks[4..])
   expect totals(tab) == ["Plot · 3.80 ha", "412 kg painted"]
 }
+
+fn points_to_back_to_crop(tab: BrowserTab) -> Bool {
+  tab.has_text(css("body"), "choose “Back to crop”")
+}
+
+test "a rate on only excluded ground leaves nothing to undo, and points to Back to crop" {
+  set_time_limit(2m)
+  tab = open_job(job_on(banks))
+  tab.type("Brush size", "0")
+  tab.click(each("Brush", "Rectangle", "Fill"))
+  tab.click("300 kg/ha")
+  start_stroke(tab, (11, 1), (11, 4))
+  tab.pointer_up()
+  expect saved_job(tab).field == sketch(banks) and tab.is_disabled("Undo")
+  expect points_to_back_to_crop(tab)
+}
+
+test "other strokes that change nothing leave nothing to undo, and bring no advice" {
+  tab = open_job(job_on(banks))
+  tab.click("Rectangle")
+  for (ink, from, to) in [("100 kg/ha", 9, 13), ("Excluded", 11, 11), ("Back to crop", 2, 10)] {
+    tab.click(ink)
+    start_stroke(tab, (from, 1), (to, 4))
+    tab.pointer_up()
+    expect tab.is_disabled("Undo") and not points_to_back_to_crop(tab)
+  }
+}
+
+test "Back to crop changes just the excluded cells, to the typed rate, and is one step to undo" {
+  set_time_limit(2m)
+  tab = open_job(job_on(banks))
+  tab.click("Rectangle")
+  if each(true, false) {
+    enter(tab, "Rate", "300")
+    tab.click("Back to crop")
+  } else {
+    tab.click("Back to crop")
+    enter(tab, "Rate", "300")
+  }
+
+  expect tab.texts(css(".ink[aria-pressed=true]")) == ["Back to crop"]
+  start_stroke(tab, (9, 1), (13, 4))
+  expect [0.475, 0.525].map(across => color_on(tab, "painted", across, 0.1)) == ["c4df8e", "0e4d37"]
+  tab.pointer_up()
+  expect saved_job(tab).field == sketch(["11111111113111111111"; 4] + banks[4..])
+  expect totals(tab) == ["Plot · 3.84 ha", "392 kg painted"]
+  tab.click("Undo")
+  expect totals(tab) == ["Plot · 3.80 ha", "380 kg painted"] and tab.is_disabled("Undo")
+}
+
+test "Back to crop works with the brush and the fill" {
+  tab = open_job(job_on(["1#1#1###"]))
+  tab.click("Back to crop")
+  tab.type("Brush size", "1")
+  for (tool, across) in [("Brush", 0.2), ("Fill", 0.7)] {
+    tab.click(tool)
+    point(tab, "painted", across, 0.5)
+    tab.pointer_down()
+    tab.pointer_up()
+  }
+
+  expect saved_job(tab).field == sketch(["121#1222"])
+}
