@@ -1,8 +1,10 @@
 // Helpers for the page tests.
 import json
 import test_tabs { BrowserTab, css, open_blank_tab, role }
+import ./rules/field { Field }
 import ./rules/job { Job }
 import ./rules/sketches { sketch, small }
+import ./rules/spreader { Sections, Spreader, Width }
 
 pub fn open_job(job: Job) -> BrowserTab {
   tab = open_blank_tab()
@@ -13,6 +15,11 @@ pub fn open_job(job: Job) -> BrowserTab {
 }
 
 pub fn job_on(rows: [Str]) -> Job { Job { name: "Plot", field: sketch(rows), spreader: small } }
+
+// A job with a slow meter and a large hopper.
+pub fn job_with(field: Field, width_meters: Width, sections: Sections) -> Job {
+  Job { name: "Plot", field, spreader: Spreader { width_meters, sections, hopper_kg: 8000 } }
+}
 
 // The color of a map at a point, which is given in shares of its width and height.
 pub fn color_on(tab: BrowserTab, map_id: Str, across: F64, down: F64) -> Text {

@@ -1,5 +1,6 @@
 import test_tabs { BrowserTab, becomes_true, css }
-import ../pages { enter, open_job, saved_job, two_halves }
+import ../pages { enter, job_with, open_job, saved_job, two_halves }
+import ../rules/field { Field }
 
 with test_tabs
 
@@ -48,4 +49,10 @@ test "the figures are of what's spread, and follow the painting" {
   tab.pointer_down()
   tab.pointer_up()
   expect row_for(tab, 0)[4] == "78"
+}
+
+test "of two directions that miss nothing, the one with fewer passes is the best" {
+  tab = open_job(job_with(Field(60, 40, 10, :crop(150)), 20, 2))
+  expect row_for(tab, 0)[1..3] == ["100.0%", "30"] and row_for(tab, 90)[1..3] == ["100.0%", "20"]
+  expect tab.is_visible("Use the best, 90°")
 }
