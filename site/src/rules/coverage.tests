@@ -1,4 +1,6 @@
-import ./sketches { sketch, small }
+import ./field { Cell, CellMeters }
+import ./geometry { Bearing }
+import ./sketches { SmallCount, sketch, small, tiled }
 import ./spreader { Spreader }
 
 test "a spot that's right at the tolerance is on target" {
@@ -32,4 +34,115 @@ test "the spots are spread over the whole of a larger cell" {
   run = Run(sketch(["1133"], cell_meters: 20), small, 90)
   expect tally_field(run, 10) == Tally { on_target: 52, too_little: 12, causes: [12, 0, 0] }
   expect hectares(run.field, 12) == 0.03
+}
+
+// Square meters on target, with too much and with too little, and then for each cause.
+data Survey { areas: [F64; 6] = [0.0; 6] }
+
+// Adds a bit of ground that all fares like the point at its middle. These are in millimeters.
+fn Survey.add(edit self, run: Run, x: F64, y: F64, area: F64) {
+  (whole_x, whole_y) = (x.floor().to_int() else never, y.floor().to_int() else never)
+  spot = spot_at(run, whole_x, whole_y, 10) else return
+  kind = match spot.verdict {
+    :on_target => 0
+    :too_much(_) => 1
+    :too_little(_) => 2
+  }
+
+  @areas[kind] += area / 1e6
+  if spot.verdict.cause() is some(cause) { @areas[3 + Int(cause)] += area / 1e6 }
+}
+
+fn Survey.expect_tally(self, run: Run, within: F64) {
+  tally = tally_field(run, 10)
+  [lag, width, shutoff] = tally.causes
+  counted = [tally.on_target, tally.too_much, tally.too_little, lag, width, shutoff]
+  for kind, area in counted {
+    expect (hectares(run.field, area) * 10_000.0 - @areas[kind]).abs() <= within
+  }
+}
+
+// Few rates, which are near enough for the meter to catch up, so that every verdict comes up.
+type Paint = Int where 0 <= it <= 4
+
+fn painted(columns: SmallCount, rows: SmallCount, paints: [Paint], meters: CellMeters) -> Field {
+  inks: [Cell] = [:crop(100), :crop(115), :crop(160), :crop(0), :excluded]
+  tiled(columns, rows, paints.map(paint => inks[paint]), cell_meters: meters)
+}
+
+test "at 0° and 90°, every area is right to a square centimeter" (
+  columns: SmallCount,
+  rows: SmallCount,
+  paints: List<Paint>,
+  cell_meters: CellMeters,
+  machine: Spreader,
+  goes_north: Bool,
+) {
+  field = painted(columns, rows, paints, cell_meters)
+  run = Run(field, machine, if goes_north { 0 } else { 90 })
+  (wide, long) = if goes_north { (columns, rows) } else { (rows, columns) }
+  first = field.crop_places().map(it => if goes_north { it.column } else { it.row }).min() else 0
+  (cell, section) = (F64(field.cell_mm()), F64(machine.width_mm()) / F64(machine.sections))
+
+  // Cut the ground at each side of a cell or a section, and at each step.
+  var edges = List.filled_by(wide + 1, index => F64(index) * cell)
+  for lane in 0..run.lanes.size { edges.push(F64(first) * cell + F64(lane + 1) * section) }
+  edges.sort_with((a, b) => a < b)
+  var survey = Survey {}
+  for index in 1..edges.size {
+    (across, width) = ((edges[index - 1] + edges[index]) / 2.0, edges[index] - edges[index - 1])
+    for step in 0..long * 4 {
+      along = (F64(step) + 0.5) * cell / 4.0
+      (x, y) = if goes_north { (across, along) } else { (along, across) }
+      survey.add(run, x, y, width * cell / 4.0)
+    }
+  }
+
+  survey.expect_tally(run, 0.0001)
+}
+
+// Follows a thin line from end to end of the passes, and adds each bit of it between two borders.
+fn Survey.walk(edit self, run: Run, across: F64, width: F64) {
+  (layout, cell) = (run.layout, F64(run.field.cell_mm()))
+  (east, south) = (F64(layout.heading.east), F64(layout.heading.south))
+  scale = east * east + south * south
+  var borders = List.filled_by(
+    layout.steps + 1,
+    step => F64(layout.along_start + step * layout.step_mm * 10_000),
+  )
+  for column in 0..=run.field.columns {
+    borders.push((F64(column) * cell * scale + across * south) / east)
+  }
+
+  for row in 0..=run.field.rows {
+    borders.push((F64(row) * cell * scale - across * east) / south)
+  }
+
+  borders.sort_with((a, b) => a < b)
+  for index in 1..borders.size {
+    along = (borders[index - 1] + borders[index]) / 2.0
+    (x, y) = ((along * east - across * south) / scale, (along * south + across * east) / scale)
+    @add(run, x, y, (borders[index] - borders[index - 1]) * width / scale)
+  }
+}
+
+type Slant = Bearing where it != 0 and it != 90
+
+test "at a slant, every area is right to 2 m²" (
+  paints: List<Paint>,
+  cell_meters: CellMeters,
+  machine: Spreader,
+  bearing: Slant,
+) {
+  run = Run(painted(4, 3, paints, cell_meters), machine, bearing)
+
+  // Each lane is walked in lines that are at most 10 cm wide.
+  lines = machine.width_mm().ceil_div(machine.sections * 100)
+  width = F64(machine.width_mm() * 10_000) / F64(machine.sections * lines)
+  var survey = Survey {}
+  for line in 0..run.lanes.size * lines {
+    survey.walk(run, F64(run.layout.across_start) + (F64(line) + 0.5) * width, width)
+  }
+
+  survey.expect_tally(run, 2.0)
 }
