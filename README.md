@@ -11,7 +11,6 @@ It's written in Stet, whose pages are experimental. This one has only been tried
 
 ## Questions for the owner
 
-- **Should a bare strip be counted, however thin it is?** Areas are counted at 16 spots in each cell, so a strip that's under a quarter of a cell wide can be missed, or counted too wide. On 3 by 2 km, a 28 m spreader leaves 0.8 ha bare along one edge, and the page says 100% on target. The kilograms are right. More spots would make large fields slower.
 - **Should the last pass be moved in to fit?** Land outside the field counts as excluded, since it may be a neighbor's, so a section that overhangs it stays shut. One 30 m section leaves the last 20 m of an 800 m field bare. Moving it in would spread 10 m twice.
 - **Should a pass stop at a pond or a forest?** Now it goes straight across excluded ground with its sections shut. Detours would change the order of the passes, and so the loads.
 
@@ -67,6 +66,8 @@ All the rest is only tested: that the refills are as few as can be and where on 
 - Each section has its own rate, aims at the mean of the paint under it at the middle of each step, and spreads evenly over its own strip, with no overlap or drift. It shuts and opens at once, and starts each pass at the right rate.
 - The spreader moves in steps of a quarter of a cell, and a section is shut for the whole of any step in which it touches excluded ground. Its look-ahead is rounded to the nearest step.
 - The middle of an edge pass can lie outside the field, and wide sections leave a bare margin along a slanted boundary. Turns and headland rounds aren't planned.
+- Areas count all the ground, however thin a strip is. They're exact at 0° and 90°, and within a few square meters at a slant. On target shows at most 99.9% if any ground misses.
+- **The second map's picture has 4 by 4 spots to a cell,** each colored by the point at its middle. So a strip that's under a quarter of a cell wide may not show there, or may look too wide, though the figures count it truly.
 - A patch is too small to follow if less than half of it is within the tolerance of its rate.
 - Directions are compared every 15°, along with any that's typed in. The best has the most ground on target, out of those that the hopper allows.
 - A CSV's decimal mark may be a comma or a point. A file with a number like 1.200 is refused, unless another of its numbers shows that the mark is a decimal one.

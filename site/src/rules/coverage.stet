@@ -1,10 +1,12 @@
-// Compares what was spread with what was painted, at a fine grid of spots on the ground.
+// Compares what was spread with what was painted, at a spot or over an area.
 import ./field { Field, Place, Rate }
+import ./geometry { Span }
 import ./limits
 import ./metering { Stretch, grams_per_kg }
+import ./pieces { Piece, grains_per_square_meter }
 import ./run { Run }
 
-// Each cell has this many spots a side.
+// The maps are drawn with this many spots to the side of a cell.
 pub const spots_per_cell = 4
 
 // How far from its painted rate a spot can be and still be on target, as a percentage.
@@ -56,7 +58,7 @@ pub fn spot_middle(field: Field, index: Int) -> Int {
   (2 * index + 1) * field.cell_mm() / (2 * spots_per_cell)
 }
 
-// Counts of spots. Each one that missed is also counted under its cause.
+// Areas, in grains. Ground that missed is also counted under its cause.
 pub data Tally {
   on_target: Int = 0,
   too_much: Int = 0,
@@ -68,30 +70,73 @@ pub fn Tally.total(self) -> Int { @on_target + @too_much + @too_little }
 
 pub fn Tally.caused_by(self, cause: Cause) -> Int { @causes[Int(cause)] }
 
-pub fn Tally.percent(self, spots: Int) -> F64 {
-  if @total() == 0 { 0.0 } else { F64(spots) * 100.0 / F64(@total()) }
+pub fn Tally.percent(self, grains: Int) -> F64 {
+  if @total() == 0 { 0.0 } else { F64(grains) * 100.0 / F64(@total()) }
 }
 
-fn Tally.add(edit self, verdict: Verdict) {
+// The share on target as it's shown, which mustn't round up to 100.0 while any ground misses.
+pub fn Tally.score(self) -> F64 {
+  share = @percent(@on_target)
+  if @on_target < @total() { min(share, 99.9) } else { share }
+}
+
+fn Tally.add(edit self, verdict: Verdict, grains: Int) {
   match verdict {
-    :on_target => @on_target += 1
-    :too_much(_) => @too_much += 1
-    :too_little(_) => @too_little += 1
+    :on_target => @on_target += grains
+    :too_much(_) => @too_much += grains
+    :too_little(_) => @too_little += grains
   }
 
-  if verdict.cause() is some(cause) { @causes[Int(cause)] += 1 }
+  if verdict.cause() is some(cause) { @causes[Int(cause)] += grains }
+}
+
+// A cell's rate, to be compared with what each lane gave it at each step.
+data Target { run: read Run, painted: Rate, tolerance: Tolerance }
+
+fn Target.verdict(self, lane: Int, step: Int) -> Verdict {
+  judge(@painted, @run.stretch_at(lane, step), @tolerance)
+}
+
+fn Target.fares_alike(self, lanes: Span, steps: Span) -> Bool {
+  first = @verdict(lanes.low, steps.low)
+  for lane in lanes.low..=lanes.high {
+    for step in steps.low..=steps.high {
+      if @verdict(lane, step) != first { return false }
+    }
+  }
+
+  true
+}
+
+// Adds the part of a cell that's in one lane. It's only cut where the verdict changes.
+fn Tally.add_strip(edit self, target: Target, lane: Int, take strip: Piece) {
+  steps = strip.span(:step)
+  var verdict = target.verdict(lane, steps.low)
+  for step in steps.low + 1..=steps.high {
+    next = target.verdict(lane, step)
+    if next != verdict { @add(verdict, strip.cut_before(:step, step).grains) }
+    verdict = next
+  }
+
+  @add(verdict, strip.grains)
+}
+
+fn Tally.add_cell(edit self, target: Target, take cell: Piece) {
+  lanes = cell.span(:lane)
+
+  // Cutting is the slow part, and most cells don't need it.
+  if not target.fares_alike(lanes, cell.span(:step)) {
+    for lane in lanes.low..lanes.high { @add_strip(target, lane, cell.cut_before(:lane, lane + 1)) }
+  }
+
+  @add_strip(target, lanes.high, cell)
 }
 
 pub fn tally_places(run: Run, places: [Place], tolerance: Tolerance) -> Tally {
   var tally = Tally {}
   for place in places {
-    for down in 0..spots_per_cell {
-      y = spot_middle(run.field, place.row * spots_per_cell + down)
-      for across in 0..spots_per_cell {
-        x = spot_middle(run.field, place.column * spots_per_cell + across)
-        if spot_at(run, x, y, tolerance) is some(spot) { tally.add(spot.verdict) }
-      }
-    }
+    painted = run.field.cell(place).rate() else continue
+    tally.add_cell(Target { run, painted, tolerance }, Piece(run.field, run.layout, place))
   }
 
   tally
@@ -101,6 +146,4 @@ pub fn tally_field(run: Run, tolerance: Tolerance) -> Tally {
   tally_places(run, run.field.crop_places(), tolerance)
 }
 
-pub fn hectares(field: Field, spots: Int) -> F64 {
-  field.hectares(spots) / F64(spots_per_cell * spots_per_cell)
-}
+pub fn hectares(grains: Int) -> F64 { F64(grains) / F64(grains_per_square_meter * 10_000) }

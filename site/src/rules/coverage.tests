@@ -1,7 +1,23 @@
 import ./field { Cell, CellMeters }
 import ./geometry { Bearing }
+import ./layout
 import ./sketches { SmallCount, sketch, small, tiled }
 import ./spreader { Spreader }
+
+fn in_square_meters(
+  on_target: Int = 0,
+  too_much: Int = 0,
+  too_little: Int = 0,
+  causes: [Int; 3] = [0; 3],
+) -> Tally {
+  grains = grains_per_square_meter
+  Tally {
+    on_target: on_target * grains,
+    too_much: too_much * grains,
+    too_little: too_little * grains,
+    causes: [causes[0] * grains, causes[1] * grains, causes[2] * grains],
+  }
+}
 
 test "a spot that's right at the tolerance is on target" {
   expect judge(200, :open(200_000, 220_000), 10) == :on_target
@@ -16,24 +32,39 @@ test "ground that's painted 0 is on target only if it gets nothing" {
 }
 
 test "a slow meter gives too little going up, and too much coming down" {
-  // Going east, 7 steps are under 270 kg/ha. Coming back, 8 are over 110. Each is 8 spots wide.
+  // Going east, 7 steps are under 270 kg/ha. Coming back, 8 are over 110. Each is 2.5 m by 20 m.
   run = Run(sketch(["111333", "111333", "111333", "111333"]), small, 90)
   tally = tally_field(run, 10)
-  expect tally == Tally { on_target: 264, too_much: 64, too_little: 56, causes: [120, 0, 0] }
+  expect tally
+    == in_square_meters(on_target: 1650, too_much: 400, too_little: 350, causes: [750, 0, 0])
   expect tally.percent(tally.on_target) == 68.75
-  expect hectares(run.field, tally.too_much) == 0.04
+  expect hectares(tally.too_much) == 0.04
 }
 
 test "wide sections and shutoffs are told apart" {
   run = Run(sketch(["13", "2#"]), Spreader { ..small, sections: 1 }, 0)
-  expect tally_field(run, 10) == Tally { too_much: 16, too_little: 32, causes: [0, 32, 16] }
+  expect tally_field(run, 10)
+    == in_square_meters(too_much: 100, too_little: 200, causes: [0, 200, 100])
 }
 
-test "the spots are spread over the whole of a larger cell" {
-  // Of 16 steps, those at 125, 175 and 225 kg/ha miss. Each is 4 spots wide, and 5 m by 20 m.
+test "the whole of a larger cell is counted" {
+  // Of 16 steps, those at 125, 175 and 225 kg/ha miss. Each is 5 m by 20 m.
   run = Run(sketch(["1133"], cell_meters: 20), small, 90)
-  expect tally_field(run, 10) == Tally { on_target: 52, too_little: 12, causes: [12, 0, 0] }
-  expect hectares(run.field, 12) == 0.03
+  expect tally_field(run, 10)
+    == in_square_meters(on_target: 1300, too_little: 300, causes: [300, 0, 0])
+  expect hectares(tally_field(run, 10).too_little) == 0.03
+}
+
+test "the least miss on the largest field keeps the score under 100" {
+  whole = 5000 * 5000 * grains_per_square_meter
+  expect Tally { on_target: whole }.score() == 100.0
+  expect Tally { on_target: whole - 1, too_much: 1 }.score() == 99.9
+  expect Tally { on_target: whole - 1, too_little: 1 }.score() == 99.9
+}
+
+test "a section's share of any width is a whole number of grains" {
+  expect grains_per_square_meter % (layout.steps_per_cell * 10 * each(1..=limits.sections.most))
+    == 0
 }
 
 // Square meters on target, with too much and with too little, and then for each cause.
@@ -58,7 +89,7 @@ fn Survey.expect_tally(self, run: Run, within: F64) {
   [lag, width, shutoff] = tally.causes
   counted = [tally.on_target, tally.too_much, tally.too_little, lag, width, shutoff]
   for kind, area in counted {
-    expect (hectares(run.field, area) * 10_000.0 - @areas[kind]).abs() <= within
+    expect (hectares(area) * 10_000.0 - @areas[kind]).abs() <= within
   }
 }
 

@@ -207,8 +207,13 @@ pub fn Run.stretch_over(self, x: Int, y: Int) -> Stretch {
     result == @lanes[@layout.lane_of(x, y)][@layout.step_of(x, y)]
   }
 
-  lane = @lanes.get(@layout.lane_under(x, y)) else return :shut
-  lane.get(@layout.step_under(x, y)) else :shut
+  @stretch_at(@layout.lane_under(x, y), @layout.step_under(x, y))
+}
+
+// Nothing is spread beyond the lanes and the steps that are driven.
+pub fn Run.stretch_at(self, lane: Int, step: Int) -> Stretch {
+  stretches = @lanes.get(lane) else return :shut
+  stretches.get(step) else :shut
 }
 
 pub fn Run.pass_grams(self) -> List<Size> { @passes.map(pass => pass.grams) }

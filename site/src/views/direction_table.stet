@@ -7,13 +7,15 @@ import ../state/comparison
 import ../state/desk
 import ./words
 
-data Row { bearing: Bearing, on_target: F64, passes: Int, loads: Int?, kilograms: Int }
+// Rows sort by `on_target`, which still tells apart those whose `score` is held at 99.9.
+data Row { bearing: Bearing, on_target: Int, score: F64, passes: Int, loads: Int?, kilograms: Int }
 Row is fields.Fields
 
 fn Row.new(trial: Trial) -> Row {
   Row {
     bearing: trial.bearing,
-    on_target: trial.tally.percent(trial.tally.on_target),
+    on_target: trial.tally.on_target,
+    score: trial.tally.score(),
     passes: trial.passes,
     loads: trial.load_count,
     kilograms: trial.kilograms,
@@ -41,7 +43,7 @@ pub view DirectionTable() {
         match column {
           "bearing" => <Choice bearing={row.bearing}/>
           "on_target" => <Score
-            percent={row.on_target}
+            percent={row.score}
             is_best={comparison.best?.bearing == row.bearing}
           />
           "passes" => "{row.passes}"

@@ -9,9 +9,9 @@ pub view Summary() {
   tally = outcome.tally
 
   <dl class="panel summary">
-    <Share shade={:on_target} spots={tally.on_target}/>
-    <Share shade={:under} spots={tally.too_little}/>
-    <Share shade={:over} spots={tally.too_much}/>
+    <Share shade={:on_target} grains={tally.on_target} percent={tally.score()}/>
+    <Share shade={:under} grains={tally.too_little} percent={tally.percent(tally.too_little)}/>
+    <Share shade={:over} grains={tally.too_much} percent={tally.percent(tally.too_much)}/>
     <div class="causes">
       <dt>"Why it misses"</dt>
       for cause in Cause.all {
@@ -26,12 +26,12 @@ pub view Summary() {
   </dl>
 }
 
-view Share(shade: Shade, spots: Int) {
+view Share(shade: Shade, grains: Int, percent: F64) {
   <div class="share">
     <dt><Chip color={shade.color()}/>{shade.label}</dt>
-    <dd class="figure">{words.percent(outcome.tally.percent(spots))}</dd>
-    <dd>{area_of(spots)}</dd>
+    <dd class="figure">{words.percent(percent)}</dd>
+    <dd>{area_of(grains)}</dd>
   </div>
 }
 
-fn area_of(spots: Int) -> Text { words.hectares(coverage.hectares(desk.field, spots)) }
+fn area_of(grains: Int) -> Text { words.hectares(coverage.hectares(grains)) }
