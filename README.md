@@ -41,6 +41,11 @@ These are proved for every input, for calls that return. It isn't proved that th
 - The hopper never has more in it than it holds, to the gram, counting what's left of the last load.
 - There's a plan just when the hopper has room for each pass, along with the part of a kilogram that whole loads leave after it. So a hopper that's a kilogram larger than the heaviest pass always has one.
 
+**The areas** ([coverage.stet](site/src/rules/coverage.stet))
+
+- **Every piece of crop is counted exactly once, as on target, too little or too much.** Each cut shares a cell's area between its two sides, so the three add up to the crop's area exactly, and none is negative. The causes add up to the ground that misses.
+- Where the cuts fall, and so how much goes under each heading, is only tested. Tests draw fields and spreaders, and compare every area with a slow survey.
+
 **Other rules**
 
 - The order is the fewest whole bags that cover the product and the reserve ([order.stet](site/src/rules/order.stet)).
@@ -57,7 +62,7 @@ These are proved for every input, for calls that return. It isn't proved that th
 - **No proof covers the page:** that it hands the rules what was entered, or what it draws and prints. The page tests compare its figures and drawings with answers that were worked out by hand. Another test drives the route that's drawn over generated fields, and checks each section in the cab against the ground under it.
 - **Checked at run time:** that each number that's typed or read from a file is in its range, and that a saved field has the right number of cells.
 
-All the rest is only tested: that the refills are as few as can be and where on the map they are, the hopper's gauge, the areas on and off target, the small patches, the soil estimates, the cost and files.
+All the rest is only tested: that the refills are as few as can be and where on the map they are, the hopper's gauge, the small patches, the soil estimates, the cost and files.
 
 ## What the brief left open
 

@@ -80,6 +80,23 @@ pub fn Tally.score(self) -> F64 {
   if @on_target < @total() { min(share, 99.9) } else { share }
 }
 
+// It has this much more ground than before. No area has shrunk, and each new miss has one cause.
+spec fn Tally.has_gained(self, before: Tally, grains: Int) -> Bool {
+  spec more_over = @too_much - before.too_much
+  spec more_under = @too_little - before.too_little
+  @on_target - before.on_target + more_over + more_under == grains
+    and @on_target >= before.on_target
+    and more_over >= 0
+    and more_under >= 0
+    and @causes[0]
+        + @causes[1]
+        + @causes[2]
+        - before.causes[0]
+        - before.causes[1]
+        - before.causes[2]
+      == more_over + more_under
+}
+
 fn Tally.add(edit self, verdict: Verdict, grains: Int) {
   match verdict {
     :on_target => @on_target += grains
@@ -110,9 +127,13 @@ fn Target.fares_alike(self, lanes: Span, steps: Span) -> Bool {
 
 // Adds the part of a cell that's in one lane. It's only cut where the verdict changes.
 fn Tally.add_strip(edit self, target: Target, lane: Int, take strip: Piece) {
+  claim @has_gained(old self, old strip.grains)
+
   steps = strip.span(:step)
   var verdict = target.verdict(lane, steps.low)
   for step in steps.low + 1..=steps.high {
+    invariant @has_gained(old self, old strip.grains - strip.grains)
+
     next = target.verdict(lane, step)
     if next != verdict { @add(verdict, strip.cut_before(:step, step).grains) }
     verdict = next
@@ -122,19 +143,36 @@ fn Tally.add_strip(edit self, target: Target, lane: Int, take strip: Piece) {
 }
 
 fn Tally.add_cell(edit self, target: Target, take cell: Piece) {
+  claim @has_gained(old self, old cell.grains)
+
   lanes = cell.span(:lane)
 
   // Cutting is the slow part, and most cells don't need it.
   if not target.fares_alike(lanes, cell.span(:step)) {
-    for lane in lanes.low..lanes.high { @add_strip(target, lane, cell.cut_before(:lane, lane + 1)) }
+    for lane in lanes.low..lanes.high {
+      invariant @has_gained(old self, old cell.grains - cell.grains)
+
+      @add_strip(target, lane, cell.cut_before(:lane, lane + 1))
+    }
   }
 
   @add_strip(target, lanes.high, cell)
 }
 
 pub fn tally_places(run: Run, places: [Place], tolerance: Tolerance) -> Tally {
+  spec cell_grains = run.field.cell_meters * run.field.cell_meters * grains_per_square_meter
+  claim result.has_gained(
+    Tally {},
+    places.count(place => run.field.cell(place) != :excluded) * cell_grains,
+  )
+
   var tally = Tally {}
-  for place in places {
+  for at, place in places {
+    invariant tally.has_gained(
+      Tally {},
+      places[..at].count(it => run.field.cell(it) != :excluded) * cell_grains,
+    )
+
     painted = run.field.cell(place).rate() else continue
     tally.add_cell(Target { run, painted, tolerance }, Piece(run.field, run.layout, place))
   }
@@ -143,6 +181,15 @@ pub fn tally_places(run: Run, places: [Place], tolerance: Tolerance) -> Tally {
 }
 
 pub fn tally_field(run: Run, tolerance: Tolerance) -> Tally {
+  // Every piece of crop is counted exactly once, as on target, too little or too much.
+  spec square_meters =
+    run.field.cells.count(cell => cell != :excluded) * run.field.cell_meters * run.field.cell_meters
+  claim result.on_target + result.too_little + result.too_much
+    == square_meters * grains_per_square_meter
+  claim result.on_target >= 0 and result.too_little >= 0 and result.too_much >= 0
+  claim result.causes[0] + result.causes[1] + result.causes[2]
+    == result.too_little + result.too_much
+
   tally_places(run, run.field.crop_places(), tolerance)
 }
 
