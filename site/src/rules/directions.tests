@@ -1,5 +1,6 @@
 import ./field { CellCount }
 import ./sketches { sketch, small }
+import ./spreader { Tenths }
 
 fn stripes() -> Field { sketch(["99999999", "99999999", "11111111", "11111111"]) }
 
@@ -28,4 +29,22 @@ test "a slant that truly ties with 0° doesn't win with more passes" {
   // Both open a section for 20 steps, which is 775 m². At 45° that takes 3 passes.
   trials = try_all(diagonal(6, 1), Spreader { ..small, width_meters: 31 }, 10)
   expect best(trials).map(trial => (Int(trial.bearing), trial.passes)) == (0, 2)
+}
+
+test "on an even field, the best direction opens for the most steps, then has the fewest passes" {
+  set_time_limit(2m)
+  field = diagonal(each(6, 7, 8), each(1, 2))
+  machine = Spreader {
+    ..small,
+    width_meters: Tenths.units(each(19, 31, 33, 38) * 10),
+    sections: each(1, 2),
+  }
+
+  ranks = List.filled_by(12, turn => {
+    driven = Run(field, machine, turn * 15)
+    (-driven.lanes.sum(lane => lane.count(stretch => stretch != :shut)), Int(driven.passes.size))
+  })
+
+  chosen = best(try_all(field, machine, 10))
+  expect chosen.map(trial => ranks[trial.bearing / 15]) == ranks.filter(rank => rank.1 > 0).min()
 }
