@@ -53,7 +53,7 @@ These are proved for every input, for calls that return. It isn't proved that th
 - **Back to crop never changes ground that's already crop.**
 - A stroke changes only the cells that it covers. A rate goes on all the crop among them, and Back to crop on all that are excluded. Which cells a brush or a fill covers is only tested.
 - A section first opens at the rate that it's asked for. Its meter never goes above the highest rate that it's asked for along a pass, or below the lowest.
-- The best direction is the one with the most ground on target, and then the fewest passes, of those that have a pass and fit the hopper. Counting that ground is only tested.
+- The best direction is the one with the most ground on target, and then the fewest passes, of those that have a pass and fit the hopper. Two directions tie if their areas are equal, or within 10 cm² once a heading's slight error of scale is taken out. Taking that out is only tested.
 
 ### Where the proofs stop
 

@@ -1,25 +1,47 @@
 // Compares the directions in which a field could be driven.
 import ./coverage { Tally, Tolerance }
 import ./field { Field }
-import ./geometry { Bearing }
+import ./geometry { Bearing, units_per_mm }
+import ./pieces { grains_per_square_meter }
 import ./run { Run }
 import ./spreader { Spreader }
 
 pub const degrees_apart = 15
 
-// `load_count` is none if a pass needs more than the hopper holds.
-pub data Trial { bearing: Bearing, tally: Tally, passes: Int, kilograms: Int, load_count: Int? }
+// Ten square centimeters, which is less than any real difference between 0° and 90°.
+const rounding = grains_per_square_meter / 1000
+
+pub data Trial {
+  bearing: Bearing,
+  tally: Tally,
+  // A slanted heading is a hair too short or too long, which stretches every step on the ground.
+  // This is what would be on target without that.
+  unstretched: Size,
+  passes: Int,
+  kilograms: Int,
+  // This is none if a pass needs more than the hopper holds.
+  load_count: Int?,
+}
 
 pub fn Trial.new(driven: Run, tolerance: Tolerance) -> Trial {
   claim (result.load_count is not none) == driven.fits_hopper()
 
+  tally = coverage.tally_field(driven, tolerance)
+  scale = driven.layout.heading.length_squared()
   Trial {
     bearing: driven.bearing,
-    tally: coverage.tally_field(driven, tolerance),
+    tally,
+    unstretched: tally.on_target.mul_div(scale, units_per_mm * units_per_mm, :floor)
+      else panic("a field's area fits in an Int"),
     passes: driven.passes.size,
     kilograms: driven.kilograms(),
     load_count: driven.plan().map(it => Int(it.loads.size)),
   }
+}
+
+// Whole cells measure the same in every direction, and whole steps do once they're unstretched.
+fn Trial.ties(self, other: Trial) -> Bool {
+  @tally.on_target == other.tally.on_target or (@unstretched - other.unstretched).abs() <= rounding
 }
 
 pub fn try_all(field: Field, spreader: Spreader, tolerance: Tolerance) -> List<Trial> {
@@ -33,14 +55,22 @@ pub fn try_all(field: Field, spreader: Spreader, tolerance: Tolerance) -> List<T
 pub fn best(trials: [Trial]) -> Trial? {
   claim if result is some(chosen) { chosen.load_count is not none and chosen.passes > 0 }
   claim if result is some(chosen) { trials.has(chosen) }
-  claim every other in trials {
-    if other.load_count is not none and other.passes > 0 {
-      result is some(chosen)
-        and (chosen.tally.on_target > other.tally.on_target
-          or (chosen.tally.on_target == other.tally.on_target and chosen.passes <= other.passes))
+  claim if result is none {
+    every other in trials { other.load_count is none or other.passes <= 0 }
+  }
+
+  claim if result is some(chosen) {
+    any top in trials {
+      top.load_count is not none and top.passes > 0 and chosen.ties(top) and every other in trials {
+        if other.load_count is not none and other.passes > 0 {
+          other.tally.on_target <= top.tally.on_target
+            and (not other.ties(top) or chosen.passes <= other.passes)
+        }
+      }
     }
   }
 
   possible = trials.filter(trial => trial.load_count is not none and trial.passes > 0)
-  possible.min_by(trial => (-trial.tally.on_target, trial.passes))
+  top = try possible.max_by(trial => trial.tally.on_target)
+  possible.filter(trial => trial.ties(top)).min_by(trial => trial.passes)
 }

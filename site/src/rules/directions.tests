@@ -48,3 +48,18 @@ test "on an even field, the best direction opens for the most steps, then has th
   chosen = best(try_all(field, machine, 10))
   expect chosen.map(trial => ranks[trial.bearing / 15]) == ranks.filter(rank => rank.1 > 0).min()
 }
+
+test "where nothing is wanted, every direction ties" {
+  trials = try_all(Field(9, 2, 10, :crop(0)), small, 10)
+  expect trials.all(trial => trial.tally.score() == 100.0) and best(trials)?.bearing == 90
+}
+
+test "bare strips of the same area tie, and a smaller one beats fewer passes" {
+  // 1 m by 20 m is bare going north, and 40 cm by 50 m going east.
+  tied = try_all(Field(5, 2, 10, :crop(100)), Spreader { width_meters: 4.9, sections: 1 }, 10)
+  expect tied[0].tally == tied[6].tally and best(tied)?.bearing == 90
+
+  // 2 m by 30 m is bare going north, in 12 passes, and 2 m by 50 m going east, in 7.
+  apart = try_all(Field(5, 3, 10, :crop(100)), Spreader { width_meters: 4, sections: 1 }, 10)
+  expect best(apart)?.bearing == 0
+}
