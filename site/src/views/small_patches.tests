@@ -1,5 +1,5 @@
 import test_tabs { BrowserTab, css }
-import ../pages { enter, job_on, open_job, saved_job }
+import ../pages { enter, job_on, job_with, open_job, saved_job }
 import ../rules/job { Job }
 import ../rules/sketches { sketch }
 
@@ -32,4 +32,22 @@ test "merging them all is one step to undo" {
   expect tab.count(css(".flag")) == 0 and tab.is_visible("40 kg painted")
   tab.click("Undo")
   expect saved_job(tab).field == sketch(spotted) and tab.count(css("#painted .flag")) == 2
+}
+
+// 800 m by 600 m at 100 kg/ha, with its last columns at 300. The passes leave the last two bare.
+fn open_with_edge_strip(columns: Int) -> BrowserTab {
+  row = "1".repeat(80 - columns) + "3".repeat(columns)
+  open_job(job_with(sketch([row[..]; 60]), 30, 1))
+}
+
+test "a strip that only shut sections cross isn't listed, but is in the summary" {
+  tab = open_with_edge_strip(2)
+  expect tab.texts(css(".patch-list b")) == [] and tab.count(css("#painted .flag")) == 0
+  expect tab.texts(css(".causes b")) == ["0.00 ha", "0.00 ha", "1.20 ha"]
+}
+
+test "a strip that's mostly shut off is judged by the rest, and shown with its whole area" {
+  tab = open_with_edge_strip(3)
+  expect tab.texts(css(".patch-list b")) == ["300 kg/ha on 1.80 ha"]
+  expect tab.texts(css(".patch-list small")) == ["One section over several rates · 0% on target"]
 }
