@@ -1,7 +1,7 @@
-import ./field { Cell, CellMeters }
+import ./field { CellMeters }
 import ./geometry { Bearing }
 import ./layout
-import ./sketches { SmallCount, sketch, small, tiled }
+import ./sketches { Paint, SmallCount, mixed, sketch, small }
 import ./spreader { Spreader }
 
 fn in_square_meters(
@@ -93,14 +93,6 @@ fn Survey.expect_tally(self, run: Run, within: F64) {
   }
 }
 
-// Few rates, which are near enough for the meter to catch up, so that every verdict comes up.
-type Paint = Int where 0 <= it <= 4
-
-fn painted(columns: SmallCount, rows: SmallCount, paints: [Paint], meters: CellMeters) -> Field {
-  inks: [Cell] = [:crop(100), :crop(115), :crop(160), :crop(0), :excluded]
-  tiled(columns, rows, paints.map(paint => inks[paint]), cell_meters: meters)
-}
-
 test "at 0° and 90°, every area is right to a square centimeter" (
   columns: SmallCount,
   rows: SmallCount,
@@ -109,7 +101,7 @@ test "at 0° and 90°, every area is right to a square centimeter" (
   machine: Spreader,
   goes_north: Bool,
 ) {
-  field = painted(columns, rows, paints, cell_meters)
+  field = mixed(columns, rows, paints, cell_meters)
   run = Run(field, machine, if goes_north { 0 } else { 90 })
   (wide, long) = if goes_north { (columns, rows) } else { (rows, columns) }
   first = field.crop_places().map(it => if goes_north { it.column } else { it.row }).min() else 0
@@ -165,7 +157,7 @@ test "at a slant, every area is right to 2 m²" (
   machine: Spreader,
   bearing: Slant,
 ) {
-  run = Run(painted(4, 3, paints, cell_meters), machine, bearing)
+  run = Run(mixed(4, 3, paints, cell_meters), machine, bearing)
 
   // Each lane is walked in lines that are at most 10 cm wide.
   lines = machine.width_mm().ceil_div(machine.sections * 100)

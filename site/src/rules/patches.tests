@@ -1,5 +1,6 @@
-import ./sketches { sketch, small }
-import ./spreader { Spreader }
+import ./coverage { Verdict }
+import ./sketches { Paint, SmallCount, mixed, sketch, small }
+import ./spreader { Spreader, Tenths }
 
 fn flagged(run: Run) -> List<(Int, Int, Cause)> {
   too_small(run, 10).map(patch => (Int(patch.rate), Int(patch.places.size), patch.cause))
@@ -22,6 +23,45 @@ test "a patch is flagged if less than half of it is on target, and not at just h
   expect too_small(Run(field, small, 90), 4) == []
   field.paint(Place { column: 0, row: 0 }, :crop(75))
   expect too_small(Run(field, small, 90), 4).map(patch => patch.percent_on_target) == [43.75]
+}
+
+// How each tile of these cells fares, if its section is open. A tile is 1 m wide and a step long.
+fn open_tiles(run: Run, places: [Place]) -> List<Verdict> {
+  var verdicts = List<Verdict>()
+  for place in places {
+    for x in place.column * 10_000..(place.column + 1) * 10_000 by 1000 {
+      for y in place.row * 10_000..(place.row + 1) * 10_000 by 2500 {
+        spot = coverage.spot_at(run, x, y, 10) else continue
+        if run.stretch_over(x, y) != :shut { verdicts.push(spot.verdict) }
+      }
+    }
+  }
+
+  verdicts
+}
+
+type SectionMeters = Int where 4 <= it <= 30
+
+test "a patch is judged by its ground under open sections, and by nothing else" (
+  columns: SmallCount,
+  rows: SmallCount,
+  paints: List<Paint>,
+  section_meters: SectionMeters,
+) {
+  field = mixed(columns, rows, paints, 10)
+  run = Run(field, Spreader { width_meters: Tenths.units(section_meters * 20), sections: 2 }, 0)
+  listed = too_small(run, 10)
+  for place in field.crop_places() {
+    places = patch_at(field, place)
+    tiles = open_tiles(run, places)
+    hits = tiles.count(verdict => verdict == :on_target)
+    found = listed.first_where(patch => patch.places.has(place))
+    expect (found is not none) == (hits * 2 < tiles.size)
+    patch = found else continue
+    expect patch.places.size == places.size
+    expect patch.percent_on_target == F64(hits * 100) / F64(tiles.size)
+    expect tiles.count(verdict => verdict.cause() == patch.cause) * 2 >= tiles.size - hits
+  }
 }
 
 test "cells that only touch at a corner are separate patches" {

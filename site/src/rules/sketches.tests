@@ -35,3 +35,11 @@ pub fn tiled(
 
   drawn
 }
+
+// Few rates, which are near enough for the meter to catch up, so that every verdict comes up.
+pub type Paint = Int where 0 <= it <= 4
+
+pub fn mixed(columns: SmallCount, rows: SmallCount, paints: [Paint], meters: CellMeters) -> Field {
+  inks: [Cell] = [:crop(100), :crop(115), :crop(160), :crop(0), :excluded]
+  tiled(columns, rows, paints.map(paint => inks[paint]), cell_meters: meters)
+}
