@@ -73,7 +73,7 @@ All the rest is only tested: that the refills are as few as can be and where on 
 - The middle of an edge pass can lie outside the field, and wide sections leave a bare margin along a slanted boundary. Turns and headland rounds aren't planned.
 - Areas count all the ground, however thin a strip is. They're exact at 0° and 90°, and within a few square meters at a slant. On target shows at most 99.9% if any ground misses.
 - **The second map's picture has 4 by 4 spots to a cell,** each colored by the point at its middle. So a strip that's under a quarter of a cell wide may not show there, or may look too wide, though the figures count it truly.
-- A patch is too small to follow if less than half of it is within the tolerance of its rate.
+- A patch is judged only by its ground under open sections. It's too small to follow if less than half of that is within the tolerance of its rate, and its percentage and cause are of that ground too. A patch with no such ground is never listed. The area shown is the whole patch's.
 - Directions are compared every 15°, along with any that's typed in. The best has the most ground on target, out of those that the hopper allows.
 - A CSV's decimal mark may be a comma or a point. A file with a number like 1.200 is refused, unless another of its numbers shows that the mark is a decimal one.
 - A field is at most 100 cells a side, and its cells are 5 to 50 m. Positions are in meters from the south-west corner, and not GPS coordinates. A change takes about a tenth of a second on the example, and several seconds on a 2,500 ha field with sections of 25 cm.

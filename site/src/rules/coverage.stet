@@ -64,6 +64,8 @@ pub data Tally {
   too_much: Int = 0,
   too_little: Int = 0,
   causes: [Int; 3] = [0; 3],
+  // The part of `on_target` that's painted 0, and is under a shut section.
+  shut_on_target: Int = 0,
 }
 
 pub fn Tally.total(self) -> Int { @on_target + @too_much + @too_little }
@@ -78,6 +80,15 @@ pub fn Tally.percent(self, grains: Int) -> F64 {
 pub fn Tally.score(self) -> F64 {
   share = @percent(@on_target)
   if @on_target < @total() { min(share, 99.9) } else { share }
+}
+
+// The same ground, without what's under shut sections.
+pub fn Tally.under_open_sections(self) -> Tally {
+  var open = Tally { ..self, shut_on_target: 0 }
+  open.on_target -= @shut_on_target
+  open.too_little -= @caused_by(:shutoff)
+  open.causes[Int(Cause.shutoff)] = 0
+  open
 }
 
 // It has this much more ground than before. No area has shrunk, and each new miss has one cause.
@@ -97,49 +108,54 @@ spec fn Tally.has_gained(self, before: Tally, grains: Int) -> Bool {
       == more_over + more_under
 }
 
-fn Tally.add(edit self, verdict: Verdict, grains: Int) {
-  match verdict {
+// How a piece of ground fared.
+data Fate { verdict: Verdict, is_shut: Bool }
+
+fn Tally.add(edit self, fate: Fate, grains: Int) {
+  match fate.verdict {
     :on_target => @on_target += grains
     :too_much(_) => @too_much += grains
     :too_little(_) => @too_little += grains
   }
 
-  if verdict.cause() is some(cause) { @causes[Int(cause)] += grains }
+  if fate.verdict.cause() is some(cause) { @causes[Int(cause)] += grains }
+  if fate.is_shut and fate.verdict == :on_target { @shut_on_target += grains }
 }
 
 // A cell's rate, to be compared with what each lane gave it at each step.
 data Target { run: read Run, painted: Rate, tolerance: Tolerance }
 
-fn Target.verdict(self, lane: Int, step: Int) -> Verdict {
-  judge(@painted, @run.stretch_at(lane, step), @tolerance)
+fn Target.fate(self, lane: Int, step: Int) -> Fate {
+  stretch = @run.stretch_at(lane, step)
+  Fate { verdict: judge(@painted, stretch, @tolerance), is_shut: stretch is :shut }
 }
 
 fn Target.fares_alike(self, lanes: Span, steps: Span) -> Bool {
-  first = @verdict(lanes.low, steps.low)
+  first = @fate(lanes.low, steps.low)
   for lane in lanes.low..=lanes.high {
     for step in steps.low..=steps.high {
-      if @verdict(lane, step) != first { return false }
+      if @fate(lane, step) != first { return false }
     }
   }
 
   true
 }
 
-// Adds the part of a cell that's in one lane. It's only cut where the verdict changes.
+// Adds the part of a cell that's in one lane. It's only cut where its fate changes.
 fn Tally.add_strip(edit self, target: Target, lane: Int, take strip: Piece) {
   claim @has_gained(old self, old strip.grains)
 
   steps = strip.span(:step)
-  var verdict = target.verdict(lane, steps.low)
+  var fate = target.fate(lane, steps.low)
   for step in steps.low + 1..=steps.high {
     invariant @has_gained(old self, old strip.grains - strip.grains)
 
-    next = target.verdict(lane, step)
-    if next != verdict { @add(verdict, strip.cut_before(:step, step).grains) }
-    verdict = next
+    next = target.fate(lane, step)
+    if next != fate { @add(fate, strip.cut_before(:step, step).grains) }
+    fate = next
   }
 
-  @add(verdict, strip.grains)
+  @add(fate, strip.grains)
 }
 
 fn Tally.add_cell(edit self, target: Target, take cell: Piece) {

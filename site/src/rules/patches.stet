@@ -3,7 +3,8 @@ import ./coverage { Cause, Tolerance }
 import ./field { Field, Place, Rate }
 import ./run { Run }
 
-// A patch that's too small to follow, because less than half of it gets its rate.
+// A patch that's too small to follow, because less than half of its ground under open sections
+// gets its rate. The percentage and the cause are of that ground, since no merge opens a section.
 pub data SmallPatch { rate: Rate, places: List<Place>, percent_on_target: F64, cause: Cause }
 
 // The cells that can be reached from `start` by their sides, without crossing a different cell.
@@ -33,7 +34,7 @@ pub fn too_small(run: Run, tolerance: Tolerance) -> List<SmallPatch> {
     rate = cell.rate() else continue
     if is_seen[index] { continue }
     places = flood(run.field, run.field.place_of(index), edit is_seen)
-    tally = coverage.tally_places(run, places, tolerance)
+    tally = coverage.tally_places(run, places, tolerance).under_open_sections()
     if tally.on_target * 2 >= tally.total() { continue }
     cause =
       Cause.all.max_by(each_cause => tally.caused_by(each_cause)) else panic("there are causes")

@@ -64,6 +64,17 @@ test "a patch is judged by its ground under open sections, and by nothing else" 
   }
 }
 
+test "shut ground doesn't count for a patch of 0, though it's on target" {
+  // The one pass is over the first two cells, and gives both 150 kg/ha.
+  run = Run(sketch(["300"]), Spreader { ..small, sections: 1 }, 0)
+  expect flagged(run) == [(0, 2, :width), (300, 1, :width)]
+}
+
+test "at any angle, a patch that no section opens over isn't listed" {
+  run = Run(sketch(["3#1111", "##1111", "111111", "111111"]), small, each(1, 30, 45, 135, 179))
+  expect flagged(run) == [] and run.kilograms() > 0
+}
+
 test "cells that only touch at a corner are separate patches" {
   expect patch_at(sketch(["21", "12"]), Place { column: 0, row: 0 }).size == 1
 }

@@ -16,11 +16,13 @@ pub view SmallPatches() {
       }
     </header>
     if found.is_empty() {
-      <p class="empty">"No patch is too small. At least half of each one gets its rate."</p>
+      <p class="empty">
+        "No patch is too small. In each one, at least half of any ground under open sections gets its rate."
+      </p>
     } else {
       area = words.hectares(desk.field.hectares(found.sum(patch => patch.places.size)))
       <p class="note">
-        "{found.size.with_noun("patch", "patches")}, {area} in all, where less than half of the ground gets its rate."
+        "{found.size.with_noun("patch", "patches")}, {area} in all, where less than half of the ground under open sections gets its rate."
         if found.size > flags.lettered.size { " These are the {flags.lettered.size} largest." }
       </p>
       <ul class="patch-list">

@@ -12,6 +12,7 @@ fn open_spotted() -> BrowserTab { open_job(Job { ..job_on(spotted), bearing: 90 
 test "small patches are listed with the largest first, and outlined where they are" {
   tab = open_spotted()
   expect tab.has_text(css("#patches .note"), "2 patches, 0.03 ha in all")
+  expect tab.has_text(css("#patches .note"), "less than half of the ground under open sections")
   expect tab.texts(css(".patch-list b")) == ["300 kg/ha on 0.02 ha", "400 kg/ha on 0.01 ha"]
   expect tab.texts(css(".patch-list small"))[0] == "Rate still changing · 0% on target"
   tab.hover("Merge B into 100")
@@ -43,6 +44,7 @@ fn open_with_edge_strip(columns: Int) -> BrowserTab {
 test "a strip that only shut sections cross isn't listed, but is in the summary" {
   tab = open_with_edge_strip(2)
   expect tab.texts(css(".patch-list b")) == [] and tab.count(css("#painted .flag")) == 0
+  expect tab.has_text(css("#patches .empty"), "any ground under open sections")
   expect tab.texts(css(".causes b")) == ["0.00 ha", "0.00 ha", "1.20 ha"]
 }
 
