@@ -1,6 +1,7 @@
-import test_tabs { css }
-import ../pages { enter, job_on, open_job }
-import ../rules/field { Place }
+import test_tabs { BrowserTab, css, wait }
+import ../pages { enter, job_on, job_with, open_job }
+import ../rules/field { Field, Place }
+import ../rules/spreader { Hopper }
 
 with test_tabs
 
@@ -60,4 +61,35 @@ test "the order has the reserve in it, in whole bags" {
   enter(tab, "Reserve", "12")
   enter(tab, "Price", "9000,40")
   expect tab.texts(css(".order-line > *")) == ["125 kg", "5 bags", "35 kg to spare", "R$ 1,125.05"]
+}
+
+// The numbers of the stops whose rows are wholly inside the table's box, as it's scrolled now.
+fn stops_in_view(tab: BrowserTab) -> List<Text> {
+  wait(1s)
+  (box, numbers) = (tab.bounding_box(css("#refills .rows")), tab.texts(css("#refills .pin")))
+  var whole = List<Text>()
+  for at, row in tab.bounding_boxes(css("#refills tr:has(.pin)")) {
+    if box.y <= row.y and row.y + row.height <= box.y + box.height + 1.0 { whole.push(numbers[at]) }
+  }
+
+  whole
+}
+
+fn numbers_to(last: Int) -> List<Text> { List.filled_by(last, index => "{index + 1}") }
+
+// 400 ha, in 50 passes of 1,200 kg.
+fn open_large(hopper_kg: Hopper, window: Int) -> BrowserTab {
+  var job = job_with(Field(100, 100, 20, :crop(150)), 40, 2)
+  job.spreader.hopper_kg = hopper_kg
+  tab = open_job(job)
+  tab.resize(window, 1000)
+  tab
+}
+
+test "ten stops all show whole, above a total that counts them" {
+  set_time_limit(2m)
+  tab = open_large(6000, each(1400, 390))
+  expect stops_in_view(tab) == numbers_to(10)
+  expect tab.texts(css("#refills tbody td:last-child")) == ["6,000 kg"; 10]
+  expect tab.texts(css(".total > *")) == ["Total loaded in 10 stops", "60,000 kg"]
 }
