@@ -75,6 +75,8 @@ fn stops_in_view(tab: BrowserTab) -> List<Text> {
   whole
 }
 
+fn says_to_scroll(tab: BrowserTab) -> Bool { tab.has_text(css("#refills"), "Scroll the table") }
+
 fn numbers_to(last: Int) -> List<Text> { List.filled_by(last, index => "{index + 1}") }
 
 // 400 ha, in 50 passes of 1,200 kg.
@@ -92,4 +94,24 @@ test "ten stops all show whole, above a total that counts them" {
   expect stops_in_view(tab) == numbers_to(10)
   expect tab.texts(css("#refills tbody td:last-child")) == ["6,000 kg"; 10]
   expect tab.texts(css(".total > *")) == ["Total loaded in 10 stops", "60,000 kg"]
+}
+
+test "in any window, up to 12 stops show whole, and a table that hides any says so" {
+  set_time_limit(4m)
+
+  // Each pass needs a load of its own. The field is 5 km long, so its positions are long too.
+  count = each(1, 6, 12, 13)
+  var job = job_with(Field(100, 100, 50, :excluded), 50, 1)
+  for column in 100 - count..100 { job.field.paint(Place { column, row: 0 }, :crop(6000)) }
+  job.spreader.hopper_kg = 1500
+  tab = open_job(job)
+  for window in [360, 390, 820, 1280, 1400, 1920] {
+    tab.resize(window, 800)
+    shows_all = stops_in_view(tab) == numbers_to(count)
+    expect shows_all or count > 12
+    expect says_to_scroll(tab) == not shows_all
+    expect not tab.overflows_horizontally(css("#refills .rows"))
+  }
+
+  expect tab.has_text(css(".total"), " {count.with_noun("stop", "stops")}")
 }
