@@ -139,7 +139,13 @@ main > .alert { margin: 0 }
 .rows table { min-width: 0 }
 .rows tr { --row-background: var(--card) }
 .rows :is(td, th) { height: auto; padding: 0.3rem 0.4rem }
-#refills .rows { max-height: 15rem }
+#refills .rows { max-height: none }
+.coordinate { white-space: nowrap }
+
+@media screen {
+  /* This is less than 13 rows, so a table that says to scroll always does. */
+  #refills .rows.long { max-height: 25rem }
+}
 
 .pin { display: inline-grid; place-items: center; min-width: 1.3rem; height: 1.3rem; font-size: 0.72rem; font-weight: 650; color: white; background: var(--pin); border-radius: 1rem }
 .refill { --pin: #1565b8 }
@@ -263,7 +269,7 @@ main > .alert { margin: 0 }
 
 @media print {
   :root { --desk: white; font-size: 12px; --font-size: 11px; print-color-adjust: exact }
-  .actions, .tools, .readout, .cab, .machine, .cursor, .halo, .inks .entry, #back-to-crop, [role="tablist"], #directions, #patches { display: none }
+  .actions, .tools, .readout, .cab, .machine, .cursor, .halo, .inks .entry, #back-to-crop, .scroll-note, [role="tablist"], #directions, #patches { display: none }
   main { padding: 0.5rem 0 }
   .halves { grid-template-columns: repeat(auto-fit, minmax(40%, 1fr)) }
   .map { width: min(100%, 24rem * var(--shape)) }
@@ -271,5 +277,4 @@ main > .alert { margin: 0 }
   .exclusions { flex-basis: auto }
   .summary { grid-template-columns: repeat(6, 1fr) }
   .marker { scale: 1.3 }
-  #refills .rows { max-height: none }
 }

@@ -11,6 +11,9 @@ import ./entry { Entry }
 import ./map { Marker }
 import ./words
 
+// With more stops than this, the table scrolls.
+const max_stops_shown = 12
+
 data Stop { number: Int, point: route.Point, passes: Text, kilograms: Int }
 Stop is fields.Fields
 
@@ -37,6 +40,7 @@ pub view Refills() {
     data_table.column("kilograms", "Load", sortable: false, width: 80),
   ]
   live table = data_table.table(@stops, stop => "{stop.number}", @columns, is_paged: false)
+  live is_long = @stops.size > max_stops_shown
 
   <section class="panel" id="refills" aria-labelledby="refills-title">
     <header><h2 id="refills-title">"Refill points"</h2></header>
@@ -46,25 +50,39 @@ pub view Refills() {
       empty="No loads are planned."
       cards={false}
       class="rows"
+      class.long={@is_long}
     >
       view cell(stop, column) {
         match column {
           "number" => <span class="pin refill">"{stop.number}"</span>
-          "where" => "{words.position(desk.field, stop.point)}"
+          "where" => <Position point={stop.point}/>
           "passes" => "{stop.passes}"
           else => "{words.kilograms(stop.kilograms)}"
         }
       }
     </data_table.Table>
+    if @is_long {
+      <p class="note scroll-note">
+        "Scroll the table to see all {@stops.size.with_commas()} stops."
+      </p>
+    }
     if not @stops.is_empty() {
       <p class="total">
-        "Total loaded " <b>{words.kilograms(@stops.sum(stop => stop.kilograms))}</b>
+        <span>"Total loaded in {@stops.size.with_noun("stop", "stops")} "</span>
+        <b>{words.kilograms(@stops.sum(stop => stop.kilograms))}</b>
       </p>
     }
     <p class="note">
       "Each load lasts for whole passes. Positions are from the map's south-west corner."
     </p>
   </section>
+}
+
+// It can only break at its comma.
+view Position(point: route.Point) {
+  (east, north) = words.coordinates(desk.field, point)
+
+  <span class="coordinate">"{east},"</span>" "<span class="coordinate">{north}</span>
 }
 
 pub view RefillMarkers() {

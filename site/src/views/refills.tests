@@ -111,7 +111,28 @@ test "in any window, up to 12 stops show whole, and a table that hides any says 
     expect shows_all or count > 12
     expect says_to_scroll(tab) == not shows_all
     expect not tab.overflows_horizontally(css("#refills .rows"))
+
+    // Each half of a position is on one line, which is no taller than a stop's number.
+    line = tab.bounding_boxes(css("#refills .pin"))[0].height
+    halves = tab.bounding_boxes(css("#refills .coordinate"))
+    expect halves.size == 2 * count and halves.all(half => half.height <= line)
   }
 
   expect tab.has_text(css(".total"), " {count.with_noun("stop", "stops")}")
+}
+
+test "each of fifty stops can be scrolled to, and all are printed" {
+  set_time_limit(2m)
+  tab = open_large(1200, each(1400, 390))
+  expect tab.texts(css(".total > *")) == ["Total loaded in 50 stops", "60,000 kg"]
+  expect says_to_scroll(tab)
+  var seen = Set<Text>()
+  for _ in 0..12 {
+    for number in stops_in_view(tab) { seen.add(number) }
+    tab.scroll_by(css("#refills .rows"), 0.0, 250.0)
+  }
+
+  expect seen.keys() == numbers_to(50)
+  tab.set_printing(true)
+  expect stops_in_view(tab) == numbers_to(50) and not says_to_scroll(tab)
 }

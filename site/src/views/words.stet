@@ -20,6 +20,12 @@ pub fn reais(amount: Reais) -> Text {
   "R$ {(amount.units / 100).with_commas()}.{(amount.units % 100).zero_pad(2)}"
 }
 
+// How far east and north a point is of the map's south-west corner.
+pub fn coordinates(field: Field, point: Point) -> (Text, Text) {
+  ("{point.x.to_fixed(0)} m E", "{(F64(field.height_meters()) - point.y).to_fixed(0)} m N")
+}
+
 pub fn position(field: Field, point: Point) -> Text {
-  "{point.x.to_fixed(0)} m E, {(F64(field.height_meters()) - point.y).to_fixed(0)} m N"
+  (east, north) = coordinates(field, point)
+  "{east}, {north}"
 }
