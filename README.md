@@ -9,11 +9,6 @@ It's written in Stet, whose pages are experimental. This one has only been tried
     stet test           # runs the tests, which need Chromium
     stet release        # writes the site to site/dist
 
-## Questions for the owner
-
-- **Should the last pass be moved in to fit?** Land outside the field counts as excluded, since it may be a neighbor's, so a section that overhangs it stays shut. One 30 m section leaves the last 20 m of an 800 m field bare. Moving it in would spread 10 m twice.
-- **Should a pass stop at a pond or a forest?** Now it goes straight across excluded ground with its sections shut. Detours would change the order of the passes, and so the loads.
-
 ## Using it
 
 1. Start from the example, or choose **Field → New field** and paint *Excluded* round the boundary. A rate leaves excluded ground alone, so correct an exclusion with *Back to crop*, which paints at the rate in the Rate box. It stays chosen when you type another rate there.
@@ -62,22 +57,24 @@ These are proved for every input, for calls that return. It isn't proved that th
 - **No proof covers the page:** that it hands the rules what was entered, or what it draws and prints. The page tests compare its figures and drawings with answers that were worked out by hand. Another test drives the route that's drawn over generated fields, and checks each section in the cab against the ground under it.
 - **Checked at run time:** that each number that's typed or read from a file is in its range, and that a saved field has the right number of cells.
 
-All the rest is only tested: that the refills are as few as can be and where on the map they are, the hopper's gauge, the small patches, the soil estimates, the cost and files.
+All the rest is only tested: that the refills are as few as can be and where on the map they are, the hopper's gauge, the small patches, the cap of 99.9%, the soil estimates, the cost and files.
 
-## What the brief left open
+## Its limits, and what the brief left open
 
+- **The last pass isn't moved in to fit.** Land outside the field counts as excluded, since it may be a neighbor's, so a section that overhangs it stays shut. One 30 m section leaves the last 20 m of an 800 m field bare.
+- **Passes go straight across excluded ground,** such as a pond or a forest, with their sections shut.
 - **The hopper is only refilled between passes,** at whichever end the next one starts. If one pass needs more than it holds, no loads are planned, and the page says why.
 - The refill table shows up to 12 stops whole. With more, it scrolls and says so, and the job sheet has them all.
 - **What's left in the hopper takes up room.** Passes of 10.1 and 100 kg need a 101 kg hopper, since whole kilograms can't start the second with less than 100.9.
 - Each section has its own rate, aims at the mean of the paint under it at the middle of each step, and spreads evenly over its own strip, with no overlap or drift. It shuts and opens at once, and starts each pass at the right rate.
 - The spreader moves in steps of a quarter of a cell, and a section is shut for the whole of any step in which it touches excluded ground. Its look-ahead is rounded to the nearest step.
 - The middle of an edge pass can lie outside the field, and wide sections leave a bare margin along a slanted boundary. Turns and headland rounds aren't planned.
-- Areas count all the ground, however thin a strip is. They're exact at 0° and 90°, and within a few square meters at a slant. On target shows at most 99.9% if any ground misses.
+- Areas count all the ground, however thin a strip is. They're exact at 0° and 90°, and at a slant they're within 0.01 ha or 0.01% of the crop, whichever is larger. On target shows at most 99.9% if any ground misses.
 - **The second map's picture has 4 by 4 spots to a cell,** each colored by the point at its middle. So a strip that's under a quarter of a cell wide may not show there, or may look too wide, though the figures count it truly.
 - A patch is judged only by its ground under open sections. It's too small to follow if less than half of that is within the tolerance of its rate, and its percentage and cause are of that ground too. A patch with no such ground is never listed. The area shown is the whole patch's.
 - Directions are compared every 15°, along with any that's typed in. The best has the most ground on target, out of those that the hopper allows.
 - A CSV's decimal mark may be a comma or a point. A file with a number like 1.200 is refused, unless another of its numbers shows that the mark is a decimal one.
-- A field is at most 100 cells a side, and its cells are 5 to 50 m. Positions are in meters from the south-west corner, and not GPS coordinates. A change takes about a tenth of a second on the example, and several seconds on a 2,500 ha field with sections of 25 cm.
+- A field is at most 100 cells a side, and its cells are 5 to 50 m. Positions are in meters from the south-west corner, and not GPS coordinates. A change takes about a tenth of a second on the example, under a second on a 2,500 ha field, and 10 to 20 seconds on that field with sections of 25 cm.
 
 ## The code
 
