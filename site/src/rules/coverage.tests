@@ -169,3 +169,12 @@ test "at a slant, every area is right to 2 m²" (
 
   survey.expect_tally(run, 2.0)
 }
+
+test "on the largest field, what's on target is the open steps' area, to 10 cm²" {
+  set_time_limit(2m)
+  machine = Spreader { width_meters: 35.9, sections: 7 }
+  run = Run(Field(100, 100, 50, :crop(150)), machine, each(0, 1, 45, 90, 133))
+  open = run.lanes.sum(lane => lane.count(stretch => stretch != :shut))
+  step_area = 35.9 / 7.0 * 12.5 * 1e8 / F64(run.layout.heading.length_squared())
+  expect (hectares(tally_field(run, 10).on_target) * 10_000.0 - F64(open) * step_area).abs() < 0.001
+}
