@@ -93,20 +93,15 @@ pub fn Tally.under_open_sections(self) -> Tally {
 
 // It has this much more ground than before. No area has shrunk, and each new miss has one cause.
 spec fn Tally.has_gained(self, before: Tally, grains: Int) -> Bool {
+  spec more_on = @on_target - before.on_target
   spec more_over = @too_much - before.too_much
   spec more_under = @too_little - before.too_little
-  @on_target - before.on_target + more_over + more_under == grains
-    and @on_target >= before.on_target
-    and more_over >= 0
-    and more_under >= 0
-    and @causes[0]
-        + @causes[1]
-        + @causes[2]
-        - before.causes[0]
-        - before.causes[1]
-        - before.causes[2]
-      == more_over + more_under
+  more_on + more_over + more_under == grains
+    and min(more_on, min(more_over, more_under)) >= 0
+    and @explained() - before.explained() == more_over + more_under
 }
+
+spec fn Tally.explained(self) -> Int { @causes[0] + @causes[1] + @causes[2] }
 
 // How a piece of ground fared.
 data Fate { verdict: Verdict, is_shut: Bool }
@@ -203,8 +198,7 @@ pub fn tally_field(run: Run, tolerance: Tolerance) -> Tally {
   claim result.on_target + result.too_little + result.too_much
     == square_meters * grains_per_square_meter
   claim result.on_target >= 0 and result.too_little >= 0 and result.too_much >= 0
-  claim result.causes[0] + result.causes[1] + result.causes[2]
-    == result.too_little + result.too_much
+  claim result.explained() == result.too_little + result.too_much
 
   tally_places(run, run.field.crop_places(), tolerance)
 }
