@@ -16,6 +16,29 @@ It's written in Stet, whose pages are experimental. This one has only been tried
 3. Describe the spreader. The second map shows too much and too little. **Drive it** plays the job, and a click on that map, or Space, charts the section that passed there.
 4. Pick a direction, merge the lettered patches, and **Print** the job sheet. **Save** downloads the field as a file. The browser keeps only the open field, so the page asks before it replaces that.
 
+## A field that comes in by GPS
+
+Two rules must always hold:
+
+- **No part of a crop cell is outside the boundary or in a hole, by more than a centimeter,** whatever is painted, merged, undone or opened.
+- **The exported map gives every point of crop exactly its painted rate, and every point of excluded ground 0.**
+
+**Field → Import boundary** reads a KML file as Google Earth saves it. If it has several polygons, choose one by its name and area. As with New field, you give a starting rate, the samples are cleared, the other settings stay, and Undo goes back. The field takes the polygon's name.
+
+- The map's south-west corner is at the boundary's least longitude and latitude. Degrees become meters by their WGS 84 lengths halfway up the boundary. The cells are the smallest, from 5 to 50 whole meters, that cover it in at most 100 a side.
+- A cell is crop only if all of it is inside the boundary and out of its holes. Touching the line counts as inside. Both maps draw the true line, and the page and the job sheet give its area, and how much of that is left out in part cells.
+- *Back to crop* changes only cells that are wholly inside, and the page says so if a stroke changes nothing for that reason.
+- A file is refused, with the reason, if it's a KMZ, or has no polygon or unreadable coordinates. So is a boundary whose lines cross, that's over 5,000 m either way, or that has no whole cell inside.
+- The boundary is saved with the field. A saved field with crop outside its boundary is refused as damaged.
+
+With a boundary:
+
+- **A CSV of samples** may have latitude and longitude, in decimal degrees, in place of east and north. If it has both pairs, east and north count. A mark in degrees is always a decimal one, and settles no doubt about the readings.
+- **Refill points** are given as latitude and longitude, to five decimals.
+- **Field → Export for the spreader** downloads a ZIP, named after the field, with RATES.shp, .shx, .dbf and .prj, in WGS 84 degrees. Its polygons cover the whole map with no gap or overlap. Each has a whole number, RATE, in kg/ha, which is 0 on excluded ground.
+
+Without a boundary, degrees and the export are refused, with a word about Import boundary.
+
 ## The rules it keeps
 
 These are proved for every input, for calls that return. It isn't proved that the code never panics.
