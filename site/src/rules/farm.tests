@@ -1,0 +1,25 @@
+// The polygons of a farm in Mato Grosso, for tests.
+import ./globe { Line, Polygon, Position }
+
+// Each point is a latitude and a longitude.
+pub fn line(points: [(F64, F64)]) -> Line {
+  points.map(point => Position.of(point.0, point.1) else panic("there's no such place"))
+}
+
+pub fn rectangle(south: F64, west: F64, north: F64, east: F64) -> Line {
+  line([(south, west), (south, east), (north, east), (north, west), (south, west)])
+}
+
+// 978.10 by 553.13 m.
+pub fn sede() -> Polygon { Polygon { outer: rectangle(-12.550, -55.720, -12.545, -55.711) } }
+
+pub fn sede_with_hole() -> Polygon {
+  Polygon { ..sede(), holes: [rectangle(-12.548, -55.716, -12.547, -55.715)] }
+}
+
+// Sede's south-west half.
+pub fn talhao() -> Polygon {
+  Polygon { outer: line([(-12.550, -55.720), (-12.550, -55.711), (-12.545, -55.720)]) }
+}
+
+pub fn fundo() -> Polygon { Polygon { outer: rectangle(-12.550, -55.720, -12.540, -55.700) } }
