@@ -23,3 +23,25 @@ pub fn talhao() -> Polygon {
 }
 
 pub fn fundo() -> Polygon { Polygon { outer: rectangle(-12.550, -55.720, -12.540, -55.700) } }
+
+pub fn kml_of(placemarks: [Text]) -> Text {
+  `<?xml version="1.0" encoding="UTF-8"?><kml xmlns="http://www.opengis.net/kml/2.2">`
+    + "<Document><name>Fazenda.kml</name>{placemarks.join("\n")}</Document></kml>"
+}
+
+pub fn placemark(name: Str, polygon: Polygon) -> Text {
+  "<Placemark><name>{name}</name>{polygon_tag(polygon)}</Placemark>"
+}
+
+pub fn polygon_tag(polygon: Polygon) -> Text {
+  holes = polygon.holes.map(hole => "<innerBoundaryIs>{ring_tag(hole)}</innerBoundaryIs>")
+  "<Polygon><outerBoundaryIs>{ring_tag(polygon.outer)}</outerBoundaryIs>{holes.join("")}</Polygon>"
+}
+
+pub fn ring_tag(positions: [Position]) -> Text {
+  coordinates = positions.map(it => "{it.longitude},{it.latitude},0").join(" ")
+  "<LinearRing><coordinates>\n\t{coordinates} \n</coordinates></LinearRing>"
+}
+
+pub const pin =
+  "<Placemark><name>Gate</name><Point><coordinates>-55.7,-12.5,0</coordinates></Point></Placemark>"
