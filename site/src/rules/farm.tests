@@ -45,3 +45,13 @@ pub fn ring_tag(positions: [Position]) -> Text {
 
 pub const pin =
   "<Placemark><name>Gate</name><Point><coordinates>-55.7,-12.5,0</coordinates></Point></Placemark>"
+
+// The points are meters east and north of Sede's corner, in a polygon that's this high.
+pub fn in_meters(points: [(F64, F64)], height: F64) -> Line {
+  frame = Polygon { outer: rectangle(-12.55, -55.72, -12.55 + height / 110_626.7, -55.71) }.frame()
+  line(points.map(((east, north)) => frame.to_degrees(east, north)))
+}
+
+pub fn of_size(width: F64, height: F64) -> Polygon {
+  Polygon { outer: in_meters([(0.0, 0.0), (width, 0.0), (width, height), (0.0, height)], height) }
+}

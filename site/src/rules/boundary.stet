@@ -1,0 +1,107 @@
+// A field's true boundary, and the grid of cells that's laid over it.
+import ./field { CellCount, CellMeters, Place, max_cells_a_side }
+import ./geometry { Span }
+import ./globe { Frame, Polygon, Position }
+import ./limits
+import ./rings { Corner, Region, Ring }
+import ./tangles
+
+// A line that touches a cell may be rounded to just inside it, so this much of its rim is let off.
+const rim_mm = 2
+
+pub type Boundary {
+  pub readonly polygon: Polygon,
+  pub readonly frame: Frame,
+  pub readonly columns: CellCount,
+  pub readonly rows: CellCount,
+  pub readonly cell_meters: CellMeters,
+  // The polygon in the map's millimeters, from its north-west corner.
+  pub readonly region: Region,
+  // For each row and then each column, whether that cell is wholly inside.
+  whole: List<List<Bool>>,
+}
+
+// Only the polygon is saved, so that no file can say that a cell is inside when it isn't.
+pub Boundary is StandIn {
+  fn stand_in(self) -> Polygon { copy @polygon }
+
+  fn from_stand_in(take polygon: Polygon) -> Boundary? {
+    Boundary(polygon) catch _ { none }
+  }
+}
+
+pub data Unusable { reason: Text }
+
+pub fn Boundary.new(polygon: Polygon) -> Boundary fails Unusable {
+  frame = polygon.frame()
+  (width, height) = (to_mm(frame.size().0), to_mm(frame.size().1))
+  if max(width, height) > limits.field_side.most * 1000 {
+    fail Unusable {
+      reason: "The boundary is {in_meters(width)} wide and {in_meters(height)} from south to north. A field can be at most {limits.field_side.most.with_commas()} m either way.",
+    }
+  }
+
+  cell_meters = max(max(width, height).ceil_div(max_cells_a_side * 1000), 5)
+  size = cell_meters * 1000
+  (columns, rows) = (width.ceil_div(size), height.ceil_div(size))
+  region = Region {
+    outer: on_map(polygon.outer, frame, rows * size),
+    holes: polygon.holes.map(hole => on_map(hole, frame, rows * size)),
+  }
+
+  refuse_tangles(region, frame, rows * size)
+  whole = whole_cells(region, columns, rows, size)
+  if not whole.any(row => row.has(true)) {
+    fail Unusable { reason: "No whole cell of {cell_meters} m fits inside the boundary." }
+  }
+
+  Boundary { polygon, frame, columns, rows, cell_meters, region, whole }
+}
+
+fn to_mm(meters: F64) -> Int {
+  (meters * 1000.0).round().to_int() else panic("the globe is finite")
+}
+
+// It rounds up, so that a length that's refused never reads as the limit.
+fn in_meters(mm: Int) -> Text { "{mm.ceil_div(1000).with_commas()} m" }
+
+fn on_map(line: [Position], frame: Frame, height_mm: Int) -> Ring {
+  Ring(line.map(position => {
+    (east, north) = frame.to_meters(position)
+    Corner { x: to_mm(east), y: height_mm - to_mm(north) }
+  }))
+}
+
+fn refuse_tangles(region: Region, frame: Frame, height_mm: Int) {
+  tangle = tangles.find(region) else return
+  (trouble, point) = match tangle {
+    :crossing(at) => ("The boundary's lines cross", at)
+    :stray_hole(at) => ("A hole is outside the boundary, or inside another hole,", at)
+  }
+
+  position = frame.describe(F64(point.x) / 1000.0, F64(height_mm - point.y) / 1000.0)
+  fail Unusable { reason: "{trouble} near {position}." }
+}
+
+fn whole_cells(region: Region, columns: Int, rows: Int, size: Int) -> List<List<Bool>> {
+  spans = List.filled_by(columns, column => inside_rim(column, size))
+  List.filled_by(rows, row => region.holds_each(spans, inside_rim(row, size)))
+}
+
+fn inside_rim(index: Int, size: Int) -> Span {
+  Span { low: index * size + rim_mm, high: index * size + size - rim_mm }
+}
+
+// Whether all of a cell is inside the line, and out of the holes.
+pub fn Boundary.holds(self, place: Place) -> Bool {
+  row = @whole.get(place.row) else return false
+  row.get(place.column) == true
+}
+
+// The area that's inside the boundary, but in cells that are only partly so.
+pub fn Boundary.hectares_left_out(self) -> F64 {
+  count = @whole.sum(row => row.count(is_whole => is_whole))
+
+  // With their rims, the whole cells can come to a little more than the boundary.
+  max(@polygon.hectares() - F64(count * @cell_meters * @cell_meters) / 10_000.0, 0.0)
+}
