@@ -1,4 +1,6 @@
 // The polygons of a farm in Mato Grosso, for tests.
+import ./boundary { Boundary }
+import ./field { Field }
 import ./globe { Line, Polygon, Position }
 
 // Each point is a latitude and a longitude.
@@ -54,4 +56,8 @@ pub fn in_meters(points: [(F64, F64)], height: F64) -> Line {
 
 pub fn of_size(width: F64, height: F64) -> Polygon {
   Polygon { outer: in_meters([(0.0, 0.0), (width, 0.0), (width, height), (0.0, height)], height) }
+}
+
+pub fn field_in(polygon: Polygon) -> Field {
+  Field.within(Boundary(polygon) catch problem { panic("{problem.reason}") }, 150)
 }

@@ -1,6 +1,7 @@
 // A field is a grid of square cells. Column 0 is at its west edge, and row 0 at its north edge.
 // A point on the ground is given in millimeters from the north-west corner, x east and y south.
 import json { Json }
+import ./boundary { Boundary }
 import ./limits
 
 // In kg/ha.
@@ -25,8 +26,19 @@ pub type Field {
   pub readonly rows: CellCount,
   pub readonly cell_meters: CellMeters,
   pub readonly cells: List<Cell>,
+  // A field is copied for each preview and each step of Undo, and the copies share this.
+  pub readonly boundary: Frozen<Boundary>? = none,
 }
   claim @cells.size == @columns * @rows
+  // The map is its boundary's grid, and only the cells that are wholly inside that are crop.
+  claim if @boundary is some(line) {
+    line.columns == @columns and line.rows == @rows and line.cell_meters == @cell_meters
+  }
+  claim if @boundary is some(line) {
+    every index, cell in @cells {
+      cell == :excluded or line.holds(Place { column: index % @columns, row: index / @columns })
+    }
+  }
 
 pub Field is Json
 
@@ -71,6 +83,20 @@ pub fn Field.of_size(width: Side, height: Side, rate: Rate) -> Field {
   Field(width / size, height / size, size, :crop(rate))
 }
 
+// Crop in every cell that's wholly inside the boundary.
+pub fn Field.within(take line: Boundary, rate: Rate) -> Field {
+  (columns, rows, cell_meters) = (line.columns, line.rows, line.cell_meters)
+  cells = List.filled_by(columns * rows, index => {
+    if line.holds(Place { column: index % columns, row: index / columns }) {
+      Cell.crop(rate)
+    } else {
+      Cell.excluded
+    }
+  })
+
+  Field { columns, rows, cell_meters, cells, boundary: Frozen.of(line) }
+}
+
 pub fn Field.cell_mm(self) -> Int { @cell_meters * 1000 }
 
 pub fn Field.width_meters(self) -> Int { @columns * @cell_meters }
@@ -79,6 +105,11 @@ pub fn Field.height_meters(self) -> Int { @rows * @cell_meters }
 
 pub fn Field.has(self, place: Place) -> Bool {
   0 <= place.column < @columns and 0 <= place.row < @rows
+}
+
+// Whether the boundary, if there is one, keeps a cell from being crop.
+pub fn Field.fences_off(self, place: Place) -> Bool {
+  @boundary is some(line) and not line.holds(place)
 }
 
 // Everything beyond the map counts as excluded, since it may be someone else's land.
@@ -104,13 +135,14 @@ pub fn Field.place_of(self, index: Int) -> Place {
   Place { column: index % @columns, row: index / @columns }
 }
 
-// A place beyond the map is left alone, so that a brush can overhang the edge.
+// A place beyond the map or the boundary is left alone, so that a brush can overhang the edge.
 pub fn Field.paint(edit self, place: Place, cell: Cell) {
   claim every other: Place {
-    @cell(other) == if other == place and @has(place) { cell } else { (old self).cell(other) }
+    spec is_painted = other == place and @has(place) and not @fences_off(place)
+    @cell(other) == if is_painted { cell } else { (old self).cell(other) }
   }
 
-  if @has(place) { @cells[@index_of(place)] = cell }
+  if @has(place) and not @fences_off(place) { @cells[@index_of(place)] = cell }
 }
 
 pub fn Field.paint_all(edit self, places: [Place], ink: Ink) {
@@ -119,7 +151,8 @@ pub fn Field.paint_all(edit self, places: [Place], ink: Ink) {
     spec is_covered = places.has(place) and @has(place)
     @cell(place) == match ink {
       :crop(rate) if is_covered and before != :excluded => :crop(rate)
-      :back_to_crop(rate) if is_covered and before == :excluded => :crop(rate)
+      :back_to_crop(rate) if is_covered and before == :excluded and not @fences_off(place) =>
+        :crop(rate)
       :excluded if is_covered => :excluded
       else => before
     }
