@@ -230,6 +230,11 @@ main > .alert { margin: 0 }
 .key-wanted::before { height: 0.6rem; background: #8fc57299 }
 .key-given::before { height: 2px; background: var(--foreground) }
 
+/* Importing a boundary */
+
+.boundary-form { overflow-wrap: anywhere }
+.polygons { display: grid; gap: 0.4rem; max-height: 12rem; padding: 0.2rem; overflow-y: auto }
+
 /* Help */
 
 .help { width: min(38rem, 94vw); max-width: none }

@@ -1,7 +1,9 @@
 // Helpers for the page tests.
 import json
 import test_tabs { BrowserTab, css, open_blank_tab, role }
+import ./rules/farm
 import ./rules/field { Field }
+import ./rules/globe { Polygon }
 import ./rules/job { Job }
 import ./rules/sketches { sketch, small }
 import ./rules/spreader { Sections, Spreader, Width }
@@ -19,6 +21,11 @@ pub fn job_on(rows: [Str]) -> Job { Job { name: "Plot", field: sketch(rows), spr
 // A job with a slow meter and a large hopper.
 pub fn job_with(field: Field, width_meters: Width, sections: Sections) -> Job {
   Job { name: "Plot", field, spreader: Spreader { width_meters, sections, hopper_kg: 8000 } }
+}
+
+// A job at 150 kg/ha, with a spreader of 30 m in three sections.
+pub fn job_in(polygon: Polygon) -> Job {
+  Job { name: "Sede", field: farm.field_in(polygon), spreader: Spreader { sections: 3, hopper_kg: 3000 } }
 }
 
 // The color of a map at a point, which is given in shares of its width and height.

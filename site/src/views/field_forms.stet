@@ -16,14 +16,7 @@ pub view NewFieldForm(on.close) {
   fn create() {
     @was_sent = true
     created = @blank else return
-    desk.open(Job {
-      ..desk.current,
-      name: or_default(@name, "New field"),
-      field: created,
-      samples: [],
-    })
-
-    toasts.show("Undo brings back the field that was open.")
+    start_afresh(@name, created)
     on.close()
   }
 
@@ -68,6 +61,12 @@ pub view NewFieldForm(on.close) {
       </footer>
     </form>
   </dialog.Dialog>
+}
+
+// Replaces the open field and clears its samples. The other settings stay.
+pub fn start_afresh(name: Str, field: Field) {
+  desk.open(Job { ..desk.current, name: or_default(name, "New field"), field, samples: [] })
+  toasts.show("Undo brings back the field that was open.")
 }
 
 fn blank_field(width: Str, height: Str, rate: Str) -> Field? {

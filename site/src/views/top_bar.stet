@@ -3,11 +3,12 @@ import uploads
 import widgets/menus
 import ../state/desk
 import ../state/files
+import ./boundary_form { BoundaryForm }
 import ./field_forms { NewFieldForm, RenameForm }
 import ./help { Help }
 import ./words
 
-type Showing = nothing | new_field | names | help
+type Showing = nothing | new_field | boundary | names | help
 
 pub view TopBar() {
   var showing = Showing.nothing
@@ -37,6 +38,7 @@ pub view TopBar() {
       <menus.Menu class="ghost">
         view label() { "Field" <Icon name={icons.chevron_down}/> }
         <menus.MenuItem on.click={@showing = :new_field}>"New field…"</menus.MenuItem>
+        <menus.MenuItem on.click={@showing = :boundary}>"Import boundary…"</menus.MenuItem>
         <menus.MenuItem on.click={@showing = :names}>"Rename…"</menus.MenuItem>
         <menus.MenuItem on.click={files.open_example()}>"Open the example"</menus.MenuItem>
       </menus.Menu>
@@ -59,6 +61,7 @@ pub view TopBar() {
   match @showing {
     :nothing => {}
     :new_field => <NewFieldForm on.close={@showing = :nothing}/>
+    :boundary => <BoundaryForm on.close={@showing = :nothing}/>
     :help => <Help on.close={@showing = :nothing}/>
     :names => <RenameForm on.close={@showing = :nothing}/>
   }

@@ -1,6 +1,7 @@
 import json
 import test_tabs { becomes_true, css }
 import ../pages { choose_file, color_on, enter, open_job, saved_job, two_halves }
+import ../rules/farm
 
 with test_tabs
 
@@ -71,7 +72,7 @@ test "one click on the example doesn't lose the open field" {
 test "every way to replace the open field says so first, and can be turned down" {
   set_time_limit(2m)
   tab = open_job(two_halves())
-  way = each("New field…", "Open the example", "Open")
+  way = each("New field…", "Import boundary…", "Open the example", "Open")
   if way == "Open" {
     choose_file(tab, ".top-bar", json.encode(pages.job_on(["9"])))
   } else {
@@ -82,4 +83,21 @@ test "every way to replace the open field says so first, and can be turned down"
   expect becomes_true(5s, () => tab.has_text(css("body"), "This replaces the open field"))
   tab.click("Cancel")
   expect saved_job(tab) == two_halves()
+}
+
+test "a saved field with crop outside its boundary is refused as damaged" {
+  tab = open_job(two_halves())
+  saved = json.encode(pages.job_in(farm.sede()))
+  (before, after) = saved.cut_text(`{"crop":150},"excluded"`)
+  choose_file(tab, ".top-bar", before + `{"crop":150},{"crop":150}` + (after else ""))
+  expect becomes_true(5s, () => tab.has_text(css("body"), "or it's damaged"))
+  expect saved_job(tab) == two_halves()
+}
+
+test "New field leaves the last field's boundary behind" {
+  tab = open_job(pages.job_in(farm.of_size(20.0, 20.0)))
+  tab.click("Field")
+  tab.click("New field…")
+  tab.click("Create field")
+  expect saved_job(tab).field.boundary is none and tab.is_visible("New field · 48.00 ha")
 }
