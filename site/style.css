@@ -8,6 +8,7 @@
   --radius: 8px;
   --desk: light-dark(#f3f0e8, #151412);
   --flag: #d1275f;
+  --true-line: light-dark(#7b2fd0, #b583f5);
   --ink: #22271f;
   --hatch: repeating-linear-gradient(
     135deg,
@@ -72,6 +73,9 @@ main { display: grid; grid-template-columns: minmax(0, 1fr); gap: 0.75rem; max-w
 .map path, .map line { fill: none; vector-effect: non-scaling-stroke; stroke-linecap: square }
 .map text { font-size: 10px; font-weight: 650; text-anchor: middle; dominant-baseline: central }
 .boundary { stroke: light-dark(#4b4a3c, #0d0c0a); stroke-width: 1.25 }
+.true-line { stroke: var(--true-line); stroke-width: 1.75; stroke-linejoin: round }
+#boundary-area::before { content: ""; display: inline-block; width: 1.15rem; margin-inline: 0.3rem; vertical-align: middle; border-top: 2px solid var(--true-line) }
+#boundary-area b { white-space: nowrap; color: var(--foreground) }
 
 .compass, .scale-bar { position: absolute; right: 0.6rem; font-size: 0.7rem; font-weight: 600; white-space: nowrap; pointer-events: none; text-shadow: 0 0 3px var(--card), 0 0 3px var(--card) }
 .compass { bottom: 1.9rem }

@@ -1,5 +1,6 @@
 // Shapes for the SVG that lies over a map. Its unit is the meter, from the north-west corner.
 import ../rules/field { Field, Place }
+import ../rules/rings { Region }
 
 // A path along every side that one of these cells doesn't share with another.
 pub fn outline(field: Field, places: [Place]) -> Text {
@@ -12,6 +13,17 @@ pub fn outline(field: Field, places: [Place]) -> Text {
     if not inside.has(east) { path.add("M{x + size} {y}v{size}") }
     if not inside.has(north) { path.add("M{x} {y}h{size}") }
     if not inside.has(south) { path.add("M{x} {y + size}h{size}") }
+  }
+
+  path
+}
+
+// A path along a boundary's own line, and round its holes.
+pub fn true_line(region: Region) -> Text {
+  var path = ""
+  for ring in region.rings() {
+    corners = ring.edges.map(edge => "{F64(edge.from.x) / 1000.0} {F64(edge.from.y) / 1000.0}")
+    path.add("M{corners.join("L")}z")
   }
 
   path

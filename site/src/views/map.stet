@@ -2,6 +2,7 @@ import browser
 import ../drawing/colors
 import ../drawing/pictures { Picture }
 import ../drawing/shapes
+import ../rules/boundary { Boundary }
 import ../rules/field { Field, Rate }
 
 // A picture of the field with its boundary and a scale. The children are SVG, drawn in meters.
@@ -15,6 +16,7 @@ pub view FieldMap(field: Field, picture: Picture, readout: Text?, children: view
       <Raster picture={picture}/>
       <svg viewBox="0 0 {width} {height}" aria-hidden="true">
         <path class="boundary" d={@boundary}/>
+        if field.boundary is some(line) { <TrueLine line={line}/> }
         children()
       </svg>
       <span class="compass" aria-hidden="true">"N ↑"</span>
@@ -24,6 +26,11 @@ pub view FieldMap(field: Field, picture: Picture, readout: Text?, children: view
       if readout is some(text) { <p class="readout">{text}</p> }
     </div>
   </div>
+}
+
+// As a view of its own, this isn't worked out again each time that the field is painted.
+view TrueLine(line: Frozen<Boundary>) {
+  <path class="true-line" d={shapes.true_line(line.region)}/>
 }
 
 view Raster(picture: Picture) {

@@ -2,6 +2,7 @@ import browser
 import ../drawing/pictures
 import ../drawing/route { Point }
 import ../drawing/shapes
+import ../rules/boundary { Boundary }
 import ../rules/field { Place }
 import ../state/desk
 import ../state/outcome
@@ -48,7 +49,15 @@ pub view PaintedMap() {
       <Cursor/>
     </FieldMap>
     <Inks/>
+    if desk.field.boundary is some(line) { <BoundaryArea line={line}/> }
   </section>
+}
+
+view BoundaryArea(line: Frozen<Boundary>) {
+  <p class="note" id="boundary-area">
+    "The boundary has " <b>{words.hectares(line.polygon.hectares())}</b>
+    ", with " <b>{words.hectares(line.hectares_left_out())}</b> " left out in part cells."
+  </p>
 }
 
 fn first_hint() -> Text? {

@@ -1,5 +1,6 @@
 import test_tabs { BrowserTab, css, open_tab, role, wait }
 import ../pages { color_on, enter, job_on, open_job, point, saved_job }
+import ../rules/farm
 import ../rules/sketches { sketch }
 
 with test_tabs
@@ -236,4 +237,21 @@ test "Back to crop works with the brush and the fill" {
   }
 
   expect saved_job(tab).field == sketch(["121#1222"])
+}
+
+test "both maps draw the true line, and the page and the job sheet give its area" {
+  set_time_limit(2m)
+  tab = open_job(pages.job_in(farm.sede_with_hole()))
+  tab.set_printing(each(false, true))
+  expect tab.texts(css("#boundary-area"))
+    == ["The boundary has 52.90 ha, with 0.99 ha left out in part cells."]
+  for map_id in ["painted", "spread"] {
+    expect tab.attribute(css("#{map_id} .true-line"), "d")
+      == "M0 560L0 6.866L978.101 6.866L978.101 560L0 560z"
+        + "M434.712 338.747L434.712 228.12L543.39 228.12L543.39 338.747L434.712 338.747z"
+  }
+}
+
+test "a field without a boundary has no true line, or area for one" {
+  expect open_job(job_on(blank)).count(css(".true-line, #boundary-area")) == 0
 }
