@@ -104,5 +104,11 @@ fn paint(places: [Place]) {
     toasts.show("A rate leaves excluded ground alone. To change it, choose “Back to crop”.")
   }
 
+  excluded = places.filter(place => desk.field.cell(place) == :excluded)
+  is_fenced_off = not excluded.is_empty() and excluded.all(place => desk.field.fences_off(place))
+  if chosen is :back_to_crop(_) and is_fenced_off {
+    toasts.show("That ground isn't wholly inside the boundary, so it stays excluded.")
+  }
+
   desk.change(job => job.field.paint_all(places, chosen))
 }

@@ -255,3 +255,47 @@ test "both maps draw the true line, and the page and the job sheet give its area
 test "a field without a boundary has no true line, or area for one" {
   expect open_job(job_on(blank)).count(css(".true-line, #boundary-area")) == 0
 }
+
+fn drag_from_corner(tab: BrowserTab, across: F64, down: F64) {
+  point(tab, "painted", 0.005, 0.005)
+  tab.pointer_down()
+  point(tab, "painted", across, down)
+  tab.pointer_up()
+}
+
+fn blames_the_boundary(tab: BrowserTab) -> Bool {
+  tab.has_text(css("body"), "isn't wholly inside the boundary")
+}
+
+test "Back to crop stays inside the boundary, and says so when that leaves it nothing to do" {
+  set_time_limit(2m)
+  tab = open_job(pages.job_in(farm.sede_with_hole()))
+  tab.click("Rectangle")
+  tab.click("Excluded")
+  drag_from_corner(tab, 9.5 / 98.0, 0.995)
+  expect totals(tab)[0] == "Sede · 46.41 ha" and tab.has_text(css("#boundary-area"), " 0.99 ha")
+  tab.click("300 kg/ha")
+  tab.click("Back to crop")
+  drag_from_corner(tab, 0.995, 0.995)
+  expect totals(tab) == ["Sede · 51.91 ha", "8,612 kg painted"] and not blames_the_boundary(tab)
+  before = saved_job(tab)
+  drag_from_corner(tab, 0.995, 0.995)
+  expect saved_job(tab) == before and blames_the_boundary(tab)
+  tab.click("Undo")
+  expect totals(tab)[0] == "Sede · 46.41 ha"
+}
+
+test "the boundary is only blamed for a stroke that covers ground outside it" {
+  set_time_limit(2m)
+  tab = open_job(pages.job_in(farm.of_size(12.0, 10.0)))
+  tab.type("Brush size", "0")
+  tab.click(each("Brush", "Rectangle", "Fill"))
+  tab.click("Back to crop")
+  for (across, is_outside) in [(0.1, false), (0.9, true)] {
+    point(tab, "painted", across, 0.3)
+    tab.pointer_down()
+    expect color_on(tab, "painted", 0.9, 0.3) == "clear"
+    tab.pointer_up()
+    expect blames_the_boundary(tab) == is_outside and tab.is_disabled("Undo")
+  }
+}
