@@ -52,6 +52,9 @@ pub view SoilSheet(on.close) {
     </header>
     <p class="note">
       "A CSV file replaces these. It needs the columns east, north and reading. Positions are in meters from the map's south-west corner."
+      if desk.field.boundary is not none {
+        " In place of east and north, it may have latitude and longitude, in decimal degrees."
+      }
     </p>
     <SampleTable/>
   </dialog.Sheet>

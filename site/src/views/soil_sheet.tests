@@ -1,5 +1,6 @@
 import test_tabs { BrowserTab, becomes_true, css }
 import ../pages { choose_file, enter, job_on, open_job, point, saved_job }
+import ../rules/farm
 import ../rules/sketches { sketch }
 
 with test_tabs
@@ -79,4 +80,24 @@ test "a good file replaces the samples, and a bad one leaves them alone" {
   expect tab.texts(css(".soil tbody td")) == ["1", "5", "15", "12.5", ""]
   choose_file(tab, ".soil", "east;north;reading\n30;2;7,5")
   expect becomes_true(5s, () => tab.texts(css(".soil tbody td")) == ["1", "30", "2", "7.5", ""])
+}
+
+const in_degrees = "latitude;longitude;reading\n-12,547;-55,715;48\n-12,549;-55,719;61"
+
+test "samples in degrees are listed in meters, on a field with a boundary" {
+  tab = open_job(pages.job_in(farm.sede()))
+  tab.click("Soil samples")
+  expect tab.has_text(css(".soil"), "it may have latitude and longitude")
+  choose_file(tab, ".soil", in_degrees)
+  expect becomes_true(5s, () => tab.count(css(".soil tbody td")) == 10)
+  expect tab.texts(css(".soil tbody td"))
+    == ["1", "543", "332", "48", "", "2", "109", "111", "61", ""]
+}
+
+test "without a boundary, samples in degrees point to Import boundary" {
+  tab = test_tabs.open_tab("/")
+  tab.click("Soil samples")
+  choose_file(tab, ".soil", in_degrees)
+  expect becomes_true(5s, () => tab.has_text(css("body"), "Use Field → Import boundary first"))
+  expect tab.is_visible("20 samples")
 }
