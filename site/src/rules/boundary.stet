@@ -30,16 +30,17 @@ pub Boundary is StandIn {
   }
 }
 
-pub data Unusable { reason: Text }
+// Lengths are in millimeters, and places are so far east and north in the polygon's frame.
+pub type Unusable =
+  | too_large(width: Int, height: Int)
+  | crossing(east: Int, north: Int)
+  | stray_hole(east: Int, north: Int)
+  | no_whole_cell(cell_meters: Int)
 
 pub fn Boundary.new(polygon: Polygon) -> Boundary fails Unusable {
   frame = polygon.frame()
   (width, height) = (to_mm(frame.size().0), to_mm(frame.size().1))
-  if max(width, height) > limits.field_side.most * 1000 {
-    fail Unusable {
-      reason: "The boundary is {in_meters(width)} wide and {in_meters(height)} from south to north. A field can be at most {limits.field_side.most.with_commas()} m either way.",
-    }
-  }
+  if max(width, height) > limits.field_side.most * 1000 { fail Unusable.too_large(width, height) }
 
   cell_meters = max(max(width, height).ceil_div(max_cells_a_side * 1000), 5)
   size = cell_meters * 1000
@@ -49,11 +50,14 @@ pub fn Boundary.new(polygon: Polygon) -> Boundary fails Unusable {
     holes: polygon.holes.map(hole => on_map(hole, frame, rows * size)),
   }
 
-  refuse_tangles(region, frame, rows * size)
-  whole = whole_cells(region, columns, rows, size)
-  if not whole.any(row => row.has(true)) {
-    fail Unusable { reason: "No whole cell of {cell_meters} m fits inside the boundary." }
+  match tangles.find(region) {
+    some(:crossing(at)) => fail Unusable.crossing(at.x, rows * size - at.y)
+    some(:stray_hole(at)) => fail Unusable.stray_hole(at.x, rows * size - at.y)
+    none => {}
   }
+
+  whole = whole_cells(region, columns, rows, size)
+  if not whole.any(row => row.has(true)) { fail Unusable.no_whole_cell(cell_meters) }
 
   Boundary { polygon, frame, columns, rows, cell_meters, region, whole }
 }
@@ -62,25 +66,11 @@ fn to_mm(meters: F64) -> Int {
   (meters * 1000.0).round().to_int() else panic("the globe is finite")
 }
 
-// It rounds up, so that a length that's refused never reads as the limit.
-fn in_meters(mm: Int) -> Text { "{mm.ceil_div(1000).with_commas()} m" }
-
 fn on_map(line: [Position], frame: Frame, height_mm: Int) -> Ring {
   Ring(line.map(position => {
     (east, north) = frame.to_meters(position)
     Corner { x: to_mm(east), y: height_mm - to_mm(north) }
   }))
-}
-
-fn refuse_tangles(region: Region, frame: Frame, height_mm: Int) {
-  tangle = tangles.find(region) else return
-  (trouble, point) = match tangle {
-    :crossing(at) => ("The boundary's lines cross", at)
-    :stray_hole(at) => ("A hole is outside the boundary, or inside another hole,", at)
-  }
-
-  position = frame.describe(F64(point.x) / 1000.0, F64(height_mm - point.y) / 1000.0)
-  fail Unusable { reason: "{trouble} near {position}." }
 }
 
 fn whole_cells(region: Region, columns: Int, rows: Int, size: Int) -> List<List<Bool>> {
@@ -104,4 +94,23 @@ pub fn Boundary.hectares_left_out(self) -> F64 {
 
   // With their rims, the whole cells can come to a little more than the boundary.
   max(@polygon.hectares() - F64(count * @cell_meters * @cell_meters) / 10_000.0, 0.0)
+}
+
+pub fn Unusable.reason(self, frame: Frame) -> Text {
+  match self {
+    :too_large(width, height) =>
+      "The boundary is {in_meters(width)} wide and {in_meters(height)} from south to north. "
+        + "A field can be at most {limits.field_side.most.with_commas()} m either way."
+    :crossing(east, north) => "The boundary's lines cross {near(frame, east, north)}."
+    :stray_hole(east, north) =>
+      "A hole is outside the boundary, or inside another hole, {near(frame, east, north)}."
+    :no_whole_cell(cell_meters) => "No whole cell of {cell_meters} m fits inside the boundary."
+  }
+}
+
+// It rounds up, so that a length that's refused never reads as the limit.
+fn in_meters(mm: Int) -> Text { "{mm.ceil_div(1000).with_commas()} m" }
+
+fn near(frame: Frame, east: Int, north: Int) -> Text {
+  "near {frame.describe(F64(east) / 1000.0, F64(north) / 1000.0)}"
 }

@@ -17,7 +17,7 @@ fn left_out(boundary: Boundary) -> List<(Int, Int)> {
 }
 
 fn refusal(polygon: Polygon) -> Text? {
-  _ = Boundary(polygon) catch problem { return problem.reason }
+  _ = Boundary(polygon) catch problem { return problem.reason(polygon.frame()) }
   none
 }
 

@@ -59,5 +59,5 @@ pub fn of_size(width: F64, height: F64) -> Polygon {
 }
 
 pub fn field_in(polygon: Polygon) -> Field {
-  Field.within(Boundary(polygon) catch problem { panic("{problem.reason}") }, 150)
+  Field.within(Boundary(polygon) catch _ { panic("the boundary is refused") }, 150)
 }

@@ -13,7 +13,8 @@ import ./words
 type Offer = nothing_yet | refused(reason: Text) | ready(name: Text, boundary: Boundary)
 
 fn offer_of(named: Named) -> Offer {
-  :ready(named.name, Boundary(named.polygon) catch problem { return :refused(problem.reason) })
+  Named { name, polygon } = named
+  :ready(name, Boundary(polygon) catch problem { return :refused(problem.reason(polygon.frame())) })
 }
 
 pub view BoundaryForm(on.close) {
