@@ -92,9 +92,16 @@ pub fn Frame.to_degrees(self, east: F64, north: F64) -> (F64, F64) {
 }
 
 // The same, as the page writes it. Five decimals are about a meter.
-pub fn Frame.describe(self, east: F64, north: F64) -> Text {
+pub fn Frame.coordinates(self, east: F64, north: F64) -> (Text, Text) {
   (latitude, longitude) = @to_degrees(east, north)
-  "{latitude.to_fixed(5)}, {longitude.to_fixed(5)}".replace("-0.00000", "0.00000")
+  (five_decimals(latitude), five_decimals(longitude))
 }
+
+pub fn Frame.describe(self, east: F64, north: F64) -> Text {
+  (latitude, longitude) = @coordinates(east, north)
+  "{latitude}, {longitude}"
+}
+
+fn five_decimals(degrees: F64) -> Text { degrees.to_fixed(5).replace("-0.00000", "0.00000") }
 
 fn to_float(degrees: Degrees) -> F64 { F64(degrees.units) / 1e9 }

@@ -73,16 +73,24 @@ pub view Refills() {
       </p>
     }
     <p class="note">
-      "Each load lasts for whole passes. Positions are from the map's south-west corner."
+      "Each load lasts for whole passes. "
+      if desk.field.boundary is none {
+        "Positions are from the map's south-west corner."
+      } else {
+        "Positions are latitude and longitude."
+      }
     </p>
   </section>
 }
 
 // It can only break at its comma.
 view Position(point: route.Point) {
-  (east, north) = words.coordinates(desk.field, point)
+  (first, second) = match desk.field.boundary {
+    some(line) => line.frame.coordinates(point.x, F64(desk.field.height_meters()) - point.y)
+    none => words.coordinates(desk.field, point)
+  }
 
-  <span class="coordinate">"{east},"</span>" "<span class="coordinate">{north}</span>
+  <span class="coordinate">"{first},"</span>" "<span class="coordinate">{second}</span>
 }
 
 pub view RefillMarkers() {

@@ -1,5 +1,6 @@
 import test_tabs { BrowserTab, css, wait }
 import ../pages { enter, job_on, job_with, open_job }
+import ../rules/farm
 import ../rules/field { Field, Place }
 import ../rules/spreader { Hopper }
 
@@ -135,4 +136,22 @@ test "each of fifty stops can be scrolled to, and all are printed" {
   expect seen.keys() == numbers_to(50)
   tab.set_printing(true)
   expect stops_in_view(tab) == numbers_to(50) and not says_to_scroll(tab)
+}
+
+test "with a boundary, the table and the job sheet give each stop in degrees" {
+  set_time_limit(2m)
+  tab = open_job(pages.job_in(farm.sede()))
+  for (window, is_printing) in [(360, false), (1400, false), (1400, true)] {
+    tab.resize(window, 1000)
+    tab.set_printing(is_printing)
+    expect stops_in_view(tab) == numbers_to(3)
+      and not tab.overflows_horizontally(css("#refills .rows"))
+    expect tab.texts(css("#refills tbody td")) == [
+      "1", "-12.54999, -55.71986", "1–12", "2,970 kg",
+      "2", "-12.54999, -55.71655", "13–24", "2,970 kg",
+      "3", "-12.54999, -55.71324", "25–33", "2,063 kg",
+    ]
+  }
+
+  expect tab.has_text(css("#refills"), "Positions are latitude and longitude.")
 }
