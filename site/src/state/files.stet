@@ -5,11 +5,23 @@ import widgets/dialog
 import widgets/toasts
 import ../rules/example
 import ../rules/job { Job }
+import ../rules/prescription
 import ../rules/sample_file
 import ./desk
 
 pub fn save_job() {
   Files.download(File([json.encode(desk.current)], "{desk.current.name}.json"))
+}
+
+pub fn export_rates() {
+  match prescription.archive(desk.field) {
+    some(zipped) => Files.download(Files.from_bytes("{desk.current.name}.zip", "application/zip", zipped))
+    none => toasts.show(
+      "Nothing was exported. The spreader needs to know where the field is, so use Field → Import boundary first.",
+      kind: :error,
+      duration: 12s,
+    )
+  }
 }
 
 pub action open_job(file: File) {

@@ -39,6 +39,7 @@ pub view TopBar() {
         view label() { "Field" <Icon name={icons.chevron_down}/> }
         <menus.MenuItem on.click={@showing = :new_field}>"New field…"</menus.MenuItem>
         <menus.MenuItem on.click={@showing = :boundary}>"Import boundary…"</menus.MenuItem>
+        <menus.MenuItem on.click={files.export_rates()}>"Export for the spreader"</menus.MenuItem>
         <menus.MenuItem on.click={@showing = :names}>"Rename…"</menus.MenuItem>
         <menus.MenuItem on.click={files.open_example()}>"Open the example"</menus.MenuItem>
       </menus.Menu>

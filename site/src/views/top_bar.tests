@@ -2,6 +2,7 @@ import json
 import test_tabs { becomes_true, css }
 import ../pages { choose_file, color_on, enter, open_job, saved_job, two_halves }
 import ../rules/farm
+import ../rules/prescription
 
 with test_tabs
 
@@ -100,4 +101,39 @@ test "New field leaves the last field's boundary behind" {
   tab.click("New field…")
   tab.click("Create field")
   expect saved_job(tab).field.boundary is none and tab.is_visible("New field · 48.00 ha")
+}
+
+test "the export is a ZIP that's named after the field, with each rate where it was painted" {
+  set_time_limit(2m)
+  var job = pages.job_in(farm.sede_with_hole())
+  job.field.paint_all(job.field.crop_places().filter(place => place.column < 10), :crop(300))
+  tab = open_job(job)
+  tab.click("Field")
+  tab.click("Export for the spreader")
+  expect becomes_true(5s, () => tab.downloads().map(file => file.name) == ["Sede.zip"])
+  (zones, reach) = prescription.read_back(tab.downloads()[0].body)
+  expect [reach.south, reach.west, reach.north, reach.east].map(degrees => degrees.to_fixed(6))
+    == ["-12.550000", "-55.720000", "-12.544938", "-55.710983"]
+  for (rate, hectares) in [(300, "5.50"), (150, "46.41"), (0, "2.97")] {
+    extents = zones.filter(zone => zone.rate == rate).map(zone => zone.extent)
+    square_degrees = extents.sum(it => (it.east - it.west) * (it.north - it.south))
+    expect (square_degrees * 108_677.93 * 110_626.70 / 10_000.0).to_fixed(2) == hectares
+  }
+
+  for (latitude, longitude, rate) in [
+    (-12.5475, -55.7195, 300),
+    (-12.54999, -55.713, 150),
+    (-12.5475, -55.7155, 0),
+    (-12.54501, -55.713, 0),
+  ] {
+    expect prescription.rates_at(zones, latitude, longitude) == [rate]
+  }
+}
+
+test "without a boundary, nothing is exported, and the page says why" {
+  tab = test_tabs.open_tab("/")
+  tab.click("Field")
+  tab.click("Export for the spreader")
+  test_tabs.wait(2s)
+  expect tab.has_text(css("body"), "use Field → Import boundary first") and tab.downloads() == []
 }
