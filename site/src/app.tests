@@ -57,6 +57,8 @@ test "the help opens and closes" {
   tab = open_job(job_on(["11"]))
   tab.click("Help")
   expect tab.is_visible("What it assumes") and tab.has_text(css(".help"), "choose Back to crop")
+  expect tab.is_visible("Field → Import boundary")
+    and tab.is_visible("Field → Export for the spreader")
   tab.press("escape")
   expect not tab.is_visible("What it assumes")
 }

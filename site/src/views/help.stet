@@ -24,6 +24,25 @@ pub view Help(on.close) {
       </li>
       <li><b>"Print"</b>" the maps, the refill points and the order for the driver."</li>
     </ol>
+    <h3>"A field by GPS"</h3>
+    <ul>
+      <li>
+        <b>"Field → Import boundary"</b>
+        " starts a field from a polygon that Google Earth saved as KML, not KMZ. It can be up to 5,000 m either way, and its lines can't cross. The samples are cleared, and Undo goes back. Save keeps the boundary with the field."
+      </li>
+      <li>
+        <b>"The purple line"</b>
+        " is the true boundary. A cell is crop only if all of it is inside that and out of its holes, and Back to crop changes no others. The area that's left out in part cells is given under the first map."
+      </li>
+      <li>
+        <b>"Latitude and longitude,"</b>
+        " in decimal degrees, can then take the place of east and north in a CSV of samples. If it has both pairs, east and north count. Refill points are given in degrees too."
+      </li>
+      <li>
+        <b>"Field → Export for the spreader"</b>
+        " needs a boundary. It downloads a ZIP with the shapefile RATES, in WGS 84 degrees, which covers the whole map. Its RATE is the painted rate in kg/ha, and 0 on excluded ground."
+      </li>
+    </ul>
     <h3>"What it assumes"</h3>
     <ul>
       <li>"Each section spreads evenly over its own strip, with no overlap or drift."</li>
