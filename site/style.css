@@ -8,7 +8,7 @@
   --radius: 8px;
   --desk: light-dark(#f3f0e8, #151412);
   --flag: #d1275f;
-  --true-line: light-dark(#7b2fd0, #b583f5);
+  --true-line: light-dark(#0877c9, #3aa5f2);
   --ink: #22271f;
   --hatch: repeating-linear-gradient(
     135deg,

@@ -31,7 +31,7 @@ pub view Help(on.close) {
         " starts a field from a polygon that Google Earth saved as KML, not KMZ. It can be up to 5,000 m either way, and its lines can't cross. The samples are cleared, and Undo goes back. Save keeps the boundary with the field."
       </li>
       <li>
-        <b>"The purple line"</b>
+        <b>"The blue line"</b>
         " is the true boundary. A cell is crop only if all of it is inside that and out of its holes, and Back to crop changes no others. The area that's left out in part cells is given under the first map."
       </li>
       <li>
