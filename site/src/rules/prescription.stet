@@ -22,11 +22,46 @@ pub fn archive(field: Field) -> List<u8>? {
   )
 }
 
+spec fn Strip.covers(self, place: Place) -> Bool {
+  place.row == @row and @west <= place.column < @east
+}
+
 fn strips(field: Field) -> List<Strip> {
+  // Every cell of the map is in just one strip, and no strip goes beyond the map.
+  claim every place: Place {
+    result.count(strip => strip.covers(place)) == if field.has(place) { 1 } else { 0 }
+  }
+
+  // That gives crop exactly its painted rate, and excluded ground 0.
+  claim every strip in result {
+    every place: Place {
+      if strip.covers(place) {
+        field.cell(place) == :crop(strip.rate)
+          or (field.cell(place) == :excluded and strip.rate == 0)
+      }
+    }
+  }
+
   var found = List<Strip>()
   for row in 0..field.rows {
+    invariant every place: Place {
+      found.count(strip => strip.covers(place))
+        == if field.has(place) and place.row < row { 1 } else { 0 }
+    }
+
     var west = 0
     for column in 0..field.columns {
+      invariant 0 <= west <= column and (column < field.columns or west == column)
+      invariant every other in west..column {
+        rate_at(field, other, row) == rate_at(field, column, row)
+      }
+
+      invariant every place: Place {
+        spec is_done = place.row < row or (place.row == row and place.column < west)
+        found.count(strip => strip.covers(place))
+          == if field.has(place) and is_done { 1 } else { 0 }
+      }
+
       (rate, east) = (rate_at(field, column, row), column + 1)
       if east < field.columns and rate_at(field, east, row) == rate { continue }
       found.push(Strip { row, west, east, rate })
