@@ -25,7 +25,11 @@ pub fn job_with(field: Field, width_meters: Width, sections: Sections) -> Job {
 
 // A job at 150 kg/ha, with a spreader of 30 m in three sections.
 pub fn job_in(polygon: Polygon) -> Job {
-  Job { name: "Sede", field: farm.field_in(polygon), spreader: Spreader { sections: 3, hopper_kg: 3000 } }
+  Job {
+    name: "Sede",
+    field: farm.field_in(polygon),
+    spreader: Spreader { sections: 3, hopper_kg: 3000 },
+  }
 }
 
 // The color of a map at a point, which is given in shares of its width and height.

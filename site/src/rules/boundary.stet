@@ -20,6 +20,22 @@ pub type Boundary {
   // For each row and then each column, whether that cell is wholly inside.
   whole: List<List<Bool>>,
 }
+  claim are_inside(@whole, @region, @cell_meters * 1000)
+
+// Each cell that's marked has every point in the region, apart from its outermost 2 mm.
+spec fn are_inside(whole: [List<Bool>], region: Region, size: Int) -> Bool {
+  every row, marks in whole {
+    every column, is_whole in marks {
+      if is_whole { has_cell(region, column, row, size) }
+    }
+  }
+}
+
+pub spec fn has_cell(region: Region, column: Int, row: Int, size: Int) -> Bool {
+  every x in column * size + 2..=column * size + size - 2 {
+    every y in row * size + 2..=row * size + size - 2 { region.has(x, y) }
+  }
+}
 
 // Only the polygon is saved, so that no file can say that a cell is inside when it isn't.
 pub Boundary is StandIn {
@@ -74,6 +90,8 @@ fn on_map(line: [Position], frame: Frame, height_mm: Int) -> Ring {
 }
 
 fn whole_cells(region: Region, columns: Int, rows: Int, size: Int) -> List<List<Bool>> {
+  claim are_inside(result, region, size)
+
   spans = List.filled_by(columns, column => inside_rim(column, size))
   List.filled_by(rows, row => region.holds_each(spans, inside_rim(row, size)))
 }
@@ -84,6 +102,10 @@ fn inside_rim(index: Int, size: Int) -> Span {
 
 // Whether all of a cell is inside the line, and out of the holes.
 pub fn Boundary.holds(self, place: Place) -> Bool {
+  claim if result {
+    has_cell(@region, place.column, place.row, @cell_meters * 1000)
+  }
+
   row = @whole.get(place.row) else return false
   row.get(place.column) == true
 }

@@ -13,7 +13,9 @@ pub fn rectangle(south: F64, west: F64, north: F64, east: F64) -> Line {
 }
 
 // 978.10 by 553.13 m.
-pub fn sede() -> Polygon { Polygon { outer: rectangle(-12.550, -55.720, -12.545, -55.711) } }
+pub fn sede() -> Polygon {
+  Polygon { outer: rectangle(-12.550, -55.720, -12.545, -55.711) }
+}
 
 pub fn sede_with_hole() -> Polygon {
   Polygon { ..sede(), holes: [rectangle(-12.548, -55.716, -12.547, -55.715)] }
@@ -24,7 +26,9 @@ pub fn talhao() -> Polygon {
   Polygon { outer: line([(-12.550, -55.720), (-12.550, -55.711), (-12.545, -55.720)]) }
 }
 
-pub fn fundo() -> Polygon { Polygon { outer: rectangle(-12.550, -55.720, -12.540, -55.700) } }
+pub fn fundo() -> Polygon {
+  Polygon { outer: rectangle(-12.550, -55.720, -12.540, -55.700) }
+}
 
 pub fn kml_of(placemarks: [Text]) -> Text {
   `<?xml version="1.0" encoding="UTF-8"?><kml xmlns="http://www.opengis.net/kml/2.2">`

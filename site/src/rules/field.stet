@@ -42,6 +42,17 @@ pub type Field {
 
 pub Field is Json
 
+// The harm that a boundary is there to prevent. However a field was made, no point of its crop is
+// outside the line or in a hole, unless that's within 2 mm of its cell's edge.
+pub proof fn crop_is_inside(field: Field, x: Int, y: Int) {
+  spec size = field.cell_meters * 1000
+
+  require field.cell_under(x, y) != :excluded
+  require 2 <= x % size <= size - 2 and 2 <= y % size <= size - 2
+
+  claim if field.boundary is some(line) { line.region.has(x, y) }
+}
+
 pub fn Cell.rate(self) -> Rate? {
   match self {
     :crop(rate) => rate
@@ -85,6 +96,12 @@ pub fn Field.of_size(width: Side, height: Side, rate: Rate) -> Field {
 
 // Crop in every cell that's wholly inside the boundary.
 pub fn Field.within(take line: Boundary, rate: Rate) -> Field {
+  claim result.boundary is some(kept) and kept.value == line
+  claim every place: Place {
+    result.cell(place)
+      == if result.has(place) and line.holds(place) { :crop(rate) } else { :excluded }
+  }
+
   (columns, rows, cell_meters) = (line.columns, line.rows, line.cell_meters)
   cells = List.filled_by(columns * rows, index => {
     if line.holds(Place { column: index % columns, row: index / columns }) {
@@ -137,6 +154,7 @@ pub fn Field.place_of(self, index: Int) -> Place {
 
 // A place beyond the map or the boundary is left alone, so that a brush can overhang the edge.
 pub fn Field.paint(edit self, place: Place, cell: Cell) {
+  claim @boundary == old @boundary
   claim every other: Place {
     spec is_painted = other == place and @has(place) and not @fences_off(place)
     @cell(other) == if is_painted { cell } else { (old self).cell(other) }
@@ -146,6 +164,7 @@ pub fn Field.paint(edit self, place: Place, cell: Cell) {
 }
 
 pub fn Field.paint_all(edit self, places: [Place], ink: Ink) {
+  claim @boundary == old @boundary
   claim every place: Place {
     spec before = (old self).cell(place)
     spec is_covered = places.has(place) and @has(place)

@@ -25,7 +25,11 @@ pub fn pieces(text: Str) -> List<Piece>? {
     } else if input.eat("<") {
       name = local_name(input.eat_until_one_of(name_ends))
       found.push(:start(name))
-      if (try eat_attributes(edit input)).ends_with("/") { found.push(:end(name)) } else { open.push(name) }
+      if (try eat_attributes(edit input)).ends_with("/") {
+        found.push(:end(name))
+      } else {
+        open.push(name)
+      }
     } else {
       found.push(:text(html.unescape(input.eat_until('<'))))
     }

@@ -15,7 +15,8 @@ pub fn save_job() {
 
 pub fn export_rates() {
   match prescription.archive(desk.field) {
-    some(zipped) => Files.download(Files.from_bytes("{desk.current.name}.zip", "application/zip", zipped))
+    some(zipped) =>
+      Files.download(Files.from_bytes("{desk.current.name}.zip", "application/zip", zipped))
     none => toasts.show(
       "Nothing was exported. The spreader needs to know where the field is, so use Field → Import boundary first.",
       kind: :error,
