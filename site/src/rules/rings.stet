@@ -89,7 +89,6 @@ fn Ring.winding_over(self, box: Bounds, near: [Edge]) -> Int? {
 
   if not near.all(edge => edge.passes_by(box)) { return none }
   proof winds_evenly(self, box)
-  proof if box.y.low <= box.y.high { only_near_count(@edges, box.y, box.x.low) }
   crossings(near, box.x.low, box.y.low)
 }
 

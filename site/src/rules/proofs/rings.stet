@@ -63,6 +63,7 @@ proof fn changes_by_its_ends(edge: Edge, box: Bounds, x: Int, y: Int) {
   claim crossing_of(edge, x, y)
     == crossing_of(edge, box.x.low, box.y.low) + passed(edge.from, box, y) - passed(edge.to, box, y)
 
+  // The box is to the right of the edge's line, to its left, or else beyond the edge's ends.
   if is_all_on(1, edge, box) {
     beside_the_line(1, edge, box, x, y)
   } else if is_all_on(-1, edge, box) {
@@ -81,9 +82,6 @@ proof fn beyond_the_ends(edge: Edge, x: Int, y: Int) {
     crossing_of(edge, x, y)
       == (if edge.from.y <= y { 1 } else { 0 }) - (if edge.to.y <= y { 1 } else { 0 })
   }
-
-  prove side_of(edge, x, y)
-    == (edge.to.x - x) * (y - edge.from.y) + (edge.from.x - x) * (edge.to.y - y)
 }
 
 proof fn beside_the_line(sign: Int, edge: Edge, box: Bounds, x: Int, y: Int) {
@@ -114,6 +112,7 @@ proof fn keeps_its_side(sign: Int, edge: Edge, box: Bounds, x: Int, y: Int) {
   require (sign == 1 or sign == -1) and is_all_on(sign, edge, box) and box.x.has(x) and box.y.has(y)
   claim sign * side_of(edge, x, y) > 0
 
+  // A side is a term in y less a term in x, and each is at its least and most at the box's corners.
   lies_between(edge.to.x - edge.from.x, box.y.low, y, box.y.high)
   lies_between(edge.to.y - edge.from.y, box.x.low, x, box.x.high)
 }
@@ -121,13 +120,4 @@ proof fn keeps_its_side(sign: Int, edge: Edge, box: Bounds, x: Int, y: Int) {
 proof fn lies_between(factor: Int, low: Int, value: Int, high: Int) {
   require low <= value <= high
   claim min(factor * low, factor * high) <= factor * value <= max(factor * low, factor * high)
-}
-
-// Only the edges that reach a row can be crossed from it.
-proof fn only_near_count(edges: [Edge], ys: Span, x: Int) {
-  require ys.low <= ys.high
-  claim edges.filter(edge => edge.reaches(ys)).sum(edge => crossing_of(edge, x, ys.low))
-    == edges.sum(edge => crossing_of(edge, x, ys.low))
-
-  if edges.size > 0 { only_near_count(edges[..edges.size - 1], ys, x) }
 }
