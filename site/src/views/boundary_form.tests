@@ -118,3 +118,25 @@ test "a polygon that's refused doesn't keep the file's others from being chosen"
   tab.click("Import")
   expect tab.texts(css(".job-title")) == ["New field · 0.10 ha"]
 }
+
+test "the widest boundary can be imported with 2,000 points, and painted" {
+  set_time_limit(3m)
+
+  // A circle that's 4,998 m across, which has 1,961.92 ha.
+  circle = List.filled_by(2000, index => {
+    angle = (F64(index) * 0.18).to_radians()
+    (2499.0 + 2499.0 * angle.cos(), 2499.0 + 2499.0 * angle.sin())
+  })
+
+  tab = open_job(earlier())
+  open_form(tab)
+  offer_file(tab, file_of(Polygon { outer: farm.in_meters(circle, 4998.0) }))
+  expect tab.is_visible("Sede · 1961.92 ha, in 100 by 100 cells of 50 m")
+  tab.click("Import")
+  tab.click("Fill")
+  pages.point(tab, "painted", 0.5, 0.5)
+  tab.pointer_down()
+  tab.pointer_up()
+  expect tab.texts(css(".job-title")) == ["Sede · 1907.00 ha"]
+    and tab.is_visible("381,400 kg painted")
+}
