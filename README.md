@@ -11,10 +11,10 @@ It's written in Stet, whose pages are experimental. This one has only been tried
 
 ## Using it
 
-1. Start from the example, or choose **Field → New field** and paint *Excluded* round the boundary. A rate leaves excluded ground alone, so correct an exclusion with *Back to crop*, which paints at the rate in the Rate box. It stays chosen when you type another rate there.
+1. Start from the example, bring in a KML file with **Field → Import boundary**, or choose **Field → New field** and paint *Excluded* round the boundary. A rate leaves excluded ground alone, so correct an exclusion with *Back to crop*, which paints at the rate in the Rate box. It stays chosen when you type another rate there.
 2. Under **Soil samples**, enter readings or import a CSV, and let them paint a first draft. Touch it up with the brush, the rectangle or the fill. The example's readings and rates are made up, and aren't advice.
 3. Describe the spreader. The second map shows too much and too little. **Drive it** plays the job, and a click on that map, or Space, charts the section that passed there.
-4. Pick a direction, merge the lettered patches, and **Print** the job sheet. **Save** downloads the field as a file. The browser keeps only the open field, so the page asks before it replaces that.
+4. Pick a direction, merge the lettered patches, and **Print** the job sheet. With an imported boundary, **Field → Export for the spreader** downloads the map for its controller. **Save** downloads the field as a file. The browser keeps only the open field, so the page asks before it replaces that.
 
 ## A field that comes in by GPS
 
@@ -38,6 +38,15 @@ With a boundary:
 - **Field → Export for the spreader** downloads a ZIP, named after the field, with RATES.shp, .shx, .dbf and .prj, in WGS 84 degrees. Its polygons cover the whole map with no gap or overlap. Each has a whole number, RATE, in kg/ha, which is 0 on excluded ground.
 
 Without a boundary, degrees and the export are refused, with a word about Import boundary.
+
+Where the request left it open:
+
+- A polygon with no name makes a field called "New field".
+- Lines may touch, as where a pond meets the fence. A hole that's outside its polygon, or inside another hole, is refused, since the area would have no clear meaning.
+- Unreadable coordinates in any polygon refuse the whole file. A polygon that's refused for its shape or size doesn't keep the others from being chosen.
+- The line is placed to the millimeter, and counts as touching a cell if it comes no more than about 2 mm into it.
+- The sample list and the pointer's readout stay in meters.
+- Cells of one rate share a polygon in the export when they're side by side in a row.
 
 ## The rules it keeps
 
@@ -64,12 +73,22 @@ These are proved for every input, for calls that return. It isn't proved that th
 - **Every piece of crop is counted exactly once, as on target, too little or too much.** Each cut shares a cell's area between its two sides, so the three add up to the crop's area exactly, and none is negative. The causes add up to the ground that misses.
 - Where the cuts fall, and so how much goes under each heading, is only tested. Tests draw fields and spreaders, and compare every area with a slow survey.
 
+**The boundary** ([field.stet](site/src/rules/field.stet), [boundary.stet](site/src/rules/boundary.stet))
+
+- **No point of a crop cell is outside the boundary's line or in a hole, apart from the cell's outermost 2 mm.** That holds for every field, however it was painted, merged or opened. It's about the line once it's in the map's millimeters. Turning degrees into those uses floats, and is only tested.
+- A field starts with crop, at the starting rate, in every cell that was found to be wholly inside. That no such cell is missed is only tested, against a slow survey.
+- Painting never changes a field's boundary.
+
+**The export** ([prescription.stet](site/src/rules/prescription.stet))
+
+- **Every cell of the map is in exactly one strip, which has its painted rate, or 0 if it's excluded.** No strip goes beyond the map. Turning the strips into degrees and writing the files is only tested, by reading them back. They haven't been tried on a real controller, or in a GIS.
+
 **Other rules**
 
 - The order is the fewest whole bags that cover the product and the reserve ([order.stet](site/src/rules/order.stet)).
 - **Painting a rate never changes which ground is excluded** ([field.stet](site/src/rules/field.stet)). Nor does repainting from soil samples, or merging patches.
 - **Back to crop never changes ground that's already crop.**
-- A stroke changes only the cells that it covers. A rate goes on all the crop among them, and Back to crop on all that are excluded. Which cells a brush or a fill covers is only tested.
+- A stroke changes only the cells that it covers. A rate goes on all the crop among them, and Back to crop on all that are excluded, unless they aren't wholly inside the boundary. Which cells a brush or a fill covers is only tested.
 - A section first opens at the rate that it's asked for. Its meter never goes above the highest rate that it's asked for along a pass, or below the lowest.
 - The best direction is the one with the most ground on target, and then the fewest passes, of those that have a pass and fit the hopper. Two directions tie if their areas are equal, or within 10 cm² once a heading's slight error of scale is taken out. Taking that out is only tested.
 
@@ -78,9 +97,9 @@ These are proved for every input, for calls that return. It isn't proved that th
 - **The rate that an open section gives is only tested:** the mean that it aims at, its lag and its look-ahead. So is handing a meter its rates in the order that they're driven. Tests draw fields and spreaders, and check the mean against a slow model and the lag against the spreader's pace. The weights are proved from those rates.
 - **A bearing is turned into a heading with floats,** which the proofs take as it comes. A test tries all 180, and finds each within 0.005° and true to scale to 1 part in 10,000.
 - **No proof covers the page:** that it hands the rules what was entered, or what it draws and prints. The page tests compare its figures and drawings with answers that were worked out by hand. Another test drives the route that's drawn over generated fields, and checks each section in the cab against the ground under it.
-- **Checked at run time:** that each number that's typed or read from a file is in its range, and that a saved field has the right number of cells.
+- **Checked at run time:** that each number that's typed or read from a file is in its range, that a saved field has the right number of cells, and that it has its boundary's grid and no crop outside that. Which cells are inside is worked out afresh from the saved polygon.
 
-All the rest is only tested: that the refills are as few as can be and where on the map they are, the hopper's gauge, the small patches, the cap of 99.9%, the soil estimates, the cost and files.
+All the rest is only tested: that the refills are as few as can be and where on the map they are, the hopper's gauge, the small patches, the cap of 99.9%, the soil estimates, the cost, a boundary's cell size and areas, which boundaries are refused, and files.
 
 ## Its limits, and what the brief left open
 
@@ -97,10 +116,13 @@ All the rest is only tested: that the refills are as few as can be and where on 
 - A patch is judged only by its ground under open sections. It's too small to follow if less than half of that is within the tolerance of its rate, and its percentage and cause are of that ground too. A patch with no such ground is never listed. The area shown is the whole patch's.
 - Directions are compared every 15°, along with any that's typed in. The best has the most ground on target, out of those that the hopper allows.
 - A CSV's decimal mark may be a comma or a point. A file with a number like 1.200 is refused, unless another of its numbers shows that the mark is a decimal one.
-- A field is at most 100 cells a side, and its cells are 5 to 50 m. Positions are in meters from the south-west corner, and not GPS coordinates. A change takes about a tenth of a second on the example, under a second on a 2,500 ha field, and 10 to 20 seconds on that field with sections of 25 cm.
+- A field is at most 100 cells a side, and its cells are 5 to 50 m. Without a boundary, positions are in meters from the south-west corner, and not GPS coordinates. A change takes about a tenth of a second on the example, under a second on a 2,500 ha field, and 10 to 20 seconds on that field with sections of 25 cm.
+- A boundary of 2,000 points imports in a second or less, and doesn't slow painting. One of 10,000 takes about 3 seconds, and again each time that it's opened.
 
 ## The code
 
-In site/src, rules/ has the model and its claims, with no vars or views. drawing/ turns its results into pixels and paths, state/ has the vars, and views/ has the markup.
+In site/src, rules/ has the model and its claims, with no vars or views. drawing/ turns its results into pixels and paths, state/ has the vars, and views/ has the markup. This copy of Stet has no libraries for XML, ZIP or geometry, so rules/ has as much of each as the page needs.
+
+`Boundary.new` also reads saved boundaries, so it must go on accepting what it once did, and finding the same cells. After an edit to it or to what it calls, `stet check` spends many minutes comparing it with the copy in saved/ (`stet doc SCHEMAS`).
 
 The page uses Stet's look, data tables, undo, dialogs, menus, tabs, toasts, tooltips, shortcuts, file buttons and icons. It leaves out extra/zoomable, since dragging and the arrow keys are needed for painting, and extra/panes, since the two maps have to stay the same size to be compared. The patches are a plain list and not a data table, since each is a two-line note with a button.
