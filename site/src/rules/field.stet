@@ -197,7 +197,11 @@ pub spec fn Field.excludes_the_same(self, other: Field) -> Bool {
 }
 
 pub fn Field.crop_places(self) -> List<Place> {
-  List.filled_by(@cells.size, index => @place_of(index)).filter(place => @cell(place) != :excluded)
+  claim result.count(place => @cell(place) != :excluded) == @cells.count(cell => cell != :excluded)
+
+  places = List.filled_by(@cells.size, index => @place_of(index))
+  prove places.map(place => @cell(place)) == @cells
+  places.filter(place => @cell(place) != :excluded)
 }
 
 pub fn Field.hectares(self, cell_count: Int) -> F64 {
