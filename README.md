@@ -16,6 +16,30 @@ It's written in Stet, whose pages are experimental. This one has only been tried
 3. Describe the spreader. The second map shows too much and too little. **Drive it** plays the job, and a click on that map, or Space, charts the section that passed there.
 4. Pick a direction, merge the lettered patches, and **Print** the job sheet. With an imported boundary, **Field → Export for the spreader** downloads the map for its controller. **Save** downloads the field as a file. The browser keeps only the open field, so the page asks before it replaces that.
 
+## Refilling where the truck stands
+
+Two rules must always hold:
+
+- **With Start end or Far end, every stop after the first is at that end.**
+- **The choice never changes the passes, what the ground gets or the order.**
+
+**Refill at,** in the Refill points panel, says where the hopper can be refilled. The spreader arrives loaded, so stop 1 is always before pass 1, and the last pass may finish at either end.
+
+| Refill at | The other stops are only before |
+|-|-|
+| Either end, the default | any pass |
+| Start end, where pass 1 starts | passes 3, 5, 7 and so on |
+| Far end | passes 2, 4, 6 and so on |
+
+- Each load lasts for as many passes as it can, so the stops are as few as the choice allows. A stop is placed where its first pass starts spreading.
+- The table, the markers, the hopper's gauge and the directions' Loads follow the choice, and the job sheet names it.
+- It's saved with the field, can be undone, and stays through New field and Import boundary. A field that was saved without it opens with Either end.
+
+Where the request left it open:
+
+- If the hopper can't hold a trip out and back, no loads are planned, since a stop is never moved to the other end. The page names the two passes and the hopper that they need, and says if Either end would do. Such a direction shows "Runs out", and is never the best.
+- The ends go by the passes, and not by the compass. So after a change of direction, look at the markers to see that they're still on the road's side.
+
 ## A field that comes in by GPS
 
 Two rules must always hold:
@@ -105,7 +129,7 @@ All the rest is only tested: that the refills are as few as can be and where on 
 
 - **The last pass isn't moved in to fit.** Land outside the field counts as excluded, since it may be a neighbor's, so a section that overhangs it stays shut. One 30 m section leaves the last 20 m of an 800 m field bare.
 - **Passes go straight across excluded ground,** such as a pond or a forest, with their sections shut.
-- **The hopper is only refilled between passes,** at whichever end the next one starts. If one pass needs more than it holds, no loads are planned, and the page says why.
+- **The hopper is only refilled between passes,** at an end that Refill at allows. If the passes from one chance to the next need more than it holds, no loads are planned, and the page says why.
 - The refill table shows up to 12 stops whole. With more, it scrolls and says so, and the job sheet has them all.
 - **What's left in the hopper takes up room.** Passes of 10.1 and 100 kg need a 101 kg hopper, since whole kilograms can't start the second with less than 100.9.
 - Each section has its own rate, aims at the mean of the paint under it at the middle of each step, and spreads evenly over its own strip, with no overlap or drift. It shuts and opens at once, and starts each pass at the right rate.
