@@ -24,7 +24,7 @@ pub data Trial {
 }
 
 pub fn Trial.new(driven: Run, tolerance: Tolerance) -> Trial {
-  claim (result.load_count is not none) == driven.fits_hopper()
+  claim (result.load_count is not none) == driven.fits_hopper(:either_end)
 
   tally = coverage.tally_field(driven, tolerance)
   scale = driven.layout.heading.length_squared()
@@ -35,7 +35,7 @@ pub fn Trial.new(driven: Run, tolerance: Tolerance) -> Trial {
       else panic("a field's area fits in an Int"),
     passes: driven.passes.size,
     kilograms: driven.kilograms(),
-    load_count: driven.plan().map(it => Int(it.loads.size)),
+    load_count: driven.plan(:either_end).map(it => Int(it.loads.size)),
   }
 }
 

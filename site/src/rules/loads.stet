@@ -1,16 +1,30 @@
 // When to refill the hopper, and with how much. It's only refilled between passes.
+import json { Json }
 import ./metering { grams_per_kg }
 import ./spreader { Hopper }
+
+// Where the truck stands. The start end is the one where the first pass starts.
+pub table RefillAt | label: Str {
+  either_end       | "Either end"
+  start_end        | "Start end"
+  far_end          | "Far end"
+}
+
+pub RefillAt is Json
 
 // What goes into the hopper just before `first_pass`. It lasts until the end of `last_pass`.
 pub data Load { first_pass: Int, last_pass: Int, kilograms: Int }
 
-// A pass needs more room than the hopper has, so there's no plan.
+// The passes from one chance to refill to the next, and the smallest hopper that gets through them.
+pub data Leg { first_pass: Int, last_pass: Int, room_kg: Int }
+
+// A leg needs more room than the hopper has, so there's no plan.
 pub data HopperTooSmall {}
 
 pub type Plan {
   pub readonly pass_grams: List<Size>,
   pub readonly hopper_kg: Hopper,
+  pub readonly refill_at: RefillAt,
   pub readonly loads: List<Load>,
 }
   // The loads add up exactly to the product spread, in whole kilograms.
@@ -32,6 +46,17 @@ pub type Plan {
   claim every load in @loads {
     0 <= loaded_by(@loads, load.first_pass) * 1000 - @pass_grams[..load.last_pass + 1].sum() < 1000
   }
+  // The driver is never sent to an end where there's no truck.
+  claim every load in @loads { can_load_before(load.first_pass, @refill_at) }
+
+// The spreader arrives loaded. These passes count from 0, so the driver's pass 3 is pass 2 here.
+spec fn can_load_before(pass: Int, refill_at: RefillAt) -> Bool {
+  pass == 0 or match refill_at {
+    :either_end => true
+    :start_end => pass % 2 == 0
+    :far_end => pass % 2 == 1
+  }
+}
 
 // The ranges begin at pass 0, each begins where the one before left off, and they stop at `end`.
 spec fn follow_on(loads: [Load], end: Int) -> Bool {
@@ -59,29 +84,56 @@ pub fn total_kilograms(pass_grams: [Size]) -> Int {
   pass_grams.sum().ceil_div(grams_per_kg)
 }
 
-// Whether the hopper has room for a pass. Only whole kilograms ever go in, so a pass has to start
-// with its own product and the part of a kilogram that it will leave.
-pub spec fn has_room(pass_grams: [Size], pass: Int, hopper_kg: Int) -> Bool {
-  require 0 <= pass < pass_grams.size
+// Whether the hopper has room for these passes at once. Only whole kilograms ever go in, so they
+// have to start with their own product and the part of a kilogram that they will leave.
+spec fn has_room(pass_grams: [Size], first: Int, last: Int, hopper_kg: Int) -> Bool {
+  require 0 <= first <= last < pass_grams.size
 
-  pass_grams[..pass + 1].sum().ceil_div(1000) * 1000 - pass_grams[..pass].sum() <= hopper_kg * 1000
+  pass_grams[..last + 1].sum().ceil_div(1000) * 1000 - pass_grams[..first].sum() <= hopper_kg * 1000
 }
 
-// Which pass needs the most room, and the smallest hopper that would do, in kilograms.
-pub fn tightest(pass_grams: [Size]) -> (Int, Int)? {
-  claim (result is none) == pass_grams.is_empty()
-  claim if result is some((pass, kilograms)) {
-    0 <= pass < pass_grams.size
-      and not has_room(pass_grams, pass, kilograms - 1)
-      and every other in 0..pass_grams.size { has_room(pass_grams, other, kilograms) }
+// There's room for each pass, and for any two that have no chance to refill between them.
+pub spec fn fits(pass_grams: [Size], hopper_kg: Int, refill_at: RefillAt) -> Bool {
+  every pass in 0..pass_grams.size {
+    has_room(pass_grams, pass, pass, hopper_kg)
+      and (can_load_before(pass, refill_at) or has_room(pass_grams, pass - 1, pass, hopper_kg))
+  }
+}
+
+// The last pass of the leg that begins with `first`. It's the next one, if `first` leads away from
+// the truck and isn't the end of the job.
+fn end_of_leg(first: Int, pass_count: Int, refill_at: RefillAt) -> Int {
+  leads_away = match refill_at {
+    :either_end => false
+    :start_end => first % 2 == 0
+    :far_end => first % 2 == 1
   }
 
-  var most: (Int, Int)? = none
-  var spread = 0
-  for pass, grams in pass_grams {
-    room = room_between(spread, spread + grams)
-    if most is not some((_, kilograms)) or room > kilograms { most = (pass, room) }
+  if leads_away and first + 1 < pass_count { first + 1 } else { first }
+}
+
+// The leg that needs the most room, which is the smallest hopper that would do.
+pub fn tightest(pass_grams: [Size], refill_at: RefillAt) -> Leg? {
+  claim (result is none) == pass_grams.is_empty()
+  claim if result is some(leg) {
+    0 <= leg.first_pass <= leg.last_pass < pass_grams.size
+      and not has_room(pass_grams, leg.first_pass, leg.last_pass, leg.room_kg - 1)
+      and not fits(pass_grams, leg.room_kg - 1, refill_at)
+      and fits(pass_grams, leg.room_kg, refill_at)
+  }
+
+  var most: Leg? = none
+  var first_pass = 0, spread = 0
+  while first_pass < pass_grams.size {
+    last_pass = end_of_leg(first_pass, pass_grams.size, refill_at)
+    grams = pass_grams[first_pass..last_pass + 1].sum()
+    room_kg = room_between(spread, spread + grams)
+    if most is not some(leg) or room_kg > leg.room_kg {
+      most = Leg { first_pass, last_pass, room_kg }
+    }
+
     spread += grams
+    first_pass = last_pass + 1
   }
 
   most
@@ -92,24 +144,33 @@ fn room_between(start: Int, end: Int) -> Int {
   end.ceil_div(grams_per_kg) - start.floor_div(grams_per_kg)
 }
 
-pub fn Plan.new(pass_grams: [Size], hopper_kg: Hopper) -> Plan fails HopperTooSmall {
-  claim succeeds == every pass in 0..pass_grams.size { has_room(pass_grams, pass, hopper_kg) }
+pub fn Plan.new(pass_grams: [Size], hopper_kg: Hopper, refill_at: RefillAt) -> Plan
+    fails HopperTooSmall {
+  claim succeeds == fits(pass_grams, hopper_kg, refill_at)
   claim if fails {
-    any grams in pass_grams { grams > (hopper_kg - 1) * 1000 }
+    any pass, grams in pass_grams {
+      before = if can_load_before(pass, refill_at) { 0 } else { pass_grams[pass - 1] }
+      before + grams > (hopper_kg - 1) * 1000
+    }
   }
 
   claim if succeeds {
-    result.pass_grams == pass_grams and result.hopper_kg == hopper_kg
+    result.pass_grams == pass_grams
+      and result.hopper_kg == hopper_kg
+      and result.refill_at == refill_at
   }
 
-  if tightest(pass_grams) is some((_, room)) and room > hopper_kg { fail HopperTooSmall {} }
-  Plan { pass_grams, hopper_kg, loads: fill_hopper(pass_grams, hopper_kg) }
+  if tightest(pass_grams, refill_at) is some(leg) and leg.room_kg > hopper_kg {
+    fail HopperTooSmall {}
+  }
+
+  Plan { pass_grams, hopper_kg, refill_at, loads: fill_hopper(pass_grams, hopper_kg, refill_at) }
 }
 
-// Each load covers as many passes as fit, which makes for the fewest stops. It's the running total
+// Each load covers as many legs as fit, which makes for the fewest stops. It's the running total
 // that's rounded up, so the crumbs left by one load go toward the next, and don't build up.
-fn fill_hopper(pass_grams: [Size], hopper_kg: Hopper) -> List<Load> {
-  proved require every pass in 0..pass_grams.size { has_room(pass_grams, pass, hopper_kg) }
+fn fill_hopper(pass_grams: [Size], hopper_kg: Hopper, refill_at: RefillAt) -> List<Load> {
+  proved require fits(pass_grams, hopper_kg, refill_at)
   claim result.sum(load => load.kilograms) == pass_grams.sum().ceil_div(1000)
   claim every pass in 0..pass_grams.size {
     pass_grams[..pass + 1].sum()
@@ -118,6 +179,7 @@ fn fill_hopper(pass_grams: [Size], hopper_kg: Hopper) -> List<Load> {
   }
 
   claim every load in result { 0 < load.kilograms <= hopper_kg }
+  claim every load in result { can_load_before(load.first_pass, refill_at) }
   claim result.is_empty() or follow_on(result, pass_grams.size)
   claim every load in result {
     loaded_by(result, load.first_pass) == pass_grams[..load.last_pass + 1].sum().ceil_div(1000)
@@ -125,9 +187,9 @@ fn fill_hopper(pass_grams: [Size], hopper_kg: Hopper) -> List<Load> {
 
   var loads = List<Load>()
   var load = Load { first_pass: 0, last_pass: 0, kilograms: 0 }
-  var spread = 0, spread_at_refill = 0
-  for pass, grams in pass_grams {
-    invariant 0 <= load.first_pass <= pass and 0 <= spread_at_refill <= spread
+  var pass = 0, spread = 0, spread_at_refill = 0
+  while pass < pass_grams.size {
+    invariant 0 <= load.first_pass <= pass <= pass_grams.size and 0 <= spread_at_refill <= spread
     invariant spread == pass_grams[..pass].sum()
     invariant spread_at_refill == pass_grams[..load.first_pass].sum()
     invariant loads.sum(full => full.kilograms) == spread_at_refill.ceil_div(1000)
@@ -158,14 +220,17 @@ fn fill_hopper(pass_grams: [Size], hopper_kg: Hopper) -> List<Load> {
       loaded_by(loads, full.first_pass) == pass_grams[..full.last_pass + 1].sum().ceil_div(1000)
     }
 
+    last_pass = end_of_leg(pass, pass_grams.size, refill_at)
+    grams = pass_grams[pass..last_pass + 1].sum()
     if room_between(spread_at_refill, spread + grams) > hopper_kg {
       loads.push(load)
-      load = Load { first_pass: pass, last_pass: pass, kilograms: 0 }
+      load = Load { first_pass: pass, last_pass, kilograms: 0 }
       spread_at_refill = spread
     }
 
     spread += grams
-    load.last_pass = pass
+    pass = last_pass + 1
+    load.last_pass = last_pass
     load.kilograms = spread.ceil_div(grams_per_kg) - spread_at_refill.ceil_div(grams_per_kg)
   }
 

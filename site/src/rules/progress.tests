@@ -1,5 +1,6 @@
 import ./field { Cell, CellMeters }
 import ./geometry { Bearing }
+import ./loads { RefillAt }
 import ./sketches { SmallCount, sketch, small, tiled }
 import ./spreader { Spreader }
 
@@ -14,10 +15,11 @@ test "the smallest hopper that's allowed never runs dry, and ends the job empty"
   rows: SmallCount,
   cells: List<Cell>,
   bearing: Bearing,
+  refill_at: RefillAt,
 ) {
   driven = Run(tiled(columns, rows, cells), small, bearing)
-  (_, room) = loads.tightest(driven.pass_grams()) else return
-  plan = Plan(driven.pass_grams(), max(room, 50))
+  leg = loads.tightest(driven.pass_grams(), refill_at) else return
+  plan = Plan(driven.pass_grams(), max(leg.room_kg, 50), refill_at)
   for steps in 0..=total_steps(driven) {
     now = after(driven, steps) else panic("there's a pass")
     expect 0 <= now.grams_in_hopper(driven, plan) <= plan.hopper_kg * 1000

@@ -3,7 +3,7 @@ import ./aim
 import ./field { Field }
 import ./geometry { Bearing, Span }
 import ./layout { Layout }
-import ./loads { Plan }
+import ./loads { Plan, RefillAt }
 import ./metering { Response, Stretch, grams_per_kg }
 import ./shutoff
 import ./spreader { Spreader }
@@ -225,24 +225,30 @@ pub fn Run.kilograms(self) -> Int {
   loads.total_kilograms(@pass_grams())
 }
 
-pub spec fn Run.fits_hopper(self) -> Bool {
-  every index in 0..@passes.size {
-    loads.has_room(@passes.map(pass => pass.grams), index, @spreader.hopper_kg)
-  }
+pub spec fn Run.fits_hopper(self, refill_at: RefillAt) -> Bool {
+  loads.fits(@passes.map(pass => pass.grams), @spreader.hopper_kg, refill_at)
 }
 
-// The loads for these passes and this spreader, or none if its hopper has no room for a pass.
-pub fn Run.plan(self) -> Plan? {
-  claim (result is not none) == @fits_hopper()
+// The loads for these passes and this spreader, or none if its hopper has no room for a leg.
+pub fn Run.plan(self, refill_at: RefillAt) -> Plan? {
+  claim (result is not none) == @fits_hopper(refill_at)
   claim if result is some(plan) {
-    plan.pass_grams == @passes.map(pass => pass.grams) and plan.hopper_kg == @spreader.hopper_kg
+    plan.pass_grams == @passes.map(pass => pass.grams) and plan.hopper_kg == @spreader.hopper_kg and plan.refill_at == refill_at
   }
 
   claim if result is some(plan) {
     plan.loads.sum(load => load.kilograms) == @passes.sum(pass => pass.grams).ceil_div(1000)
   }
 
-  Plan(@pass_grams(), @spreader.hopper_kg) catch _ { none }
+  // After the first stop, the spreader sets out from the truck's end: the way that it first went
+  // from the start end, and the opposite way from the far end.
+  claim if result is some(plan) and refill_at != :either_end {
+    every stop in 1..plan.loads.size {
+      (@passes[plan.loads[stop].first_pass].is_return == @passes[0].is_return) == (refill_at == :start_end)
+    }
+  }
+
+  Plan(@pass_grams(), @spreader.hopper_kg, refill_at) catch _ { none }
 }
 
 pub fn Run.lanes_of(self, pass: Pass) -> [List<Stretch>] {

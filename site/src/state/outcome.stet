@@ -13,5 +13,5 @@ pub live spread_kg = @driven.kilograms()
 pub live ordered = Order(@spread_kg, desk.current.terms)
 
 // There's no plan if a pass needs more than the hopper holds.
-pub live plan = @driven.plan()
+pub live plan = @driven.plan(:either_end)
 pub live hopper_loads: List<Load> = @plan?.loads else []

@@ -109,9 +109,9 @@ pub view PlanTrouble() {
       "No section fits on the crop, so nothing is spread. Paint more crop, or use narrower sections."
     </p>
   } else if outcome.plan is none {
-    (pass, room) = loads.tightest(outcome.driven.pass_grams()) else return
+    leg = loads.tightest(outcome.driven.pass_grams(), :either_end) else return
     <p class="alert danger" role="alert">
-      "Pass {pass + 1} needs {words.kilograms(room)} and the hopper holds {words.kilograms(desk.spreader.hopper_kg)}, "
+      "Pass {leg.first_pass + 1} needs {words.kilograms(leg.room_kg)} and the hopper holds {words.kilograms(desk.spreader.hopper_kg)}, "
       "so no loads are planned. Try a larger hopper, a narrower width or a direction with shorter passes."
     </p>
   }
