@@ -5,6 +5,7 @@ import ./rules/farm
 import ./rules/field { Field }
 import ./rules/globe { Polygon }
 import ./rules/job { Job }
+import ./rules/loads { RefillAt }
 import ./rules/sketches { sketch, small }
 import ./rules/spreader { Sections, Spreader, Width }
 
@@ -30,6 +31,12 @@ pub fn job_in(polygon: Polygon) -> Job {
     field: farm.field_in(polygon),
     spreader: Spreader { sections: 3, hopper_kg: 3000 },
   }
+}
+
+// 800 by 600 m at 150 kg/ha, in 26 passes of 270 kg and a last one of 180.
+pub fn even_job(refill_at: RefillAt) -> Job {
+  spreader = Spreader { sections: 3, hopper_kg: 2000 }
+  Job { name: "Plot", field: Field(80, 60, 10, :crop(150)), spreader, refill_at }
 }
 
 // The color of a map at a point, which is given in shares of its width and height.

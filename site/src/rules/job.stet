@@ -3,6 +3,7 @@ import json { Json }
 import ./coverage { Tolerance }
 import ./field { Field }
 import ./geometry { Bearing }
+import ./loads { RefillAt }
 import ./order { Terms }
 import ./soil { Guide, Sample }
 import ./spreader { Spreader }
@@ -15,6 +16,7 @@ pub data Job {
   guide: Guide = Guide {},
   spreader: Spreader = Spreader {},
   bearing: Bearing = 0,
+  refill_at: RefillAt = :either_end,
   tolerance: Tolerance = 10,
   terms: Terms = Terms {},
 }

@@ -15,6 +15,7 @@ pub live is_unreadable = @saved.is_unreadable
 pub live field = @current.field
 pub live spreader = @current.spreader
 pub live bearing = @current.bearing
+pub live refill_at = @current.refill_at
 pub live tolerance = @current.tolerance
 pub live can_undo = @history.can_undo()
 pub live can_redo = @history.can_redo()

@@ -12,6 +12,6 @@ pub live scale_top = colors.scale_top(desk.field.highest_rate())
 pub live spread_kg = @driven.kilograms()
 pub live ordered = Order(@spread_kg, desk.current.terms)
 
-// There's no plan if a pass needs more than the hopper holds.
-pub live plan = @driven.plan(:either_end)
+// There's no plan if the hopper can't last from one chance to refill to the next.
+pub live plan = @driven.plan(desk.refill_at)
 pub live hopper_loads: List<Load> = @plan?.loads else []

@@ -109,10 +109,17 @@ pub view PlanTrouble() {
       "No section fits on the crop, so nothing is spread. Paint more crop, or use narrower sections."
     </p>
   } else if outcome.plan is none {
-    leg = loads.tightest(outcome.driven.pass_grams(), :either_end) else return
+    leg = loads.tightest(outcome.driven.pass_grams(), desk.refill_at) else return
+    (first, last, room) = (leg.first_pass + 1, leg.last_pass + 1, words.kilograms(leg.room_kg))
     <p class="alert danger" role="alert">
-      "Pass {leg.first_pass + 1} needs {words.kilograms(leg.room_kg)} and the hopper holds {words.kilograms(desk.spreader.hopper_kg)}, "
+      if first == last {
+        "Pass {first} needs {room} "
+      } else {
+        "With {desk.refill_at.label}, passes {first} and {last} share a load. They need {room} "
+      }
+      "and the hopper holds {words.kilograms(desk.spreader.hopper_kg)}, "
       "so no loads are planned. Try a larger hopper, a narrower width or a direction with shorter passes."
+      if outcome.driven.plan(:either_end) is not none { " Refilling at Either end would work." }
     </p>
   }
 }

@@ -1,7 +1,9 @@
-import test_tabs { BrowserTab, css, wait }
-import ../pages { enter, job_on, job_with, open_job }
+import test_tabs { BrowserTab, becomes_true, css, wait }
+import ../pages { enter, even_job, job_on, job_with, open_job }
 import ../rules/farm
 import ../rules/field { Field, Place }
+import ../rules/job { Job }
+import ../rules/loads { RefillAt }
 import ../rules/spreader { Hopper }
 
 with test_tabs
@@ -154,4 +156,116 @@ test "with a boundary, the table and the job sheet give each stop in degrees" {
   }
 
   expect tab.has_text(css("#refills"), "Positions are latitude and longitude.")
+}
+
+fn table_of(tab: BrowserTab) -> List<Text> { tab.texts(css("#refills tbody td")) }
+
+const either_end_stops: List<Text> = [
+  "1", "15 m E, 1 m N", "1–7", "1,890 kg",
+  "2", "225 m E, 599 m N", "8–14", "1,890 kg",
+  "3", "435 m E, 1 m N", "15–21", "1,890 kg",
+  "4", "645 m E, 599 m N", "22–27", "1,530 kg",
+]
+
+const start_end_stops: List<Text> = [
+  "1", "15 m E, 1 m N", "1–6", "1,620 kg",
+  "2", "195 m E, 1 m N", "7–12", "1,620 kg",
+  "3", "375 m E, 1 m N", "13–18", "1,620 kg",
+  "4", "555 m E, 1 m N", "19–24", "1,620 kg",
+  "5", "735 m E, 1 m N", "25–27", "720 kg",
+]
+
+const far_end_stops: List<Text> = [
+  "1", "15 m E, 1 m N", "1–7", "1,890 kg",
+  "2", "225 m E, 599 m N", "8–13", "1,620 kg",
+  "3", "405 m E, 599 m N", "14–19", "1,620 kg",
+  "4", "585 m E, 599 m N", "20–25", "1,620 kg",
+  "5", "765 m E, 599 m N", "26–27", "450 kg",
+]
+
+fn has_markers_at(tab: BrowserTab, points: [Str]) -> Bool {
+  tab.count(css("#spread .refill")) == points.size
+    and points.all(point => tab.count(css("#spread .refill[transform^='translate({point})']")) == 1)
+}
+
+test "the table, the markers and the gauge follow the end that's chosen, and the order doesn't" {
+  set_time_limit(2m)
+  refill_at = each(RefillAt.all)
+  tab = open_job(even_job(refill_at))
+  match refill_at {
+    :either_end => {
+      expect table_of(tab) == either_end_stops and tab.texts(css(".hopper b")) == ["1,890 kg"]
+      expect has_markers_at(tab, ["15 598.7", "225 1.2", "435 598.7", "645 1.2"])
+    }
+    :start_end => {
+      expect table_of(tab) == start_end_stops and tab.texts(css(".hopper b")) == ["1,620 kg"]
+      expect has_markers_at(tab, ["15 598.7", "195 598.7", "375 598.7", "555 598.7", "735 598.7"])
+    }
+    :far_end => {
+      expect table_of(tab) == far_end_stops and tab.texts(css(".hopper b")) == ["1,890 kg"]
+      expect has_markers_at(tab, ["15 598.7", "225 1.2", "405 1.2", "585 1.2", "765 1.2"])
+    }
+  }
+
+  expect tab.texts(css(".total b, #product .figure")) == ["7,200 kg"; 2]
+  expect tab.texts(css(".order-line > *"))
+    == ["8,000 kg", "8 bags", "800 kg to spare", "R$ 20,800.00"]
+}
+
+test "a swath that isn't driven doesn't swap the ends" {
+  set_time_limit(2m)
+
+  // The second swath is all excluded, and each of the four passes takes 24 kg.
+  var job = job_on(["66##666666", "66##666666"])
+  job.spreader.hopper_kg = 50
+  job.refill_at = :start_end
+  expect table_of(open_job(job))[4..] == ["2", "65 m E, 1 m N", "3–4", "48 kg"]
+  job.refill_at = :far_end
+  expect table_of(open_job(job))[4..] == [
+    "2", "45 m E, 19 m N", "2–3", "48 kg",
+    "3", "85 m E, 19 m N", "4", "24 kg",
+  ]
+}
+
+test "a hopper that can't go out and back gets no plan at one end, and is told what would do" {
+  tab = open_job(Job { ..job_on(strips), refill_at: :far_end })
+  enter(tab, "Hopper", "63")
+  expect tab.has_text(
+    css(".alert"),
+    "With Far end, passes 2 and 3 share a load. They need 64 kg and the hopper holds 63 kg",
+  )
+  expect tab.has_text(css(".alert"), "Either end would work")
+  expect tab.is_visible("No loads are planned.") and tab.count(css("#spread .refill, .hopper")) == 0
+  expect tab.texts(css(".order-line strong")) == ["1,000 kg"]
+  enter(tab, "Hopper", "64")
+  expect tab.count(css(".alert")) == 0 and tab.texts(css(".total b")) == ["90 kg"]
+
+  // Going east, there's one pass, which no choice of end can help.
+  enter(tab, "Direction", "90")
+  expect tab.has_text(css(".alert"), "Pass 1 needs 108 kg and the hopper holds 64 kg")
+  expect not tab.has_text(css(".alert"), "Either end would work")
+}
+
+test "a field that was saved before there was a choice has the stops that it had" {
+  set_time_limit(2m)
+  cells = `{"crop":150},`.repeat(4799) + `{"crop":150}`
+  saved = `{"name":"Plot","field":{"columns":80,"rows":60,"cell_meters":10,"cells":[`
+    + cells
+    + `]},"product":"Potash (KCl)","samples":[],"guide":{"bands":[{"up_to":25.0,"rate":250},`
+    + `{"up_to":50.0,"rate":200},{"up_to":80.0,"rate":150},{"up_to":120.0,"rate":100}],`
+    + `"rate_above":50},"spreader":{"width_meters":30.0,"sections":3,"hopper_kg":2000,`
+    + `"rate_change":10,"speed_kmh":18,"look_ahead_seconds":0},"bearing":0,"tolerance":10,`
+    + `"terms":{"bag_kg":1000,"reserve_percent":2,"price_per_tonne":2600.00}}`
+
+  // It's opened from a file, over a field that has another choice.
+  tab = open_job(Job { ..job_on(strips), refill_at: :far_end })
+  pages.choose_file(tab, ".top-bar", saved)
+  expect becomes_true(5s, () => tab.is_visible("Replace"))
+  tab.click("Replace")
+  expect table_of(tab) == either_end_stops and pages.saved_job(tab) == even_job(:either_end)
+
+  // And it's what the browser kept.
+  tab.store(:local, "job", saved)
+  tab.reload()
+  expect table_of(tab) == either_end_stops
 }
