@@ -2,6 +2,7 @@
 import ./coverage { Tally, Tolerance }
 import ./field { Field }
 import ./geometry { Bearing, units_per_mm }
+import ./loads { RefillAt }
 import ./pieces { grains_per_square_meter }
 import ./run { Run }
 import ./spreader { Spreader }
@@ -19,12 +20,12 @@ pub data Trial {
   unstretched: Size,
   passes: Int,
   kilograms: Int,
-  // This is none if a pass needs more than the hopper holds.
+  // This is none if the hopper can't last from one chance to refill to the next.
   load_count: Int?,
 }
 
-pub fn Trial.new(driven: Run, tolerance: Tolerance) -> Trial {
-  claim (result.load_count is not none) == driven.fits_hopper(:either_end)
+pub fn Trial.new(driven: Run, tolerance: Tolerance, refill_at: RefillAt) -> Trial {
+  claim (result.load_count is not none) == driven.fits_hopper(refill_at)
 
   tally = coverage.tally_field(driven, tolerance)
   scale = driven.layout.heading.length_squared()
@@ -35,7 +36,7 @@ pub fn Trial.new(driven: Run, tolerance: Tolerance) -> Trial {
       else panic("a field's area fits in an Int"),
     passes: driven.passes.size,
     kilograms: driven.kilograms(),
-    load_count: driven.plan(:either_end).map(it => Int(it.loads.size)),
+    load_count: driven.plan(refill_at).map(it => Int(it.loads.size)),
   }
 }
 
@@ -44,10 +45,15 @@ fn Trial.ties(self, other: Trial) -> Bool {
   @tally.on_target == other.tally.on_target or (@unstretched - other.unstretched).abs() <= rounding
 }
 
-pub fn try_all(field: Field, spreader: Spreader, tolerance: Tolerance) -> List<Trial> {
+pub fn try_all(
+  field: Field,
+  spreader: Spreader,
+  tolerance: Tolerance,
+  refill_at: RefillAt,
+) -> List<Trial> {
   List.filled_by(
     180 / degrees_apart,
-    turn => Trial(Run(field, spreader, turn * degrees_apart), tolerance),
+    turn => Trial(Run(field, spreader, turn * degrees_apart), tolerance, refill_at),
   )
 }
 

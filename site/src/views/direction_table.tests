@@ -1,6 +1,7 @@
 import test_tabs { BrowserTab, becomes_true, css }
 import ../pages { enter, job_with, open_job, saved_job, two_halves }
 import ../rules/field { Field }
+import ../rules/loads { RefillAt }
 
 with test_tabs
 
@@ -55,4 +56,34 @@ test "of two directions that miss nothing, the one with fewer passes is the best
   tab = open_job(job_with(Field(60, 40, 10, :crop(150)), 20, 2))
   expect row_for(tab, 0)[1..3] == ["100.0%", "30"] and row_for(tab, 90)[1..3] == ["100.0%", "20"]
   expect tab.is_visible("Use the best, 90°")
+}
+
+test "the loads are counted for the end that's chosen" {
+  set_time_limit(2m)
+  refill_at = each(RefillAt.all)
+  tab = open_job(pages.even_job(refill_at))
+  loads = if refill_at == :either_end { "4" } else { "5" }
+  expect row_for(tab, 0)[2..] == ["27", loads, "7,200"]
+  expect row_for(tab, 90)[2..] == ["20", loads, "7,200"]
+  if refill_at == :far_end {
+    tab.click("Drive at 90°")
+    expect tab.texts(css("#refills tbody td:nth-child(n+3)")) == [
+      "1–5", "1,800 kg",
+      "6–9", "1,440 kg",
+      "10–13", "1,440 kg",
+      "14–17", "1,440 kg",
+      "18–20", "1,080 kg",
+    ]
+  }
+}
+
+test "a direction that's typed in runs out too, if it can't get back to the truck" {
+  // Passes 2 and 3 take 36 kg each at 0°, and 31.5 at 1°.
+  var job = pages.job_on(["999999", "999999"])
+  job.spreader.hopper_kg = 50
+  job.bearing = 1
+  expect row_for(open_job(job), 1)[3] != "Runs out"
+  job.refill_at = :far_end
+  tab = open_job(job)
+  expect row_for(tab, 0)[3] == "Runs out" and row_for(tab, 1)[3] == "Runs out"
 }
