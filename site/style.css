@@ -144,6 +144,7 @@ main > .alert { margin: 0 }
 .rows tr { --row-background: var(--card) }
 .rows :is(td, th) { height: auto; padding: 0.3rem 0.4rem }
 #refills .rows { max-height: none }
+.refill-at { display: flex; align-items: center; gap: 0.5rem; white-space: nowrap }
 .coordinate { white-space: nowrap }
 
 @media screen {
@@ -284,6 +285,7 @@ main > .alert { margin: 0 }
   .map { width: min(100%, 24rem * var(--shape)) }
   .ink[aria-pressed="true"] { box-shadow: none }
   .exclusions { flex-basis: auto }
+  .refill-at [aria-pressed="false"] { display: none }
   .summary { grid-template-columns: repeat(6, 1fr) }
   .marker { scale: 1.3 }
 }

@@ -59,6 +59,7 @@ test "the help opens and closes" {
   expect tab.is_visible("What it assumes") and tab.has_text(css(".help"), "choose Back to crop")
   expect tab.is_visible("Field → Import boundary")
     and tab.is_visible("Field → Export for the spreader")
+  expect tab.has_text(css(".help"), "Start end is where pass 1 starts")
   tab.press("escape")
   expect not tab.is_visible("What it assumes")
 }
@@ -81,7 +82,7 @@ test "the page and its tables fit a phone, a tablet and a laptop" {
   tab = open_tab("/")
   tab.resize(each(360, 820, 1280), 800)
   test_tabs.wait(1s)
-  for part in ["html", "#directions .rows", "#refills .rows", ".settings"] {
+  for part in ["html", "#directions .rows", "#refills .rows", "#refills header", ".settings"] {
     expect not tab.overflows_horizontally(css(part))
   }
 }

@@ -87,3 +87,13 @@ test "a direction that's typed in runs out too, if it can't get back to the truc
   tab = open_job(job)
   expect row_for(tab, 0)[3] == "Runs out" and row_for(tab, 1)[3] == "Runs out"
 }
+
+test "choosing an end counts the loads again, and changes no other figure" {
+  tab = open_job(pages.job_on(["9999", "9999"]))
+  enter(tab, "Hopper", "50")
+  expect row_for(tab, 0) == ["0°", "100.0%", "2", "2", "72"]
+  tab.click("Start end")
+  expect row_for(tab, 0) == ["0°", "100.0%", "2", "Runs out", "72"]
+  tab.click("Far end")
+  expect row_for(tab, 0) == ["0°", "100.0%", "2", "2", "72"]
+}

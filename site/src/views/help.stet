@@ -22,6 +22,10 @@ pub view Help(on.close) {
         <b>"Improve it."</b>
         " Try another direction, a lower speed or some look-ahead, and merge the lettered patches."
       </li>
+      <li>
+        <b>"Refill at,"</b>
+        " under Refill points, keeps every stop after the first where the truck stands. Start end is where pass 1 starts, and Far end is the other one."
+      </li>
       <li><b>"Print"</b>" the maps, the refill points and the order for the driver."</li>
     </ol>
     <h3>"A field by GPS"</h3>

@@ -3,7 +3,7 @@ import fields
 import extra/data_table
 import ../drawing/route
 import ../rules/limits
-import ../rules/loads { Load }
+import ../rules/loads { Load, RefillAt }
 import ../rules/order { Reais }
 import ../state/desk
 import ../state/outcome
@@ -43,7 +43,7 @@ pub view Refills() {
   live is_long = @stops.size > max_stops_shown
 
   <section class="panel" id="refills" aria-labelledby="refills-title">
-    <header><h2 id="refills-title">"Refill points"</h2></header>
+    <header><h2 id="refills-title">"Refill points"</h2><EndChoice/></header>
     <data_table.Table
       table={@table}
       label="Hopper loads"
@@ -74,6 +74,11 @@ pub view Refills() {
     }
     <p class="note">
       "Each load lasts for whole passes. "
+      match desk.refill_at {
+        :either_end => {}
+        :start_end => "Refills are at the end where pass 1 starts. "
+        :far_end => "After stop 1, refills are at the end where pass 1 finishes. "
+      }
       if desk.field.boundary is none {
         "Positions are from the map's south-west corner."
       } else {
@@ -81,6 +86,24 @@ pub view Refills() {
       }
     </p>
   </section>
+}
+
+// On the job sheet, only the end that's chosen shows.
+view EndChoice() {
+  <div class="refill-at" role="group" aria-labelledby="refill-at-title">
+    <span class="note" id="refill-at-title">"Refill at"</span>
+    <div class="segmented">
+      for end in RefillAt.all {
+        <button
+          class="small"
+          aria-pressed={end == desk.refill_at}
+          on.click={desk.change(job => job.refill_at = end)}
+        >
+          {end.label}
+        </button>
+      }
+    </div>
+  </div>
 }
 
 // It can only break at its comma.

@@ -269,3 +269,63 @@ test "a field that was saved before there was a choice has the stops that it had
   tab.reload()
   expect table_of(tab) == either_end_stops
 }
+
+fn chosen_end(tab: BrowserTab) -> List<Text> { tab.texts(css("#refills [aria-pressed=true]")) }
+
+test "choosing an end is one step, which Undo takes back" {
+  set_time_limit(2m)
+  tab = open_job(even_job(:either_end))
+  expect chosen_end(tab) == ["Either end"]
+  tab.click("Far end")
+  expect table_of(tab) == far_end_stops and pages.saved_job(tab) == even_job(:far_end)
+  tab.click("Undo")
+  expect table_of(tab) == either_end_stops and chosen_end(tab) == ["Either end"]
+  tab.click("Start end")
+  expect table_of(tab) == start_end_stops and chosen_end(tab) == ["Start end"]
+  tab.press("ctrl+z")
+  expect table_of(tab) == either_end_stops and tab.is_disabled("Undo")
+}
+
+test "the end that's chosen is the same after a reload, and after Save and Open" {
+  set_time_limit(2m)
+  tab = open_job(even_job(:either_end))
+  tab.click("Far end")
+  tab.reload()
+  expect table_of(tab) == far_end_stops and chosen_end(tab) == ["Far end"]
+  tab.click("Save")
+  tab.click("Start end")
+  pages.choose_file(tab, ".top-bar", tab.downloads()[0].text())
+  expect becomes_true(5s, () => tab.is_visible("Replace"))
+  tab.click("Replace")
+  expect table_of(tab) == far_end_stops and chosen_end(tab) == ["Far end"]
+}
+
+test "the end stays through New field and Import boundary, and the job sheet names it" {
+  set_time_limit(2m)
+  tab = open_job(Job { ..even_job(:either_end), field: Field(3, 3, 10, :crop(100)) })
+  tab.click("Far end")
+  tab.click("Field")
+  tab.click("New field…")
+  tab.click("Create field")
+  expect table_of(tab) == far_end_stops
+  enter(tab, "Hopper", "2900")
+  tab.click("Field")
+  tab.click("Import boundary…")
+  pages.choose_file(tab, "dialog", farm.kml_of([farm.placemark("Sede", farm.sede())]))
+  expect becomes_true(5s, () => not tab.is_disabled("Import"))
+  tab.click("Import")
+  for is_printing in [false, true] {
+    tab.set_printing(is_printing)
+    expect stops_in_view(tab) == numbers_to(3)
+    expect table_of(tab) == [
+      "1", "-12.54999, -55.71986", "1–11", "2,723 kg",
+      "2", "-12.54504, -55.71683", "12–21", "2,475 kg",
+      "3", "-12.54504, -55.71407", "22–33", "2,805 kg",
+    ]
+    expect tab.is_visible("Refill at") and tab.is_visible("Far end")
+    expect tab.is_visible("Either end") == not is_printing
+    expect tab.is_visible("Start end") == not is_printing
+  }
+
+  expect tab.has_text(css("#refills"), "refills are at the end where pass 1 finishes")
+}
