@@ -94,10 +94,14 @@ spec fn has_room(pass_grams: [Size], first: Int, last: Int, hopper_kg: Int) -> B
 
 // There's room for each pass, and for any two that have no chance to refill between them.
 pub spec fn fits(pass_grams: [Size], hopper_kg: Int, refill_at: RefillAt) -> Bool {
-  every pass in 0..pass_grams.size {
-    has_room(pass_grams, pass, pass, hopper_kg)
-      and (can_load_before(pass, refill_at) or has_room(pass_grams, pass - 1, pass, hopper_kg))
-  }
+  every pass in 0..pass_grams.size { fits_at(pass_grams, pass, hopper_kg, refill_at) }
+}
+
+spec fn fits_at(pass_grams: [Size], pass: Int, hopper_kg: Int, refill_at: RefillAt) -> Bool {
+  require 0 <= pass < pass_grams.size
+
+  has_room(pass_grams, pass, pass, hopper_kg)
+    and (can_load_before(pass, refill_at) or has_room(pass_grams, pass - 1, pass, hopper_kg))
 }
 
 // The last pass of the leg that begins with `first`. It's the next one, if `first` leads away from
@@ -125,6 +129,16 @@ pub fn tightest(pass_grams: [Size], refill_at: RefillAt) -> Leg? {
   var most: Leg? = none
   var first_pass = 0, spread = 0
   while first_pass < pass_grams.size {
+    invariant 0 <= first_pass <= pass_grams.size and spread == pass_grams[..first_pass].sum()
+    invariant first_pass == pass_grams.size or can_load_before(first_pass, refill_at)
+    invariant (most is none) == (first_pass == 0)
+    invariant if most is some(leg) {
+      0 <= leg.first_pass <= leg.last_pass < first_pass
+        and leg.last_pass == end_of_leg(leg.first_pass, pass_grams.size, refill_at)
+        and not has_room(pass_grams, leg.first_pass, leg.last_pass, leg.room_kg - 1)
+        and every pass in 0..first_pass { fits_at(pass_grams, pass, leg.room_kg, refill_at) }
+    }
+
     last_pass = end_of_leg(first_pass, pass_grams.size, refill_at)
     grams = pass_grams[first_pass..last_pass + 1].sum()
     room_kg = room_between(spread, spread + grams)
@@ -211,6 +225,9 @@ fn fill_hopper(pass_grams: [Size], hopper_kg: Hopper, refill_at: RefillAt) -> Li
       loaded_by(loads, later) == spread_at_refill.ceil_div(1000)
     }
 
+    invariant pass == pass_grams.size or can_load_before(pass, refill_at)
+    invariant can_load_before(load.first_pass, refill_at)
+    invariant every full in loads { can_load_before(full.first_pass, refill_at) }
     invariant follow_on(loads, load.first_pass)
     invariant if pass > 0 {
       load.first_pass <= load.last_pass and load.last_pass == pass - 1
