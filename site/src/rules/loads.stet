@@ -48,6 +48,17 @@ pub type Plan {
   }
   // The driver is never sent to an end where there's no truck.
   claim every load in @loads { can_load_before(load.first_pass, @refill_at) }
+  // Nor does he stop any sooner than he has to.
+  claim every load in @loads { is_longest(load, @pass_grams, @hopper_kg, @refill_at) }
+
+// The hopper has no room to take this load on to any later chance to refill, or to the job's end.
+spec fn is_longest(load: Load, pass_grams: [Size], hopper_kg: Int, refill_at: RefillAt) -> Bool {
+  0 <= load.first_pass <= load.last_pass and every later in load.last_pass + 1..pass_grams.size {
+    if later + 1 == pass_grams.size or can_load_before(later + 1, refill_at) {
+      not has_room(pass_grams, load.first_pass, later, hopper_kg)
+    }
+  }
+}
 
 // The spreader arrives loaded. These passes count from 0, so the driver's pass 3 is pass 2 here.
 spec fn can_load_before(pass: Int, refill_at: RefillAt) -> Bool {
@@ -194,6 +205,7 @@ fn fill_hopper(pass_grams: [Size], hopper_kg: Hopper, refill_at: RefillAt) -> Li
 
   claim every load in result { 0 < load.kilograms <= hopper_kg }
   claim every load in result { can_load_before(load.first_pass, refill_at) }
+  claim every load in result { is_longest(load, pass_grams, hopper_kg, refill_at) }
   claim result.is_empty() or follow_on(result, pass_grams.size)
   claim every load in result {
     loaded_by(result, load.first_pass) == pass_grams[..load.last_pass + 1].sum().ceil_div(1000)
@@ -228,6 +240,7 @@ fn fill_hopper(pass_grams: [Size], hopper_kg: Hopper, refill_at: RefillAt) -> Li
     invariant pass == pass_grams.size or can_load_before(pass, refill_at)
     invariant can_load_before(load.first_pass, refill_at)
     invariant every full in loads { can_load_before(full.first_pass, refill_at) }
+    invariant every full in loads { is_longest(full, pass_grams, hopper_kg, refill_at) }
     invariant follow_on(loads, load.first_pass)
     invariant if pass > 0 {
       load.first_pass <= load.last_pass and load.last_pass == pass - 1
@@ -240,6 +253,12 @@ fn fill_hopper(pass_grams: [Size], hopper_kg: Hopper, refill_at: RefillAt) -> Li
     last_pass = end_of_leg(pass, pass_grams.size, refill_at)
     grams = pass_grams[pass..last_pass + 1].sum()
     if room_between(spread_at_refill, spread + grams) > hopper_kg {
+      // This leg doesn't fit, and going further only weighs more.
+      prove every later in last_pass..pass_grams.size {
+        spread + grams <= pass_grams[..later + 1].sum()
+      }
+
+      prove is_longest(load, pass_grams, hopper_kg, refill_at)
       loads.push(load)
       load = Load { first_pass: pass, last_pass, kilograms: 0 }
       spread_at_refill = spread
