@@ -1,4 +1,4 @@
-import test_tabs { css, open_tab }
+import test_tabs { BrowserTab, css, open_tab }
 import ./pages { color_on, job_on, open_job }
 import ./rules/field
 import ./rules/job
@@ -51,6 +51,33 @@ test "the largest field can be planned" {
   expect tab.is_visible("250,000 kg painted")
   pages.enter(tab, "Sections", "16")
   expect tab.is_visible("250,000 kg painted")
+  tab.click("Far end")
+  expect tab.texts(css(".total b")) == tab.texts(css("#product .figure"))
+}
+
+// The bare soil that's drawn as a drive begins runs down the middle of every pass.
+fn whole_route(tab: BrowserTab) -> Text {
+  tab.click("Drive it")
+  path = tab.attribute(css(".bare-soil"), "d") else panic("the route isn't drawn")
+  tab.click("Pause")
+  path
+}
+
+test "on the example, the refill end changes the stops, and not the passes, the ground or the order" {
+  set_time_limit(2m)
+  tab = open_tab("/")
+  pages.enter(tab, "Direction", "60")
+  pages.enter(tab, "Hopper", "1000")
+  (figures, stops) = (css("#pass, .summary, #patches, .order-line, .total b"), css("#refills td"))
+  before = (tab.texts(figures), whole_route(tab))
+  var plans = Set.of([tab.texts(stops)])
+  for end in ["Start end", "Far end"] {
+    tab.click(end)
+    expect (tab.texts(figures), whole_route(tab)) == before
+    plans.add(tab.texts(stops))
+  }
+
+  expect plans.size == 3
 }
 
 test "the help opens and closes" {
