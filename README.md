@@ -14,7 +14,7 @@ It's written in Stet, whose pages are experimental. This one has only been tried
 1. Start from the example, bring in a KML file with **Field → Import boundary**, or choose **Field → New field** and paint *Excluded* round the boundary. A rate leaves excluded ground alone, so correct an exclusion with *Back to crop*, which paints at the rate in the Rate box. It stays chosen when you type another rate there.
 2. Under **Soil samples**, enter readings or import a CSV, and let them paint a first draft. Touch it up with the brush, the rectangle or the fill. The example's readings and rates are made up, and aren't advice.
 3. Describe the spreader. The second map shows too much and too little. **Drive it** plays the job, and a click on that map, or Space, charts the section that passed there.
-4. Pick a direction, merge the lettered patches, and **Print** the job sheet. With an imported boundary, **Field → Export for the spreader** downloads the map for its controller. **Save** downloads the field as a file. The browser keeps only the open field, so the page asks before it replaces that.
+4. Pick a direction, merge the lettered patches, set **Refill at** to the end where the truck stands, and **Print** the job sheet. With an imported boundary, **Field → Export for the spreader** downloads the map for its controller. **Save** downloads the field as a file. The browser keeps only the open field, so the page asks before it replaces that.
 
 ## Refilling where the truck stands
 
@@ -38,7 +38,7 @@ Two rules must always hold:
 Where the request left it open:
 
 - If the hopper can't hold a trip out and back, no loads are planned, since a stop is never moved to the other end. The page names the two passes and the hopper that they need, and says if Either end would do. Such a direction shows "Runs out", and is never the best.
-- The ends go by the passes, and not by the compass. So after a change of direction, look at the markers to see that they're still on the road's side.
+- The ends go by the passes, and not by the compass. After a change of direction, and where the passes meet the road at a slant, look at the markers to see that they're on the road's side.
 
 ## A field that comes in by GPS
 
@@ -84,13 +84,15 @@ These are proved for every input, for calls that return. It isn't proved that th
 - Wherever a section is open, it's in exactly one pass, and the passes go back and forth in turn.
 - At the end of each pass, the passes so far weigh what their sections have put down: each one's rate times its area, added up and rounded up once, to a gram.
 
-**The hopper** ([loads.stet](site/src/rules/loads.stet)). A run's plan is for those same weights, and for its own spreader's hopper.
+**The hopper** ([loads.stet](site/src/rules/loads.stet)). A run's plan is for those same weights, and for its own spreader's hopper and the end that's chosen.
 
 - **The hopper loads add up exactly to the product spread,** which is the passes' total, rounded up to a whole kilogram.
 - **No planned pass begins without enough product to finish it.**
 - The loads' ranges of passes follow one another from the first pass to the last, unless there's nothing to load. Each load lasts to the end of its range, where less than a kilogram is left.
 - The hopper never has more in it than it holds, to the gram, counting what's left of the last load.
-- There's a plan just when the hopper has room for each pass, along with the part of a kilogram that whole loads leave after it. So a hopper that's a kilogram larger than the heaviest pass always has one.
+- **With Start end, every stop after the first is before a pass that goes the same way as pass 1. With Far end, it's before one that goes the other way.** Placing the stop where that pass starts spreading is only tested.
+- No load could have lasted until a later chance to refill, or to the end of the job. That this gives the fewest stops is only tested, against a slow search of every plan.
+- There's a plan just when the hopper has room for each pass, and for any two that have no chance to refill between them, along with the part of a kilogram that whole loads leave afterward. So a hopper that's a kilogram larger than the heaviest of those always has one.
 
 **The areas** ([coverage.stet](site/src/rules/coverage.stet))
 
@@ -121,9 +123,10 @@ These are proved for every input, for calls that return. It isn't proved that th
 - **The rate that an open section gives is only tested:** the mean that it aims at, its lag and its look-ahead. So is handing a meter its rates in the order that they're driven. Tests draw fields and spreaders, and check the mean against a slow model and the lag against the spreader's pace. The weights are proved from those rates.
 - **A bearing is turned into a heading with floats,** which the proofs take as it comes. A test tries all 180, and finds each within 0.005° and true to scale to 1 part in 10,000.
 - **No proof covers the page:** that it hands the rules what was entered, or what it draws and prints. The page tests compare its figures and drawings with answers that were worked out by hand. Another test drives the route that's drawn over generated fields, and checks each section in the cab against the ground under it.
+- **No claim says that Refill at leaves the passes, the ground and the order alone.** The code that works those out is never given the choice, and a page test compares them under all three.
 - **Checked at run time:** that each number that's typed or read from a file is in its range, that a saved field has the right number of cells, and that it has its boundary's grid and no crop outside that. Which cells are inside is worked out afresh from the saved polygon.
 
-All the rest is only tested: that the refills are as few as can be and where on the map they are, the hopper's gauge, the small patches, the cap of 99.9%, the soil estimates, the cost, a boundary's cell size and areas, which boundaries are refused, and files.
+All the rest is only tested: where on the map the refills are, the hopper's gauge, the small patches, the cap of 99.9%, the soil estimates, the cost, a boundary's cell size and areas, which boundaries are refused, and files.
 
 ## Its limits, and what the brief left open
 
