@@ -233,7 +233,9 @@ pub spec fn Run.fits_hopper(self, refill_at: RefillAt) -> Bool {
 pub fn Run.plan(self, refill_at: RefillAt) -> Plan? {
   claim (result is not none) == @fits_hopper(refill_at)
   claim if result is some(plan) {
-    plan.pass_grams == @passes.map(pass => pass.grams) and plan.hopper_kg == @spreader.hopper_kg and plan.refill_at == refill_at
+    plan.pass_grams == @passes.map(pass => pass.grams)
+      and plan.hopper_kg == @spreader.hopper_kg
+      and plan.refill_at == refill_at
   }
 
   claim if result is some(plan) {
@@ -244,7 +246,8 @@ pub fn Run.plan(self, refill_at: RefillAt) -> Plan? {
   // from the start end, and the opposite way from the far end.
   claim if result is some(plan) and refill_at != :either_end {
     every stop in 1..plan.loads.size {
-      (@passes[plan.loads[stop].first_pass].is_return == @passes[0].is_return) == (refill_at == :start_end)
+      (@passes[plan.loads[stop].first_pass].is_return == @passes[0].is_return)
+        == (refill_at == :start_end)
     }
   }
 

@@ -10,7 +10,9 @@ pub var is_stale = true
 // The direction that's in use is always listed, even if it lies between the regular ones.
 pub live trials: List<Trial>? = @regular_trials.map(regular => {
   if desk.bearing % directions.degrees_apart == 0 { return regular }
-  (regular + [Trial(outcome.driven, desk.tolerance, desk.refill_at)]).sorted_by(trial => trial.bearing)
+  (regular + [Trial(outcome.driven, desk.tolerance, desk.refill_at)]).sorted_by(
+    trial => trial.bearing
+  )
 })
 
 pub live best: Trial? = if @is_stale { none } else { directions.best(@trials else []) }
