@@ -38,7 +38,7 @@ Two rules must always hold:
 Where the request left it open:
 
 - If the hopper can't hold a trip out and back, no loads are planned, since a stop is never moved to the other end. The page names the two passes and the hopper that they need, and says if Either end would do. Such a direction shows "Runs out", and is never the best.
-- The ends go by the passes, and not by the compass. After a change of direction, and where the passes meet the road at a slant, look at the markers to see that they're on the road's side.
+- The ends go by the passes, and not by the compass or the road. A short pass, as beside a leaning fence or in an L-shaped field, can put a stop hundreds of meters from the road, with no warning. So look at the markers, and again after a change of direction.
 
 ## A field that comes in by GPS
 
@@ -74,54 +74,55 @@ Where the request left it open:
 
 ## The rules it keeps
 
-These are proved for every input, for calls that return. It isn't proved that the code never panics.
+These are proved for every field and spreader, whenever the code gives an answer. It isn't proved that it never stops with an error. They're about the page's model of a spreader, whose sections shut at once and throw nothing beyond their own strips.
 
 **The shutoff and the passes** ([run.stet](site/src/rules/run.stet))
 
 - **A section is shut off whenever any part of it is over an excluded cell,** at any driving angle, so no point of excluded ground gets any product.
 - It's open everywhere else. A section is only shut for a step if there's excluded ground under it, or within 2 mm of its sides.
-- The spreader has the width that was entered, and its sections share that equally. Its lanes take in every point of the crop.
+- The spreader has the width that was entered, and its sections share that equally. Every point of crop is in some section's strip, though that section may be shut there.
 - Wherever a section is open, it's in exactly one pass, and the passes go back and forth in turn.
-- At the end of each pass, the passes so far weigh what their sections have put down: each one's rate times its area, added up and rounded up once, to a gram.
+- After each pass, the weight spread so far is every section's rate times the area that it has covered. Only that total is rounded, up to a gram.
 
-**The hopper** ([loads.stet](site/src/rules/loads.stet)). A run's plan is for those same weights, and for its own spreader's hopper and the end that's chosen.
+**The hopper** ([loads.stet](site/src/rules/loads.stet)). The loads are planned from those same weights, the spreader's hopper and the end that's chosen.
 
 - **The hopper loads add up exactly to the product spread,** which is the passes' total, rounded up to a whole kilogram.
 - **No planned pass begins without enough product to finish it.**
-- The loads' ranges of passes follow one another from the first pass to the last, unless there's nothing to load. Each load lasts to the end of its range, where less than a kilogram is left.
+- Every pass belongs to exactly one load, in order, unless there's nothing to spread. Each load lasts to the end of its last pass, where less than a kilogram is left.
 - The hopper never has more in it than it holds, to the gram, counting what's left of the last load.
-- **With Start end, every stop after the first is before a pass that goes the same way as pass 1. With Far end, it's before one that goes the other way.** Placing the stop where that pass starts spreading is only tested.
+- **With Start end, every stop after the first is before a pass that goes the same way as pass 1. With Far end, it's before one that goes the other way.** That's all that's proved about a stop being "at that end". It's only tested that the stop is where its pass starts spreading, which on a short pass can be far from the field's end.
 - No load could have lasted until a later chance to refill, or to the end of the job. That this gives the fewest stops is only tested, against a slow search of every plan.
-- There's a plan just when the hopper has room for each pass, and for any two that have no chance to refill between them, along with the part of a kilogram that whole loads leave afterward. So a hopper that's a kilogram larger than the heaviest of those always has one.
+- A plan is refused only if the hopper is too small to get from one chance to refill to the next, which is one pass or a trip out and back. A hopper that holds a kilogram more than the heaviest of those always gets a plan.
 
 **The areas** ([coverage.stet](site/src/rules/coverage.stet))
 
-- **Every piece of crop is counted exactly once, as on target, too little or too much.** Each cut shares a cell's area between its two sides, so the three add up to the crop's area exactly, and none is negative. The causes add up to the ground that misses.
-- Where the cuts fall, and so how much goes under each heading, is only tested. Tests draw fields and spreaders, and compare every area with a slow survey.
+- **Every piece of crop is counted exactly once, as on target, too little or too much.** The three add up to the crop's area exactly, and none is negative. The areas under "Why it misses" add up to the ground that misses.
+- How much goes under each heading is only tested, against a slow survey of random fields and spreaders.
 
 **The boundary** ([field.stet](site/src/rules/field.stet), [boundary.stet](site/src/rules/boundary.stet))
 
-- **No point of a crop cell is outside the boundary's line or in a hole, apart from the cell's outermost 2 mm.** That holds for every field, however it was painted, merged or opened. It's about the line once it's in the map's millimeters. Turning degrees into those uses floats, and is only tested.
+- **No point of a crop cell is outside the boundary's line or in a hole, apart from the cell's outermost 2 mm.** That holds for every field, however it was painted, merged or opened. Reading the line and its holes from the file, and placing their degrees on the map, are only tested.
 - A field starts with crop, at the starting rate, in every cell that was found to be wholly inside. That no such cell is missed is only tested, against a slow survey.
 - Painting never changes a field's boundary.
 
 **The export** ([prescription.stet](site/src/rules/prescription.stet))
 
-- **Every cell of the map is in exactly one strip, which has its painted rate, or 0 if it's excluded.** No strip goes beyond the map. Turning the strips into degrees and writing the files is only tested, by reading them back. They haven't been tried on a real controller, or in a GIS.
+- **Every cell of the map is in exactly one exported rectangle, which has its painted rate, or 0 if it's excluded.** No rectangle goes beyond the map. Turning them into degrees and writing the files is only tested, by reading them back. The files haven't been tried on a real controller, or in a GIS.
 
 **Other rules**
 
 - The order is the fewest whole bags that cover the product and the reserve ([order.stet](site/src/rules/order.stet)).
 - **Painting a rate never changes which ground is excluded** ([field.stet](site/src/rules/field.stet)). Nor does repainting from soil samples, or merging patches.
 - **Back to crop never changes ground that's already crop.**
-- A stroke changes only the cells that it covers. A rate goes on all the crop among them, and Back to crop on all that are excluded, unless they aren't wholly inside the boundary. Which cells a brush or a fill covers is only tested.
-- A section first opens at the rate that it's asked for. Its meter never goes above the highest rate that it's asked for along a pass, or below the lowest.
-- The best direction is the one with the most ground on target, and then the fewest passes, of those that have a pass and fit the hopper. Two directions tie if their areas are equal, or within 10 cm² once a heading's slight error of scale is taken out. Taking that out is only tested.
+- A stroke changes only the cells that it covers. A rate goes on all the crop among them, and Back to crop on all that are excluded, unless they aren't wholly inside the boundary. Which cells each tool covers is only tested.
+- A section starts each pass at the rate that it's asked for. What's proved is that its first open step is off by at most half of what its rate can change in a step. With look-ahead and a fast spreader, that can be over 100 kg/ha.
+- An open section never gives more than the highest rate that it's asked for along a pass, or less than the lowest.
+- Of the directions in the table that have a pass and fit the hopper, the best has the most ground on target. A tie, to within about 10 cm², goes to the fewest passes. The choosing is proved. The table's figures, and what counts as a tie, are only tested.
 
 ### Where the proofs stop
 
-- **The rate that an open section gives is only tested:** the mean that it aims at, its lag and its look-ahead. So is handing a meter its rates in the order that they're driven. Tests draw fields and spreaders, and check the mean against a slow model and the lag against the spreader's pace. The weights are proved from those rates.
-- **A bearing is turned into a heading with floats,** which the proofs take as it comes. A test tries all 180, and finds each within 0.005° and true to scale to 1 part in 10,000.
+- **The rate that an open section gives is only tested:** the mean that it aims at, its lag, its look-ahead, and that it meets the painted rates in the order that they're driven. On random fields and spreaders, tests check the mean against a slow model and the lag against the spreader's pace. The weights are proved from those rates.
+- **That the passes run in the direction that was entered is only tested.** A test tries all 180, and finds each within 0.005°, with distances true to 1 part in 10,000.
 - **No proof covers the page:** that it hands the rules what was entered, or what it draws and prints. The page tests compare its figures and drawings with answers that were worked out by hand. Another test drives the route that's drawn over generated fields, and checks each section in the cab against the ground under it.
 - **No claim says that Refill at leaves the passes, the ground and the order alone.** The code that works those out is never given the choice, and a page test compares them under all three.
 - **Checked at run time:** that each number that's typed or read from a file is in its range, that a saved field has the right number of cells, and that it has its boundary's grid and no crop outside that. Which cells are inside is worked out afresh from the saved polygon.
