@@ -34,3 +34,39 @@ The page does each of these as the ticket or README.md says, but they could hurt
 4. **A CSV that mixes its marks can be misread.** With readings of 1.200 and 45, and an east of 100.5, the first reading is taken as 1.2 with no warning.
 
 A smaller thing: a KML file in ISO-8859-1 imports with the right shape, but its name "Talhão" loses its accented letter. Google Earth doesn't save that way.
+
+## 2027-01-08, second review, at 7ac2c17
+
+Two bugs: the Print button leaves most of the stops off a long job sheet, and a double click on Merge all merges too much. No wrong figure was found.
+
+### What was tried
+
+All of it was on the built page, in Chromium, and on what the first review left out.
+
+- 140 random jobs against a separate model: too much and too little, their three causes, which patches are listed, the percentage and cause of 236 patches, the cost, and every cell of a repaint from soil samples. All agreed. The hopper's gauge stayed within the hopper and ended at 0, and Merge all changed no exclusion.
+- Printing through the browser's own preview, by the button and by Ctrl+P, with up to 167 stops and with a number half entered. Also a PDF in dark mode.
+- 30 mixed changes undone and redone, strokes that leave the map or meet an Undo, double clicks, a finger on a phone, refused entries, sorting and paging the samples, one KML file after another, odd names, and ten odd CSV files.
+- 2,500 ha painted as a checkerboard and merged, and at 45° with 16 sections.
+
+### Bugs
+
+**1. With about 84 stops or more, the Print button puts only 16 of them on the job sheet.**
+
+- Input: from the example, make a New field of 3,000 by 2,000 m at 150 kg/ha, and leave the spreader as it is. That gives 100 stops of 900 kg. Press the page's **Print** button.
+- Right answer: all 100 stops. README.md says of a long table that "the job sheet has them all".
+- What it did: it printed stops 1 to 16, then "[… +84]" and blank paper, on six pages. The driver has no place or load for passes 17 to 100.
+- Ctrl+P on the same job isn't affected, and 83 stops printed whole by the button.
+- To see it, look at the preview that the button opens. A PDF that's made by the DevTools protocol has every stop. Without a screen, Chromium shows the preview if it's given `--ozone-platform=headless` in place of `--headless`.
+
+**2. A double click on Merge all also repaints a patch that wasn't listed.** This one is small.
+
+- Input: on the example, double-click **Merge all**.
+- Right answer: just the listed patches are merged, as one step to undo. A double click on a single patch's button merges just that patch.
+- What it did: it also repainted 0.71 ha from 50 to 100 kg/ha, which only became too small through the first merge. One Undo took back only that part.
+
+### For the owner to decide
+
+1. **New field drops what's left of each side after the last whole cell, and the order is short by that much.** 1,019 by 619 m is 63.08 ha, and becomes 60.00. 2,549 by 549 m is 139.94 ha, and becomes 125.00, so at 150 kg/ha the order is 20,000 kg for a field that needs 20,991. The form shows the smaller area, but neither it nor README.md says that ground was dropped. An imported boundary does say how much is left out. Should New field too?
+2. **Merge all can flatten most of a map, at rates that its rows don't show.** On the example, set the five soil rates to 2,500, 2,000, 1,500, 1,000 and 500 kg/ha, as for lime, and repaint. 23 patches are "too small", with 28 of the 36 ha, and one of them has 7.34 ha. Merge all leaves 97% of the field at 1,000 kg/ha, and the painted total falls from 45,325 to 35,650 kg. Eight rows say "Merge into 1500", and no ground ends at that rate. It can be undone, but nothing warns of it. Should it ask first, or leave large patches alone?
+
+A smaller thing: on 2,500 ha with sections of 25 cm, the directions say "Comparing…" for two minutes. README.md gives only the 10 to 20 seconds that a change takes there.
