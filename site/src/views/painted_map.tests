@@ -1,7 +1,9 @@
 import test_tabs { BrowserTab, css, open_tab, role, wait }
 import ../pages { color_on, enter, job_on, open_job, point, saved_job }
 import ../rules/farm
+import ../rules/field { Place }
 import ../rules/sketches { sketch }
+import ../rules/strokes
 
 with test_tabs
 
@@ -298,4 +300,47 @@ test "the boundary is only blamed for a stroke that covers ground outside it" {
     tab.pointer_up()
     expect blames_the_boundary(tab) == is_outside and tab.is_disabled("Undo")
   }
+}
+
+// Sede, with two wet spots along its north fence, from 100 to 200 m E and from 690 to 780 m E.
+fn open_wet_spots() -> BrowserTab {
+  var job = pages.job_in(farm.sede())
+  for (west, east) in [(10, 19), (69, 77)] {
+    (corner, opposite) = (Place { column: west, row: 1 }, Place { column: east, row: 16 })
+    job.field.paint_all(strokes.rectangle(job.field, corner, opposite), :excluded)
+  }
+
+  tab = open_job(job)
+  tab.click("Fill")
+  tab.click("Back to crop")
+  tab
+}
+
+fn press_on_sede(tab: BrowserTab, column: Int, row: Int) {
+  point(tab, "painted", (F64(column) + 0.5) / 98.0, (F64(row) + 0.5) / 56.0)
+  tab.pointer_down()
+}
+
+test "a fill with Back to crop lifts one exclusion on the fence, and not the next" {
+  set_time_limit(2m)
+  tab = open_wet_spots()
+  expect totals(tab)[0] == "Sede · 50.31 ha"
+  press_on_sede(tab, 15, 8)
+  expect color_on(tab, "painted", 0.75, 0.15) == "clear"
+  tab.pointer_up()
+  expect totals(tab)[0] == "Sede · 51.91 ha" and not blames_the_boundary(tab)
+  expect saved_job(tab).field.cell(Place { column: 73, row: 8 }) == :excluded
+}
+
+test "a fill on a part cell changes nothing, and says why" {
+  set_time_limit(2m)
+  tab = open_wet_spots()
+  press_on_sede(tab, 15, 0)
+  tab.pointer_up()
+  expect totals(tab)[0] == "Sede · 50.31 ha" and tab.is_disabled("Undo")
+  expect blames_the_boundary(tab)
+  tab.click("300 kg/ha")
+  press_on_sede(tab, 15, 0)
+  tab.pointer_up()
+  expect points_to_back_to_crop(tab) and tab.is_disabled("Undo")
 }
