@@ -7,8 +7,38 @@ import ./run { Run }
 // gets its rate. The percentage and the cause are of that ground, since no merge opens a section.
 pub data SmallPatch { rate: Rate, places: List<Place>, percent_on_target: F64, cause: Cause }
 
+// Two cells of the map that share a side, are painted alike, and are wholly inside any boundary.
+spec fn are_joined(field: Field, one: Place, other: Place) -> Bool {
+  (one.column - other.column).abs() + (one.row - other.row).abs() == 1
+    and field.cell(one) == field.cell(other)
+    and field.has(one)
+    and not field.fences_off(one)
+    and field.has(other)
+    and not field.fences_off(other)
+}
+
+// Each of these cells is joined to an earlier one, and so by a chain of them to `start`.
+spec fn spread_from(field: Field, start: Place, places: [Place]) -> Bool {
+  every index, place in places {
+    place == start or any earlier in places[..index] { are_joined(field, earlier, place) }
+  }
+}
+
+// No other cell is joined to one of these.
+spec fn is_whole(field: Field, places: [Place]) -> Bool {
+  every place in places {
+    every other: Place {
+      if are_joined(field, place, other) { places.has(other) }
+    }
+  }
+}
+
 // The cells that can be reached from `start` by their sides, without crossing a different cell.
 pub fn patch_at(field: Field, start: Place) -> List<Place> {
+  // A fill never gets from one exclusion to another by way of ground outside the boundary.
+  claim spread_from(field, start, result)
+  claim result.has(start) == field.has(start) and is_whole(field, result)
+
   var is_seen = List.filled(field.cells.size, false)
   flood(field, start, edit is_seen)
 }
