@@ -42,16 +42,17 @@ Where the request left it open:
 
 ## A field that comes in by GPS
 
-Two rules must always hold:
+Three rules must always hold:
 
 - **No part of a crop cell is outside the boundary or in a hole, by more than a centimeter,** whatever is painted, merged, undone or opened.
 - **The exported map gives every point of crop exactly its painted rate, and every point of excluded ground 0.**
+- **A fill with Back to crop never changes an exclusion that's joined to the clicked one only by cells that aren't wholly inside the boundary.**
 
 **Field → Import boundary** reads a KML file as Google Earth saves it. If it has several polygons, choose one by its name and area. As with New field, you give a starting rate, the samples are cleared, the other settings stay, and Undo goes back. The field takes the polygon's name.
 
 - The map's south-west corner is at the boundary's least longitude and latitude. Degrees become meters by their WGS 84 lengths halfway up the boundary. The cells are the smallest, from 5 to 50 whole meters, that cover it in at most 100 a side.
 - A cell is crop only if all of it is inside the boundary and out of its holes. Touching the line counts as inside. Both maps draw the true line, and the page and the job sheet give its area, and how much of that is left out in part cells.
-- *Back to crop* changes only cells that are wholly inside, and the page says so if a stroke changes nothing for that reason.
+- *Back to crop* changes only cells that are wholly inside, and the page says so if a stroke changes nothing for that reason. Its fill spreads only through excluded cells that are wholly inside. On any other excluded cell it changes nothing, and says why.
 - A file is refused, with the reason, if it's a KMZ, or has no polygon or unreadable coordinates. So is a boundary whose lines cross, that's over 5,000 m either way, or that has no whole cell inside.
 - The boundary is saved with the field. A saved field with crop outside its boundary is refused as damaged.
 
@@ -114,7 +115,8 @@ These are proved for every field and spreader, whenever the code gives an answer
 - The order is the fewest whole bags that cover the product and the reserve ([order.stet](site/src/rules/order.stet)).
 - **Painting a rate never changes which ground is excluded** ([field.stet](site/src/rules/field.stet)). Nor does repainting from soil samples, or merging patches.
 - **Back to crop never changes ground that's already crop.**
-- A stroke changes only the cells that it covers. A rate goes on all the crop among them, and Back to crop on all that are excluded, unless they aren't wholly inside the boundary. Which cells each tool covers is only tested.
+- A stroke changes only the cells that it covers. A rate goes on all the crop among them, and Back to crop on all that are excluded, unless they aren't wholly inside the boundary. Which cells the brush and the rectangle cover is only tested.
+- **A fill covers just the clicked cell, and those that are joined to it, side to side, by cells that are painted alike and wholly inside any boundary** ([patches.stet](site/src/rules/patches.stet)).
 - A section starts each pass at the rate that it's asked for. What's proved is that its first open step is off by at most half of what its rate can change in a step. With look-ahead and a fast spreader, that can be over 100 kg/ha.
 - An open section never gives more than the highest rate that it's asked for along a pass, or less than the lowest.
 - Of the directions in the table that have a pass and fit the hopper, the best has the most ground on target. A tie, to within about 10 cm², goes to the fewest passes. The choosing is proved. The table's figures, and what counts as a tie, are only tested.

@@ -26,8 +26,15 @@ pub var radius = 3
 pub var cursor: Place? = none
 var stroke: Stroke? = none
 
+// A fill follows the field, which Undo or another tab can change while it's held.
+live stroke_places: List<Place> = match @stroke {
+  some(held) if @tool == :fill => patches.patch_at(desk.field, held.start)
+  some(held) => held.places.keys()
+  none => []
+}
+
 // The field as it will be if the stroke is finished now.
-pub live preview = with_paint(desk.field, @stroke?.places.keys() else [], @ink)
+pub live preview = with_paint(desk.field, @stroke_places, @ink)
 
 pub live under_cursor: List<Place> = match @cursor {
   some(place) => strokes.brush(desk.field, place, place, if @tool == :brush { @radius } else { 0 })
@@ -60,8 +67,7 @@ pub fn is_held_by(hand: Hand) -> Bool { @stroke?.hand == hand }
 
 pub fn press(hand: Hand, place: Place) {
   if @stroke?.hand is some(:pointer(_)) and not is_held_by(hand) { return }
-  places = if @tool == :fill { patches.patch_at(desk.field, place) } else { [] }
-  @stroke = Stroke { hand, start: place, end: place, places: Set.of(places) }
+  @stroke = Stroke { hand, start: place, end: place, places: Set() }
   move(hand, place)
 
   // A fill has nowhere to go, so one press of Space does it.
@@ -87,8 +93,9 @@ pub fn move(hand: Hand, place: Place) {
 
 pub fn release(hand: Hand) {
   if not is_held_by(hand) { return }
+  places = @stroke_places
   finished = @stroke.take() else return
-  if @tool == :sample { sampling.open_at(finished.end) } else { paint(finished.places.keys()) }
+  if @tool == :sample { sampling.open_at(finished.end) } else { paint(places) }
 }
 
 pub fn cancel() { @stroke = none }

@@ -344,3 +344,17 @@ test "a fill on a part cell changes nothing, and says why" {
   tab.pointer_up()
   expect points_to_back_to_crop(tab) and tab.is_disabled("Undo")
 }
+
+test "a fill that's held through an Undo goes by the exclusions that are left" {
+  set_time_limit(2m)
+  tab = open_wet_spots()
+  tab.click("Rectangle")
+  tab.click("Excluded")
+  drag_from_corner(tab, 0.75, 0.1)
+  tab.click("Fill")
+  tab.click("Back to crop")
+  press_on_sede(tab, 15, 8)
+  tab.press("ctrl+z")
+  tab.pointer_up()
+  expect totals(tab)[0] == "Sede · 51.91 ha"
+}
