@@ -2,9 +2,11 @@ import test_tabs { BrowserTab, becomes_true, css, wait }
 import ../pages { enter, even_job, job_on, job_with, open_job }
 import ../rules/farm
 import ../rules/field { Field, Place }
+import ../rules/globe { Polygon }
 import ../rules/job { Job }
 import ../rules/loads { RefillAt }
 import ../rules/spreader { Hopper }
+import ../rules/strokes
 
 with test_tabs
 
@@ -328,4 +330,67 @@ test "the end stays through New field and Import boundary, and the job sheet nam
   }
 
   expect tab.has_text(css("#refills"), "refills are at the end where pass 1 finishes")
+}
+
+// The number of each stop that gives a distance, and its words.
+fn far_stops(tab: BrowserTab) -> List<Text> {
+  numbers = tab.texts(css("#refills tr:has(.distance) .pin"))
+  distances = tab.texts(css("#refills .distance"))
+  List.filled_by(numbers.size, index => "{numbers[index]}: {distances[index]}")
+}
+
+fn says_all_are_at_the_end(tab: BrowserTab) -> Bool {
+  tab.has_text(css("#refills"), "efills are at the end where pass 1")
+}
+
+test "a stop on a leaning side fence says how far it is from the truck's end, on paper too" {
+  set_time_limit(2m)
+  corners = [(-12.5600, -55.7195), (-12.5600, -55.7140), (-12.5455, -55.7145), (-12.5455, -55.7200)]
+  tab = open_job(Job { ..pages.job_in(Polygon { outer: farm.line(corners) }), refill_at: :far_end })
+  for is_printing in [false, true] {
+    tab.set_printing(is_printing)
+    expect stops_in_view(tab) == numbers_to(6)
+    expect tab.texts(css("#refills .coordinate"))[10..] == ["-12.54942,", "-55.71446"]
+    expect table_of(tab)[22..] == ["20–21", "581 kg"]
+    expect far_stops(tab) == ["6: 430 m from the far end"] and not says_all_are_at_the_end(tab)
+  }
+}
+
+// 800 by 600 m, without a north-east corner that's 300 m wide and so many rows deep.
+fn open_notched(rows: Int) -> BrowserTab {
+  var job = even_job(:far_end)
+  job.spreader.hopper_kg = 1100
+  corner = Place { column: 50, row: 0 }
+  job.field.paint_all(
+    strokes.rectangle(job.field, corner, Place { column: 79, row: rows - 1 }),
+    :excluded,
+  )
+
+  open_job(job)
+}
+
+fn far_positions(tab: BrowserTab) -> List<Text> {
+  tab.texts(css("#refills tr:has(.distance) .coordinate"))
+}
+
+test "only a stop that's over 100 m from the end gives its distance" {
+  set_time_limit(2m)
+  deep = open_notched(45)
+  expect far_stops(deep) == ["6: 450 m from the far end"] and not says_all_are_at_the_end(deep)
+  expect far_positions(deep) == ["765 m E,", "149 m N"]
+  shallow = open_notched(10)
+  expect far_stops(shallow) == ["6: 100 m from the far end", "7: 100 m from the far end"]
+  expect far_positions(shallow).count(half => half == "499 m N") == 2
+  slight = open_notched(9)
+  expect far_stops(slight) == [] and says_all_are_at_the_end(slight)
+}
+
+test "on the example, a stop gives its distance with Start end, and not with Either end" {
+  set_time_limit(2m)
+  tab = test_tabs.open_tab("/")
+  tab.click("Start end")
+  expect far_stops(tab) == ["4: 140 m from the start end"] and not says_all_are_at_the_end(tab)
+  expect far_positions(tab) == ["694 m E,", "171 m N"]
+  tab.click("Either end")
+  expect table_of(tab).has("694 m E, 171 m N") and far_stops(tab) == []
 }
