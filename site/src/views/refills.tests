@@ -2,9 +2,12 @@ import test_tabs { BrowserTab, becomes_true, css, wait }
 import ../pages { enter, even_job, job_on, job_with, open_job }
 import ../rules/farm
 import ../rules/field { Field, Place }
+import ../rules/geometry { Bearing }
 import ../rules/globe { Polygon }
 import ../rules/job { Job }
 import ../rules/loads { RefillAt }
+import ../rules/run { Run }
+import ../rules/sketches { Paint, mixed }
 import ../rules/spreader { Hopper }
 import ../rules/strokes
 
@@ -393,4 +396,55 @@ test "on the example, a stop gives its distance with Start end, and not with Eit
   expect far_positions(tab) == ["694 m E,", "171 m N"]
   tab.click("Either end")
   expect table_of(tab).has("694 m E, 171 m N") and far_stops(tab) == []
+}
+
+// The number that a text such as "765 m E," starts with.
+fn meters_in(text: Str) -> F64 { text.cut(' ').0.to_float() else panic("it's a number") }
+
+// A plain model of how far the crop goes on from a point, toward a bearing. It tries every corner.
+fn reach_from(field: Field, east: F64, north: F64, degrees: Int) -> F64 {
+  angle = F64(degrees) * 3.14159265 / 180.0
+  var farthest = 0.0
+  for place in field.crop_places() {
+    for (right, down) in [(0, 0), (0, 1), (1, 0), (1, 1)] {
+      corner_east = F64((place.column + right) * field.cell_meters)
+      corner_north = F64((field.rows - place.row - down) * field.cell_meters)
+      reach = (corner_east - east) * angle.sin() + (corner_north - north) * angle.cos()
+      farthest = max(farthest, reach)
+    }
+  }
+
+  farthest
+}
+
+test "on any field and in any direction, the table says which stops are far from the chosen end" (
+  paints: List<Paint>,
+  bearing: Bearing,
+  is_far_end: Bool,
+) {
+  set_time_limit(4m)
+  var job = Job {
+    ..job_with(mixed(7, 7, paints, 50), 40, 2),
+    bearing,
+    refill_at: if is_far_end { :far_end } else { :start_end },
+  }
+
+  // The smallest hopper that will do makes the most stops.
+  leg = loads.tightest(Run(job.field, job.spreader, bearing).pass_grams(), job.refill_at)
+    else return
+  job.spreader.hopper_kg = max(leg.room_kg, 50)
+  tab = open_job(job)
+  (halves, far) = (tab.texts(css("#refills .coordinate")), far_stops(tab))
+  for index, position in halves.chunks(2) {
+    toward = if is_far_end { bearing } else { bearing + 180 }
+    reach = reach_from(job.field, meters_in(position[0]), meters_in(position[1]), toward)
+
+    // The positions that the model starts from are rounded to a meter.
+    match far.filter_map(words => words.strip_prefix("{index + 1}: ")).first() {
+      some(words) => expect index > 0 and reach > 99.2 and (meters_in(words) - reach).abs() < 5.8
+      none => expect index == 0 or reach < 100.8
+    }
+  }
+
+  expect says_all_are_at_the_end(tab) == far.is_empty()
 }
