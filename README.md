@@ -20,7 +20,7 @@ It's written in Stet, whose pages are experimental. This one has only been tried
 
 Two rules must always hold:
 
-- **With Start end or Far end, every stop after the first is at that end.**
+- **With Start end or Far end, every stop after the first is at that end of its pass, and says so if that's over 100 m from the field's end.**
 - **The choice never changes the passes, what the ground gets or the order.**
 
 **Refill at,** in the Refill points panel, says where the hopper can be refilled. The spreader arrives loaded, so stop 1 is always before pass 1, and the last pass may finish at either end.
@@ -32,13 +32,15 @@ Two rules must always hold:
 | Far end | passes 2, 4, 6 and so on |
 
 - Each load lasts for as many passes as it can, so the stops are as few as the choice allows. A stop is placed where its first pass starts spreading.
+- A short pass, as beside a leaning fence or in an L-shaped field, can start far from the truck. The page can't know where the road is, so with Start end or Far end it measures along the passes, from each stop after the first to the farthest that any crop reaches toward that end. If that's over 100 m, the stop's row gives the distance, to the nearest 10 m, on the screen and the job sheet. The note under the table then doesn't say that the refills are at that end. No stop moves for this, and no load changes.
 - The table, the markers, the hopper's gauge and the directions' Loads follow the choice, and the job sheet names it.
 - It's saved with the field, can be undone, and stays through New field and Import boundary. A field that was saved without it opens with Either end.
 
 Where the request left it open:
 
 - If the hopper can't hold a trip out and back, no loads are planned, since a stop is never moved to the other end. The page names the two passes and the hopper that they need, and says if Either end would do. Such a direction shows "Runs out", and is never the best.
-- The ends go by the passes, and not by the compass or the road. A short pass, as beside a leaning fence or in an L-shaped field, can put a stop hundreds of meters from the road, with no warning. So look at the markers, and again after a change of direction.
+- The ends go by the passes, and not by the compass or the road. So look at the markers again after a change of direction.
+- A stop's distance is measured to the centimeter, and a tie such as 125 m rounds up.
 
 ## A field that comes in by GPS
 
@@ -91,7 +93,8 @@ These are proved for every field and spreader, whenever the code gives an answer
 - **No planned pass begins without enough product to finish it.**
 - Every pass belongs to exactly one load, in order, unless there's nothing to spread. Each load lasts to the end of its last pass, where less than a kilogram is left.
 - The hopper never has more in it than it holds, to the gram, counting what's left of the last load.
-- **With Start end, every stop after the first is before a pass that goes the same way as pass 1. With Far end, it's before one that goes the other way.** That's all that's proved about a stop being "at that end". It's only tested that the stop is where its pass starts spreading, which on a short pass can be far from the field's end.
+- **With Start end, every stop after the first is before a pass that goes the same way as pass 1. With Far end, it's before one that goes the other way.** It's only tested that the stop is where its pass starts spreading.
+- **No such stop is farther from the chosen end than it says** ([ends.stet](site/src/rules/ends.stet)). From the start of its pass, no crop reaches over 100 m toward that end if it gives no distance, or over 5 m more than the distance that it gives, to within a centimeter. That a distance isn't too long, or given needlessly, is only tested.
 - No load could have lasted until a later chance to refill, or to the end of the job. That this gives the fewest stops is only tested, against a slow search of every plan.
 - A plan is refused only if the hopper is too small to get from one chance to refill to the next, which is one pass or a trip out and back. A hopper that holds a kilogram more than the heaviest of those always gets a plan.
 

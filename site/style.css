@@ -146,6 +146,7 @@ main > .alert { margin: 0 }
 #refills .rows { max-height: none }
 .refill-at { display: flex; align-items: center; gap: 0.5rem; white-space: nowrap }
 .coordinate { white-space: nowrap }
+.distance { display: block; font-size: 0.78rem }
 
 @media screen {
   /* This is less than 13 rows, so a table that says to scroll always does. */

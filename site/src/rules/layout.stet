@@ -81,7 +81,7 @@ proof fn is_in_a_lane(across: Int, width: Int, swaths: Int, sections: Int) {
   claim 0 <= (across * sections).floor_div(width) < swaths * sections
 }
 
-fn crop_footprint(field: Field, heading: Heading) -> Footprint {
+pub fn crop_footprint(field: Field, heading: Heading) -> Footprint {
   claim result.heading == heading
   claim every x: Int {
     every y: Int {
@@ -163,6 +163,11 @@ pub fn Layout.step_under(self, x: Int, y: Int) -> Int {
   claim result == @step_of(x, y)
 
   (@heading.along(x, y) - @along_start).floor_div(@step_mm * units_per_mm)
+}
+
+// How far along the heading the middle of a step is.
+pub fn Layout.step_middle(self, step: Int) -> Int {
+  @along_start + (2 * step + 1) * @step_mm * (units_per_mm / 2)
 }
 
 // All the ground that a section is over at any moment of one step.

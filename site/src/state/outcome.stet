@@ -1,6 +1,7 @@
 // What comes of driving the open job.
 import ../drawing/colors
 import ../rules/coverage
+import ../rules/ends
 import ../rules/loads { Load }
 import ../rules/order { Order }
 import ../rules/run { Run }
@@ -15,3 +16,4 @@ pub live ordered = Order(@spread_kg, desk.current.terms)
 // There's no plan if the hopper can't last from one chance to refill to the next.
 pub live plan = @driven.plan(desk.refill_at)
 pub live hopper_loads: List<Load> = @plan?.loads else []
+pub live distances_from_end = ends.distances(@driven, desk.refill_at)

@@ -24,7 +24,7 @@ pub view Help(on.close) {
       </li>
       <li>
         <b>"Refill at,"</b>
-        " under Refill points, keeps every stop after the first where the truck stands. Start end is where pass 1 starts, and Far end is the other one."
+        " under Refill points, puts every stop after the first before a pass that sets out from the truck's end. Start end is where pass 1 starts, and Far end is the other one. A short pass can start far from that end, so a stop that's over 100 m from it gives its distance."
       </li>
       <li><b>"Print"</b>" the maps, the refill points and the order for the driver."</li>
     </ol>

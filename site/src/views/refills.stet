@@ -2,6 +2,7 @@
 import fields
 import extra/data_table
 import ../drawing/route
+import ../rules/ends
 import ../rules/limits
 import ../rules/loads { Load, RefillAt }
 import ../rules/order { Reais }
@@ -14,7 +15,7 @@ import ./words
 // With more stops than this, the table scrolls.
 const max_stops_shown = 12
 
-data Stop { number: Int, point: route.Point, passes: Text, kilograms: Int }
+data Stop { number: Int, point: route.Point, meters_from_end: Int?, passes: Text, kilograms: Int }
 Stop is fields.Fields
 
 live stops = List.filled_by(
@@ -27,6 +28,7 @@ fn stop_for(number: Int, load: Load) -> Stop {
   Stop {
     number,
     point: route.first_spread(outcome.driven, outcome.driven.passes[load.first_pass]),
+    meters_from_end: outcome.distances_from_end[load.first_pass],
     passes: if first == last { "{first}" } else { "{first}–{last}" },
     kilograms: load.kilograms,
   }
@@ -40,6 +42,8 @@ pub view Refills() {
     data_table.column("kilograms", "Load", sortable: false, width: 80),
   ]
   live table = data_table.table(@stops, stop => "{stop.number}", @columns, is_paged: false)
+  live end = desk.refill_at.label.lower_ascii()
+  live has_far_stop = @stops.any(stop => stop.meters_from_end is not none)
   live is_long = @stops.size > max_stops_shown
 
   <section class="panel" id="refills" aria-labelledby="refills-title">
@@ -55,7 +59,12 @@ pub view Refills() {
       view cell(stop, column) {
         match column {
           "number" => <span class="pin refill">"{stop.number}"</span>
-          "where" => <Position point={stop.point}/>
+          "where" => {
+            <Position point={stop.point}/>
+            if stop.meters_from_end is some(meters) {
+              " " <b class="distance warning">"{meters.with_commas()} m from the {@end}"</b>
+            }
+          }
           "passes" => "{stop.passes}"
           else => "{words.kilograms(stop.kilograms)}"
         }
@@ -76,8 +85,13 @@ pub view Refills() {
       "Each load lasts for whole passes. "
       match desk.refill_at {
         :either_end => {}
+        :start_end if @has_far_stop => "The start end is where pass 1 starts. "
+        :far_end if @has_far_stop => "The far end is where pass 1 finishes. "
         :start_end => "Refills are at the end where pass 1 starts. "
         :far_end => "After stop 1, refills are at the end where pass 1 finishes. "
+      }
+      if @has_far_stop {
+        "A refill that's over {ends.near_meters} m from it, along the passes, gives its distance. "
       }
       if desk.field.boundary is none {
         "Positions are from the map's south-west corner."

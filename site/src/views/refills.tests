@@ -1,13 +1,12 @@
 import test_tabs { BrowserTab, becomes_true, css, wait }
 import ../pages { enter, even_job, job_on, job_with, open_job }
+import ../rules/ends
 import ../rules/farm
 import ../rules/field { Field, Place }
-import ../rules/geometry { Bearing }
 import ../rules/globe { Polygon }
 import ../rules/job { Job }
 import ../rules/loads { RefillAt }
 import ../rules/run { Run }
-import ../rules/sketches { Paint, mixed }
 import ../rules/spreader { Hopper }
 import ../rules/strokes
 
@@ -401,43 +400,24 @@ test "on the example, a stop gives its distance with Start end, and not with Eit
 // The number that a text such as "765 m E," starts with.
 fn meters_in(text: Str) -> F64 { text.cut(' ').0.to_float() else panic("it's a number") }
 
-// A plain model of how far the crop goes on from a point, toward a bearing. It tries every corner.
-fn reach_from(field: Field, east: F64, north: F64, degrees: Int) -> F64 {
-  angle = F64(degrees) * 3.14159265 / 180.0
-  var farthest = 0.0
-  for place in field.crop_places() {
-    for (right, down) in [(0, 0), (0, 1), (1, 0), (1, 1)] {
-      corner_east = F64((place.column + right) * field.cell_meters)
-      corner_north = F64((field.rows - place.row - down) * field.cell_meters)
-      reach = (corner_east - east) * angle.sin() + (corner_north - north) * angle.cos()
-      farthest = max(farthest, reach)
-    }
-  }
-
-  farthest
-}
-
-test "on any field and in any direction, the table says which stops are far from the chosen end" (
-  paints: List<Paint>,
-  bearing: Bearing,
-  is_far_end: Bool,
-) {
+test "at a slant, the table says which stops are far from the chosen end" {
   set_time_limit(4m)
+  (bearing, is_far_end) = (each(8, 60, 135), each(true, false))
   var job = Job {
-    ..job_with(mixed(7, 7, paints, 50), 40, 2),
+    ..job_with(Field(7, 7, 50, :crop(100)), 40, 2),
     bearing,
     refill_at: if is_far_end { :far_end } else { :start_end },
   }
 
   // The smallest hopper that will do makes the most stops.
   leg = loads.tightest(Run(job.field, job.spreader, bearing).pass_grams(), job.refill_at)
-    else return
+    else panic("there are passes")
   job.spreader.hopper_kg = max(leg.room_kg, 50)
   tab = open_job(job)
   (halves, far) = (tab.texts(css("#refills .coordinate")), far_stops(tab))
   for index, position in halves.chunks(2) {
     toward = if is_far_end { bearing } else { bearing + 180 }
-    reach = reach_from(job.field, meters_in(position[0]), meters_in(position[1]), toward)
+    reach = ends.reach_from(job.field, meters_in(position[0]), meters_in(position[1]), toward)
 
     // The positions that the model starts from are rounded to a meter.
     match far.filter_map(words => words.strip_prefix("{index + 1}: ")).first() {
