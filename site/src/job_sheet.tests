@@ -1,4 +1,7 @@
-import test_tabs { BrowserTab, css, open_tab, wait }
+import test_tabs { BrowserTab, css, open_tab, role, wait }
+import ./pages { color_on, open_job, point }
+import ./rules/field { Field }
+import ./rules/sketches { sketch }
 
 with test_tabs
 
@@ -31,4 +34,98 @@ test "the second map is printed whole while the drive is playing" {
   expect tab.count(css(".bare-soil")) == 1
   tab.set_printing(true)
   expect tab.count(css(".bare-soil")) == 0 and tab.count(css("#spread canvas")) == 1
+}
+
+// What's on paper: its words, where its parts are, how many shapes are drawn over the maps, and the
+// colors across the painted one.
+data Sheet { words: Text, boxes: List<Text>, shapes: Int, colors: List<Text> }
+
+fn print_sheet(tab: BrowserTab) -> Sheet {
+  tab.set_printing(true)
+  top = tab.bounding_box(css("html")).y
+  boxes = tab.bounding_boxes(css("section, canvas, tr, input, dialog, [popover]"))
+  sheet = Sheet {
+    words: tab.screen(),
+    boxes: boxes.map(box => "{box.x} {(box.y - top).round()} {box.width} {box.height.round()}"),
+    shapes: tab.count(css(".map > svg :not(g, clipPath, clipPath *)")),
+    colors: List.filled_by(6, column => color_on(tab, "painted", (F64(column) + 0.5) / 6.0, 0.5)),
+  }
+
+  tab.set_printing(false)
+  sheet
+}
+
+// A job with a patch to merge, and a stop for each of its 15 passes.
+fn open_small_job() -> BrowserTab {
+  var job = pages.job_with(sketch(["999999", "991999", "999999"], cell_meters: 50), 20, 2)
+  job.spreader.hopper_kg = 300
+  open_job(job)
+}
+
+type Activity =
+  | driving
+  | paused
+  | painting
+  | pointing_at_ground
+  | pointing_at_patch
+  | reading_a_hint
+  | scrolling_the_stops
+  | reading_a_notice
+  | in_the_menu
+  | in_help
+  | in_soil_samples
+  | in_new_field
+
+fn start(tab: BrowserTab, activity: Activity) {
+  match activity {
+    :driving => tab.click("Drive it")
+    :paused => tab.type("Progress", "400")
+    :painting => {
+      point(tab, "painted", 0.5, 0.5)
+      tab.pointer_down()
+    }
+    :pointing_at_ground => point(tab, "spread", 0.5, 0.5)
+    :pointing_at_patch => tab.hover(css(".patch-list li"))
+    :reading_a_hint => tab.hover(role(:field, "Hopper"))
+    :scrolling_the_stops => tab.scroll_by(css("#refills .rows"), 0.0, 250.0)
+    :reading_a_notice => pages.enter(tab, "Width", "0")
+    :in_the_menu => tab.click("Field")
+    :in_help => tab.click("Help")
+    :in_soil_samples => tab.click("Soil samples")
+    :in_new_field => {
+      tab.click("Field")
+      tab.click("New field…")
+    }
+  }
+}
+
+test "the job sheet is the same, whatever is going on when it's printed" {
+  set_time_limit(4m)
+  tab = open_small_job()
+  tab.set_frame_rate(10)
+  at_rest = print_sheet(tab)
+  expect at_rest.words.contains("Total loaded in 15 stops")
+  start(tab, each(Activity.all))
+  wait(1s)
+  expect print_sheet(tab) == at_rest
+}
+
+test "a number that's still being typed is printed as it would be by the button" {
+  set_time_limit(2m)
+  tab = open_small_job()
+  tab.type(role(:field, "Hopper"), "900")
+  while_typing = print_sheet(tab)
+  tab.click("Print")
+  expect while_typing == print_sheet(tab) and tab.has_text(css(".total"), " 5 stops")
+}
+
+test "however many stops there are, each is on the page before it hears of any printing" {
+  set_time_limit(4m)
+
+  // Each pass is 4 m wide, and needs a load of its own.
+  columns = each(1, 7, 100)
+  var job = pages.job_with(Field(columns, 1, 48, :crop(5000)), 4, 1)
+  job.spreader.hopper_kg = 100
+  tab = open_job(job)
+  expect tab.texts(css("#refills .pin")) == List.filled_by(columns * 12, index => "{index + 1}")
 }
