@@ -42,6 +42,14 @@ Where the request left it open:
 - The ends go by the passes, and not by the compass or the road. So look at the markers again after a change of direction.
 - A stop's distance is measured to the centimeter, and a tie such as 125 m rounds up.
 
+## The job sheet
+
+One rule must always hold:
+
+- **The job sheet has every stop, however it's printed.**
+
+It's the same by the Print button as by Ctrl+P, and whatever is going on. The drive, the pointer, hints, notices and any open dialog are left out. Printing enters a number that's still being typed on the page, and drops a stroke that isn't finished. The second map is the one that's chosen above it, with its legend.
+
 ## A field that comes in by GPS
 
 Three rules must always hold:
@@ -129,6 +137,7 @@ These are proved for every field and spreader, whenever the code gives an answer
 - **The rate that an open section gives is only tested:** the mean that it aims at, its lag, its look-ahead, and that it meets the painted rates in the order that they're driven. On random fields and spreaders, tests check the mean against a slow model and the lag against the spreader's pace. The weights are proved from those rates.
 - **That the passes run in the direction that was entered is only tested.** A test tries all 180, and finds each within 0.005°, with distances true to 1 part in 10,000.
 - **No proof covers the page:** that it hands the rules what was entered, or what it draws and prints. The page tests compare its figures and drawings with answers that were worked out by hand. Another test drives the route that's drawn over generated fields, and checks each section in the cab against the ground under it.
+- **The job sheet is only tested.** Page tests find every stop on the page before any printing begins, and compare the sheet at rest with one that's printed during a drive, a stroke, a dialog and so on. They can't see the browser's own preview, which has been looked at by hand, with up to 1,114 stops.
 - **No claim says that Refill at leaves the passes, the ground and the order alone.** The code that works those out is never given the choice, and a page test compares them under all three.
 - **Checked at run time:** that each number that's typed or read from a file is in its range, that a saved field has the right number of cells, and that it has its boundary's grid and no crop outside that. Which cells are inside is worked out afresh from the saved polygon.
 
@@ -139,7 +148,7 @@ All the rest is only tested: where on the map the refills are, the hopper's gaug
 - **The last pass isn't moved in to fit.** Land outside the field counts as excluded, since it may be a neighbor's, so a section that overhangs it stays shut. One 30 m section leaves the last 20 m of an 800 m field bare.
 - **Passes go straight across excluded ground,** such as a pond or a forest, with their sections shut.
 - **The hopper is only refilled between passes,** at an end that Refill at allows. If the passes from one chance to the next need more than it holds, no loads are planned, and the page says why.
-- The refill table shows up to 12 stops whole. With more, it scrolls and says so, and the job sheet has them all.
+- The refill table shows up to 12 stops whole. With more, it scrolls and says so, and the job sheet has them all. A thousand stops add up to half a second to each change.
 - **What's left in the hopper takes up room.** Passes of 10.1 and 100 kg need a 101 kg hopper, since whole kilograms can't start the second with less than 100.9.
 - Each section has its own rate, aims at the mean of the paint under it at the middle of each step, and spreads evenly over its own strip, with no overlap or drift. It shuts and opens at once, and starts each pass at the right rate.
 - The spreader moves in steps of a quarter of a cell, and a section is shut for the whole of any step in which it touches excluded ground. Its look-ahead is rounded to the nearest step.

@@ -280,7 +280,9 @@ main > .alert { margin: 0 }
 
 @media print {
   :root { --desk: white; font-size: 12px; --font-size: 11px; print-color-adjust: exact }
-  .actions, .tools, .readout, .cab, .machine, .cursor, .halo, .inks .entry, #back-to-crop, .scroll-note, [role="tablist"], #directions, #patches { display: none }
+  /* Whatever comes and goes is left out, so that the sheet is the same whenever it's printed. */
+  dialog, [popover], .readout, .bare-soil, .machine, .cursor, .halo, .pointed { display: none }
+  .actions, .tools, .cab, .inks .entry, #back-to-crop, .scroll-note, [role="tablist"], #directions, #patches { display: none }
   main { padding: 0.5rem 0 }
   .halves { grid-template-columns: repeat(auto-fit, minmax(40%, 1fr)) }
   .map { width: min(100%, 24rem * var(--shape)) }

@@ -1,3 +1,4 @@
+import browser
 import widgets/dialog
 import widgets/toasts
 import widgets/tooltips
@@ -14,6 +15,14 @@ import ./views/small_patches { SmallPatches }
 import ./views/spread_map { SpreadMap }
 import ./views/summary { Summary }
 import ./views/top_bar { TopBar }
+
+// A click on Print takes the focus, which enters a number that's being typed and drops an
+// unfinished stroke. This does the same for every other way to print.
+task let_go_before_printing {
+  window.on_beforeprint(_ => {
+    if document.active_element?.as<HTMLElement>() is some(focused) { focused.blur() }
+  })
+}
 
 view Page() {
   <div class="app" on.keydown={keys.press(event)}>

@@ -31,9 +31,9 @@ test "the second map is printed whole while the drive is playing" {
   tab.set_frame_rate(10)
   tab.click("Drive it")
   wait(4s)
-  expect tab.count(css(".bare-soil")) == 1
+  expect tab.is_visible(css(".bare-soil"))
   tab.set_printing(true)
-  expect tab.count(css(".bare-soil")) == 0 and tab.count(css("#spread canvas")) == 1
+  expect not tab.is_visible(css(".bare-soil")) and tab.is_visible(css("#spread canvas"))
 }
 
 // What's on paper: its words, where its parts are, how many shapes are drawn over the maps, and the
@@ -45,9 +45,10 @@ fn print_sheet(tab: BrowserTab) -> Sheet {
   top = tab.bounding_box(css("html")).y
   boxes = tab.bounding_boxes(css("section, canvas, tr, input, dialog, [popover]"))
   sheet = Sheet {
-    words: tab.screen(),
+    // An open dialog disables what's behind it, which doesn't show on paper.
+    words: tab.screen().replace(", disabled", ""),
     boxes: boxes.map(box => "{box.x} {(box.y - top).round()} {box.width} {box.height.round()}"),
-    shapes: tab.count(css(".map > svg :not(g, clipPath, clipPath *)")),
+    shapes: tab.texts(css(".map > svg :not(g, clipPath, clipPath *)")).size,
     colors: List.filled_by(6, column => color_on(tab, "painted", (F64(column) + 0.5) / 6.0, 0.5)),
   }
 
@@ -104,7 +105,7 @@ test "the job sheet is the same, whatever is going on when it's printed" {
   tab = open_small_job()
   tab.set_frame_rate(10)
   at_rest = print_sheet(tab)
-  expect at_rest.words.contains("Total loaded in 15 stops")
+  expect at_rest.words.contains("Total loaded in 15 stops") and at_rest.shapes > 30
   start(tab, each(Activity.all))
   wait(1s)
   expect print_sheet(tab) == at_rest

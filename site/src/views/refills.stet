@@ -41,7 +41,11 @@ pub view Refills() {
     data_table.column("passes", "Passes", sortable: false, width: 64, cell_class: "wrap"),
     data_table.column("kilograms", "Load", sortable: false, width: 80),
   ]
-  live table = data_table.table(@stops, stop => "{stop.number}", @columns, is_paged: false)
+
+  // The stops are one page. A long list would only draw the rows that are in view, and the Print
+  // button gives it no chance to draw the rest.
+  live one_page = data_table.Query { page_size: max(@stops.size, 1) }
+  live table = data_table.table(@stops, stop => "{stop.number}", @columns, query: @one_page)
   live end = desk.refill_at.label.lower_ascii()
   live has_far_stop = @stops.any(stop => stop.meters_from_end is not none)
   live is_long = @stops.size > max_stops_shown
