@@ -1,7 +1,12 @@
-import test_tabs { BrowserTab, css }
+import test_tabs { BrowserTab, css, open_tab }
 import ../pages { enter, job_on, job_with, open_job, saved_job }
+import ../rules/example
+import ../rules/field { Field, Place, Rate }
 import ../rules/job { Job }
+import ../rules/run { Run }
 import ../rules/sketches { sketch }
+import ../rules/soil
+import ../rules/strokes
 
 with test_tabs
 
@@ -52,4 +57,89 @@ test "a strip that's mostly shut off is judged by the rest, and shown with its w
   tab = open_with_edge_strip(3)
   expect tab.texts(css(".patch-list b")) == ["300 kg/ha on 1.80 ha"]
   expect tab.texts(css(".patch-list small")) == ["One section over several rates · 0% on target"]
+}
+
+fn question(tab: BrowserTab) -> Text { tab.texts(css("dialog p")).join(" ") }
+
+fn areas_listed(tab: BrowserTab, rows: Str = "li") -> List<Text> {
+  tab.texts(css(".patch-list {rows} b")).map(title => title.cut_text(" on ").1 else "")
+}
+
+test "Merge all asks first, and then does just what it said, as one step to undo" {
+  set_time_limit(2m)
+  tab = open_tab("/")
+  tab.click("Merge all")
+  expect question(tab)
+    == "This changes the rate on 1.69 ha. The painted total goes from 4,555 kg to 4,508 kg."
+  if each(true, false) { tab.click("Cancel") } else { tab.press("escape") }
+  expect tab.is_visible("4,555 kg painted") and tab.is_disabled("Undo")
+  tab.click("Merge all")
+  tab.click("Merge")
+  expect tab.is_visible("4,508 kg painted") and areas_listed(tab) == ["0.71 ha"]
+  tab.click("Undo")
+  expect saved_job(tab) == example.job() and areas_listed(tab).size == 9 and tab.is_disabled("Undo")
+}
+
+test "a double click on Merge all merges nothing" {
+  set_time_limit(2m)
+  tab = open_tab("/")
+  tab.double_click("Merge all")
+  expect tab.is_visible("4,555 kg painted") and tab.is_visible("Merge")
+}
+
+test "at lime rates, Merge all leaves every cell of the three large patches alone" {
+  set_time_limit(2m)
+  var job = example.job()
+  for index, rate in [2500, 2000, 1500, 1000] { job.guide.bands[index].rate = rate }
+  job.guide.rate_above = 500
+  soil.paint_from(edit job.field, job.samples, job.guide)
+  tab = open_job(job)
+  expect areas_listed(tab).size == 23
+  expect areas_listed(tab, "li:has(.too-large)") == ["7.34 ha", "4.10 ha", "3.71 ha"]
+  expect tab.count(css(".patch-list li:has(.too-large) button")) == 0
+  tab.click("Merge all")
+  asked = question(tab)
+  tab.click("Merge")
+  after = saved_job(tab).field
+  for patch in patches.too_small(Run(job.field, job.spreader, 0), 10)[..3] {
+    expect patch.places.all(place => after.cell(place) == :crop(patch.rate))
+  }
+
+  changed = job.field.crop_places().count(place => after.cell(place) != job.field.cell(place))
+  total = "{after.painted_kilograms().with_commas()} kg"
+  expect changed > 0 and tab.is_visible("{total} painted")
+  expect asked
+    == "This changes the rate on {(F64(changed) / 100.0).to_fixed(2)} ha. "
+      + "The painted total goes from 45,325 kg to {total}."
+}
+
+// 800 by 600 m at one rate, with a rectangle at 300.
+fn job_with_block(rate: Rate, corner: Place, opposite: Place) -> Job {
+  var job = Job { ..pages.even_job(:either_end), field: Field(80, 60, 10, :crop(rate)) }
+  job.field.paint_all(strokes.rectangle(job.field, corner, opposite), :crop(300))
+  job
+}
+
+fn offers_no_merge(tab: BrowserTab) -> Bool {
+  tab.count(css("#patches button")) == 0
+    and tab.texts(css(".patch-list li")).all(row => row.ends_with("Too large to merge"))
+}
+
+test "a patch of 2.00 ha can be merged, and one of 2.04 ha is too large" {
+  set_time_limit(2m)
+  corner = Place { column: 10, row: 20 }
+  small = open_job(job_with_block(100, corner, Place { column: 59, row: 23 }))
+  expect areas_listed(small) == ["2.00 ha"] and small.is_visible("Merge all")
+  small.click("Merge A into 100")
+  expect saved_job(small).field == Field(80, 60, 10, :crop(100))
+  large = open_job(job_with_block(100, corner, Place { column: 60, row: 23 }))
+  expect areas_listed(large) == ["2.04 ha"] and offers_no_merge(large)
+}
+
+test "a patch of 40 ha is listed, but is too large to merge" {
+  set_time_limit(2m)
+  var job = job_with_block(0, Place { column: 0, row: 50 }, Place { column: 79, row: 59 })
+  job.spreader.rate_change = 1
+  tab = open_job(job)
+  expect areas_listed(tab)[0] == "40.00 ha" and offers_no_merge(tab)
 }
