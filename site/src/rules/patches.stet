@@ -114,6 +114,8 @@ fn flood(field: Field, start: Place, edit is_seen: [Bool]) -> List<Place> {
 
 // The largest come first.
 pub fn too_small(run: Run, tolerance: Tolerance) -> List<SmallPatch> {
+  claim every patch in result { is_whole(run.field, patch.places) }
+
   var found = List<SmallPatch>(), is_seen = List.filled(run.field.cells.size, false)
   for index, cell in run.field.cells {
     rate = cell.rate() else continue
@@ -158,6 +160,14 @@ pub fn surrounding_rate(field: Field, places: [Place]) -> Rate? {
 // Repaints each of these patches at the rate around it, starting with the smallest.
 pub fn merge(edit field: Field, patches: [SmallPatch]) {
   claim field.excludes_the_same(old field)
+
+  // No merge repaints a patch that had over 2 ha beforehand, or one that wasn't chosen.
+  claim every place: Place {
+    field.cell(place) == (old field).cell(place) or any patch in patches {
+      patch.places.has(place)
+        and patch.places.size * field.cell_meters * field.cell_meters <= 20_000
+    }
+  }
 
   chosen = Set.of(patches.flat_map(patch => patch.places))
   for patch in patches.sorted_by(it => it.places.size) {

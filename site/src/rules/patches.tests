@@ -147,3 +147,19 @@ test "merging never repaints a patch that wasn't chosen" {
 test "merging a patch whose ground is now excluded doesn't turn it back into crop" {
   expect merged(["1#1"], [1]) == sketch(["1#1"])
 }
+
+test "whatever is listed, merging it all keeps the rate of every patch of over 2 ha" (
+  paints: List<Paint>,
+  stretch: SmallCount,
+) {
+  // A cell has 0.25 ha, and each paint runs on for some cells, so patches come in all sizes.
+  before = mixed(7, 7, paints.flat_map(paint => List.filled(stretch + 3, paint)), 50)
+  listed = too_small(Run(before, Spreader { rate_change: 1, speed_kmh: 40 }, 0), 1)
+  var after = copy before
+  merge(edit after, listed)
+  for place in before.crop_places() {
+    if before.hectares(patch_at(before, place).size) > 2.0 {
+      expect after.cell(place) == before.cell(place)
+    }
+  }
+}
