@@ -16,6 +16,21 @@ It's written in Stet, whose pages are experimental. This one has only been tried
 3. Describe the spreader. The second map shows too much and too little. **Drive it** plays the job, and a click on that map, or Space, charts the section that passed there.
 4. Pick a direction, merge the lettered patches, set **Refill at** to the end where the truck stands, and **Print** the job sheet. With an imported boundary, **Field → Export for the spreader** downloads the map for its controller. **Save** downloads the field as a file. The browser keeps only the open field, so the page asks before it replaces that.
 
+## Merging patches
+
+One rule must always hold:
+
+- **No merge repaints a patch that had over 2 ha beforehand.**
+
+Such a patch is still listed if the spreader can't follow it, but its row says that it's too large to merge, and has no button. Any other patch's button works at once.
+
+**Merge all** asks first, giving the hectares whose rate would change, and the painted total before and after. If you agree, it does just that, as one step to undo. It isn't offered if nothing can be merged.
+
+Where the request left it open:
+
+- Merge all takes the smallest first. Listed patches that it has joined go on together, even if that's over 2 ha, so one can end at another rate than its row gives. The question's figures count that.
+- If the field changes while the question is open, as from another tab, nothing is merged, and the page says so.
+
 ## Refilling where the truck stands
 
 Two rules must always hold:
@@ -128,6 +143,7 @@ These are proved for every field and spreader, whenever the code gives an answer
 - **Back to crop never changes ground that's already crop.**
 - A stroke changes only the cells that it covers. A rate goes on all the crop among them, and Back to crop on all that are excluded, unless they aren't wholly inside the boundary. Which cells the brush and the rectangle cover is only tested.
 - **A fill covers just the clicked cell, and those that are joined to it, side to side, by cells that are painted alike and wholly inside any boundary** ([patches.stet](site/src/rules/patches.stet)).
+- **A merge changes only cells of the patches that it's given, and of none that has over 2 ha. Each listed patch is a whole one,** and never part of a larger. The rate that a patch gets, that it's merged at all, and the figures that Merge all asks about are only tested.
 - A section starts each pass at the rate that it's asked for. What's proved is that its first open step is off by at most half of what its rate can change in a step. With look-ahead and a fast spreader, that can be over 100 kg/ha.
 - An open section never gives more than the highest rate that it's asked for along a pass, or less than the lowest.
 - Of the directions in the table that have a pass and fit the hopper, the best has the most ground on target. A tie, to within about 10 cm², goes to the fewest passes. The choosing is proved. The table's figures, and what counts as a tie, are only tested.
@@ -141,7 +157,7 @@ These are proved for every field and spreader, whenever the code gives an answer
 - **No claim says that Refill at leaves the passes, the ground and the order alone.** The code that works those out is never given the choice, and a page test compares them under all three.
 - **Checked at run time:** that each number that's typed or read from a file is in its range, that a saved field has the right number of cells, and that it has its boundary's grid and no crop outside that. Which cells are inside is worked out afresh from the saved polygon.
 
-All the rest is only tested: where on the map the refills are, the hopper's gauge, the small patches, the cap of 99.9%, the soil estimates, the cost, a boundary's cell size and areas, which boundaries are refused, and files.
+All the rest is only tested: where on the map the refills are, the hopper's gauge, which patches are too small to follow, the cap of 99.9%, the soil estimates, the cost, a boundary's cell size and areas, which boundaries are refused, and files.
 
 ## Its limits, and what the brief left open
 

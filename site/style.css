@@ -184,6 +184,7 @@ main > .alert { margin: 0 }
 .patch-list li { display: flex; align-items: center; gap: 0.6rem; margin: 0; padding-block: 0.4rem; border-top: 1px solid var(--border) }
 .patch-list div { display: grid; flex: 1; font-size: 0.88rem }
 .patch-list small { font-size: 0.78rem; color: var(--muted-foreground) }
+.too-large { padding-inline: 0.6rem; white-space: nowrap }
 .patch-list button { color: var(--primary-text); white-space: nowrap }
 
 /* The soil samples */

@@ -76,6 +76,7 @@ type Activity =
   | in_help
   | in_soil_samples
   | in_new_field
+  | asked_to_merge
 
 fn start(tab: BrowserTab, activity: Activity) {
   match activity {
@@ -91,6 +92,7 @@ fn start(tab: BrowserTab, activity: Activity) {
     :scrolling_the_stops => tab.scroll_by(css("#refills .rows"), 0.0, 250.0)
     :reading_a_notice => pages.enter(tab, "Width", "0")
     :in_the_menu => tab.click("Field")
+    :asked_to_merge => tab.click("Merge all")
     :in_help => tab.click("Help")
     :in_soil_samples => tab.click("Soil samples")
     :in_new_field => {

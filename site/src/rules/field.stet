@@ -210,6 +210,11 @@ pub fn Field.hectares(self, cell_count: Int) -> F64 {
 
 pub fn Field.crop_hectares(self) -> F64 { @hectares(@cells.count(cell => cell is :crop(_))) }
 
+// How much of the crop is painted differently in another copy of this field.
+pub fn Field.hectares_changed(self, other: Field) -> F64 {
+  @hectares(@crop_places().count(place => @cell(place) != other.cell(place)))
+}
+
 pub fn Field.highest_rate(self) -> Rate { @cells.filter_map(cell => cell.rate()).max() else 0 }
 
 // What a spreader that followed the map perfectly would put down, to the nearest kilogram.

@@ -3,6 +3,9 @@ import ./coverage { Cause, Tolerance }
 import ./field { Field, Place, Rate }
 import ./run { Run }
 
+// A merge is for tidying up. On a larger patch, it would undo the prescription.
+pub const max_merged_hectares = 2
+
 // A patch that's too small to follow, because less than half of its ground under open sections
 // gets its rate. The percentage and the cause are of that ground, since no merge opens a section.
 pub data SmallPatch { rate: Rate, places: List<Place>, percent_on_target: F64, cause: Cause }
@@ -118,6 +121,16 @@ pub fn too_small(run: Run, tolerance: Tolerance) -> List<SmallPatch> {
 
   var found = List<SmallPatch>(), is_seen = List.filled(run.field.cells.size, false)
   for index, cell in run.field.cells {
+    invariant is_seen.size == run.field.cells.size
+    invariant every patch in found { is_whole(run.field, patch.places) }
+    invariant every one: Place {
+      every other: Place {
+        if are_joined(run.field, one, other) {
+          is_marked(run.field, is_seen, one) == is_marked(run.field, is_seen, other)
+        }
+      }
+    }
+
     rate = cell.rate() else continue
     if is_seen[index] { continue }
     places = flood(run.field, run.field.place_of(index), edit is_seen)
@@ -145,7 +158,7 @@ pub fn SmallPatch.anchor(self) -> Place {
 }
 
 // The other rate that has the longest border with a patch. A tie goes to the lower rate.
-pub fn surrounding_rate(field: Field, places: [Place]) -> Rate? {
+fn surrounding_rate(field: Field, places: [Place]) -> Rate? {
   var borders = Map<Rate, Int>()
   for place in places {
     for neighbor in place.neighbors() {
@@ -157,7 +170,16 @@ pub fn surrounding_rate(field: Field, places: [Place]) -> Rate? {
   borders.keys().max_by(rate => (borders[rate], -rate))
 }
 
-// Repaints each of these patches at the rate around it, starting with the smallest.
+pub fn SmallPatch.is_too_large_to_merge(self, field: Field) -> Bool {
+  @places.size * field.cell_meters * field.cell_meters > max_merged_hectares * 10_000
+}
+
+// The rate that a patch would get if it were merged by itself, or none if it can't be merged.
+pub fn SmallPatch.merged_rate(self, field: Field) -> Rate? {
+  if @is_too_large_to_merge(field) { none } else { surrounding_rate(field, @places) }
+}
+
+// Repaints each of these patches that isn't too large at the rate around it, the smallest first.
 pub fn merge(edit field: Field, patches: [SmallPatch]) {
   claim field.excludes_the_same(old field)
 
@@ -169,8 +191,14 @@ pub fn merge(edit field: Field, patches: [SmallPatch]) {
     }
   }
 
-  chosen = Set.of(patches.flat_map(patch => patch.places))
-  for patch in patches.sorted_by(it => it.places.size) {
+  allowed = patches.filter(patch => not patch.is_too_large_to_merge(field))
+  chosen = Set.of(allowed.flat_map(patch => patch.places))
+  for patch in allowed.sorted_by(it => it.places.size) {
+    invariant field.cell_meters == (old field).cell_meters
+    invariant every place: Place {
+      field.cell(place) == (old field).cell(place) or chosen.has(place)
+    }
+
     // The patch may have been found before its ground was excluded.
     if field.cell(patch.anchor()) == :excluded { continue }
 

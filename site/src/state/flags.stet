@@ -18,7 +18,7 @@ pub live lettered = List.filled_by(min(@small_patches.size, letters.size), index
 
 pub fn point_at(letter: Text?) { @pointed_letter = letter }
 
-pub fn merge(chosen: List<SmallPatch>) {
+pub fn merge(patch: SmallPatch) {
   @pointed_letter = none
-  desk.change(job => patches.merge(edit job.field, chosen))
+  desk.change(job => patches.merge(edit job.field, [patch]))
 }

@@ -20,7 +20,7 @@ pub view Help(on.close) {
       </li>
       <li>
         <b>"Improve it."</b>
-        " Try another direction, a lower speed or some look-ahead, and merge the lettered patches."
+        " Try another direction, a lower speed or some look-ahead, and merge the lettered patches. One of over 2 ha is too large to merge, and Merge all asks first."
       </li>
       <li>
         <b>"Refill at,"</b>

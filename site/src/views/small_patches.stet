@@ -1,9 +1,34 @@
+import widgets/dialog
+import widgets/toasts
 import ../drawing/shapes
-import ../rules/patches { surrounding_rate }
+import ../rules/patches
 import ../state/desk
 import ../state/flags { Flag }
 import ./map { Marker }
 import ./words
+
+action ask_to_merge_all() {
+  skip if running
+
+  before = desk.field
+  var after = copy before
+  patches.merge(edit after, flags.small_patches)
+  is_sure = await dialog.confirm(
+    "Merge all the patches that can be merged?",
+    detail: "This changes the rate on {words.hectares(before.hectares_changed(after))}. "
+      + "The painted total goes from {words.kilograms(before.painted_kilograms())} "
+      + "to {words.kilograms(after.painted_kilograms())}.",
+    accept: "Merge",
+  )
+  if not is_sure { return }
+
+  // Another tab can change the field while the question is open.
+  if desk.field == before {
+    desk.change(job => job.field = after)
+  } else {
+    toasts.show("The field has changed since you were asked, so nothing was merged.")
+  }
+}
 
 pub view SmallPatches() {
   found = flags.small_patches
@@ -11,8 +36,8 @@ pub view SmallPatches() {
   <section class="panel" id="patches" aria-labelledby="patches-title" tabindex="-1">
     <header>
       <h2 id="patches-title">"Too small to follow"</h2>
-      if found.any(patch => surrounding_rate(desk.field, patch.places) is not none) {
-        <button class="small" on.click={flags.merge(found)}>"Merge all"</button>
+      if found.any(patch => patch.merged_rate(desk.field) is not none) {
+        <button class="small" on.click={ask_to_merge_all()}>"Merge all"</button>
       }
     </header>
     if found.is_empty() {
@@ -48,15 +73,17 @@ view PatchRow(flag: Flag) {
         "{patch.cause.label} · {patch.percent_on_target.floor().to_fixed(0)}% on target"
       </small>
     </div>
-    if surrounding_rate(desk.field, patch.places) is some(rate) {
+    if patch.merged_rate(desk.field) is some(rate) {
       // The next patch takes this one's place, so a double click mustn't merge that too.
       <button
         class="ghost small"
         aria-label="Merge {flag.letter} into {rate}"
-        on.click={if event.click_count <= 1 { flags.merge([patch]) }}
+        on.click={if event.click_count <= 1 { flags.merge(patch) }}
       >
         "Merge into {rate}"
       </button>
+    } else if patch.is_too_large_to_merge(desk.field) {
+      <small class="too-large">"Too large to merge"</small>
     }
   </li>
 }

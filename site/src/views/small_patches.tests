@@ -1,4 +1,5 @@
-import test_tabs { BrowserTab, css, open_tab }
+import json
+import test_tabs { BrowserTab, css, open_tab, wait }
 import ../pages { enter, job_on, job_with, open_job, saved_job }
 import ../rules/example
 import ../rules/field { Field, Place, Rate }
@@ -35,6 +36,7 @@ test "a double click merges just one patch" {
 test "merging them all is one step to undo" {
   tab = open_spotted()
   tab.click("Merge all")
+  tab.click("Merge")
   expect tab.count(css(".flag")) == 0 and tab.is_visible("40 kg painted")
   tab.click("Undo")
   expect saved_job(tab).field == sketch(spotted) and tab.count(css("#painted .flag")) == 2
@@ -85,6 +87,32 @@ test "a double click on Merge all merges nothing" {
   tab = open_tab("/")
   tab.double_click("Merge all")
   expect tab.is_visible("4,555 kg painted") and tab.is_visible("Merge")
+}
+
+test "nor does it when the question's own button comes up under the pointer" {
+  set_time_limit(2m)
+  tab = open_tab("/")
+  tab.resize(1400, 800)
+  tab.click("Merge all")
+  wait(1s)
+  accept = tab.bounding_box("Merge")
+  tab.click("Cancel")
+  tab.scroll_by(css("#patches h2"), 0.0, tab.bounding_box("Merge all").y - accept.y)
+  wait(1s)
+  button = tab.bounding_box("Merge all")
+  expect (button.x - accept.x).abs() < 10.0 and (button.y - accept.y).abs() < 5.0
+  tab.double_click("Merge all")
+  expect tab.is_visible("4,555 kg painted") and tab.is_disabled("Undo")
+}
+
+test "if another tab paints while the question is open, nothing is merged" {
+  tab = open_spotted()
+  tab.click("Merge all")
+  other = Job { ..job_on(["13111111111111111111", "13111111111111114441"]), bearing: 90 }
+  tab.store(:local, "job", json.encode(other))
+  wait(1s)
+  tab.click("Merge")
+  expect saved_job(tab) == other and tab.has_text(css("body"), "so nothing was merged")
 }
 
 test "at lime rates, Merge all leaves every cell of the three large patches alone" {
