@@ -1,5 +1,5 @@
 import json
-import test_tabs { becomes_true, css }
+import test_tabs { BrowserTab, becomes_true, css }
 import ../pages { choose_file, color_on, enter, open_job, saved_job, two_halves }
 import ../rules/farm
 import ../rules/prescription
@@ -136,4 +136,29 @@ test "without a boundary, nothing is exported, and the page says why" {
   tab.click("Export for the spreader")
   test_tabs.wait(2s)
   expect tab.has_text(css("body"), "use Field → Import boundary first") and tab.downloads() == []
+}
+
+fn open_new_field_form() -> BrowserTab {
+  tab = open_job(two_halves())
+  tab.click("Field")
+  tab.click("New field…")
+  tab
+}
+
+fn warnings_for(tab: BrowserTab, width: Int, height: Int) -> List<Text> {
+  tab.type("West to east", "{width}")
+  tab.type("South to north", "{height}")
+  tab.texts(css("dialog .warning"))
+}
+
+test "New field warns of the ground that it will leave out, and can still be created" {
+  set_time_limit(2m)
+  tab = open_new_field_form()
+  expect warnings_for(tab, 1019, 619)
+    == ["Only whole cells are kept, so this will make 1,000 by 600 m, and leave out 3.08 ha."]
+  expect warnings_for(tab, 800, 600) == []
+  expect warnings_for(tab, 2549, 549)
+    == ["Only whole cells are kept, so this will make 2,500 by 500 m, and leave out 14.94 ha."]
+  tab.click("Create field")
+  expect tab.texts(css(".job-title")) == ["New field · 125.00 ha"]
 }
