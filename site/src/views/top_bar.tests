@@ -2,6 +2,7 @@ import json
 import test_tabs { BrowserTab, becomes_true, css }
 import ../pages { choose_file, color_on, enter, open_job, saved_job, two_halves }
 import ../rules/farm
+import ../rules/field { Field }
 import ../rules/prescription
 
 with test_tabs
@@ -161,4 +162,26 @@ test "New field warns of the ground that it will leave out, and can still be cre
     == ["Only whole cells are kept, so this will make 2,500 by 500 m, and leave out 14.94 ha."]
   tab.click("Create field")
   expect tab.texts(css(".job-title")) == ["New field · 125.00 ha"]
+}
+
+test "whatever its sides, all of a new field's ground is either made or warned of" {
+  set_time_limit(4m)
+  tab = open_new_field_form()
+
+  // These cut neither side, one or both, by as little and as much as can be, in each size of cell.
+  sides = [50, 51, 504, 505, 1000, 1009, 2019, 2524, 2525, 4999, 5000]
+  for width in sides {
+    for height in sides {
+      made = Field.of_size(width, height, 150)
+      (wide, high) = (made.width_meters(), made.height_meters())
+      lost = width * height - wide * high
+      warnings = warnings_for(tab, width, height)
+      expect warnings.size == if lost == 0 { 0 } else { 1 }
+      for warning in warnings {
+        expect warning.contains(" {wide.with_commas()} by {high.with_commas()} m,")
+        area = warning.cut_text("leave out ").1?.cut(' ').0.to_float() else panic("it has an area")
+        expect area > 0.0 and (area * 10_000.0 - F64(lost)).abs() < 50.001
+      }
+    }
+  }
 }
