@@ -157,7 +157,7 @@ These are proved for every field and spreader, whenever the code gives an answer
 - **No claim says that Refill at leaves the passes, the ground and the order alone.** The code that works those out is never given the choice, and a page test compares them under all three.
 - **Checked at run time:** that each number that's typed or read from a file is in its range, that a saved field has the right number of cells, and that it has its boundary's grid and no crop outside that. Which cells are inside is worked out afresh from the saved polygon.
 
-All the rest is only tested: where on the map the refills are, the hopper's gauge, which patches are too small to follow, the cap of 99.9%, the soil estimates, the cost, a boundary's cell size and areas, which boundaries are refused, and files.
+All the rest is only tested: where on the map the refills are, the hopper's gauge, which patches are too small to follow, the cap of 99.9%, the soil estimates, the cost, New field's warning, a boundary's cell size and areas, which boundaries are refused, and files.
 
 ## Its limits, and what the brief left open
 
@@ -174,6 +174,7 @@ All the rest is only tested: where on the map the refills are, the hopper's gaug
 - A patch is judged only by its ground under open sections. It's too small to follow if less than half of that is within the tolerance of its rate, and its percentage and cause are of that ground too. A patch with no such ground is never listed. The area shown is the whole patch's.
 - Directions are compared every 15°, along with any that's typed in. The best has the most ground on target, out of those that the hopper allows.
 - A CSV's decimal mark may be a comma or a point. A file with a number like 1.200 is refused, unless another of its numbers shows that the mark is a decimal one.
+- **New field keeps only whole cells.** Whenever that cuts a side short, the form warns of it, with the sides that it will really make and the hectares left out. The field can still be created.
 - A field is at most 100 cells a side, and its cells are 5 to 50 m. Without a boundary, positions are in meters from the south-west corner, and not GPS coordinates. A change takes about a tenth of a second on the example, under a second on a 2,500 ha field, and 10 to 20 seconds on that field with sections of 25 cm.
 - A boundary of 2,000 points imports in a second or less, and doesn't slow painting. One of 10,000 takes about 3 seconds, and again each time that it's opened.
 

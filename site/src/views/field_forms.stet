@@ -55,12 +55,29 @@ pub view NewFieldForm(on.close) {
           "{it.columns} by {it.rows} cells of {it.cell_meters} m, {words.hectares(it.crop_hectares())}"
         </p>
       }
+      <CutShort width={@width} height={@height}/>
       <footer>
         <button class="primary">"Create field"</button>
         <button type="button" on.click={on.close()}>"Cancel"</button>
       </footer>
     </form>
   </dialog.Dialog>
+}
+
+// Warns if the sides that are typed don't come to whole cells.
+view CutShort(width: Str, height: Str) {
+  wide = limits.field_side.read(width) else return
+  high = limits.field_side.read(height) else return
+  made = Field.of_size(wide, high, 0)
+  square_meters = wide * high - made.width_meters() * made.height_meters()
+
+  if square_meters > 0 {
+    <p class="alert warning" role="alert">
+      "Only whole cells are kept, so this will make "
+      "{made.width_meters().with_commas()} by {made.height_meters().with_commas()} m, "
+      "and leave out {words.hectares(F64(square_meters) / 10_000.0)}."
+    </p>
+  }
 }
 
 // Replaces the open field and clears its samples. The other settings stay.
