@@ -73,7 +73,7 @@ Three rules must always hold:
 - **The exported map gives every point of crop exactly its painted rate, and every point of excluded ground 0.**
 - **A fill with Back to crop never changes an exclusion that's joined to the clicked one only by cells that aren't wholly inside the boundary.**
 
-**Field → Import boundary** reads a KML file as Google Earth saves it. If it has several polygons, choose one by its name and area. As with New field, you give a starting rate, the samples are cleared, the other settings stay, and Undo goes back. The field takes the polygon's name.
+**Field → Import boundary** reads a KML file as Google Earth saves it. KML files are read as UTF-8, so a name in another encoding loses its accented letters. If it has several polygons, choose one by its name and area. As with New field, you give a starting rate, the samples are cleared, the other settings stay, and Undo goes back. The field takes the polygon's name.
 
 - The map's south-west corner is at the boundary's least longitude and latitude. Degrees become meters by their WGS 84 lengths halfway up the boundary. The cells are the smallest, from 5 to 50 whole meters, that cover it in at most 100 a side.
 - A cell is crop only if all of it is inside the boundary and out of its holes. Touching the line counts as inside. Both maps draw the true line, and the page and the job sheet give its area, and how much of that is left out in part cells.
@@ -163,6 +163,7 @@ All the rest is only tested: where on the map the refills are, the hopper's gaug
 
 - **The last pass isn't moved in to fit.** Land outside the field counts as excluded, since it may be a neighbor's, so a section that overhangs it stays shut. One 30 m section leaves the last 20 m of an 800 m field bare.
 - **Passes go straight across excluded ground,** such as a pond or a forest, with their sections shut.
+- **The order covers only what the plan spreads,** and the reserve. It has nothing for ground that the plan leaves bare.
 - **The hopper is only refilled between passes,** at an end that Refill at allows. If the passes from one chance to the next need more than it holds, no loads are planned, and the page says why.
 - The refill table shows up to 12 stops whole. With more, it scrolls and says so, and the job sheet has them all. A thousand stops add up to half a second to each change.
 - **What's left in the hopper takes up room.** Passes of 10.1 and 100 kg need a 101 kg hopper, since whole kilograms can't start the second with less than 100.9.
@@ -175,7 +176,7 @@ All the rest is only tested: where on the map the refills are, the hopper's gaug
 - Directions are compared every 15°, along with any that's typed in. The best has the most ground on target, out of those that the hopper allows.
 - A CSV's decimal mark may be a comma or a point. A file with a number like 1.200 is refused, unless another of its numbers shows that the mark is a decimal one.
 - **New field keeps only whole cells.** Whenever that cuts a side short, the form warns of it, with the sides that it will really make and the hectares left out. The field can still be created.
-- A field is at most 100 cells a side, and its cells are 5 to 50 m. Without a boundary, positions are in meters from the south-west corner, and not GPS coordinates. A change takes about a tenth of a second on the example, under a second on a 2,500 ha field, and 10 to 20 seconds on that field with sections of 25 cm.
+- A field is at most 100 cells a side, and its cells are 5 to 50 m. Without a boundary, positions are in meters from the south-west corner, and not GPS coordinates. A change takes about a tenth of a second on the example, under a second on a 2,500 ha field, and 10 to 20 seconds on that field with sections of 25 cm. Comparing the directions can take minutes on the largest jobs.
 - A boundary of 2,000 points imports in a second or less, and doesn't slow painting. One of 10,000 takes about 3 seconds, and again each time that it's opened.
 
 ## The code
