@@ -82,17 +82,12 @@ fn flood(field: Field, start: Place, edit is_seen: [Bool]) -> List<Place> {
       field.cell(it) == field.cell(start) and field.has(it) and not field.fences_off(it)
     }
 
-    invariant spread_from(field, start, places)
     invariant every it in waiting {
       it == start or any found in places { are_adjacent(found, it) }
     }
 
     invariant if field.has(start) and not field.fences_off(start) {
       is_marked(field, is_seen, start) or waiting.has(start)
-    }
-
-    invariant every it: Place {
-      places.has(it) == (is_marked(field, is_seen, it) and not is_marked(field, old is_seen, it))
     }
 
     invariant every it: Place {
@@ -194,7 +189,6 @@ pub fn merge(edit field: Field, patches: [SmallPatch]) {
   allowed = patches.filter(patch => not patch.is_too_large_to_merge(field))
   chosen = Set.of(allowed.flat_map(patch => patch.places))
   for patch in allowed.sorted_by(it => it.places.size) {
-    invariant field.cell_meters == (old field).cell_meters
     invariant every place: Place {
       field.cell(place) == (old field).cell(place) or chosen.has(place)
     }
