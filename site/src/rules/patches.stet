@@ -4,7 +4,7 @@ import ./field { Field, Place, Rate }
 import ./run { Run }
 
 // A merge is for tidying up. On a larger patch, it would undo the prescription.
-pub const max_merged_hectares = 2
+const max_merged_hectares = 2
 
 // A patch that's too small to follow, because less than half of its ground under open sections
 // gets its rate. The percentage and the cause are of that ground, since no merge opens a section.
