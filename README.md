@@ -176,7 +176,7 @@ All the rest is only tested: where on the map the refills are, the hopper's gaug
 - Directions are compared every 15°, along with any that's typed in. The best has the most ground on target, out of those that the hopper allows.
 - A CSV's decimal mark may be a comma or a point. A file with a number like 1.200 is refused, unless another of its numbers shows that the mark is a decimal one.
 - **New field keeps only whole cells.** Whenever that cuts a side short, the form warns of it, with the sides that it will really make and the hectares left out. The field can still be created.
-- A field is at most 100 cells a side, and its cells are 5 to 50 m. Without a boundary, positions are in meters from the south-west corner, and not GPS coordinates. A change takes about a tenth of a second on the example, under a second on a 2,500 ha field, and 10 to 20 seconds on that field with sections of 25 cm. Comparing the directions can take minutes on the largest jobs.
+- A field is at most 100 cells a side, and its cells are 5 to 50 m. Without a boundary, positions are in meters from the south-west corner, and not GPS coordinates. A change takes about a tenth of a second on the example, under a second on a 2,500 ha field, and 10 to 20 seconds on that field with sections of 25 cm. Comparing the directions can take minutes on the largest jobs. Merge all takes about 25 seconds on a checkerboard of 10,000 patches.
 - A boundary of 2,000 points imports in a second or less, and doesn't slow painting. One of 10,000 takes about 3 seconds, and again each time that it's opened.
 
 ## The code
