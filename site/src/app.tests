@@ -1,5 +1,5 @@
 import test_tabs { BrowserTab, css, open_tab }
-import ./pages { color_on, job_on, open_job }
+import ./pages { color_on, open_job, sketched_job }
 import ./rules/field
 import ./rules/job
 import ./rules/spreader
@@ -13,7 +13,7 @@ test "the first visit shows an example field with its samples" {
 }
 
 test "the painted map shows each cell's rate, with north at the top" {
-  tab = open_job(job_on(["03", "1#"]))
+  tab = open_job(sketched_job(["03", "1#"]))
   expect tab.texts(css(".job-title")) == ["Plot · 0.03 ha"]
   expect color_on(tab, "painted", 0.25, 0.25) == "fbf8e3"
   expect color_on(tab, "painted", 0.75, 0.25) == "0e4d37"
@@ -81,7 +81,7 @@ test "on the example, the refill end changes the stops, and not the passes, the 
 }
 
 test "the help opens and closes" {
-  tab = open_job(job_on(["11"]))
+  tab = open_job(sketched_job(["11"]))
   tab.click("Help")
   expect tab.is_visible("What it assumes") and tab.has_text(css(".help"), "choose Back to crop")
   expect tab.is_visible("Field → Import boundary")
@@ -129,7 +129,7 @@ test "if the browser's copy of the field can't be read, the page says so" {
 }
 
 test "an entry shows its hint when the keyboard comes to it" {
-  tab = open_job(job_on(["11"]))
+  tab = open_job(sketched_job(["11"]))
   tab.press_in(test_tabs.role(:field, "Hopper"), "tab")
   test_tabs.wait(1s)
   expect tab.texts(css("[role=tooltip]")) == ["A change of 100 kg/ha takes 10 m at this speed"]

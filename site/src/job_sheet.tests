@@ -1,5 +1,5 @@
 import test_tabs { BrowserTab, css, open_tab, role, wait }
-import ./pages { color_on, open_job, point }
+import ./pages { color_on, job_with_spreader, open_job, point }
 import ./rules/field { Field }
 import ./rules/sketches { sketch }
 
@@ -58,9 +58,8 @@ fn print_sheet(tab: BrowserTab) -> Sheet {
 
 // A job with a patch to merge, and a stop for each of its 15 passes.
 fn open_small_job() -> BrowserTab {
-  var job = pages.job_with(sketch(["999999", "991999", "999999"], cell_meters: 50), 20, 2)
-  job.spreader.hopper_kg = 300
-  open_job(job)
+  spotted = sketch(["999999", "991999", "999999"], cell_meters: 50)
+  open_job(job_with_spreader(spotted, 20, 2, hopper_kg: 300))
 }
 
 type Activity =
@@ -127,8 +126,6 @@ test "however many stops there are, each is on the page before it hears of any p
 
   // Each pass is 4 m wide, and needs a load of its own.
   columns = each(1, 7, 100)
-  var job = pages.job_with(Field(columns, 1, 48, :crop(5000)), 4, 1)
-  job.spreader.hopper_kg = 100
-  tab = open_job(job)
+  tab = open_job(job_with_spreader(Field(columns, 1, 48, :crop(5000)), 4, 1, hopper_kg: 100))
   expect tab.texts(css("#refills .pin")) == List.filled_by(columns * 12, index => "{index + 1}")
 }

@@ -2,12 +2,13 @@
 import json
 import test_tabs { BrowserTab, css, open_blank_tab, role }
 import ./rules/farm
-import ./rules/field { Field }
+import ./rules/field { Field, Ink, Place, Rate }
 import ./rules/globe { Polygon }
 import ./rules/job { Job }
 import ./rules/loads { RefillAt }
 import ./rules/sketches { sketch, small }
-import ./rules/spreader { Sections, Spreader, Width }
+import ./rules/spreader { Hopper, Sections, Spreader, Width }
+import ./rules/strokes
 
 pub fn open_job(job: Job) -> BrowserTab {
   tab = open_blank_tab()
@@ -17,15 +18,32 @@ pub fn open_job(job: Job) -> BrowserTab {
   tab
 }
 
-pub fn job_on(rows: [Str]) -> Job { Job { name: "Plot", field: sketch(rows), spreader: small } }
-
-// A job with a slow meter and a large hopper.
-pub fn job_with(field: Field, width_meters: Width, sections: Sections) -> Job {
-  Job { name: "Plot", field, spreader: Spreader { width_meters, sections, hopper_kg: 8000 } }
+// A field that's drawn as `sketch` takes it, with the small spreader.
+pub fn sketched_job(rows: [Str]) -> Job {
+  Job { name: "Plot", field: sketch(rows), spreader: small }
 }
 
-// A job at 150 kg/ha, with a spreader of 30 m in three sections.
-pub fn job_in(polygon: Polygon) -> Job {
+// 60 m by 40 m, with 100 kg/ha in the west and 300 in the east.
+pub fn two_halves() -> Job { sketched_job(["111333", "111333", "111333", "111333"]) }
+
+// 800 by 600 m. At 150 kg/ha, that's 26 passes of 270 kg and a last one of 180.
+pub fn plain_job(rate: Rate = 150, refill_at: RefillAt = :either_end) -> Job {
+  spreader = Spreader { sections: 3, hopper_kg: 2000 }
+  Job { name: "Plot", field: Field(80, 60, 10, :crop(rate)), spreader, refill_at }
+}
+
+// Any field, with a spreader of this size and a slow meter.
+pub fn job_with_spreader(
+  field: Field,
+  width_meters: Width,
+  sections: Sections,
+  hopper_kg: Hopper = 8000,
+) -> Job {
+  Job { name: "Plot", field, spreader: Spreader { width_meters, sections, hopper_kg } }
+}
+
+// The field that's inside a polygon, at 150 kg/ha, with a spreader of 30 m in three sections.
+pub fn job_with_boundary(polygon: Polygon) -> Job {
   Job {
     name: "Sede",
     field: farm.field_in(polygon),
@@ -33,10 +51,11 @@ pub fn job_in(polygon: Polygon) -> Job {
   }
 }
 
-// 800 by 600 m at 150 kg/ha, in 26 passes of 270 kg and a last one of 180.
-pub fn even_job(refill_at: RefillAt) -> Job {
-  spreader = Spreader { sections: 3, hopper_kg: 2000 }
-  Job { name: "Plot", field: Field(80, 60, 10, :crop(150)), spreader, refill_at }
+// The job with a rectangle painted on it, between two cells. Each is a column and a row.
+pub fn with_rectangle(take job: Job, from: (Int, Int), to: (Int, Int), ink: Ink) -> Job {
+  (corner, opposite) = (Place { column: from.0, row: from.1 }, Place { column: to.0, row: to.1 })
+  job.field.paint_all(strokes.rectangle(job.field, corner, opposite), ink)
+  job
 }
 
 // The color of a map at a point, which is given in shares of its width and height.
@@ -46,9 +65,6 @@ pub fn color_on(tab: BrowserTab, map_id: Str, across: F64, down: F64) -> Text {
   color = tab.color_at(canvas, across * box.width, down * box.height)
   if color.a == 0 { "clear" } else { "{color.r.hex(2)}{color.g.hex(2)}{color.b.hex(2)}" }
 }
-
-// 60 m by 40 m, with 100 kg/ha in the west and 300 in the east.
-pub fn two_halves() -> Job { job_on(["111333", "111333", "111333", "111333"]) }
 
 pub fn enter(tab: BrowserTab, label: Str, entry: Str) {
   tab.type(role(:field, label), entry)

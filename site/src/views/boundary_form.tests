@@ -1,5 +1,5 @@
 import test_tabs { BrowserTab, becomes_true, css }
-import ../pages { choose_file, job_in, open_job, saved_job }
+import ../pages { choose_file, job_with_boundary, open_job, saved_job }
 import ../rules/farm { kml_of, placemark, rectangle, sede }
 import ../rules/globe { Polygon }
 import ../rules/job { Job }
@@ -9,7 +9,7 @@ with test_tabs
 
 fn earlier() -> Job {
   samples: List<Sample> = [Sample { number: 1, east: 5, north: 5, reading: 40 }]
-  Job { ..pages.two_halves(), samples, spreader: job_in(sede()).spreader }
+  Job { ..pages.two_halves(), samples, spreader: job_with_boundary(sede()).spreader }
 }
 
 fn offer_file(tab: BrowserTab, text: Str) {
@@ -33,7 +33,7 @@ test "a boundary becomes the field, and is the same after a reload, and after Sa
   expect tab.is_visible("Sede · 54.10 ha, in 98 by 56 cells of 10 m")
   tab.click("Import")
   expected: List<Text> = ["Sede · 53.35 ha", "8,003 kg", "Pass 1 of 33"]
-  expect figures(tab) == expected and saved_job(tab) == job_in(sede())
+  expect figures(tab) == expected and saved_job(tab) == job_with_boundary(sede())
   tab.reload()
   expect figures(tab) == expected
   tab.click("Save")
@@ -41,7 +41,8 @@ test "a boundary becomes the field, and is the same after a reload, and after Sa
   tab.click("Open the example")
   tab.click("Replace")
   choose_file(tab, ".top-bar", tab.downloads()[0].text())
-  expect becomes_true(5s, () => figures(tab) == expected) and saved_job(tab) == job_in(sede())
+  expect becomes_true(5s, () => figures(tab) == expected)
+    and saved_job(tab) == job_with_boundary(sede())
 }
 
 test "a hole gets nothing, and a polygon with no name is a new field at the rate that's given" {

@@ -1,11 +1,11 @@
 import test_tabs { BrowserTab, becomes_true, css, wait }
-import ../pages { enter, job_on, open_job }
+import ../pages { enter, open_job, sketched_job }
 
 with test_tabs
 
 // The two passes take 30 and 24 kg.
 fn open_two_passes() -> BrowserTab {
-  tab = open_job(job_on(["6989", "697#"]))
+  tab = open_job(sketched_job(["6989", "697#"]))
   enter(tab, "Rate change", "6000")
   enter(tab, "Hopper", "50")
   tab.set_frame_rate(10)

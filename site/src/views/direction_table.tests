@@ -1,5 +1,5 @@
 import test_tabs { BrowserTab, becomes_true, css }
-import ../pages { enter, job_with, open_job, saved_job, two_halves }
+import ../pages { enter, job_with_spreader, open_job, saved_job, two_halves }
 import ../rules/field { Field }
 import ../rules/loads { RefillAt }
 
@@ -37,13 +37,13 @@ test "a direction that's typed in joins the list" {
 }
 
 test "a direction that would empty the hopper says so" {
-  tab = open_job(pages.job_on(["9999", "9999"]))
+  tab = open_job(pages.sketched_job(["9999", "9999"]))
   enter(tab, "Hopper", "50")
   expect row_for(tab, 0)[3] == "2" and row_for(tab, 90)[3] == "Runs out"
 }
 
 test "the figures are of what's spread, and follow the painting" {
-  tab = open_job(pages.job_on(["55779912", "55779912"]))
+  tab = open_job(pages.sketched_job(["55779912", "55779912"]))
   expect row_for(tab, 0)[4] == "90" and row_for(tab, 90)[4] == "108"
   tab.click("Fill")
   pages.point(tab, "painted", 0.1, 0.5)
@@ -53,7 +53,7 @@ test "the figures are of what's spread, and follow the painting" {
 }
 
 test "of two directions that miss nothing, the one with fewer passes is the best" {
-  tab = open_job(job_with(Field(60, 40, 10, :crop(150)), 20, 2))
+  tab = open_job(job_with_spreader(Field(60, 40, 10, :crop(150)), 20, 2))
   expect row_for(tab, 0)[1..3] == ["100.0%", "30"] and row_for(tab, 90)[1..3] == ["100.0%", "20"]
   expect tab.is_visible("Use the best, 90°")
 }
@@ -61,7 +61,7 @@ test "of two directions that miss nothing, the one with fewer passes is the best
 test "the loads are counted for the end that's chosen" {
   set_time_limit(2m)
   refill_at = each(RefillAt.all)
-  tab = open_job(pages.even_job(refill_at))
+  tab = open_job(pages.plain_job(refill_at: refill_at))
   loads = if refill_at == :either_end { "4" } else { "5" }
   expect row_for(tab, 0)[2..] == ["27", loads, "7,200"]
   expect row_for(tab, 90)[2..] == ["20", loads, "7,200"]
@@ -79,7 +79,7 @@ test "the loads are counted for the end that's chosen" {
 
 test "a direction that's typed in runs out too, if it can't get back to the truck" {
   // Passes 2 and 3 take 36 kg each at 0°, and 31.5 at 1°.
-  var job = pages.job_on(["999999", "999999"])
+  var job = pages.sketched_job(["999999", "999999"])
   job.spreader.hopper_kg = 50
   job.bearing = 1
   expect row_for(open_job(job), 1)[3] != "Runs out"
@@ -89,7 +89,7 @@ test "a direction that's typed in runs out too, if it can't get back to the truc
 }
 
 test "choosing an end counts the loads again, and changes no other figure" {
-  tab = open_job(pages.job_on(["9999", "9999"]))
+  tab = open_job(pages.sketched_job(["9999", "9999"]))
   enter(tab, "Hopper", "50")
   expect row_for(tab, 0) == ["0°", "100.0%", "2", "2", "72"]
   tab.click("Start end")

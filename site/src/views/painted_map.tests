@@ -1,16 +1,15 @@
 import test_tabs { BrowserTab, css, open_tab, role, wait }
-import ../pages { color_on, enter, job_on, open_job, point, saved_job }
+import ../pages { color_on, enter, open_job, point, saved_job, sketched_job, with_rectangle }
 import ../rules/farm
 import ../rules/field { Place }
 import ../rules/sketches { sketch }
-import ../rules/strokes
 
 with test_tabs
 
 const blank = ["0000", "0000", "0000"]
 
 fn open_with_fine_brush() -> BrowserTab {
-  tab = open_job(job_on(blank))
+  tab = open_job(sketched_job(blank))
   tab.type("Brush size", "0")
   tab
 }
@@ -58,7 +57,7 @@ test "a second finger doesn't join a stroke, and a canceled touch paints nothing
 }
 
 test "a rectangle can be shrunk and can overhang the map, and a fill stops at it" {
-  tab = open_job(job_on(blank))
+  tab = open_job(sketched_job(blank))
   tab.click("Rectangle")
   tab.click("Excluded")
   point(tab, "painted", 0.3, 0.1)
@@ -84,7 +83,7 @@ test "the keyboard can paint" {
 }
 
 test "Undo doesn't erase what another tab has done" {
-  tab = open_job(job_on(blank))
+  tab = open_job(sketched_job(blank))
   enter(tab, "Width", "24")
   expect tab.is_enabled("Undo")
   enter(open_tab("/"), "Hopper", "900")
@@ -113,7 +112,7 @@ test "a finger paints the rate that has just been typed" {
 
 test "whatever has been typed takes effect before any tool paints, by mouse or by finger" {
   set_time_limit(2m)
-  tab = open_job(job_on(["0"]))
+  tab = open_job(sketched_job(["0"]))
   tab.click(each("Brush", "Rectangle", "Fill"))
   tab.click("Excluded")
   tab.type(role(:field, "Rate"), "700")
@@ -140,7 +139,7 @@ test "a palm that the browser rejects doesn't drop the stroke" {
 
 test "nothing that a second hand does changes a stroke, whichever tool makes it" {
   set_time_limit(2m)
-  tab = open_job(job_on(["0#0"]))
+  tab = open_job(sketched_job(["0#0"]))
   tab.type("Brush size", "0")
   tab.click(each("Brush", "Rectangle", "Fill"))
   point(tab, "painted", 0.9, 0.5)
@@ -167,7 +166,7 @@ fn totals(tab: BrowserTab) -> List<Text> {
 }
 
 test "a rate that's painted across a stream leaves it excluded, in the preview too" {
-  tab = open_job(job_on(banks))
+  tab = open_job(sketched_job(banks))
   expect totals(tab) == ["Plot · 3.80 ha", "380 kg painted"]
   tab.click("300 kg/ha")
   tab.click("Rectangle")
@@ -184,7 +183,7 @@ fn points_to_back_to_crop(tab: BrowserTab) -> Bool {
 
 test "a rate on only excluded ground leaves nothing to undo, and points to Back to crop" {
   set_time_limit(2m)
-  tab = open_job(job_on(banks))
+  tab = open_job(sketched_job(banks))
   tab.type("Brush size", "0")
   tab.click(each("Brush", "Rectangle", "Fill"))
   tab.click("300 kg/ha")
@@ -195,7 +194,7 @@ test "a rate on only excluded ground leaves nothing to undo, and points to Back 
 }
 
 test "other strokes that change nothing leave nothing to undo, and bring no advice" {
-  tab = open_job(job_on(banks))
+  tab = open_job(sketched_job(banks))
   tab.click("Rectangle")
   for (ink, from, to) in [("100 kg/ha", 9, 13), ("Excluded", 11, 11), ("Back to crop", 2, 10)] {
     tab.click(ink)
@@ -207,7 +206,7 @@ test "other strokes that change nothing leave nothing to undo, and bring no advi
 
 test "Back to crop changes just the excluded cells, to the typed rate, and is one step to undo" {
   set_time_limit(2m)
-  tab = open_job(job_on(banks))
+  tab = open_job(sketched_job(banks))
   tab.click("Rectangle")
   if each(true, false) {
     enter(tab, "Rate", "300")
@@ -228,7 +227,7 @@ test "Back to crop changes just the excluded cells, to the typed rate, and is on
 }
 
 test "Back to crop works with the brush and the fill" {
-  tab = open_job(job_on(["1#1#1###"]))
+  tab = open_job(sketched_job(["1#1#1###"]))
   tab.click("Back to crop")
   tab.type("Brush size", "1")
   for (tool, across) in [("Brush", 0.2), ("Fill", 0.7)] {
@@ -243,7 +242,7 @@ test "Back to crop works with the brush and the fill" {
 
 test "both maps draw the true line, and the page and the job sheet give its area" {
   set_time_limit(2m)
-  tab = open_job(pages.job_in(farm.sede_with_hole()))
+  tab = open_job(pages.job_with_boundary(farm.sede_with_hole()))
   tab.set_printing(each(false, true))
   expect tab.texts(css("#boundary-area"))
     == ["The boundary has 52.90 ha, with 0.99 ha left out in part cells."]
@@ -255,7 +254,7 @@ test "both maps draw the true line, and the page and the job sheet give its area
 }
 
 test "a field without a boundary has no true line, or area for one" {
-  expect open_job(job_on(blank)).count(css(".true-line, #boundary-area")) == 0
+  expect open_job(sketched_job(blank)).count(css(".true-line, #boundary-area")) == 0
 }
 
 fn drag_from_corner(tab: BrowserTab, across: F64, down: F64) {
@@ -271,7 +270,7 @@ fn blames_the_boundary(tab: BrowserTab) -> Bool {
 
 test "Back to crop stays inside the boundary, and says so when that leaves it nothing to do" {
   set_time_limit(2m)
-  tab = open_job(pages.job_in(farm.sede_with_hole()))
+  tab = open_job(pages.job_with_boundary(farm.sede_with_hole()))
   tab.click("Rectangle")
   tab.click("Excluded")
   drag_from_corner(tab, 9.5 / 98.0, 0.995)
@@ -289,7 +288,7 @@ test "Back to crop stays inside the boundary, and says so when that leaves it no
 
 test "the boundary is only blamed for a stroke that covers ground outside it" {
   set_time_limit(2m)
-  tab = open_job(pages.job_in(farm.of_size(12.0, 10.0)))
+  tab = open_job(pages.job_with_boundary(farm.of_size(12.0, 10.0)))
   tab.type("Brush size", "0")
   tab.click(each("Brush", "Rectangle", "Fill"))
   tab.click("Back to crop")
@@ -304,13 +303,9 @@ test "the boundary is only blamed for a stroke that covers ground outside it" {
 
 // Sede, with two wet spots along its north fence, from 100 to 200 m E and from 690 to 780 m E.
 fn open_wet_spots() -> BrowserTab {
-  var job = pages.job_in(farm.sede())
-  for (west, east) in [(10, 19), (69, 77)] {
-    (corner, opposite) = (Place { column: west, row: 1 }, Place { column: east, row: 16 })
-    job.field.paint_all(strokes.rectangle(job.field, corner, opposite), :excluded)
-  }
-
-  tab = open_job(job)
+  var job = pages.job_with_boundary(farm.sede())
+  job = with_rectangle(job, (10, 1), (19, 16), :excluded)
+  tab = open_job(with_rectangle(job, (69, 1), (77, 16), :excluded))
   tab.click("Fill")
   tab.click("Back to crop")
   tab

@@ -1,10 +1,10 @@
 import test_tabs { css }
-import ../pages { enter, job_on, open_job, point, two_halves }
+import ../pages { enter, open_job, point, sketched_job, two_halves }
 
 with test_tabs
 
 test "a click on the map charts the section that went over that spot" {
-  tab = open_job(job_on(["11", "11", "11", "13"]))
+  tab = open_job(sketched_job(["11", "11", "11", "13"]))
   enter(tab, "Direction", "90")
 
   // The second pass goes west, so its left section is the southern one.
@@ -40,7 +40,7 @@ test "the keyboard can read what the ground gets" {
 
 test "the keyboard finds out all that the mouse does about each spot of the second map" {
   set_time_limit(2m)
-  tab = open_job(job_on(["13", "#1"]))
+  tab = open_job(sketched_job(["13", "#1"]))
   enter(tab, "Direction", "90")
   shown = css("#spread + div .readout, #pass, .gate, .profile figcaption")
   var by_mouse = List<List<Text>>()

@@ -1,5 +1,5 @@
 import test_tabs { BrowserTab, becomes_true, css, wait }
-import ../pages { enter, even_job, job_on, job_with, open_job }
+import ../pages { enter, job_with_spreader, open_job, plain_job, sketched_job, with_rectangle }
 import ../rules/ends
 import ../rules/farm
 import ../rules/field { Field, Place }
@@ -8,7 +8,6 @@ import ../rules/job { Job }
 import ../rules/loads { RefillAt }
 import ../rules/run { Run }
 import ../rules/spreader { Hopper }
-import ../rules/strokes
 
 with test_tabs
 
@@ -16,7 +15,7 @@ with test_tabs
 const strips = ["55779912", "55779912"]
 
 test "the loads fit the hopper, and add up to the product spread" {
-  tab = open_job(job_on(strips))
+  tab = open_job(sketched_job(strips))
   enter(tab, "Hopper", "50")
   expect tab.texts(css("#refills tbody td")) == [
     "1", "5 m E, 1 m N", "1–2", "48 kg",
@@ -29,7 +28,7 @@ test "the loads fit the hopper, and add up to the product spread" {
 }
 
 test "a pass that would empty the hopper is never planned" {
-  tab = open_job(job_on(strips))
+  tab = open_job(sketched_job(strips))
 
   // Going east, the slow meter gives 8 kg less than is painted on the way up, and 26 kg more after.
   enter(tab, "Hopper", "107")
@@ -42,7 +41,7 @@ test "a pass that would empty the hopper is never planned" {
 
 test "a pass that's half a kilogram too heavy is refused, and the hopper that's asked for will do" {
   // The two passes take 10.1 and 100.5 kg.
-  var job = job_on(["0000"])
+  var job = sketched_job(["0000"])
   for column, rate in [505, 505, 5025, 5025] {
     job.field.paint(Place { column, row: 0 }, :crop(rate))
   }
@@ -56,14 +55,14 @@ test "a pass that's half a kilogram too heavy is refused, and the hopper that's 
 }
 
 test "a field that no section fits on says so, and orders nothing" {
-  tab = open_job(job_on(["1#"]))
+  tab = open_job(sketched_job(["1#"]))
   enter(tab, "Sections", "1")
   expect tab.has_text(css(".alert"), "No section fits on the crop")
   expect tab.texts(css(".order-line > *")) == ["0 kg", "0 bags", "0 kg to spare", "R$ 0.00"]
 }
 
 test "the order has the reserve in it, in whole bags" {
-  tab = open_job(job_on(strips))
+  tab = open_job(sketched_job(strips))
   enter(tab, "Bag size", "25")
   enter(tab, "Reserve", "12")
   enter(tab, "Price", "9000,40")
@@ -88,9 +87,7 @@ fn numbers_to(last: Int) -> List<Text> { List.filled_by(last, index => "{index +
 
 // 400 ha, in 50 passes of 1,200 kg.
 fn open_large(hopper_kg: Hopper, window: Int) -> BrowserTab {
-  var job = job_with(Field(100, 100, 20, :crop(150)), 40, 2)
-  job.spreader.hopper_kg = hopper_kg
-  tab = open_job(job)
+  tab = open_job(job_with_spreader(Field(100, 100, 20, :crop(150)), 40, 2, hopper_kg: hopper_kg))
   tab.resize(window, 1000)
   tab
 }
@@ -108,10 +105,8 @@ test "in any window, up to 12 stops show whole, and a table that hides any says 
 
   // Each pass needs a load of its own. The field is 5 km long, so its positions are long too.
   count = each(1, 6, 12, 13)
-  var job = job_with(Field(100, 100, 50, :excluded), 50, 1)
-  for column in 100 - count..100 { job.field.paint(Place { column, row: 0 }, :crop(6000)) }
-  job.spreader.hopper_kg = 1500
-  tab = open_job(job)
+  bare = job_with_spreader(Field(100, 100, 50, :excluded), 50, 1, hopper_kg: 1500)
+  tab = open_job(with_rectangle(bare, (100 - count, 0), (99, 0), :back_to_crop(6000)))
   for window in [360, 390, 820, 1280, 1400, 1920] {
     tab.resize(window, 800)
     shows_all = stops_in_view(tab) == numbers_to(count)
@@ -146,7 +141,7 @@ test "each of fifty stops can be scrolled to, and all are printed" {
 
 test "with a boundary, the table and the job sheet give each stop in degrees" {
   set_time_limit(2m)
-  tab = open_job(pages.job_in(farm.sede()))
+  tab = open_job(pages.job_with_boundary(farm.sede()))
   for (window, is_printing) in [(360, false), (1400, false), (1400, true)] {
     tab.resize(window, 1000)
     tab.set_printing(is_printing)
@@ -195,7 +190,7 @@ fn has_markers_at(tab: BrowserTab, points: [Str]) -> Bool {
 test "the table, the markers and the gauge follow the end that's chosen, and the order doesn't" {
   set_time_limit(2m)
   refill_at = each(RefillAt.all)
-  tab = open_job(even_job(refill_at))
+  tab = open_job(plain_job(refill_at: refill_at))
   match refill_at {
     :either_end => {
       expect table_of(tab) == either_end_stops and tab.texts(css(".hopper b")) == ["1,890 kg"]
@@ -220,7 +215,7 @@ test "a swath that isn't driven doesn't swap the ends" {
   set_time_limit(2m)
 
   // The second swath is all excluded, and each of the four passes takes 24 kg.
-  var job = job_on(["66##666666", "66##666666"])
+  var job = sketched_job(["66##666666", "66##666666"])
   job.spreader.hopper_kg = 50
   job.refill_at = :start_end
   expect table_of(open_job(job))[4..] == ["2", "65 m E, 1 m N", "3–4", "48 kg"]
@@ -232,7 +227,7 @@ test "a swath that isn't driven doesn't swap the ends" {
 }
 
 test "a hopper that can't go out and back gets no plan at one end, and is told what would do" {
-  tab = open_job(Job { ..job_on(strips), refill_at: :far_end })
+  tab = open_job(Job { ..sketched_job(strips), refill_at: :far_end })
   enter(tab, "Hopper", "63")
   expect tab.has_text(
     css(".alert"),
@@ -262,11 +257,11 @@ test "a field that was saved before there was a choice has the stops that it had
     + `"terms":{"bag_kg":1000,"reserve_percent":2,"price_per_tonne":2600.00}}`
 
   // It's opened from a file, over a field that has another choice.
-  tab = open_job(Job { ..job_on(strips), refill_at: :far_end })
+  tab = open_job(Job { ..sketched_job(strips), refill_at: :far_end })
   pages.choose_file(tab, ".top-bar", saved)
   expect becomes_true(5s, () => tab.is_visible("Replace"))
   tab.click("Replace")
-  expect table_of(tab) == either_end_stops and pages.saved_job(tab) == even_job(:either_end)
+  expect table_of(tab) == either_end_stops and pages.saved_job(tab) == plain_job()
 
   // And it's what the browser kept.
   tab.store(:local, "job", saved)
@@ -278,10 +273,10 @@ fn chosen_end(tab: BrowserTab) -> List<Text> { tab.texts(css("#refills [aria-pre
 
 test "choosing an end is one step, which Undo takes back" {
   set_time_limit(2m)
-  tab = open_job(even_job(:either_end))
+  tab = open_job(plain_job())
   expect chosen_end(tab) == ["Either end"]
   tab.click("Far end")
-  expect table_of(tab) == far_end_stops and pages.saved_job(tab) == even_job(:far_end)
+  expect table_of(tab) == far_end_stops and pages.saved_job(tab) == plain_job(refill_at: :far_end)
   tab.click("Undo")
   expect table_of(tab) == either_end_stops and chosen_end(tab) == ["Either end"]
   tab.click("Start end")
@@ -292,7 +287,7 @@ test "choosing an end is one step, which Undo takes back" {
 
 test "the end that's chosen is the same after a reload, and after Save and Open" {
   set_time_limit(2m)
-  tab = open_job(even_job(:either_end))
+  tab = open_job(plain_job())
   tab.click("Far end")
   tab.reload()
   expect table_of(tab) == far_end_stops and chosen_end(tab) == ["Far end"]
@@ -306,7 +301,7 @@ test "the end that's chosen is the same after a reload, and after Save and Open"
 
 test "the end stays through New field and Import boundary, and the job sheet names it" {
   set_time_limit(2m)
-  tab = open_job(Job { ..even_job(:either_end), field: Field(3, 3, 10, :crop(100)) })
+  tab = open_job(Job { ..plain_job(), field: Field(3, 3, 10, :crop(100)) })
   tab.click("Far end")
   tab.click("Field")
   tab.click("New field…")
@@ -348,7 +343,11 @@ fn says_all_are_at_the_end(tab: BrowserTab) -> Bool {
 test "a stop on a leaning side fence says how far it is from the truck's end, on paper too" {
   set_time_limit(2m)
   corners = [(-12.5600, -55.7195), (-12.5600, -55.7140), (-12.5455, -55.7145), (-12.5455, -55.7200)]
-  tab = open_job(Job { ..pages.job_in(Polygon { outer: farm.line(corners) }), refill_at: :far_end })
+  tab = open_job(Job {
+    ..pages.job_with_boundary(Polygon { outer: farm.line(corners) }),
+    refill_at: :far_end,
+  })
+
   for is_printing in [false, true] {
     tab.set_printing(is_printing)
     expect stops_in_view(tab) == numbers_to(6)
@@ -360,15 +359,9 @@ test "a stop on a leaning side fence says how far it is from the truck's end, on
 
 // 800 by 600 m, without a north-east corner that's 300 m wide and so many rows deep.
 fn open_notched(rows: Int) -> BrowserTab {
-  var job = even_job(:far_end)
+  var job = plain_job(refill_at: :far_end)
   job.spreader.hopper_kg = 1100
-  corner = Place { column: 50, row: 0 }
-  job.field.paint_all(
-    strokes.rectangle(job.field, corner, Place { column: 79, row: rows - 1 }),
-    :excluded,
-  )
-
-  open_job(job)
+  open_job(with_rectangle(job, (50, 0), (79, rows - 1), :excluded))
 }
 
 fn far_positions(tab: BrowserTab) -> List<Text> {
@@ -404,7 +397,7 @@ test "at a slant, the table says which stops are far from the chosen end" {
   set_time_limit(4m)
   (bearing, is_far_end) = (each(8, 60, 135), each(true, false))
   var job = Job {
-    ..job_with(Field(7, 7, 50, :crop(100)), 40, 2),
+    ..job_with_spreader(Field(7, 7, 50, :crop(100)), 40, 2),
     bearing,
     refill_at: if is_far_end { :far_end } else { :start_end },
   }

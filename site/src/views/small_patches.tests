@@ -1,19 +1,20 @@
 import json
 import test_tabs { BrowserTab, css, open_tab, wait }
-import ../pages { enter, job_on, job_with, open_job, saved_job }
+import ../pages {
+  enter, job_with_spreader, open_job, plain_job, saved_job, sketched_job, with_rectangle,
+}
 import ../rules/example
-import ../rules/field { Field, Place, Rate }
+import ../rules/field { Field }
 import ../rules/job { Job }
 import ../rules/run { Run }
 import ../rules/sketches { sketch }
 import ../rules/soil
-import ../rules/strokes
 
 with test_tabs
 
 const spotted = ["13111111111111111111", "13111111114111111111"]
 
-fn open_spotted() -> BrowserTab { open_job(Job { ..job_on(spotted), bearing: 90 }) }
+fn open_spotted() -> BrowserTab { open_job(Job { ..sketched_job(spotted), bearing: 90 }) }
 
 test "small patches are listed with the largest first, and outlined where they are" {
   tab = open_spotted()
@@ -45,7 +46,7 @@ test "merging them all is one step to undo" {
 // 800 m by 600 m at 100 kg/ha, with its last columns at 300. The passes leave the last two bare.
 fn open_with_edge_strip(columns: Int) -> BrowserTab {
   row = "1".repeat(80 - columns) + "3".repeat(columns)
-  open_job(job_with(sketch([row[..]; 60]), 30, 1))
+  open_job(job_with_spreader(sketch([row[..]; 60]), 30, 1))
 }
 
 test "a strip that only shut sections cross isn't listed, but is in the summary" {
@@ -108,7 +109,7 @@ test "nor does it when the question's own button comes up under the pointer" {
 test "if another tab paints while the question is open, nothing is merged" {
   tab = open_spotted()
   tab.click("Merge all")
-  other = Job { ..job_on(["13111111111111111111", "13111111111111114441"]), bearing: 90 }
+  other = Job { ..sketched_job(["13111111111111111111", "13111111111111114441"]), bearing: 90 }
   tab.store(:local, "job", json.encode(other))
   wait(1s)
   tab.click("Merge")
@@ -141,13 +142,6 @@ test "at lime rates, Merge all leaves every cell of the three large patches alon
       + "The painted total goes from 45,325 kg to {total}."
 }
 
-// 800 by 600 m at one rate, with a rectangle at 300.
-fn job_with_block(rate: Rate, corner: Place, opposite: Place) -> Job {
-  var job = Job { ..pages.even_job(:either_end), field: Field(80, 60, 10, :crop(rate)) }
-  job.field.paint_all(strokes.rectangle(job.field, corner, opposite), :crop(300))
-  job
-}
-
 fn offers_no_merge(tab: BrowserTab) -> Bool {
   tab.count(css("#patches button")) == 0
     and tab.texts(css(".patch-list li")).all(row => row.ends_with("Too large to merge"))
@@ -155,18 +149,17 @@ fn offers_no_merge(tab: BrowserTab) -> Bool {
 
 test "a patch of 2.00 ha can be merged, and one of 2.04 ha is too large" {
   set_time_limit(2m)
-  corner = Place { column: 10, row: 20 }
-  small = open_job(job_with_block(100, corner, Place { column: 59, row: 23 }))
+  small = open_job(with_rectangle(plain_job(rate: 100), (10, 20), (59, 23), :crop(300)))
   expect areas_listed(small) == ["2.00 ha"] and small.is_visible("Merge all")
   small.click("Merge A into 100")
   expect saved_job(small).field == Field(80, 60, 10, :crop(100))
-  large = open_job(job_with_block(100, corner, Place { column: 60, row: 23 }))
+  large = open_job(with_rectangle(plain_job(rate: 100), (10, 20), (60, 23), :crop(300)))
   expect areas_listed(large) == ["2.04 ha"] and offers_no_merge(large)
 }
 
 test "a patch of 40 ha is listed, but is too large to merge" {
   set_time_limit(2m)
-  var job = job_with_block(0, Place { column: 0, row: 50 }, Place { column: 79, row: 59 })
+  var job = with_rectangle(plain_job(rate: 0), (0, 50), (79, 59), :crop(300))
   job.spreader.rate_change = 1
   tab = open_job(job)
   expect areas_listed(tab)[0] == "40.00 ha" and offers_no_merge(tab)

@@ -1,5 +1,5 @@
 import test_tabs { BrowserTab, becomes_true, css }
-import ../pages { choose_file, enter, job_on, open_job, point, saved_job }
+import ../pages { choose_file, enter, open_job, point, saved_job, sketched_job }
 import ../rules/farm
 import ../rules/sketches { sketch }
 
@@ -12,7 +12,7 @@ fn click_map(tab: BrowserTab, across: F64, down: F64) {
 }
 
 fn open_with_one_sample() -> BrowserTab {
-  tab = open_job(job_on(["0000", "000#"]))
+  tab = open_job(sketched_job(["0000", "000#"]))
   tab.click("Sample")
   click_map(tab, 0.1, 0.1)
   tab.type("Reading", "12,5")
@@ -30,7 +30,7 @@ test "a sample is placed, changed and removed on the map" {
   expect saved_job(tab).samples == [soil.Sample { number: 1, east: 5, north: 15, reading: 40 }]
   click_map(tab, 0.1, 0.1)
   tab.click("Remove")
-  expect saved_job(tab) == job_on(["0000", "000#"])
+  expect saved_job(tab) == sketched_job(["0000", "000#"])
 }
 
 test "a sample that's half filled in, or off the map, isn't saved" {
@@ -67,7 +67,7 @@ test "the field is repainted by the guide as it has been edited" {
 }
 
 test "with no samples, there's nothing to repaint from" {
-  tab = open_job(job_on(["11"]))
+  tab = open_job(sketched_job(["11"]))
   tab.click("Soil samples")
   expect tab.is_disabled("Repaint the whole field from the samples")
 }
@@ -85,7 +85,7 @@ test "a good file replaces the samples, and a bad one leaves them alone" {
 const in_degrees = "latitude;longitude;reading\n-12,547;-55,715;48\n-12,549;-55,719;61"
 
 test "samples in degrees are listed in meters, on a field with a boundary" {
-  tab = open_job(pages.job_in(farm.sede()))
+  tab = open_job(pages.job_with_boundary(farm.sede()))
   tab.click("Soil samples")
   expect tab.has_text(css(".soil"), "it may have latitude and longitude")
   choose_file(tab, ".soil", in_degrees)

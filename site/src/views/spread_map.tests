@@ -1,5 +1,5 @@
 import test_tabs { css, role }
-import ../pages { color_on, enter, job_on, open_job, two_halves }
+import ../pages { color_on, enter, open_job, sketched_job, two_halves }
 
 with test_tabs
 
@@ -34,7 +34,7 @@ test "the passes are drawn down the middle of each swath, the way that they're d
 }
 
 test "the summary says why ground is missed, and what that does to the total" {
-  tab = open_job(job_on(["13", "2#"]))
+  tab = open_job(sketched_job(["13", "2#"]))
   enter(tab, "Sections", "1")
   expect tab.texts(css(".share dd")) == ["0.0%", "0.00 ha", "66.7%", "0.02 ha", "33.3%", "0.01 ha"]
   expect tab.texts(css(".causes b")) == ["0.00 ha", "0.02 ha", "0.01 ha"]

@@ -1,5 +1,5 @@
 import test_tabs { BrowserTab, becomes_true, css }
-import ../pages { enter, job_with, open_job }
+import ../pages { enter, job_with_spreader, open_job }
 import ../rules/field { Field }
 import ../rules/sketches { sketch }
 
@@ -17,7 +17,7 @@ fn score_going_north(tab: BrowserTab) -> Text {
 
 test "a bare strip of 4 m is counted, on cells of 50 m" {
   set_time_limit(2m)
-  tab = open_job(job_with(Field(60, 40, 50, :crop(150)), 28, 1))
+  tab = open_job(job_with_spreader(Field(60, 40, 50, :crop(150)), 28, 1))
   expect shares(tab) == ["99.9%", "599.20 ha", "0.1%", "0.80 ha", "0.0%", "0.00 ha"]
   expect causes(tab) == ["0.00 ha", "0.00 ha", "0.80 ha"]
   expect tab.texts(css("#product .figure")) == ["89,880 kg"]
@@ -30,7 +30,7 @@ test "a bare strip of 4 m is counted, on cells of 50 m" {
 test "sections that lie over two rates are counted by their true widths, on the job sheet too" {
   set_time_limit(2m)
   stripes = "1122".repeat(15)
-  tab = open_job(job_with(sketch([stripes[..]; 40], cell_meters: 50), 36, 2))
+  tab = open_job(job_with_spreader(sketch([stripes[..]; 40], cell_meters: 50), 36, 2))
   expect score_going_north(tab) == "85.6%"
   for is_printing in [false, true] {
     tab.set_printing(is_printing)
@@ -41,7 +41,7 @@ test "sections that lie over two rates are counted by their true widths, on the 
 
 test "on target isn't rounded up to 100% while any ground misses" {
   set_time_limit(2m)
-  tab = open_job(job_with(Field(100, 10, 50, :crop(150)), 35.7, 1))
+  tab = open_job(job_with_spreader(Field(100, 10, 50, :crop(150)), 35.7, 1))
   expect shares(tab) == ["99.9%", "249.90 ha", "0.0%", "0.10 ha", "0.0%", "0.00 ha"]
   expect score_going_north(tab) == "99.9%"
 }

@@ -76,7 +76,7 @@ test "every way to replace the open field says so first, and can be turned down"
   tab = open_job(two_halves())
   way = each("New field…", "Import boundary…", "Open the example", "Open")
   if way == "Open" {
-    choose_file(tab, ".top-bar", json.encode(pages.job_on(["9"])))
+    choose_file(tab, ".top-bar", json.encode(pages.sketched_job(["9"])))
   } else {
     tab.click("Field")
     tab.click(way)
@@ -89,7 +89,7 @@ test "every way to replace the open field says so first, and can be turned down"
 
 test "a saved field with crop outside its boundary is refused as damaged" {
   tab = open_job(two_halves())
-  saved = json.encode(pages.job_in(farm.sede()))
+  saved = json.encode(pages.job_with_boundary(farm.sede()))
   (before, after) = saved.cut_text(`{"crop":150},"excluded"`)
   choose_file(tab, ".top-bar", before + `{"crop":150},{"crop":150}` + (after else ""))
   expect becomes_true(5s, () => tab.has_text(css("body"), "or it's damaged"))
@@ -97,7 +97,7 @@ test "a saved field with crop outside its boundary is refused as damaged" {
 }
 
 test "New field leaves the last field's boundary behind" {
-  tab = open_job(pages.job_in(farm.of_size(20.0, 20.0)))
+  tab = open_job(pages.job_with_boundary(farm.of_size(20.0, 20.0)))
   tab.click("Field")
   tab.click("New field…")
   tab.click("Create field")
@@ -106,7 +106,7 @@ test "New field leaves the last field's boundary behind" {
 
 test "the export is a ZIP that's named after the field, with each rate where it was painted" {
   set_time_limit(2m)
-  var job = pages.job_in(farm.sede_with_hole())
+  var job = pages.job_with_boundary(farm.sede_with_hole())
   job.field.paint_all(job.field.crop_places().filter(place => place.column < 10), :crop(300))
   tab = open_job(job)
   tab.click("Field")
