@@ -1,5 +1,5 @@
 import test_tabs { BrowserTab, css, open_tab }
-import ./pages { color_on, open_job, sketched_job }
+import ./pages { color_on, draw_stroke, open_job, sketched_job }
 import ./rules/field
 import ./rules/job
 import ./rules/spreader
@@ -15,10 +15,10 @@ test "the first visit shows an example field with its samples" {
 test "the painted map shows each cell's rate, with north at the top" {
   tab = open_job(sketched_job(["03", "1#"]))
   expect tab.texts(css(".job-title")) == ["Plot · 0.03 ha"]
-  expect color_on(tab, "painted", 0.25, 0.25) == "fbf8e3"
-  expect color_on(tab, "painted", 0.75, 0.25) == "0e4d37"
-  expect color_on(tab, "painted", 0.25, 0.75) == "c4df8e"
-  expect color_on(tab, "painted", 0.75, 0.75) == "clear"
+  expect color_on(tab, "painted", (0.25, 0.25)) == "fbf8e3"
+  expect color_on(tab, "painted", (0.75, 0.25)) == "0e4d37"
+  expect color_on(tab, "painted", (0.25, 0.75)) == "c4df8e"
+  expect color_on(tab, "painted", (0.75, 0.75)) == "clear"
 }
 
 test "the example can be painted, turned and driven" {
@@ -27,10 +27,7 @@ test "the example can be painted, turned and driven" {
   tab.resize(1400, 1000)
   pages.enter(tab, "Direction", "60")
   expect tab.is_visible("Pass 1 of 20")
-  pages.point(tab, "painted", 0.3, 0.3)
-  tab.pointer_down()
-  pages.point(tab, "painted", 0.5, 0.5)
-  tab.pointer_up()
+  draw_stroke(tab, (0.3, 0.3), (0.5, 0.5))
   expect not tab.is_visible("4,555 kg painted")
   pages.enter(tab, "Reserve", "5")
   tab.click("Undo")

@@ -1,5 +1,5 @@
 import test_tabs { BrowserTab, css, open_tab, role, wait }
-import ./pages { color_on, job_with_spreader, open_job, point }
+import ./pages { color_on, job_with_spreader, middle_of_cell, open_job, point, start_stroke }
 import ./rules/field { Field }
 import ./rules/sketches { sketch }
 
@@ -49,7 +49,10 @@ fn print_sheet(tab: BrowserTab) -> Sheet {
     words: tab.screen().replace(", disabled", ""),
     boxes: boxes.map(box => "{box.x} {(box.y - top).round()} {box.width} {box.height.round()}"),
     shapes: tab.texts(css(".map > svg :not(g, clipPath, clipPath *)")).size,
-    colors: List.filled_by(6, column => color_on(tab, "painted", (F64(column) + 0.5) / 6.0, 0.5)),
+    colors: List.filled_by(
+      6,
+      column => color_on(tab, "painted", middle_of_cell(column, 1, (6, 3))),
+    ),
   }
 
   tab.set_printing(false)
@@ -81,11 +84,8 @@ fn start(tab: BrowserTab, activity: Activity) {
   match activity {
     :driving => tab.click("Drive it")
     :paused => tab.type("Progress", "400")
-    :painting => {
-      point(tab, "painted", 0.5, 0.5)
-      tab.pointer_down()
-    }
-    :pointing_at_ground => point(tab, "spread", 0.5, 0.5)
+    :painting => start_stroke(tab, (0.5, 0.5))
+    :pointing_at_ground => point(tab, "spread", (0.5, 0.5))
     :pointing_at_patch => tab.hover(css(".patch-list li"))
     :reading_a_hint => tab.hover(role(:field, "Hopper"))
     :scrolling_the_stops => tab.scroll_by(css("#refills .rows"), 0.0, 250.0)

@@ -58,23 +58,9 @@ pub fn with_rectangle(take job: Job, from: (Int, Int), to: (Int, Int), ink: Ink)
   job
 }
 
-// The color of a map at a point, which is given in shares of its width and height.
-pub fn color_on(tab: BrowserTab, map_id: Str, across: F64, down: F64) -> Text {
-  canvas = css("#{map_id} canvas")
-  box = tab.bounding_box(canvas)
-  color = tab.color_at(canvas, across * box.width, down * box.height)
-  if color.a == 0 { "clear" } else { "{color.r.hex(2)}{color.g.hex(2)}{color.b.hex(2)}" }
-}
-
 pub fn enter(tab: BrowserTab, label: Str, entry: Str) {
   tab.type(role(:field, label), entry)
   tab.press("tab")
-}
-
-// Moves the mouse to a point of a map, which is given in shares of its width and height.
-pub fn point(tab: BrowserTab, map_id: Str, across: F64, down: F64) {
-  box = tab.bounding_box(css("#{map_id}"))
-  tab.point_at(css("#{map_id}"), across * box.width, down * box.height)
 }
 
 pub fn saved_job(tab: BrowserTab) -> Job {
@@ -86,4 +72,42 @@ pub fn choose_file(tab: BrowserTab, within: Str, text: Str) {
   name = "{text.size}-bytes.txt"
   tab.add_file(name, "text/plain", text.bytes)
   tab.type(css("{within} input[type=file]"), name)
+}
+
+// A point of a map, in shares of its width from the left and of its height from the top.
+pub type Shares = (F64, F64)
+
+// The middle of a cell, on a map of so many columns and rows.
+pub fn middle_of_cell(column: Int, row: Int, grid: (Int, Int)) -> Shares {
+  ((F64(column) + 0.5) / F64(grid.0), (F64(row) + 0.5) / F64(grid.1))
+}
+
+pub fn color_on(tab: BrowserTab, map_id: Str, at: Shares) -> Text {
+  canvas = css("#{map_id} canvas")
+  box = tab.bounding_box(canvas)
+  color = tab.color_at(canvas, at.0 * box.width, at.1 * box.height)
+  if color.a == 0 { "clear" } else { "{color.r.hex(2)}{color.g.hex(2)}{color.b.hex(2)}" }
+}
+
+pub fn point(tab: BrowserTab, map_id: Str, at: Shares) {
+  box = tab.bounding_box(css("#{map_id}"))
+  tab.point_at(css("#{map_id}"), at.0 * box.width, at.1 * box.height)
+}
+
+pub fn click_on(tab: BrowserTab, map_id: Str, at: Shares) {
+  point(tab, map_id, at)
+  tab.pointer_down()
+  tab.pointer_up()
+}
+
+// Presses on the painted map, moves on if there's somewhere to go, and keeps the button held.
+pub fn start_stroke(tab: BrowserTab, from: Shares, to: Shares? = none) {
+  point(tab, "painted", from)
+  tab.pointer_down()
+  if to is some(end) { point(tab, "painted", end) }
+}
+
+pub fn draw_stroke(tab: BrowserTab, from: Shares, to: Shares) {
+  start_stroke(tab, from, to: to)
+  tab.pointer_up()
 }

@@ -1,5 +1,5 @@
 import test_tabs { BrowserTab, becomes_true, css }
-import ../pages { choose_file, job_with_boundary, open_job, saved_job }
+import ../pages { choose_file, click_on, job_with_boundary, open_job, saved_job }
 import ../rules/farm { kml_of, placemark, rectangle, sede }
 import ../rules/globe { Polygon }
 import ../rules/job { Job }
@@ -135,9 +135,7 @@ test "the widest boundary can be imported with 2,000 points, and painted" {
   expect tab.is_visible("Sede · 1961.92 ha, in 100 by 100 cells of 50 m")
   tab.click("Import")
   tab.click("Fill")
-  pages.point(tab, "painted", 0.5, 0.5)
-  tab.pointer_down()
-  tab.pointer_up()
+  click_on(tab, "painted", (0.5, 0.5))
   expect tab.texts(css(".job-title")) == ["Sede · 1907.00 ha"]
     and tab.is_visible("381,400 kg painted")
 }

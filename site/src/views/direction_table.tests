@@ -1,5 +1,5 @@
 import test_tabs { BrowserTab, becomes_true, css }
-import ../pages { enter, job_with_spreader, open_job, saved_job, two_halves }
+import ../pages { click_on, enter, job_with_spreader, open_job, saved_job, two_halves }
 import ../rules/field { Field }
 import ../rules/loads { RefillAt }
 
@@ -46,9 +46,7 @@ test "the figures are of what's spread, and follow the painting" {
   tab = open_job(pages.sketched_job(["55779912", "55779912"]))
   expect row_for(tab, 0)[4] == "90" and row_for(tab, 90)[4] == "108"
   tab.click("Fill")
-  pages.point(tab, "painted", 0.1, 0.5)
-  tab.pointer_down()
-  tab.pointer_up()
+  click_on(tab, "painted", (0.1, 0.5))
   expect row_for(tab, 0)[4] == "78"
 }
 

@@ -1,5 +1,8 @@
 import test_tabs { BrowserTab, css, open_tab, role, wait }
-import ../pages { color_on, enter, open_job, point, saved_job, sketched_job, with_rectangle }
+import ../pages {
+  Shares, click_on, color_on, draw_stroke, enter, middle_of_cell, open_job, point, saved_job,
+  sketched_job, start_stroke, with_rectangle,
+}
 import ../rules/farm
 import ../rules/field { Place }
 import ../rules/sketches { sketch }
@@ -8,25 +11,23 @@ with test_tabs
 
 const blank = ["0000", "0000", "0000"]
 
+// The first and the third cell of its top row.
+const top_first = (0.1, 0.1)
+const top_third = (0.6, 0.1)
+
 fn open_with_fine_brush() -> BrowserTab {
   tab = open_job(sketched_job(blank))
   tab.type("Brush size", "0")
   tab
 }
 
-fn start_stroke_along_top(tab: BrowserTab) {
-  point(tab, "painted", 0.1, 0.1)
-  tab.pointer_down()
-  point(tab, "painted", 0.6, 0.1)
-}
-
 test "a stroke shows as it's drawn, and is one step to undo and redo" {
   tab = open_with_fine_brush()
   tab.click("300 kg/ha")
-  start_stroke_along_top(tab)
-  expect color_on(tab, "painted", 0.4, 0.1) == "0e4d37"
+  start_stroke(tab, top_first, to: top_third)
+  expect color_on(tab, "painted", (0.4, 0.1)) == "0e4d37"
   tab.pointer_up()
-  point(tab, "painted", 0.9, 0.9)
+  point(tab, "painted", (0.9, 0.9))
   expect saved_job(tab).field == sketch(["3330", "0000", "0000"])
   expect tab.is_visible("9 kg painted")
   tab.click("Undo")
@@ -37,10 +38,10 @@ test "a stroke shows as it's drawn, and is one step to undo and redo" {
 
 test "Escape or a change of tool drops the stroke" {
   tab = open_with_fine_brush()
-  start_stroke_along_top(tab)
+  start_stroke(tab, top_first, to: top_third)
   tab.press(each("escape", "r"))
   tab.pointer_up()
-  expect color_on(tab, "painted", 0.4, 0.1) == "fbf8e3" and tab.is_disabled("Undo")
+  expect color_on(tab, "painted", (0.4, 0.1)) == "fbf8e3" and tab.is_disabled("Undo")
 }
 
 test "a second finger doesn't join a stroke, and a canceled touch paints nothing" {
@@ -60,16 +61,12 @@ test "a rectangle can be shrunk and can overhang the map, and a fill stops at it
   tab = open_job(sketched_job(blank))
   tab.click("Rectangle")
   tab.click("Excluded")
-  point(tab, "painted", 0.3, 0.1)
-  tab.pointer_down()
-  point(tab, "painted", 0.9, 0.5)
-  point(tab, "painted", 0.3, 1.1)
+  start_stroke(tab, (0.3, 0.1), to: (0.9, 0.5))
+  point(tab, "painted", (0.3, 1.1))
   tab.pointer_up()
   tab.click("Fill")
   enter(tab, "Rate", "700")
-  point(tab, "painted", 0.9, 0.5)
-  tab.pointer_down()
-  tab.pointer_up()
+  click_on(tab, "painted", (0.9, 0.5))
   expect saved_job(tab).field == sketch(["0#77", "0#77", "0#77"])
 }
 
@@ -96,8 +93,7 @@ test "a typed rate can be picked again after excluding" {
   enter(tab, "Rate", "400")
   tab.click("Excluded")
   tab.click("400 kg/ha")
-  start_stroke_along_top(tab)
-  tab.pointer_up()
+  draw_stroke(tab, top_first, top_third)
   expect saved_job(tab).field == sketch(["4440", "0000", "0000"])
 }
 
@@ -120,9 +116,7 @@ test "whatever has been typed takes effect before any tool paints, by mouse or b
     tab.finger_down(css("#painted"), 10.0, 10.0)
     tab.finger_up()
   } else {
-    point(tab, "painted", 0.5, 0.5)
-    tab.pointer_down()
-    tab.pointer_up()
+    click_on(tab, "painted", (0.5, 0.5))
   }
 
   expect saved_job(tab).field == sketch(["7"])
@@ -130,7 +124,7 @@ test "whatever has been typed takes effect before any tool paints, by mouse or b
 
 test "a palm that the browser rejects doesn't drop the stroke" {
   tab = open_with_fine_brush()
-  start_stroke_along_top(tab)
+  start_stroke(tab, top_first, to: top_third)
   tab.finger_down(css("#painted"), 400.0, 300.0)
   tab.cancel_touch()
   tab.pointer_up()
@@ -142,8 +136,7 @@ test "nothing that a second hand does changes a stroke, whichever tool makes it"
   tab = open_job(sketched_job(["0#0"]))
   tab.type("Brush size", "0")
   tab.click(each("Brush", "Rectangle", "Fill"))
-  point(tab, "painted", 0.9, 0.5)
-  tab.pointer_down()
+  start_stroke(tab, (0.9, 0.5))
   tab.finger_down(css("#painted"), 10.0, 10.0)
   tab.finger_move(css("#painted"), 50.0, 10.0)
   if each(true, false) { tab.finger_up() } else { tab.cancel_touch() }
@@ -154,12 +147,8 @@ test "nothing that a second hand does changes a stroke, whichever tool makes it"
 // 20 by 20 cells at 100 kg/ha, of which the eleventh column is a stream.
 const banks = ["1111111111#111111111"; 20]
 
-// Presses on one cell of `banks` and moves to another. Columns and rows count from 1.
-fn start_stroke(tab: BrowserTab, from: (Int, Int), to: (Int, Int)) {
-  point(tab, "painted", (F64(from.0) - 0.5) / 20.0, (F64(from.1) - 0.5) / 20.0)
-  tab.pointer_down()
-  point(tab, "painted", (F64(to.0) - 0.5) / 20.0, (F64(to.1) - 0.5) / 20.0)
-}
+// Here the columns and rows count from 1.
+fn on_banks(column: Int, row: Int) -> Shares { middle_of_cell(column - 1, row - 1, (20, 20)) }
 
 fn totals(tab: BrowserTab) -> List<Text> {
   tab.texts(css(".job-title")) + tab.texts(css("#product dd"))[1..]
@@ -170,8 +159,9 @@ test "a rate that's painted across a stream leaves it excluded, in the preview t
   expect totals(tab) == ["Plot · 3.80 ha", "380 kg painted"]
   tab.click("300 kg/ha")
   tab.click("Rectangle")
-  start_stroke(tab, (9, 1), (13, 4))
-  expect [0.475, 0.525].map(across => color_on(tab, "painted", across, 0.1)) == ["0e4d37", "clear"]
+  start_stroke(tab, on_banks(9, 1), to: on_banks(13, 4))
+  expect [0.475, 0.525].map(across => color_on(tab, "painted", (across, 0.1)))
+    == ["0e4d37", "clear"]
   tab.pointer_up()
   expect saved_job(tab).field == sketch(["1111111133#331111111"; 4] + banks[4..])
   expect totals(tab) == ["Plot · 3.80 ha", "412 kg painted"]
@@ -187,8 +177,7 @@ test "a rate on only excluded ground leaves nothing to undo, and points to Back 
   tab.type("Brush size", "0")
   tab.click(each("Brush", "Rectangle", "Fill"))
   tab.click("300 kg/ha")
-  start_stroke(tab, (11, 1), (11, 4))
-  tab.pointer_up()
+  draw_stroke(tab, on_banks(11, 1), on_banks(11, 4))
   expect saved_job(tab).field == sketch(banks) and tab.is_disabled("Undo")
   expect points_to_back_to_crop(tab)
 }
@@ -198,8 +187,7 @@ test "other strokes that change nothing leave nothing to undo, and bring no advi
   tab.click("Rectangle")
   for (ink, from, to) in [("100 kg/ha", 9, 13), ("Excluded", 11, 11), ("Back to crop", 2, 10)] {
     tab.click(ink)
-    start_stroke(tab, (from, 1), (to, 4))
-    tab.pointer_up()
+    draw_stroke(tab, on_banks(from, 1), on_banks(to, 4))
     expect tab.is_disabled("Undo") and not points_to_back_to_crop(tab)
   }
 }
@@ -217,8 +205,9 @@ test "Back to crop changes just the excluded cells, to the typed rate, and is on
   }
 
   expect tab.texts(css(".ink[aria-pressed=true]")) == ["Back to crop"]
-  start_stroke(tab, (9, 1), (13, 4))
-  expect [0.475, 0.525].map(across => color_on(tab, "painted", across, 0.1)) == ["c4df8e", "0e4d37"]
+  start_stroke(tab, on_banks(9, 1), to: on_banks(13, 4))
+  expect [0.475, 0.525].map(across => color_on(tab, "painted", (across, 0.1)))
+    == ["c4df8e", "0e4d37"]
   tab.pointer_up()
   expect saved_job(tab).field == sketch(["11111111113111111111"; 4] + banks[4..])
   expect totals(tab) == ["Plot · 3.84 ha", "392 kg painted"]
@@ -232,9 +221,7 @@ test "Back to crop works with the brush and the fill" {
   tab.type("Brush size", "1")
   for (tool, across) in [("Brush", 0.2), ("Fill", 0.7)] {
     tab.click(tool)
-    point(tab, "painted", across, 0.5)
-    tab.pointer_down()
-    tab.pointer_up()
+    click_on(tab, "painted", (across, 0.5))
   }
 
   expect saved_job(tab).field == sketch(["121#1222"])
@@ -257,12 +244,7 @@ test "a field without a boundary has no true line, or area for one" {
   expect open_job(sketched_job(blank)).count(css(".true-line, #boundary-area")) == 0
 }
 
-fn drag_from_corner(tab: BrowserTab, across: F64, down: F64) {
-  point(tab, "painted", 0.005, 0.005)
-  tab.pointer_down()
-  point(tab, "painted", across, down)
-  tab.pointer_up()
-}
+const north_west = (0.005, 0.005)
 
 fn blames_the_boundary(tab: BrowserTab) -> Bool {
   tab.has_text(css("body"), "isn't wholly inside the boundary")
@@ -273,14 +255,14 @@ test "Back to crop stays inside the boundary, and says so when that leaves it no
   tab = open_job(pages.job_with_boundary(farm.sede_with_hole()))
   tab.click("Rectangle")
   tab.click("Excluded")
-  drag_from_corner(tab, 9.5 / 98.0, 0.995)
+  draw_stroke(tab, north_west, (9.5 / 98.0, 0.995))
   expect totals(tab)[0] == "Sede · 46.41 ha" and tab.has_text(css("#boundary-area"), " 0.99 ha")
   tab.click("300 kg/ha")
   tab.click("Back to crop")
-  drag_from_corner(tab, 0.995, 0.995)
+  draw_stroke(tab, north_west, (0.995, 0.995))
   expect totals(tab) == ["Sede · 51.91 ha", "8,612 kg painted"] and not blames_the_boundary(tab)
   before = saved_job(tab)
-  drag_from_corner(tab, 0.995, 0.995)
+  draw_stroke(tab, north_west, (0.995, 0.995))
   expect saved_job(tab) == before and blames_the_boundary(tab)
   tab.click("Undo")
   expect totals(tab)[0] == "Sede · 46.41 ha"
@@ -293,9 +275,8 @@ test "the boundary is only blamed for a stroke that covers ground outside it" {
   tab.click(each("Brush", "Rectangle", "Fill"))
   tab.click("Back to crop")
   for (across, is_outside) in [(0.1, false), (0.9, true)] {
-    point(tab, "painted", across, 0.3)
-    tab.pointer_down()
-    expect color_on(tab, "painted", 0.9, 0.3) == "clear"
+    start_stroke(tab, (across, 0.3))
+    expect color_on(tab, "painted", (0.9, 0.3)) == "clear"
     tab.pointer_up()
     expect blames_the_boundary(tab) == is_outside and tab.is_disabled("Undo")
   }
@@ -311,17 +292,14 @@ fn open_wet_spots() -> BrowserTab {
   tab
 }
 
-fn press_on_sede(tab: BrowserTab, column: Int, row: Int) {
-  point(tab, "painted", (F64(column) + 0.5) / 98.0, (F64(row) + 0.5) / 56.0)
-  tab.pointer_down()
-}
+fn on_sede(column: Int, row: Int) -> Shares { middle_of_cell(column, row, (98, 56)) }
 
 test "a fill with Back to crop lifts one exclusion on the fence, and not the next" {
   set_time_limit(2m)
   tab = open_wet_spots()
   expect totals(tab)[0] == "Sede · 50.31 ha"
-  press_on_sede(tab, 15, 8)
-  expect color_on(tab, "painted", 0.75, 0.15) == "clear"
+  start_stroke(tab, on_sede(15, 8))
+  expect color_on(tab, "painted", (0.75, 0.15)) == "clear"
   tab.pointer_up()
   expect totals(tab)[0] == "Sede · 51.91 ha" and not blames_the_boundary(tab)
   expect saved_job(tab).field.cell(Place { column: 73, row: 8 }) == :excluded
@@ -330,13 +308,11 @@ test "a fill with Back to crop lifts one exclusion on the fence, and not the nex
 test "a fill on a part cell changes nothing, and says why" {
   set_time_limit(2m)
   tab = open_wet_spots()
-  press_on_sede(tab, 15, 0)
-  tab.pointer_up()
+  click_on(tab, "painted", on_sede(15, 0))
   expect totals(tab)[0] == "Sede · 50.31 ha" and tab.is_disabled("Undo")
   expect blames_the_boundary(tab)
   tab.click("300 kg/ha")
-  press_on_sede(tab, 15, 0)
-  tab.pointer_up()
+  click_on(tab, "painted", on_sede(15, 0))
   expect points_to_back_to_crop(tab) and tab.is_disabled("Undo")
 }
 
@@ -345,10 +321,10 @@ test "a fill that's held through an Undo goes by the exclusions that are left" {
   tab = open_wet_spots()
   tab.click("Rectangle")
   tab.click("Excluded")
-  drag_from_corner(tab, 0.75, 0.1)
+  draw_stroke(tab, north_west, (0.75, 0.1))
   tab.click("Fill")
   tab.click("Back to crop")
-  press_on_sede(tab, 15, 8)
+  start_stroke(tab, on_sede(15, 8))
   tab.press("ctrl+z")
   tab.pointer_up()
   expect totals(tab)[0] == "Sede · 51.91 ha"

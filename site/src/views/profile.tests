@@ -1,5 +1,5 @@
 import test_tabs { css }
-import ../pages { enter, open_job, point, sketched_job, two_halves }
+import ../pages { click_on, enter, middle_of_cell, open_job, point, sketched_job, two_halves }
 
 with test_tabs
 
@@ -8,9 +8,7 @@ test "a click on the map charts the section that went over that spot" {
   enter(tab, "Direction", "90")
 
   // The second pass goes west, so its left section is the southern one.
-  point(tab, "spread", 0.3, 0.9)
-  tab.pointer_down()
-  tab.pointer_up()
+  click_on(tab, "spread", (0.3, 0.9))
   expect tab.texts(css("#pass, .gate")) == ["Pass 2 of 2", "263", "100"]
   expect tab.is_visible("Section 1, along this pass's 20 m")
   expect tab.attribute(css(".wanted"), "d") == "M0 300V0H1V0H2V0H3V0H4V200H5V200H6V200H7V200H8V300z"
@@ -24,9 +22,9 @@ test "a click on the map charts the section that went over that spot" {
 test "each map says what's under the pointer" {
   tab = open_job(two_halves())
   enter(tab, "Direction", "90")
-  point(tab, "painted", 0.6, 0.1)
+  point(tab, "painted", (0.6, 0.1))
   expect tab.texts(css(".readout")) == ["300 kg/ha · 35 m E, 35 m N"]
-  point(tab, "spread", 0.52, 0.1)
+  point(tab, "spread", (0.52, 0.1))
   expect tab.texts(css(".readout")) == ["Gets 113 kg/ha, painted 300 · Rate still changing"]
 }
 
@@ -45,9 +43,7 @@ test "the keyboard finds out all that the mouse does about each spot of the seco
   shown = css("#spread + div .readout, #pass, .gate, .profile figcaption")
   var by_mouse = List<List<Text>>()
   for spot in 0..8 {
-    point(tab, "spread", (F64(spot) + 0.5) / 8.0, (7.5 - F64(spot)) / 8.0)
-    tab.pointer_down()
-    tab.pointer_up()
+    click_on(tab, "spread", middle_of_cell(spot, 7 - spot, (8, 8)))
     by_mouse.push(tab.texts(shown))
   }
 

@@ -1,20 +1,14 @@
 import test_tabs { BrowserTab, becomes_true, css }
-import ../pages { choose_file, enter, open_job, point, saved_job, sketched_job }
+import ../pages { choose_file, click_on, enter, open_job, saved_job, sketched_job }
 import ../rules/farm
 import ../rules/sketches { sketch }
 
 with test_tabs
 
-fn click_map(tab: BrowserTab, across: F64, down: F64) {
-  point(tab, "painted", across, down)
-  tab.pointer_down()
-  tab.pointer_up()
-}
-
 fn open_with_one_sample() -> BrowserTab {
   tab = open_job(sketched_job(["0000", "000#"]))
   tab.click("Sample")
-  click_map(tab, 0.1, 0.1)
+  click_on(tab, "painted", (0.1, 0.1))
   tab.type("Reading", "12,5")
   tab.click("Save sample")
   tab
@@ -24,18 +18,18 @@ test "a sample is placed, changed and removed on the map" {
   tab = open_with_one_sample()
   expect saved_job(tab).samples == [soil.Sample { number: 1, east: 5, north: 15, reading: 12.5 }]
   expect tab.count(css(`.sample[transform^="translate(5 5)"]`)) == 1
-  click_map(tab, 0.1, 0.1)
+  click_on(tab, "painted", (0.1, 0.1))
   tab.type("Reading", "40")
   tab.click("Save sample")
   expect saved_job(tab).samples == [soil.Sample { number: 1, east: 5, north: 15, reading: 40 }]
-  click_map(tab, 0.1, 0.1)
+  click_on(tab, "painted", (0.1, 0.1))
   tab.click("Remove")
   expect saved_job(tab) == sketched_job(["0000", "000#"])
 }
 
 test "a sample that's half filled in, or off the map, isn't saved" {
   tab = open_with_one_sample()
-  click_map(tab, 0.9, 0.1)
+  click_on(tab, "painted", (0.9, 0.1))
   tab.click("Save sample")
   expect tab.has_text(css("dialog"), "Enter a number from 0 to 100000")
   tab.type("Reading", "9")

@@ -11,16 +11,16 @@ test "driving along a border misses nothing, and driving across it lags" {
   expect tab.texts(css(".share .figure")) == ["68.8%", "14.6%", "16.7%"]
 
   // The northern pass climbs late going east, and the southern one falls late coming back.
-  expect color_on(tab, "spread", 0.52, 0.1) == "c2501a"
-  expect color_on(tab, "spread", 0.7, 0.1) == "f3b061"
-  expect color_on(tab, "spread", 0.48, 0.9) == "54348f"
-  expect color_on(tab, "spread", 0.19, 0.9) == "ab9bd6"
-  expect color_on(tab, "spread", 0.7, 0.9) == "f4f6ec"
+  expect color_on(tab, "spread", (0.52, 0.1)) == "c2501a"
+  expect color_on(tab, "spread", (0.7, 0.1)) == "f3b061"
+  expect color_on(tab, "spread", (0.48, 0.9)) == "54348f"
+  expect color_on(tab, "spread", (0.19, 0.9)) == "ab9bd6"
+  expect color_on(tab, "spread", (0.7, 0.9)) == "f4f6ec"
   tab.click("Rates")
-  expect color_on(tab, "spread", 0.7, 0.9) == "0e4d37"
+  expect color_on(tab, "spread", (0.7, 0.9)) == "0e4d37"
 
   // 212 kg/ha is about a quarter of the way from the green for 200 to that for 250.
-  expect color_on(tab, "spread", 0.69, 0.1) == "4a9a58"
+  expect color_on(tab, "spread", (0.69, 0.1)) == "4a9a58"
 }
 
 test "the passes are drawn down the middle of each swath, the way that they're driven" {

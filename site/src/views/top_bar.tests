@@ -20,7 +20,7 @@ test "a new field keeps the spreader, and can be undone" {
   tab.click("Create field")
   expect tab.texts(css(".job-title, #product .figure, #pass"))
     == ["New field · 12.00 ha", "1,800 kg", "Pass 1 of 60"]
-  expect color_on(tab, "painted", 0.9, 0.5) == "8fc572"
+  expect color_on(tab, "painted", (0.9, 0.5)) == "8fc572"
   tab.click("Undo")
   expect saved_job(tab) == two_halves()
 }
