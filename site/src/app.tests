@@ -2,7 +2,6 @@ import test_tabs { BrowserTab, css, open_tab }
 import ./pages { color_on, draw_stroke, open_job, sketched_job }
 import ./rules/field
 import ./rules/job
-import ./rules/spreader
 
 with test_tabs
 
@@ -86,20 +85,6 @@ test "the help opens and closes" {
   expect tab.has_text(css(".help"), "Start end is where pass 1 starts")
   tab.press("escape")
   expect not tab.is_visible("What it assumes")
-}
-
-test "a printout has every load, and none of the tools" {
-  machine = spreader.Spreader { width_meters: 10, hopper_kg: 50 }
-  tab = open_job(job.Job {
-    name: "Long",
-    field: field.Field(100, 1, 10, :crop(5000)),
-    spreader: machine,
-  })
-
-  expect tab.is_visible("Soil samples") and tab.is_visible("Back to crop")
-  tab.set_printing(true)
-  expect tab.count(css("#refills .pin")) == 100 and not tab.is_visible("Soil samples")
-  expect not tab.is_visible("Back to crop")
 }
 
 test "the page and its tables fit a phone, a tablet and a laptop" {

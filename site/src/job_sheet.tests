@@ -1,27 +1,29 @@
 import test_tabs { BrowserTab, css, open_tab, role, wait }
-import ./pages { color_on, job_with_spreader, middle_of_cell, open_job, point, start_stroke }
+import ./pages {
+  choose_in_field_menu, color_on, job_with_spreader, middle_of_cell, numbers_to, open_job, point,
+  refill_table, start_stroke,
+}
 import ./rules/field { Field }
 import ./rules/sketches { sketch }
 
 with test_tabs
 
-fn stops_of(tab: BrowserTab) -> List<Text> { tab.texts(css("#refills tbody td")) }
-
 // The Print button prints the page as it stands, with no chance to draw more rows. A test can't see
 // its preview, so this looks at the page before it has heard of any printing, as well as after.
-test "all of 100 stops are there to print, by the button or by Ctrl+P" {
+test "all of 100 stops are there to print, by the button or by Ctrl+P, and none of the tools" {
   set_time_limit(4m)
   tab = open_tab("/")
-  tab.click("Field")
-  tab.click("New field…")
+  choose_in_field_menu(tab, "New field…")
   tab.type("West to east", "3000")
   tab.type("South to north", "2000")
   tab.click("Create field")
   for is_printing in [false, true] {
     tab.set_printing(is_printing)
     expect tab.texts(css("#refills tbody td:last-child")) == ["900 kg"; 100]
-    expect stops_of(tab)[396..] == ["100", "2981 m E, 1994 m N", "100", "900 kg"]
+    expect refill_table(tab)[396..] == ["100", "2981 m E, 1994 m N", "100", "900 kg"]
     expect tab.texts(css(".total > *")) == ["Total loaded in 100 stops", "90,000 kg"]
+    expect tab.texts(css("#refills .pin")) == numbers_to(100)
+    for tool in ["Soil samples", "Back to crop"] { expect tab.is_visible(tool) == not is_printing }
   }
 }
 
@@ -94,10 +96,7 @@ fn start(tab: BrowserTab, activity: Activity) {
     :asked_to_merge => tab.click("Merge all")
     :in_help => tab.click("Help")
     :in_soil_samples => tab.click("Soil samples")
-    :in_new_field => {
-      tab.click("Field")
-      tab.click("New field…")
-    }
+    :in_new_field => choose_in_field_menu(tab, "New field…")
   }
 }
 
@@ -127,5 +126,5 @@ test "however many stops there are, each is on the page before it hears of any p
   // Each pass is 4 m wide, and needs a load of its own.
   columns = each(1, 7, 100)
   tab = open_job(job_with_spreader(Field(columns, 1, 48, :crop(5000)), 4, 1, hopper_kg: 100))
-  expect tab.texts(css("#refills .pin")) == List.filled_by(columns * 12, index => "{index + 1}")
+  expect tab.texts(css("#refills .pin")) == numbers_to(columns * 12)
 }

@@ -63,6 +63,17 @@ pub fn enter(tab: BrowserTab, label: Str, entry: Str) {
   tab.press("tab")
 }
 
+pub fn choose_in_field_menu(tab: BrowserTab, item: Str) {
+  tab.click("Field")
+  tab.click(item)
+}
+
+// The refill table, a row at a time. Each has a stop's number, its place, its passes and its load.
+pub fn refill_table(tab: BrowserTab) -> List<Text> { tab.texts(css("#refills tbody td")) }
+
+// The numbers of so many stops.
+pub fn numbers_to(last: Int) -> List<Text> { List.filled_by(last, index => "{index + 1}") }
+
 pub fn saved_job(tab: BrowserTab) -> Job {
   json.decode<Job>(tab.stored(:local, "job") else panic("no job is saved"))
 }

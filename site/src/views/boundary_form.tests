@@ -1,5 +1,7 @@
 import test_tabs { BrowserTab, becomes_true, css }
-import ../pages { choose_file, click_on, job_with_boundary, open_job, saved_job }
+import ../pages {
+  choose_file, choose_in_field_menu, click_on, job_with_boundary, open_job, saved_job,
+}
 import ../rules/farm { kml_of, placemark, rectangle, sede }
 import ../rules/globe { Polygon }
 import ../rules/job { Job }
@@ -17,17 +19,12 @@ fn offer_file(tab: BrowserTab, text: Str) {
   expect becomes_true(5s, () => tab.count(css("dialog [role=status], dialog [role=alert]")) > 0)
 }
 
-fn open_form(tab: BrowserTab) {
-  tab.click("Field")
-  tab.click("Import boundary…")
-}
-
 fn figures(tab: BrowserTab) -> List<Text> { tab.texts(css(".job-title, #product .figure, #pass")) }
 
 test "a boundary becomes the field, and is the same after a reload, and after Save and Open" {
   set_time_limit(2m)
   tab = open_job(earlier())
-  open_form(tab)
+  choose_in_field_menu(tab, "Import boundary…")
   expect tab.is_disabled("Import")
   offer_file(tab, kml_of([placemark("Sede", sede())]))
   expect tab.is_visible("Sede · 54.10 ha, in 98 by 56 cells of 10 m")
@@ -37,8 +34,7 @@ test "a boundary becomes the field, and is the same after a reload, and after Sa
   tab.reload()
   expect figures(tab) == expected
   tab.click("Save")
-  tab.click("Field")
-  tab.click("Open the example")
+  choose_in_field_menu(tab, "Open the example")
   tab.click("Replace")
   choose_file(tab, ".top-bar", tab.downloads()[0].text())
   expect becomes_true(5s, () => figures(tab) == expected)
@@ -48,11 +44,11 @@ test "a boundary becomes the field, and is the same after a reload, and after Sa
 test "a hole gets nothing, and a polygon with no name is a new field at the rate that's given" {
   set_time_limit(2m)
   tab = open_job(earlier())
-  open_form(tab)
+  choose_in_field_menu(tab, "Import boundary…")
   offer_file(tab, kml_of([placemark("", farm.sede_with_hole())]))
   tab.click("Import")
   expect figures(tab)[..2] == ["New field · 51.91 ha", "7,787 kg"]
-  open_form(tab)
+  choose_in_field_menu(tab, "Import boundary…")
   offer_file(tab, kml_of([placemark("Strip", farm.of_size(100.0, 10.0))]))
   tab.type("Starting rate", "6001")
   tab.click("Import")
@@ -71,7 +67,7 @@ test "one of several polygons is chosen by its name and area, and that can be ca
     ("Talhão 2 · 27.05 ha", "Import", "Talhão 2 · 26.29 ha"),
     ("Fundo · 240.46 ha", "Import", "Fundo · 237.16 ha"),
   ] {
-    open_form(tab)
+    choose_in_field_menu(tab, "Import boundary…")
     offer_file(tab, kml_of([placemark("Sede", sede()), farm.pin, others[0], others[1]]))
     expect tab.texts(css(".polygons label"))
       == ["Sede · 54.10 ha", "Talhão 2 · 27.05 ha", "Fundo · 240.46 ha"]
@@ -88,7 +84,7 @@ fn file_of(polygon: Polygon) -> Text { kml_of([placemark("Sede", polygon)]) }
 test "a file that's refused gets its own reason, and the one before it is no longer offered" {
   set_time_limit(2m)
   tab = open_job(earlier())
-  open_form(tab)
+  choose_in_field_menu(tab, "Import boundary…")
   corners = sede().outer
   for (text, reason) in [
     (file_of(Polygon { outer: rectangle(-12.550, -55.720, -12.545, -55.670) }), "5,434 m wide"),
@@ -109,7 +105,7 @@ test "a file that's refused gets its own reason, and the one before it is no lon
 
 test "a polygon that's refused doesn't keep the file's others from being chosen" {
   tab = open_job(earlier())
-  open_form(tab)
+  choose_in_field_menu(tab, "Import boundary…")
   offer_file(tab, kml_of([
     placemark("Farm", farm.of_size(6000.0, 100.0)),
     placemark("", farm.of_size(50.0, 20.0)),
@@ -130,7 +126,7 @@ test "the widest boundary can be imported with 2,000 points, and painted" {
   })
 
   tab = open_job(earlier())
-  open_form(tab)
+  choose_in_field_menu(tab, "Import boundary…")
   offer_file(tab, file_of(Polygon { outer: farm.in_meters(circle, 4998.0) }))
   expect tab.is_visible("Sede · 1961.92 ha, in 100 by 100 cells of 50 m")
   tab.click("Import")

@@ -1,5 +1,8 @@
 import test_tabs { BrowserTab, becomes_true, css, wait }
-import ../pages { enter, job_with_spreader, open_job, plain_job, sketched_job, with_rectangle }
+import ../pages {
+  choose_in_field_menu, enter, job_with_spreader, numbers_to, open_job, plain_job, refill_table,
+  sketched_job, with_rectangle,
+}
 import ../rules/ends
 import ../rules/farm
 import ../rules/field { Field, Place }
@@ -17,14 +20,14 @@ const strips = ["55779912", "55779912"]
 test "the loads fit the hopper, and add up to the product spread" {
   tab = open_job(sketched_job(strips))
   enter(tab, "Hopper", "50")
-  expect tab.texts(css("#refills tbody td")) == [
+  expect refill_table(tab) == [
     "1", "5 m E, 1 m N", "1–2", "48 kg",
     "2", "45 m E, 1 m N", "3–4", "42 kg",
   ]
   expect tab.texts(css(".total b")) == ["90 kg"] and tab.texts(css("#product .figure")) == ["90 kg"]
   expect tab.count(css(`#spread .refill[transform^="translate(45 18.7)"]`)) == 1
   enter(tab, "Hopper", "84")
-  expect tab.texts(css("#refills tbody td"))[4..] == ["2", "65 m E, 19 m N", "4", "6 kg"]
+  expect refill_table(tab)[4..] == ["2", "65 m E, 19 m N", "4", "6 kg"]
 }
 
 test "a pass that would empty the hopper is never planned" {
@@ -82,8 +85,6 @@ fn stops_in_view(tab: BrowserTab) -> List<Text> {
 }
 
 fn says_to_scroll(tab: BrowserTab) -> Bool { tab.has_text(css("#refills"), "Scroll the table") }
-
-fn numbers_to(last: Int) -> List<Text> { List.filled_by(last, index => "{index + 1}") }
 
 // 400 ha, in 50 passes of 1,200 kg.
 fn open_large(hopper_kg: Hopper, window: Int) -> BrowserTab {
@@ -147,7 +148,7 @@ test "with a boundary, the table and the job sheet give each stop in degrees" {
     tab.set_printing(is_printing)
     expect stops_in_view(tab) == numbers_to(3)
       and not tab.overflows_horizontally(css("#refills .rows"))
-    expect tab.texts(css("#refills tbody td")) == [
+    expect refill_table(tab) == [
       "1", "-12.54999, -55.71986", "1–12", "2,970 kg",
       "2", "-12.54999, -55.71655", "13–24", "2,970 kg",
       "3", "-12.54999, -55.71324", "25–33", "2,063 kg",
@@ -156,8 +157,6 @@ test "with a boundary, the table and the job sheet give each stop in degrees" {
 
   expect tab.has_text(css("#refills"), "Positions are latitude and longitude.")
 }
-
-fn table_of(tab: BrowserTab) -> List<Text> { tab.texts(css("#refills tbody td")) }
 
 const either_end_stops: List<Text> = [
   "1", "15 m E, 1 m N", "1–7", "1,890 kg",
@@ -193,15 +192,15 @@ test "the table, the markers and the gauge follow the end that's chosen, and the
   tab = open_job(plain_job(refill_at: refill_at))
   match refill_at {
     :either_end => {
-      expect table_of(tab) == either_end_stops and tab.texts(css(".hopper b")) == ["1,890 kg"]
+      expect refill_table(tab) == either_end_stops and tab.texts(css(".hopper b")) == ["1,890 kg"]
       expect has_markers_at(tab, ["15 598.7", "225 1.2", "435 598.7", "645 1.2"])
     }
     :start_end => {
-      expect table_of(tab) == start_end_stops and tab.texts(css(".hopper b")) == ["1,620 kg"]
+      expect refill_table(tab) == start_end_stops and tab.texts(css(".hopper b")) == ["1,620 kg"]
       expect has_markers_at(tab, ["15 598.7", "195 598.7", "375 598.7", "555 598.7", "735 598.7"])
     }
     :far_end => {
-      expect table_of(tab) == far_end_stops and tab.texts(css(".hopper b")) == ["1,890 kg"]
+      expect refill_table(tab) == far_end_stops and tab.texts(css(".hopper b")) == ["1,890 kg"]
       expect has_markers_at(tab, ["15 598.7", "225 1.2", "405 1.2", "585 1.2", "765 1.2"])
     }
   }
@@ -218,9 +217,9 @@ test "a swath that isn't driven doesn't swap the ends" {
   var job = sketched_job(["66##666666", "66##666666"])
   job.spreader.hopper_kg = 50
   job.refill_at = :start_end
-  expect table_of(open_job(job))[4..] == ["2", "65 m E, 1 m N", "3–4", "48 kg"]
+  expect refill_table(open_job(job))[4..] == ["2", "65 m E, 1 m N", "3–4", "48 kg"]
   job.refill_at = :far_end
-  expect table_of(open_job(job))[4..] == [
+  expect refill_table(open_job(job))[4..] == [
     "2", "45 m E, 19 m N", "2–3", "48 kg",
     "3", "85 m E, 19 m N", "4", "24 kg",
   ]
@@ -261,12 +260,12 @@ test "a field that was saved before there was a choice has the stops that it had
   pages.choose_file(tab, ".top-bar", saved)
   expect becomes_true(5s, () => tab.is_visible("Replace"))
   tab.click("Replace")
-  expect table_of(tab) == either_end_stops and pages.saved_job(tab) == plain_job()
+  expect refill_table(tab) == either_end_stops and pages.saved_job(tab) == plain_job()
 
   // And it's what the browser kept.
   tab.store(:local, "job", saved)
   tab.reload()
-  expect table_of(tab) == either_end_stops
+  expect refill_table(tab) == either_end_stops
 }
 
 fn chosen_end(tab: BrowserTab) -> List<Text> { tab.texts(css("#refills [aria-pressed=true]")) }
@@ -276,13 +275,14 @@ test "choosing an end is one step, which Undo takes back" {
   tab = open_job(plain_job())
   expect chosen_end(tab) == ["Either end"]
   tab.click("Far end")
-  expect table_of(tab) == far_end_stops and pages.saved_job(tab) == plain_job(refill_at: :far_end)
+  expect refill_table(tab) == far_end_stops
+    and pages.saved_job(tab) == plain_job(refill_at: :far_end)
   tab.click("Undo")
-  expect table_of(tab) == either_end_stops and chosen_end(tab) == ["Either end"]
+  expect refill_table(tab) == either_end_stops and chosen_end(tab) == ["Either end"]
   tab.click("Start end")
-  expect table_of(tab) == start_end_stops and chosen_end(tab) == ["Start end"]
+  expect refill_table(tab) == start_end_stops and chosen_end(tab) == ["Start end"]
   tab.press("ctrl+z")
-  expect table_of(tab) == either_end_stops and tab.is_disabled("Undo")
+  expect refill_table(tab) == either_end_stops and tab.is_disabled("Undo")
 }
 
 test "the end that's chosen is the same after a reload, and after Save and Open" {
@@ -290,33 +290,31 @@ test "the end that's chosen is the same after a reload, and after Save and Open"
   tab = open_job(plain_job())
   tab.click("Far end")
   tab.reload()
-  expect table_of(tab) == far_end_stops and chosen_end(tab) == ["Far end"]
+  expect refill_table(tab) == far_end_stops and chosen_end(tab) == ["Far end"]
   tab.click("Save")
   tab.click("Start end")
   pages.choose_file(tab, ".top-bar", tab.downloads()[0].text())
   expect becomes_true(5s, () => tab.is_visible("Replace"))
   tab.click("Replace")
-  expect table_of(tab) == far_end_stops and chosen_end(tab) == ["Far end"]
+  expect refill_table(tab) == far_end_stops and chosen_end(tab) == ["Far end"]
 }
 
 test "the end stays through New field and Import boundary, and the job sheet names it" {
   set_time_limit(2m)
   tab = open_job(Job { ..plain_job(), field: Field(3, 3, 10, :crop(100)) })
   tab.click("Far end")
-  tab.click("Field")
-  tab.click("New field…")
+  choose_in_field_menu(tab, "New field…")
   tab.click("Create field")
-  expect table_of(tab) == far_end_stops
+  expect refill_table(tab) == far_end_stops
   enter(tab, "Hopper", "2900")
-  tab.click("Field")
-  tab.click("Import boundary…")
+  choose_in_field_menu(tab, "Import boundary…")
   pages.choose_file(tab, "dialog", farm.kml_of([farm.placemark("Sede", farm.sede())]))
   expect becomes_true(5s, () => not tab.is_disabled("Import"))
   tab.click("Import")
   for is_printing in [false, true] {
     tab.set_printing(is_printing)
     expect stops_in_view(tab) == numbers_to(3)
-    expect table_of(tab) == [
+    expect refill_table(tab) == [
       "1", "-12.54999, -55.71986", "1–11", "2,723 kg",
       "2", "-12.54504, -55.71683", "12–21", "2,475 kg",
       "3", "-12.54504, -55.71407", "22–33", "2,805 kg",
@@ -352,7 +350,7 @@ test "a stop on a leaning side fence says how far it is from the truck's end, on
     tab.set_printing(is_printing)
     expect stops_in_view(tab) == numbers_to(6)
     expect tab.texts(css("#refills .coordinate"))[10..] == ["-12.54942,", "-55.71446"]
-    expect table_of(tab)[22..] == ["20–21", "581 kg"]
+    expect refill_table(tab)[22..] == ["20–21", "581 kg"]
     expect far_stops(tab) == ["6: 430 m from the far end"] and not says_all_are_at_the_end(tab)
   }
 }
@@ -387,7 +385,7 @@ test "on the example, a stop gives its distance with Start end, and not with Eit
   expect far_stops(tab) == ["4: 140 m from the start end"] and not says_all_are_at_the_end(tab)
   expect far_positions(tab) == ["694 m E,", "171 m N"]
   tab.click("Either end")
-  expect table_of(tab).has("694 m E, 171 m N") and far_stops(tab) == []
+  expect refill_table(tab).has("694 m E, 171 m N") and far_stops(tab) == []
 }
 
 // The number that a text such as "765 m E," starts with.
