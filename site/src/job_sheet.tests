@@ -3,6 +3,7 @@ import ./pages {
   choose_in_field_menu, color_on, job_with_spreader, middle_of_cell, numbers_to, open_job, point,
   refill_table, start_stroke,
 }
+import ./rules/example
 import ./rules/field { Field }
 import ./rules/sketches { sketch }
 
@@ -127,4 +128,23 @@ test "however many stops there are, each is on the page before it hears of any p
   columns = each(1, 7, 100)
   tab = open_job(job_with_spreader(Field(columns, 1, 48, :crop(5000)), 4, 1, hopper_kg: 100))
   expect tab.texts(css("#refills .pin")) == numbers_to(columns * 12)
+}
+
+test "the second map is printed as it's chosen, with a legend that reaches the highest rate" {
+  set_time_limit(2m)
+  legend = css(".legend li")
+  tab = open_job(example.job())
+  tab.click("Rates")
+  tab.set_printing(true)
+  expect tab.texts(legend) == ["0", "50", "100", "150", "200", "250", "300", "kg/ha", "Excluded"]
+  tab.set_printing(false)
+  higher = open_job(pages.plain_job(rate: 301))
+  higher.click("Rates")
+  higher.set_printing(true)
+  expect higher.texts(legend)
+    == ["0", "100", "200", "300", "400", "500", "600", "kg/ha", "Excluded"]
+
+  // That's the green for 300 kg/ha on this scale. The map of misses would be nearly white.
+  expect higher.is_visible(css("#spread canvas"))
+    and color_on(higher, "spread", (0.5, 0.5)) == "8fc572"
 }

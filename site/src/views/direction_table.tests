@@ -95,3 +95,13 @@ test "choosing an end counts the loads again, and changes no other figure" {
   tab.click("Far end")
   expect row_for(tab, 0) == ["0°", "100.0%", "2", "2", "72"]
 }
+
+test "if every direction runs out, none can be driven, but there's still an order" {
+  set_time_limit(2m)
+  tab = open_job(pages.plain_job())
+  enter(tab, "Hopper", "200")
+  for bearing in 0..180 by 15 { expect row_for(tab, bearing)[3] == "Runs out" }
+  expect tab.count(css("#directions .bearing")) == 12 and tab.is_visible("None can be driven")
+  expect tab.has_text(css(".alert"), "Pass 1 needs 270 kg and the hopper holds 200 kg")
+  expect tab.texts(css(".order-line > *"))[..2] == ["8,000 kg", "8 bags"]
+}

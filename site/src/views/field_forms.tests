@@ -1,4 +1,4 @@
-import test_tabs { BrowserTab, css }
+import test_tabs { BrowserTab, css, open_tab }
 import ../pages { choose_in_field_menu, color_on, open_job, saved_job, two_halves }
 import ../rules/farm
 import ../rules/field { Field }
@@ -52,6 +52,18 @@ test "New field warns of the ground that it will leave out, and can still be cre
   expect tab.texts(css(".job-title")) == ["New field · 125.00 ha"]
 }
 
+test "with no starting rate, New field still warns of the ground, but makes nothing" {
+  tab = open_new_field_form()
+  tab.type("Starting rate", "")
+  expect warnings_for(tab, 2549, 549)
+    == ["Only whole cells are kept, so this will make 2,500 by 500 m, and leave out 14.94 ha."]
+  expect tab.texts(css("dialog [role=status]")) == []
+  tab.click("Create field")
+  expect tab.is_visible("Enter a whole number from 0 to 6000.") and saved_job(tab) == two_halves()
+  tab.type("Starting rate", "0")
+  expect tab.texts(css("dialog [role=status]")) == ["50 by 10 cells of 50 m, 125.00 ha"]
+}
+
 test "whatever its sides, all of a new field's ground is either made or warned of" {
   set_time_limit(4m)
   tab = open_new_field_form()
@@ -72,4 +84,15 @@ test "whatever its sides, all of a new field's ground is either made or warned o
       }
     }
   }
+}
+
+test "Rename keeps a name that's left blank, and drops the spaces round one that isn't" {
+  set_time_limit(2m)
+  tab = open_tab("/")
+  choose_in_field_menu(tab, "Rename…")
+  tab.type("Name", "   ")
+  tab.type("Product", " MAP ")
+  tab.click("Save names")
+  expect tab.texts(css(".job-title"))[0].starts_with("Fazenda Boa Vista, field 7 · ")
+  expect tab.texts(css("#order .note")) == ["MAP"] and saved_job(tab).product == "MAP"
 }

@@ -1,7 +1,7 @@
 import test_tabs { BrowserTab, css, open_tab, role, wait }
 import ../pages {
-  Shares, click_on, color_on, draw_stroke, enter, middle_of_cell, open_job, point, saved_job,
-  sketched_job, start_stroke, with_rectangle,
+  Shares, choose_in_field_menu, click_on, color_on, draw_stroke, enter, middle_of_cell, open_job,
+  point, saved_job, sketched_job, start_stroke, with_rectangle,
 }
 import ../rules/farm
 import ../rules/field { Place }
@@ -328,4 +328,17 @@ test "a fill that's held through an Undo goes by the exclusions that are left" {
   tab.press("ctrl+z")
   tab.pointer_up()
   expect totals(tab)[0] == "Sede · 51.91 ha"
+}
+
+test "a rectangle that's held through an Undo keeps its cells, even if the map grows" {
+  tab = open_job(sketched_job(["00000000000000"; 12]))
+  choose_in_field_menu(tab, "New field…")
+  tab.type("West to east", "50")
+  tab.type("South to north", "50")
+  tab.click("Create field")
+  tab.click("Rectangle")
+  start_stroke(tab, middle_of_cell(8, 0, (10, 10)), to: middle_of_cell(10, 0, (10, 10)))
+  tab.press("ctrl+z")
+  tab.pointer_up()
+  expect saved_job(tab).field == sketch(["00000000220000"] + ["00000000000000"; 11])
 }

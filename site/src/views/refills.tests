@@ -4,6 +4,7 @@ import ../pages {
   sketched_job, with_rectangle,
 }
 import ../rules/ends
+import ../rules/example
 import ../rules/farm
 import ../rules/field { Field, Place }
 import ../rules/globe { Polygon }
@@ -376,6 +377,25 @@ test "only a stop that's over 100 m from the end gives its distance" {
   expect far_positions(shallow).count(half => half == "499 m N") == 2
   slight = open_notched(9)
   expect far_stops(slight) == [] and says_all_are_at_the_end(slight)
+}
+
+test "the note under the table says where the refills are, or else what a distance is from" {
+  set_time_limit(2m)
+  tab = open_notched(45)
+  (first, last) =
+    ("Each load lasts for whole passes.", "Positions are from the map's south-west corner.")
+  distance = "A refill that's over 100 m from it, along the passes, gives its distance."
+  note = css("#refills > .note")
+  expect tab.texts(note) == ["{first} The far end is where pass 1 finishes. {distance} {last}"]
+  tab.click("Start end")
+  expect tab.texts(note) == ["{first} Refills are at the end where pass 1 starts. {last}"]
+  tab.click("Either end")
+  expect tab.texts(note) == ["{first} {last}"]
+  expect open_notched(9).texts(note)
+    == ["{first} After stop 1, refills are at the end where pass 1 finishes. {last}"]
+  on_example = open_job(Job { ..example.job(), refill_at: :start_end })
+  expect on_example.texts(note)
+    == ["{first} The start end is where pass 1 starts. {distance} {last}"]
 }
 
 test "on the example, a stop gives its distance with Start end, and not with Either end" {

@@ -4,7 +4,7 @@ import ../pages {
   enter, job_with_spreader, open_job, plain_job, saved_job, sketched_job, with_rectangle,
 }
 import ../rules/example
-import ../rules/field { Field }
+import ../rules/field { Field, Place }
 import ../rules/job { Job }
 import ../rules/run { Run }
 import ../rules/sketches { sketch }
@@ -163,4 +163,23 @@ test "a patch of 40 ha is listed, but is too large to merge" {
   job.spreader.rate_change = 1
   tab = open_job(job)
   expect areas_listed(tab)[0] == "40.00 ha" and offers_no_merge(tab)
+}
+
+test "of 30 patches, the 26 largest are listed, and Merge all merges every one" {
+  set_time_limit(2m)
+  var job = plain_job(rate: 100)
+  for row in [10, 30, 50] {
+    for column in 4..80 by 8 { job.field.paint(Place { column, row }, :crop(300)) }
+  }
+
+  tab = open_job(job)
+  note = tab.texts(css("#patches .note"))[0]
+  expect note.starts_with("30 patches, 0.30 ha in all")
+    and note.ends_with("These are the 26 largest.")
+  expect tab.texts(css(".patch-list .pin")).join("") == "ABCDEFGHIJKLMNOPQRSTUVWXYZ"
+  tab.click("Merge all")
+  expect question(tab)
+    == "This changes the rate on 0.30 ha. The painted total goes from 4,860 kg to 4,800 kg."
+  tab.click("Merge")
+  expect saved_job(tab) == plain_job(rate: 100) and areas_listed(tab) == []
 }

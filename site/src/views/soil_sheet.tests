@@ -1,5 +1,8 @@
 import test_tabs { BrowserTab, becomes_true, css }
-import ../pages { choose_file, click_on, enter, open_job, saved_job, sketched_job }
+import ../pages {
+  choose_file, choose_in_field_menu, click_on, draw_stroke, enter, middle_of_cell, open_job, point,
+  saved_job, sketched_job,
+}
 import ../rules/farm
 import ../rules/sketches { sketch }
 
@@ -25,6 +28,49 @@ test "a sample is placed, changed and removed on the map" {
   click_on(tab, "painted", (0.1, 0.1))
   tab.click("Remove")
   expect saved_job(tab) == sketched_job(["0000", "000#"])
+}
+
+// The form's title, and then its reading, its east and its north.
+fn sample_form(tab: BrowserTab) -> List<Text> {
+  tab.texts(css("dialog h2")) + ["Reading", "East", "North"].map(label => tab.value(label))
+}
+
+test "a click beside a sample opens it, and one that's a cell farther starts a new one" {
+  set_time_limit(2m)
+  tab = test_tabs.open_tab("/")
+  tab.resize(1400, 1000)
+  tab.click("Sample")
+  click_on(tab, "painted", middle_of_cell(10, 15, (80, 60)))
+  expect sample_form(tab) == ["Soil sample 1", "128", "90", "440"]
+  tab.click("Cancel")
+  click_on(tab, "painted", middle_of_cell(11, 15, (80, 60)))
+  expect sample_form(tab) == ["Soil sample 21", "", "115", "445"]
+}
+
+test "on cells of 25 m, a new sample is half a meter west and north of its cell's middle" {
+  set_time_limit(2m)
+  tab = open_job(pages.plain_job())
+  choose_in_field_menu(tab, "New field…")
+  tab.type("West to east", "2500")
+  tab.type("South to north", "500")
+  tab.click("Create field")
+  tab.click("Sample")
+  cell = middle_of_cell(5, 12, (100, 20))
+  point(tab, "painted", cell)
+  expect tab.texts(css(".readout")) == ["150 kg/ha · 138 m E, 188 m N"]
+  click_on(tab, "painted", cell)
+  expect sample_form(tab) == ["Soil sample 1", "", "137", "188"]
+}
+
+test "the Sample tool goes by where it's let go, paints nothing, and does nothing off the map" {
+  tab = open_job(sketched_job(["0000", "0000"]))
+  tab.click("Sample")
+  draw_stroke(tab, (0.1, 0.1), (0.1, 1.1))
+  expect tab.count(css("dialog")) == 0
+  draw_stroke(tab, (0.1, 0.1), (0.9, 0.9))
+  expect sample_form(tab) == ["Soil sample 1", "", "35", "5"]
+  tab.click("Cancel")
+  expect tab.is_disabled("Undo")
 }
 
 test "a sample that's half filled in, or off the map, isn't saved" {
