@@ -7,8 +7,10 @@ import ./state/keys
 import ./state/sampling
 import ./views/cab { Cab }
 import ./views/direction_table { DirectionTable }
+import ./views/order_sheet { OrderSheet }
 import ./views/painted_map { PaintedMap }
-import ./views/refills { OrderSheet, PlanTrouble, Refills }
+import ./views/plan_trouble { PlanTrouble }
+import ./views/refills { Refills }
 import ./views/sample_form { SampleForm }
 import ./views/settings { Settings }
 import ./views/small_patches { SmallPatches }

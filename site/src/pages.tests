@@ -26,6 +26,9 @@ pub fn sketched_job(rows: [Str]) -> Job {
 // 60 m by 40 m, with 100 kg/ha in the west and 300 in the east.
 pub fn two_halves() -> Job { sketched_job(["111333", "111333", "111333", "111333"]) }
 
+// Driven north and south, the four passes take 20, 28, 36 and 6 kg.
+pub fn four_strips() -> Job { sketched_job(["55779912", "55779912"]) }
+
 // 800 by 600 m. At 150 kg/ha, that's 26 passes of 270 kg and a last one of 180.
 pub fn plain_job(rate: Rate = 150, refill_at: RefillAt = :either_end) -> Job {
   spreader = Spreader { sections: 3, hopper_kg: 2000 }

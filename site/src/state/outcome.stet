@@ -2,7 +2,7 @@
 import ../drawing/colors
 import ../rules/coverage
 import ../rules/ends
-import ../rules/loads { Load }
+import ../rules/loads { Leg, Load }
 import ../rules/order { Order }
 import ../rules/run { Run }
 import ./desk
@@ -17,3 +17,15 @@ pub live ordered = Order(@spread_kg, desk.current.terms)
 pub live plan = @driven.plan(desk.refill_at)
 pub live hopper_loads: List<Load> = @plan?.loads else []
 pub live distances_from_end = ends.distances(@driven, desk.refill_at)
+
+// Why no loads are planned. The leg is the one that needs the largest hopper.
+pub type Trouble = no_passes | hopper_too_small(leg: Leg, either_end_works: Bool)
+
+pub live trouble: Trouble? = find_trouble()
+
+fn find_trouble() -> Trouble? {
+  if @driven.passes.is_empty() { return :no_passes }
+  if @plan is not none { return none }
+  leg = loads.tightest(@driven.pass_grams(), desk.refill_at) else panic("there are passes")
+  :hopper_too_small(leg, @driven.plan(:either_end) is not none)
+}

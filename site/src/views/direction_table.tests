@@ -43,7 +43,7 @@ test "a direction that would empty the hopper says so" {
 }
 
 test "the figures are of what's spread, and follow the painting" {
-  tab = open_job(pages.sketched_job(["55779912", "55779912"]))
+  tab = open_job(pages.four_strips())
   expect row_for(tab, 0)[4] == "90" and row_for(tab, 90)[4] == "108"
   tab.click("Fill")
   click_on(tab, "painted", (0.1, 0.5))

@@ -1,14 +1,11 @@
-// The hopper loads, where each one goes in, and the order that covers them.
+// The hopper loads, and where each one goes in.
 import fields
 import extra/data_table
 import ../drawing/route
 import ../rules/ends
-import ../rules/limits
 import ../rules/loads { Load, RefillAt }
-import ../rules/order { Reais }
 import ../state/desk
 import ../state/outcome
-import ./entry { Entry }
 import ./map { Marker }
 import ./words
 
@@ -141,67 +138,4 @@ pub view RefillMarkers() {
       <text>"{stop.number}"</text>
     </Marker>
   }
-}
-
-// Says why there's no plan, if there isn't one.
-pub view PlanTrouble() {
-  if outcome.driven.passes.is_empty() {
-    <p class="alert warning" role="alert">
-      "No section fits on the crop, so nothing is spread. Paint more crop, or use narrower sections."
-    </p>
-  } else if outcome.plan is none {
-    leg = loads.tightest(outcome.driven.pass_grams(), desk.refill_at) else return
-    (first, last, room) = (leg.first_pass + 1, leg.last_pass + 1, words.kilograms(leg.room_kg))
-    <p class="alert danger" role="alert">
-      if first == last {
-        "Pass {first} needs {room} "
-      } else {
-        "With {desk.refill_at.label}, passes {first} and {last} share a load. They need {room} "
-      }
-      "and the hopper holds {words.kilograms(desk.spreader.hopper_kg)}, "
-      "so no loads are planned. Try a larger hopper, a narrower width or a direction with shorter passes."
-      if outcome.driven.plan(:either_end) is not none { " Refilling at Either end would work." }
-    </p>
-  }
-}
-
-pub view OrderSheet() {
-  (terms, ordered) = (desk.current.terms, outcome.ordered)
-
-  <section class="panel" id="order" aria-labelledby="order-title">
-    <header>
-      <h2 id="order-title">"Order"</h2><span class="note">{desk.current.product}</span>
-    </header>
-    <p class="order-line">
-      <strong>{words.kilograms(ordered.kilograms)}</strong>
-      <span>"{ordered.bags.with_noun("bag", "bags")}"</span>
-      <span>"{words.kilograms(ordered.kilograms - outcome.spread_kg)} to spare"</span>
-      <b>{words.reais(ordered.cost)}</b>
-    </p>
-    <div class="entries">
-      <Entry
-        label="Bag size"
-        unit="kg"
-        hint="Enter 1 to buy in bulk"
-        limits={limits.bag}
-        amount={terms.bag_kg}
-        on.change={desk.change(job => job.terms.bag_kg = value)}
-      />
-      <Entry
-        label="Reserve"
-        unit="%"
-        hint="Extra, for spills and calibration"
-        limits={limits.reserve}
-        amount={terms.reserve_percent}
-        on.change={desk.change(job => job.terms.reserve_percent = value)}
-      />
-      <Entry
-        label="Price"
-        unit="R$/t"
-        limits={limits.price}
-        amount={terms.price_per_tonne.units}
-        on.change={desk.change(job => job.terms.price_per_tonne = Reais.units(value))}
-      />
-    </div>
-  </section>
 }

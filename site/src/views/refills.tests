@@ -1,12 +1,12 @@
 import test_tabs { BrowserTab, becomes_true, css, wait }
 import ../pages {
-  choose_in_field_menu, enter, job_with_spreader, numbers_to, open_job, plain_job, refill_table,
-  sketched_job, with_rectangle,
+  choose_in_field_menu, enter, four_strips, job_with_spreader, numbers_to, open_job, plain_job,
+  refill_table, sketched_job, with_rectangle,
 }
 import ../rules/ends
 import ../rules/example
 import ../rules/farm
-import ../rules/field { Field, Place }
+import ../rules/field { Field }
 import ../rules/globe { Polygon }
 import ../rules/job { Job }
 import ../rules/loads { RefillAt }
@@ -15,11 +15,8 @@ import ../rules/spreader { Hopper }
 
 with test_tabs
 
-// Driven north and south, the four passes take 20, 28, 36 and 6 kg.
-const strips = ["55779912", "55779912"]
-
 test "the loads fit the hopper, and add up to the product spread" {
-  tab = open_job(sketched_job(strips))
+  tab = open_job(four_strips())
   enter(tab, "Hopper", "50")
   expect refill_table(tab) == [
     "1", "5 m E, 1 m N", "1–2", "48 kg",
@@ -29,48 +26,6 @@ test "the loads fit the hopper, and add up to the product spread" {
   expect tab.count(css(`#spread .refill[transform^="translate(45 18.7)"]`)) == 1
   enter(tab, "Hopper", "84")
   expect refill_table(tab)[4..] == ["2", "65 m E, 19 m N", "4", "6 kg"]
-}
-
-test "a pass that would empty the hopper is never planned" {
-  tab = open_job(sketched_job(strips))
-
-  // Going east, the slow meter gives 8 kg less than is painted on the way up, and 26 kg more after.
-  enter(tab, "Hopper", "107")
-  enter(tab, "Direction", "90")
-  expect tab.has_text(css(".alert"), "Pass 1 needs 108 kg and the hopper holds 107 kg")
-  expect tab.is_visible("No loads are planned.") and tab.count(css("#spread .refill")) == 0
-  enter(tab, "Hopper", "108")
-  expect tab.count(css(".alert")) == 0 and tab.count(css("#spread .refill")) == 1
-}
-
-test "a pass that's half a kilogram too heavy is refused, and the hopper that's asked for will do" {
-  // The two passes take 10.1 and 100.5 kg.
-  var job = sketched_job(["0000"])
-  for column, rate in [505, 505, 5025, 5025] {
-    job.field.paint(Place { column, row: 0 }, :crop(rate))
-  }
-
-  tab = open_job(job)
-  enter(tab, "Hopper", "100")
-  expect tab.has_text(css(".alert"), "Pass 2 needs 101 kg and the hopper holds 100 kg")
-  expect tab.is_visible("No loads are planned.")
-  enter(tab, "Hopper", "101")
-  expect tab.count(css(".alert")) == 0 and tab.texts(css(".total b")) == ["111 kg"]
-}
-
-test "a field that no section fits on says so, and orders nothing" {
-  tab = open_job(sketched_job(["1#"]))
-  enter(tab, "Sections", "1")
-  expect tab.has_text(css(".alert"), "No section fits on the crop")
-  expect tab.texts(css(".order-line > *")) == ["0 kg", "0 bags", "0 kg to spare", "R$ 0.00"]
-}
-
-test "the order has the reserve in it, in whole bags" {
-  tab = open_job(sketched_job(strips))
-  enter(tab, "Bag size", "25")
-  enter(tab, "Reserve", "12")
-  enter(tab, "Price", "9000,40")
-  expect tab.texts(css(".order-line > *")) == ["125 kg", "5 bags", "35 kg to spare", "R$ 1,125.05"]
 }
 
 // The numbers of the stops whose rows are wholly inside the table's box, as it's scrolled now.
@@ -226,25 +181,6 @@ test "a swath that isn't driven doesn't swap the ends" {
   ]
 }
 
-test "a hopper that can't go out and back gets no plan at one end, and is told what would do" {
-  tab = open_job(Job { ..sketched_job(strips), refill_at: :far_end })
-  enter(tab, "Hopper", "63")
-  expect tab.has_text(
-    css(".alert"),
-    "With Far end, passes 2 and 3 share a load. They need 64 kg and the hopper holds 63 kg",
-  )
-  expect tab.has_text(css(".alert"), "Either end would work")
-  expect tab.is_visible("No loads are planned.") and tab.count(css("#spread .refill, .hopper")) == 0
-  expect tab.texts(css(".order-line strong")) == ["1,000 kg"]
-  enter(tab, "Hopper", "64")
-  expect tab.count(css(".alert")) == 0 and tab.texts(css(".total b")) == ["90 kg"]
-
-  // Going east, there's one pass, which no choice of end can help.
-  enter(tab, "Direction", "90")
-  expect tab.has_text(css(".alert"), "Pass 1 needs 108 kg and the hopper holds 64 kg")
-  expect not tab.has_text(css(".alert"), "Either end would work")
-}
-
 test "a field that was saved before there was a choice has the stops that it had" {
   set_time_limit(2m)
   cells = `{"crop":150},`.repeat(4799) + `{"crop":150}`
@@ -257,7 +193,7 @@ test "a field that was saved before there was a choice has the stops that it had
     + `"terms":{"bag_kg":1000,"reserve_percent":2,"price_per_tonne":2600.00}}`
 
   // It's opened from a file, over a field that has another choice.
-  tab = open_job(Job { ..sketched_job(strips), refill_at: :far_end })
+  tab = open_job(Job { ..four_strips(), refill_at: :far_end })
   pages.choose_file(tab, ".top-bar", saved)
   expect becomes_true(5s, () => tab.is_visible("Replace"))
   tab.click("Replace")
