@@ -1,8 +1,7 @@
 // What comes of driving the open job.
 import ../drawing/colors
 import ../rules/coverage
-import ../rules/ends
-import ../rules/loads { Leg, Load }
+import ../rules/loads { Leg }
 import ../rules/order { Order }
 import ../rules/run { Run }
 import ./desk
@@ -15,8 +14,6 @@ pub live ordered = Order(@spread_kg, desk.current.terms)
 
 // There's no plan if the hopper can't last from one chance to refill to the next.
 pub live plan = @driven.plan(desk.refill_at)
-pub live hopper_loads: List<Load> = @plan?.loads else []
-pub live distances_from_end = ends.distances(@driven, desk.refill_at)
 
 // Why no loads are planned. The leg is the one that needs the largest hopper.
 pub type Trouble = no_passes | hopper_too_small(leg: Leg, either_end_works: Bool)

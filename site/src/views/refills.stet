@@ -1,35 +1,14 @@
-// The hopper loads, and where each one goes in.
-import fields
+// The table of hopper loads, with where each one goes in.
 import extra/data_table
 import ../drawing/route
 import ../rules/ends
-import ../rules/loads { Load, RefillAt }
+import ../rules/loads { RefillAt }
 import ../state/desk
-import ../state/outcome
-import ./map { Marker }
+import ../state/stops
 import ./words
 
 // With more stops than this, the table scrolls.
 const max_stops_shown = 12
-
-data Stop { number: Int, point: route.Point, meters_from_end: Int?, passes: Text, kilograms: Int }
-Stop is fields.Fields
-
-live stops = List.filled_by(
-  outcome.hopper_loads.size,
-  index => stop_for(index + 1, outcome.hopper_loads[index]),
-)
-
-fn stop_for(number: Int, load: Load) -> Stop {
-  (first, last) = (load.first_pass + 1, load.last_pass + 1)
-  Stop {
-    number,
-    point: route.first_spread(outcome.driven, outcome.driven.passes[load.first_pass]),
-    meters_from_end: outcome.distances_from_end[load.first_pass],
-    passes: if first == last { "{first}" } else { "{first}–{last}" },
-    kilograms: load.kilograms,
-  }
-}
 
 pub view Refills() {
   live columns = [
@@ -41,11 +20,10 @@ pub view Refills() {
 
   // The stops are one page. A long list would only draw the rows that are in view, and the Print
   // button gives it no chance to draw the rest.
-  live one_page = data_table.Query { page_size: max(@stops.size, 1) }
-  live table = data_table.table(@stops, stop => "{stop.number}", @columns, query: @one_page)
+  live one_page = data_table.Query { page_size: max(stops.all.size, 1) }
+  live table = data_table.table(stops.all, stop => "{stop.number}", @columns, query: @one_page)
   live end = desk.refill_at.label.lower_ascii()
-  live has_far_stop = @stops.any(stop => stop.meters_from_end is not none)
-  live is_long = @stops.size > max_stops_shown
+  live is_long = stops.all.size > max_stops_shown
 
   <section class="panel" id="refills" aria-labelledby="refills-title">
     <header><h2 id="refills-title">"Refill points"</h2><EndChoice/></header>
@@ -73,27 +51,18 @@ pub view Refills() {
     </data_table.Table>
     if @is_long {
       <p class="note scroll-note">
-        "Scroll the table to see all {@stops.size.with_commas()} stops."
+        "Scroll the table to see all {stops.all.size.with_commas()} stops."
       </p>
     }
-    if not @stops.is_empty() {
+    if not stops.all.is_empty() {
       <p class="total">
-        <span>"Total loaded in {@stops.size.with_noun("stop", "stops")} "</span>
-        <b>{words.kilograms(@stops.sum(stop => stop.kilograms))}</b>
+        <span>"Total loaded in {stops.all.size.with_noun("stop", "stops")} "</span>
+        <b>{words.kilograms(stops.all.sum(stop => stop.kilograms))}</b>
       </p>
     }
     <p class="note">
       "Each load lasts for whole passes. "
-      match desk.refill_at {
-        :either_end => {}
-        :start_end if @has_far_stop => "The start end is where pass 1 starts. "
-        :far_end if @has_far_stop => "The far end is where pass 1 finishes. "
-        :start_end => "Refills are at the end where pass 1 starts. "
-        :far_end => "After stop 1, refills are at the end where pass 1 finishes. "
-      }
-      if @has_far_stop {
-        "A refill that's over {ends.near_meters} m from it, along the passes, gives its distance. "
-      }
+      {about_the_end(desk.refill_at, stops.is_any_far)}
       if desk.field.boundary is none {
         "Positions are from the map's south-west corner."
       } else {
@@ -102,6 +71,18 @@ pub view Refills() {
     </p>
   </section>
 }
+
+// The note only says that the refills are at an end if none of them is far from it.
+table about_the_end(end: RefillAt, is_any_far: Bool) -> Text {
+  :either_end | _     => ""
+  :start_end  | false => "Refills are at the end where pass 1 starts. "
+  :far_end    | false => "After stop 1, refills are at the end where pass 1 finishes. "
+  :start_end  | true  => "The start end is where pass 1 starts. {about_distances}"
+  :far_end    | true  => "The far end is where pass 1 finishes. {about_distances}"
+}
+
+const about_distances =
+  "A refill that's over {ends.near_meters} m from it, along the passes, gives its distance. "
 
 // On the job sheet, only the end that's chosen shows.
 view EndChoice() {
@@ -129,13 +110,4 @@ view Position(point: route.Point) {
   }
 
   <span class="coordinate">"{first},"</span>" "<span class="coordinate">{second}</span>
-}
-
-pub view RefillMarkers() {
-  for stop in @stops key stop.number {
-    <Marker field={desk.field} x={stop.point.x} y={stop.point.y} class="refill">
-      <circle r="8"/>
-      <text>"{stop.number}"</text>
-    </Marker>
-  }
 }

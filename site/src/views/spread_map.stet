@@ -6,9 +6,9 @@ import ../rules/coverage { spots_per_cell }
 import ../state/desk
 import ../state/driving
 import ../state/outcome
+import ../state/stops
 import ./cab { BareSoil, Machine }
 import ./map { Chip, FieldMap, Marker, RateLegend }
-import ./refills { RefillMarkers }
 import ./words
 
 table Layer | label: Str {
@@ -125,6 +125,15 @@ view PassLines() {
     <line class="pass" x1={start.x} y1={start.y} x2={end.x} y2={end.y}/>
     <Marker field={driven.field} x={end.x} y={end.y} class="pass-arrow">
       <polygon points="0,-4 3,3 -3,3" transform="rotate({route.bearing(driven, pass)})"/>
+    </Marker>
+  }
+}
+
+view RefillMarkers() {
+  for stop in stops.all key stop.number {
+    <Marker field={desk.field} x={stop.point.x} y={stop.point.y} class="refill">
+      <circle r="8"/>
+      <text>"{stop.number}"</text>
     </Marker>
   }
 }
