@@ -1,7 +1,7 @@
 import widgets/dialog
 import widgets/toasts
 import ../drawing/shapes
-import ../rules/patches
+import ../rules/merging
 import ../state/desk
 import ../state/flags { Flag }
 import ./map { Marker }
@@ -12,7 +12,7 @@ action ask_to_merge_all() {
 
   before = desk.field
   var after = copy before
-  patches.merge(edit after, flags.small_patches)
+  merging.merge(edit after, flags.patches)
   is_sure = await dialog.confirm(
     "Merge all the patches that can be merged?",
     detail: "This changes the rate on {words.hectares(before.hectares_changed(after))}. "
@@ -31,12 +31,12 @@ action ask_to_merge_all() {
 }
 
 pub view SmallPatches() {
-  found = flags.small_patches
+  found = flags.patches
 
   <section class="panel" id="patches" aria-labelledby="patches-title" tabindex="-1">
     <header>
       <h2 id="patches-title">"Too small to follow"</h2>
-      if found.any(patch => patch.merged_rate(desk.field) is not none) {
+      if found.any(patch => merging.rate_for(desk.field, patch) is not none) {
         <button class="small" on.click={ask_to_merge_all()}>"Merge all"</button>
       }
     </header>
@@ -73,7 +73,7 @@ view PatchRow(flag: Flag) {
         "{patch.cause.label} · {patch.percent_on_target.floor().to_fixed(0)}% on target"
       </small>
     </div>
-    if patch.merged_rate(desk.field) is some(rate) {
+    if merging.rate_for(desk.field, patch) is some(rate) {
       // The next patch takes this one's place, so a double click mustn't merge that too.
       <button
         class="ghost small"
@@ -82,15 +82,14 @@ view PatchRow(flag: Flag) {
       >
         "Merge into {rate}"
       </button>
-    } else if patch.is_too_large_to_merge(desk.field) {
+    } else if merging.is_too_large(desk.field, patch) {
       <small class="too-large">"Too large to merge"</small>
     }
   </li>
 }
 
 pub view PatchOutlines() {
-  live outlines =
-    flags.small_patches.map(patch => shapes.outline(desk.field, patch.places)).join("")
+  live outlines = flags.patches.map(patch => shapes.outline(desk.field, patch.places)).join("")
 
   <path class="flag-outline" d={@outlines}/>
   for flag in flags.lettered {

@@ -8,6 +8,7 @@ import ../rules/field { Field, Place }
 import ../rules/job { Job }
 import ../rules/run { Run }
 import ../rules/sketches { sketch }
+import ../rules/small_patches { too_small }
 import ../rules/soil
 
 with test_tabs
@@ -130,7 +131,7 @@ test "at lime rates, Merge all leaves every cell of the three large patches alon
   asked = question(tab)
   tab.click("Merge")
   after = saved_job(tab).field
-  for patch in patches.too_small(Run(job.field, job.spreader, 0), 10)[..3] {
+  for patch in too_small(Run(job.field, job.spreader, 0), 10)[..3] {
     expect patch.places.all(place => after.cell(place) == :crop(patch.rate))
   }
 
