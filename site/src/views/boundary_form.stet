@@ -2,13 +2,13 @@
 import browser
 import uploads
 import widgets/dialog
+import ../drawing/words
 import ../rules/boundary { Boundary }
 import ../rules/field { Field }
 import ../rules/kml { Named }
 import ../rules/limits
 import ./entry { FormEntry }
 import ./field_forms
-import ./words
 
 type Offer = nothing_yet | refused(reason: Text) | ready(name: Text, boundary: Boundary)
 

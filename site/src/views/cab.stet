@@ -3,6 +3,7 @@ import icons { Icon }
 import ../drawing/colors
 import ../drawing/route
 import ../drawing/shapes
+import ../drawing/words
 import ../rules/metering { Stretch, grams_per_kg }
 import ../rules/progress { Progress }
 import ../state/desk
@@ -10,7 +11,6 @@ import ../state/driving
 import ../state/outcome
 import ./map { Chip }
 import ./profile { Profile }
-import ./words
 
 live pass_index = driving.now?.pass_index
 live lanes = @pass_index.map(index => progress.from_the_cab(outcome.driven, index)) else []

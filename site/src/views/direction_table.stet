@@ -1,11 +1,11 @@
 import fields
 import icons { Icon }
 import extra/data_table
+import ../drawing/words
 import ../rules/directions { Trial }
 import ../rules/geometry { Bearing }
 import ../state/comparison
 import ../state/desk
-import ./words
 
 // Rows sort by `on_target`, which still tells apart those whose `score` is held at 99.9.
 data Row { bearing: Bearing, on_target: Int, score: F64, passes: Int, loads: Int?, kilograms: Int }

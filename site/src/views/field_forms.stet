@@ -1,12 +1,12 @@
 // The forms that start a new field, and that rename the open one.
 import widgets/dialog
 import widgets/toasts
+import ../drawing/words
 import ../rules/field { Field }
 import ../rules/job { Job }
 import ../rules/limits
 import ../state/desk
 import ./entry { FormEntry }
-import ./words
 
 pub view NewFieldForm(on.close) {
   var name = "", width = "800", height = "600", rate = "150"

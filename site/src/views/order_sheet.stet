@@ -1,10 +1,10 @@
 // What to order from the supplier, and the terms that it's worked out from.
+import ../drawing/words
 import ../rules/limits
 import ../rules/order { Reais }
 import ../state/desk
 import ../state/outcome
 import ./entry { Entry }
-import ./words
 
 pub view OrderSheet() {
   (terms, ordered) = (desk.current.terms, outcome.ordered)

@@ -2,6 +2,7 @@ import browser
 import ../drawing/pictures
 import ../drawing/route { Point }
 import ../drawing/shapes
+import ../drawing/words
 import ../rules/boundary { Boundary }
 import ../rules/field { Place }
 import ../state/desk
@@ -10,7 +11,6 @@ import ../state/painting
 import ./map { FieldMap, Marker }
 import ./paint_box { Inks, Tools }
 import ./small_patches { PatchOutlines }
-import ./words
 
 pub view PaintedMap() {
   var surface: HTMLDivElement? = none

@@ -1,7 +1,7 @@
+import ../drawing/words
 import ../rules/loads { Leg }
 import ../state/desk
 import ../state/outcome
-import ./words
 
 // Says why no loads are planned, if something is in the way.
 pub view PlanTrouble() {

@@ -1,11 +1,11 @@
 // The table of hopper loads, with where each one goes in.
 import extra/data_table
 import ../drawing/route
+import ../drawing/words
 import ../rules/ends
 import ../rules/loads { RefillAt }
 import ../state/desk
 import ../state/stops
-import ./words
 
 // With more stops than this, the table scrolls.
 const max_stops_shown = 12

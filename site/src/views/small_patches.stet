@@ -1,34 +1,9 @@
-import widgets/dialog
-import widgets/toasts
 import ../drawing/shapes
+import ../drawing/words
 import ../rules/merging
 import ../state/desk
 import ../state/flags { Flag }
 import ./map { Marker }
-import ./words
-
-action ask_to_merge_all() {
-  skip if running
-
-  before = desk.field
-  var after = copy before
-  merging.merge(edit after, flags.patches)
-  is_sure = await dialog.confirm(
-    "Merge all the patches that can be merged?",
-    detail: "This changes the rate on {words.hectares(before.hectares_changed(after))}. "
-      + "The painted total goes from {words.kilograms(before.painted_kilograms())} "
-      + "to {words.kilograms(after.painted_kilograms())}.",
-    accept: "Merge",
-  )
-  if not is_sure { return }
-
-  // Another tab can change the field while the question is open.
-  if desk.field == before {
-    desk.change(job => job.field = after)
-  } else {
-    toasts.show("The field has changed since you were asked, so nothing was merged.")
-  }
-}
 
 pub view SmallPatches() {
   found = flags.patches
@@ -37,7 +12,7 @@ pub view SmallPatches() {
     <header>
       <h2 id="patches-title">"Too small to follow"</h2>
       if found.any(patch => merging.rate_for(desk.field, patch) is not none) {
-        <button class="small" on.click={ask_to_merge_all()}>"Merge all"</button>
+        <button class="small" on.click={flags.ask_to_merge_all()}>"Merge all"</button>
       }
     </header>
     if found.is_empty() {

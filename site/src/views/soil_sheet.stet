@@ -4,6 +4,7 @@ import uploads
 import extra/data_table
 import widgets/dialog
 import widgets/toasts
+import ../drawing/words
 import ../rules/limits
 import ../rules/soil
 import ../rules/spreader { Tenths }
@@ -11,7 +12,6 @@ import ../state/desk
 import ../state/files
 import ../state/sampling
 import ./entry { Entry }
-import ./words
 
 pub view SoilSheet(on.close) {
   fn paint() {

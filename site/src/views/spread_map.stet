@@ -2,6 +2,7 @@ import widgets/tabs
 import ../drawing/colors { Shade }
 import ../drawing/pictures
 import ../drawing/route
+import ../drawing/words
 import ../rules/coverage { spots_per_cell }
 import ../state/desk
 import ../state/driving
@@ -9,7 +10,6 @@ import ../state/outcome
 import ../state/stops
 import ./cab { BareSoil, Machine }
 import ./map { Chip, FieldMap, Marker, RateLegend }
-import ./words
 
 table Layer | label: Str {
   misses    | "Too much or too little"

@@ -1,9 +1,9 @@
 import ../drawing/colors { Shade }
+import ../drawing/words
 import ../rules/coverage { Cause }
 import ../state/desk
 import ../state/outcome
 import ./map { Chip }
-import ./words
 
 pub view Summary() {
   tally = outcome.tally

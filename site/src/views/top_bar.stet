@@ -1,12 +1,12 @@
 import icons { Icon }
 import uploads
 import widgets/menus
+import ../drawing/words
 import ../state/desk
 import ../state/files
 import ./boundary_form { BoundaryForm }
 import ./field_forms { NewFieldForm, RenameForm }
 import ./help { Help }
-import ./words
 
 type Showing = nothing | new_field | boundary | names | help
 
