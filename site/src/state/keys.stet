@@ -1,7 +1,8 @@
 // The keyboard shortcuts that work anywhere on the page.
 import widgets/shortcuts { Command }
+import ../rules/tools { Tool }
 import ./desk
-import ./painting { Tool }
+import ./painting
 
 pub type Action = choose(Tool) | cancel_stroke | undo | redo
 

@@ -1,37 +1,25 @@
-// The painting tools. A stroke only changes the job when it's finished, so that it's one step to
+// What's being painted. A stroke only changes the job when it's finished, so that it's one step to
 // undo, and one that's interrupted leaves no trace.
 import widgets/toasts
 import ../rules/field { Field, Ink, Place, Rate }
-import ../rules/patches
 import ../rules/strokes
+import ../rules/tools { Stroke, Tool }
 import ./desk
 import ./sampling
-
-pub table Tool | label: Str  | shortcut: Str {
-  brush        | "Brush"     | "b"
-  rectangle    | "Rectangle" | "r"
-  fill         | "Fill"      | "f"
-  sample       | "Sample"    | "s"
-}
 
 // What's making a stroke. Any other finger is ignored until it's done.
 pub type Hand = keyboard | pointer(id: Int)
 
-data Stroke { hand: Hand, start: Place, end: Place, places: Set<Place> }
+data Held { hand: Hand, stroke: Stroke }
 
 pub var tool = Tool.brush
 pub var rate: Rate = 200
 pub var ink = Ink.crop(@rate)
 pub var radius = 3
 pub var cursor: Place? = none
-var stroke: Stroke? = none
+var held: Held? = none
 
-// A fill follows the field, which Undo or another tab can change while it's held.
-live stroke_places: List<Place> = match @stroke {
-  some(held) if @tool == :fill => patches.patch_at(desk.field, held.start)
-  some(held) => held.places.keys()
-  none => []
-}
+live stroke_places: List<Place> = @held?.stroke.places(desk.field) else []
 
 // The field as it will be if the stroke is finished now.
 pub live preview = with_paint(desk.field, @stroke_places, @ink)
@@ -63,29 +51,21 @@ pub fn type_rate(rate: Rate) {
 
 pub fn choose_radius(radius: Int) { @radius = radius }
 
-pub fn is_held_by(hand: Hand) -> Bool { @stroke?.hand == hand }
+pub fn is_held_by(hand: Hand) -> Bool { @held?.hand == hand }
 
 pub fn press(hand: Hand, place: Place) {
-  if @stroke?.hand is some(:pointer(_)) and not is_held_by(hand) { return }
-  @stroke = Stroke { hand, start: place, end: place, places: Set() }
+  if @held?.hand is some(:pointer(_)) and not is_held_by(hand) { return }
+  @held = Held { hand, stroke: @tool.start_at(place) }
   move(hand, place)
 
-  // A fill has nowhere to go, so one press of Space does it.
-  if @tool == :fill and hand == :keyboard { release(hand) }
+  // With nowhere to go, one press of Space is enough.
+  if hand == :keyboard and not @tool.can_be_dragged { release(hand) }
 }
 
 pub fn move(hand: Hand, place: Place) {
-  if edit @stroke is some(held) {
+  if edit @held is some(held) {
     if held.hand != hand { return }
-    if @tool == :rectangle {
-      held.places = Set.of(strokes.rectangle(desk.field, held.start, place))
-    } else if @tool == :brush {
-      for covered in strokes.brush(desk.field, held.end, place, @radius) {
-        held.places.add(covered)
-      }
-    }
-
-    held.end = place
+    held.stroke.move_to(desk.field, place, @radius)
   }
 
   @cursor = place
@@ -93,29 +73,33 @@ pub fn move(hand: Hand, place: Place) {
 
 pub fn release(hand: Hand) {
   if not is_held_by(hand) { return }
-  places = @stroke_places
-  finished = @stroke.take() else return
-  if @tool == :sample { sampling.open_at(finished.end) } else { paint(places) }
+  finished = @held.take() else return
+  match finished.stroke {
+    :sample(place) => sampling.open_at(place)
+    else => paint(finished.stroke.places(desk.field), @ink)
+  }
 }
 
-pub fn cancel() { @stroke = none }
+pub fn cancel() { @held = none }
 
 pub fn hide_cursor() {
-  if @stroke is none { @cursor = none }
+  if @held is none { @cursor = none }
 }
 
-fn paint(places: [Place]) {
-  chosen = @ink
-  covers_crop = places.any(place => desk.field.cell(place) != :excluded)
-  if chosen is :crop(_) and not places.is_empty() and not covers_crop {
-    toasts.show("A rate leaves excluded ground alone. To change it, choose “Back to crop”.")
-  }
+fn paint(places: [Place], ink: Ink) {
+  if notice_for(desk.field, places, ink) is some(notice) { toasts.show(notice) }
+  desk.change(job => job.field.paint_all(places, ink))
+}
 
-  excluded = places.filter(place => desk.field.cell(place) == :excluded)
-  is_fenced_off = not excluded.is_empty() and excluded.all(place => desk.field.fences_off(place))
-  if chosen is :back_to_crop(_) and is_fenced_off {
-    toasts.show("That ground isn't wholly inside the boundary, so it stays excluded.")
+// Says why a stroke changes nothing, if that's because of an exclusion or the boundary.
+fn notice_for(field: Field, places: [Place], ink: Ink) -> Text? {
+  excluded = places.filter(place => field.cell(place) == :excluded)
+  if excluded.is_empty() { return none }
+  match ink {
+    :crop(_) if excluded.size == places.size =>
+      "A rate leaves excluded ground alone. To change it, choose “Back to crop”."
+    :back_to_crop(_) if excluded.all(place => field.fences_off(place)) =>
+      "That ground isn't wholly inside the boundary, so it stays excluded."
+    else => none
   }
-
-  desk.change(job => job.field.paint_all(places, chosen))
 }

@@ -3,9 +3,10 @@ import icons { Icon }
 import ../drawing/colors
 import ../rules/field { Ink }
 import ../rules/limits
+import ../rules/tools { Tool }
 import ../state/desk
 import ../state/outcome
-import ../state/painting { Tool }
+import ../state/painting
 import ./entry { Entry }
 import ./map { Chip }
 import ./soil_sheet { SoilSheet }
