@@ -1,9 +1,8 @@
 // Where on the map the spreader drives, in meters from the north-west corner.
 import ../rules/geometry { Heading, units_per_mm }
+import ../rules/points { Point }
 import ../rules/progress { Progress }
 import ../rules/run { Pass, Run }
-
-pub data Point { x: F64, y: F64 }
 
 // Where the middle of the spreader is when it has done this many steps of a pass.
 pub fn position(driven: Run, pass: Pass, steps_done: Int) -> Point {

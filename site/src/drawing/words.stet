@@ -1,8 +1,8 @@
 // How the page writes its figures.
-import ../drawing/route { Point }
 import ../rules/field { Field }
 import ../rules/metering { grams_per_kg }
 import ../rules/order { Reais }
+import ../rules/points { Point }
 import ../rules/soil { Reading }
 
 pub fn kilograms(amount: Int) -> Text { "{amount.with_commas()} kg" }
@@ -21,11 +21,14 @@ pub fn reais(amount: Reais) -> Text {
 }
 
 // How far east and north a point is of the map's south-west corner.
-pub fn coordinates(field: Field, point: Point) -> (Text, Text) {
-  ("{point.x.to_fixed(0)} m E", "{(F64(field.height_meters()) - point.y).to_fixed(0)} m N")
+pub fn in_meters(field: Field, point: Point) -> (Text, Text) {
+  (east, north) = points.to_east_north(field, point)
+  ("{east.to_fixed(0)} m E", "{north.to_fixed(0)} m N")
 }
 
-pub fn position(field: Field, point: Point) -> Text {
-  (east, north) = coordinates(field, point)
-  "{east}, {north}"
+// Its latitude and longitude, or its meters if there's no boundary to say where the field is.
+pub fn coordinates(field: Field, point: Point) -> (Text, Text) {
+  frame = field.boundary?.frame else return in_meters(field, point)
+  (east, north) = points.to_east_north(field, point)
+  frame.coordinates(east, north)
 }

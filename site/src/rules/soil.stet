@@ -3,6 +3,7 @@ import fields
 import json { Json }
 import ./field { Field, Place, Rate }
 import ./limits
+import ./points
 import ./spreader { Tenths }
 
 // A soil test's result, in mg/dm³.
@@ -22,6 +23,16 @@ pub fn next_number(samples: [Sample]) -> Int {
   var next = (numbers.max() else 0).checked_add(1) else 1
   while numbers.has(next) { next += 1 }
   next
+}
+
+// Where a cell is sampled, in whole meters east and north. If its middle falls between them, that's
+// half a meter to the west and to the north.
+pub fn position_in(field: Field, place: Place) -> (Int, Int) {
+  (east, north) = points.to_east_north(field, points.middle_of(field, place))
+  (
+    east.floor().to_int() else panic("it's on the map"),
+    north.ceil().to_int() else panic("it's on the map"),
+  )
 }
 
 // The nearest sample to a point, if any is within reach of it both ways.
@@ -55,8 +66,7 @@ pub fn Guide.rate_for(self, reading: Reading) -> Rate {
 // That gives each sample a broader zone than the usual inverse square, which is easier to follow.
 pub fn estimate(field: Field, samples: [Sample], place: Place) -> Reading? {
   if samples.is_empty() { return none }
-  east = (F64(place.column) + 0.5) * F64(field.cell_meters)
-  north = (F64(field.rows - place.row) - 0.5) * F64(field.cell_meters)
+  (east, north) = points.to_east_north(field, points.middle_of(field, place))
   var total = 0.0, weights = 0.0
   for sample in samples {
     (dx, dy) = (east - F64(sample.east), north - F64(sample.north))

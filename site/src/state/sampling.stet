@@ -24,10 +24,8 @@ pub fn open_new(east: Int, north: Int) {
 // Opens the sample that's on this cell or next to it, or else a new one.
 pub fn open_at(place: Place) {
   if not desk.field.has(place) { return }
-  size = desk.field.cell_meters
-  east = place.column * size + size / 2
-  north = (desk.field.rows - place.row) * size - size / 2
-  match soil.nearest(desk.current.samples, east, north, size * 3 / 2) {
+  (east, north) = soil.position_in(desk.field, place)
+  match soil.nearest(desk.current.samples, east, north, desk.field.cell_meters * 3 / 2) {
     some(sample) => open(sample)
     none => open_new(east, north)
   }

@@ -1,8 +1,9 @@
 // The stops to refill, as the table and the second map both give them.
 import fields
-import ../drawing/route { Point }
+import ../drawing/route
 import ../rules/ends
 import ../rules/loads { Load }
+import ../rules/points { Point }
 import ./desk
 import ./outcome
 
@@ -13,7 +14,9 @@ pub Stop is fields.Fields
 live hopper_loads: List<Load> = outcome.plan?.loads else []
 live distances_from_end = ends.distances(outcome.driven, desk.refill_at)
 
-pub live all = List.filled_by(@hopper_loads.size, index => stop_for(index + 1, @hopper_loads[index]))
+pub live all =
+  List.filled_by(@hopper_loads.size, index => stop_for(index + 1, @hopper_loads[index]))
+
 pub live is_any_far = @all.any(stop => stop.meters_from_end is not none)
 
 fn stop_for(number: Int, load: Load) -> Stop {

@@ -1,10 +1,10 @@
 import browser
 import ../drawing/pictures
-import ../drawing/route { Point }
 import ../drawing/shapes
 import ../drawing/words
 import ../rules/boundary { Boundary }
 import ../rules/field { Place }
+import ../rules/points
 import ../state/desk
 import ../state/outcome
 import ../state/painting
@@ -65,10 +65,9 @@ fn first_hint() -> Text? {
 }
 
 fn describe(place: Place) -> Text {
-  size = F64(desk.field.cell_meters)
-  middle = Point { x: (F64(place.column) + 0.5) * size, y: (F64(place.row) + 0.5) * size }
   paint = if painting.preview.cell(place) is :crop(rate) { "{rate} kg/ha" } else { "Excluded" }
-  "{paint} · {words.position(desk.field, middle)}"
+  (east, north) = words.in_meters(desk.field, points.middle_of(desk.field, place))
+  "{paint} · {east}, {north}"
 }
 
 fn place_under(event: PointerEvent) -> Place {
@@ -109,8 +108,8 @@ view Cursor() {
 
 view SampleMarkers() {
   for sample in desk.current.samples {
-    y = F64(desk.field.height_meters() - sample.north)
-    <Marker field={desk.field} x={F64(sample.east)} y={y} class="sample">
+    point = points.from_east_north(desk.field, sample.east, sample.north)
+    <Marker field={desk.field} x={point.x} y={point.y} class="sample">
       <circle r="3"/>
       <text y="-10">{words.reading(sample.reading)}</text>
     </Marker>

@@ -1,9 +1,9 @@
 // The table of hopper loads, with where each one goes in.
 import extra/data_table
-import ../drawing/route
 import ../drawing/words
 import ../rules/ends
 import ../rules/loads { RefillAt }
+import ../rules/points { Point }
 import ../state/desk
 import ../state/stops
 
@@ -39,7 +39,7 @@ pub view Refills() {
         match column {
           "number" => <span class="pin refill">"{stop.number}"</span>
           "where" => {
-            <Position point={stop.point}/>
+            <Coordinates point={stop.point}/>
             if stop.meters_from_end is some(meters) {
               " " <b class="distance warning">"{meters.with_commas()} m from the {@end}"</b>
             }
@@ -103,11 +103,8 @@ view EndChoice() {
 }
 
 // It can only break at its comma.
-view Position(point: route.Point) {
-  (first, second) = match desk.field.boundary {
-    some(line) => line.frame.coordinates(point.x, F64(desk.field.height_meters()) - point.y)
-    none => words.coordinates(desk.field, point)
-  }
+view Coordinates(point: Point) {
+  (first, second) = words.coordinates(desk.field, point)
 
   <span class="coordinate">"{first},"</span>" "<span class="coordinate">{second}</span>
 }
