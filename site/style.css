@@ -72,7 +72,7 @@ main { display: grid; grid-template-columns: minmax(0, 1fr); gap: 0.75rem; max-w
 .map > svg { overflow: visible; pointer-events: none }
 .map path, .map line { fill: none; vector-effect: non-scaling-stroke; stroke-linecap: square }
 .map text { font-size: 10px; font-weight: 650; text-anchor: middle; dominant-baseline: central }
-.boundary { stroke: light-dark(#4b4a3c, #0d0c0a); stroke-width: 1.25 }
+.crop-outline { stroke: light-dark(#4b4a3c, #0d0c0a); stroke-width: 1.25 }
 .true-line { stroke: var(--true-line); stroke-width: 1.75; stroke-linejoin: round }
 #boundary-area::before { content: ""; display: inline-block; width: 1.15rem; margin-inline: 0.3rem; vertical-align: middle; border-top: 2px solid var(--true-line) }
 #boundary-area b { white-space: nowrap; color: var(--foreground) }

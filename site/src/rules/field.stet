@@ -31,12 +31,12 @@ pub type Field {
 }
   claim @cells.size == @columns * @rows
   // The map is its boundary's grid, and only the cells that are wholly inside that are crop.
-  claim if @boundary is some(line) {
-    line.columns == @columns and line.rows == @rows and line.cell_meters == @cell_meters
+  claim if @boundary is some(boundary) {
+    boundary.columns == @columns and boundary.rows == @rows and boundary.cell_meters == @cell_meters
   }
-  claim if @boundary is some(line) {
+  claim if @boundary is some(boundary) {
     every index, cell in @cells {
-      cell == :excluded or line.holds(Place { column: index % @columns, row: index / @columns })
+      cell == :excluded or boundary.holds(Place { column: index % @columns, row: index / @columns })
     }
   }
 
@@ -50,7 +50,7 @@ pub proof fn crop_is_inside(field: Field, x: Int, y: Int) {
   require field.cell_under(x, y) != :excluded
   require 2 <= x % size <= size - 2 and 2 <= y % size <= size - 2
 
-  claim if field.boundary is some(line) { line.region.has(x, y) }
+  claim if field.boundary is some(boundary) { boundary.region.has(x, y) }
 }
 
 pub fn Cell.rate(self) -> Rate? {
@@ -88,30 +88,30 @@ pub fn Field.new(
 }
 
 // A rectangle of crop, in the finest cells that it has room for. What's left of a side after the
-// last whole cell is dropped, so that the map never reaches past the real boundary.
+// last whole cell is dropped, so that the map is never larger than what was asked for.
 pub fn Field.of_size(width: Side, height: Side, rate: Rate) -> Field {
   size = [5, 10, 20, 25].first_where(it => max(width, height) / it <= max_cells_a_side) else 50
   Field(width / size, height / size, size, :crop(rate))
 }
 
 // Crop in every cell that's wholly inside the boundary.
-pub fn Field.within(take line: Boundary, rate: Rate) -> Field {
-  claim result.boundary is some(kept) and kept.value == line
+pub fn Field.within(take boundary: Boundary, rate: Rate) -> Field {
+  claim result.boundary is some(kept) and kept.value == boundary
   claim every place: Place {
     result.cell(place)
-      == if result.has(place) and line.holds(place) { :crop(rate) } else { :excluded }
+      == if result.has(place) and boundary.holds(place) { :crop(rate) } else { :excluded }
   }
 
-  (columns, rows, cell_meters) = (line.columns, line.rows, line.cell_meters)
+  (columns, rows, cell_meters) = (boundary.columns, boundary.rows, boundary.cell_meters)
   cells = List.filled_by(columns * rows, index => {
-    if line.holds(Place { column: index % columns, row: index / columns }) {
+    if boundary.holds(Place { column: index % columns, row: index / columns }) {
       Cell.crop(rate)
     } else {
       Cell.excluded
     }
   })
 
-  Field { columns, rows, cell_meters, cells, boundary: Frozen.of(line) }
+  Field { columns, rows, cell_meters, cells, boundary: Frozen.of(boundary) }
 }
 
 pub fn Field.cell_mm(self) -> Int { @cell_meters * 1000 }
@@ -126,7 +126,7 @@ pub fn Field.has(self, place: Place) -> Bool {
 
 // Whether the boundary, if there is one, keeps a cell from being crop.
 pub fn Field.fences_off(self, place: Place) -> Bool {
-  @boundary is some(line) and not line.holds(place)
+  @boundary is some(boundary) and not boundary.holds(place)
 }
 
 // Everything beyond the map counts as excluded, since it may be someone else's land.

@@ -14,14 +14,14 @@ pub table Unreadable | reason: Str {
 
 pub fn read(file: [u8]) -> List<Named> fails Unreadable {
   if file.starts_with("PK") { fail Unreadable.zipped }
-  pieces = xml.pieces(file.utf8_lossy()) else fail Unreadable.not_xml
+  tokens = xml.tokens(file.utf8_lossy()) else fail Unreadable.not_xml
   var found = List<Named>(), path = List<Text>(), content = ""
   var outers = List<Line>(), holes = List<Line>()
 
   // A placemark may have several polygons, and its name may come after them.
   var name = "", first_in_placemark = 0
-  for piece in pieces {
-    match piece {
+  for token in tokens {
+    match token {
       :start(tag) => {
         path.push(tag)
         content.clear()

@@ -11,10 +11,10 @@ pub const grains_per_square_meter = 4 * 10 * 720_720
 pub type Axis = lane | step
 
 // Which lane and step a point is in, with their fractions.
-data Corner { lane: F64, step: F64 }
+data Vertex { lane: F64, step: F64 }
 
-// A convex part of a cell, with its corners in order.
-pub type Piece { corners: List<Corner>, pub readonly grains: Size }
+// A convex part of a cell, with its vertices in order.
+pub type Piece { vertices: List<Vertex>, pub readonly grains: Size }
 
 pub fn Piece.new(field: Field, layout: Layout, place: Place) -> Piece {
   claim result.grains == field.cell_meters * field.cell_meters * grains_per_square_meter
@@ -23,39 +23,39 @@ pub fn Piece.new(field: Field, layout: Layout, place: Place) -> Piece {
   (west, north) = (place.column * size, place.row * size)
   (east, south) = (west + size, north + size)
   Piece {
-    corners: [(west, north), (east, north), (east, south), (west, south)].map(
-      ((x, y)) => Corner(layout, x, y)
+    vertices: [(west, north), (east, north), (east, south), (west, south)].map(
+      ((x, y)) => Vertex(layout, x, y)
     ),
     grains: field.cell_meters * field.cell_meters * grains_per_square_meter,
   }
 }
 
-fn Corner.new(layout: Layout, x: Int, y: Int) -> Corner {
+fn Vertex.new(layout: Layout, x: Int, y: Int) -> Vertex {
   // To the layout, a point stands for the square millimeter to its south-east. So the lanes and the
   // steps begin at the first corner of such a square, or they'd miss a sliver of the crop.
   square =
     Bounds { x: Span { low: 0, high: 1 }, y: Span { low: 0, high: 1 } }.footprint(layout.heading)
   across = layout.heading.across(x, y) - (layout.across_start + square.across.low)
   along = layout.heading.along(x, y) - (layout.along_start + square.along.low)
-  Corner {
+  Vertex {
     lane: F64(across * layout.sections) / F64(layout.swath_mm * units_per_mm),
     step: F64(along) / F64(layout.step_mm * units_per_mm),
   }
 }
 
-fn Corner.on(self, axis: Axis) -> F64 {
+fn Vertex.on(self, axis: Axis) -> F64 {
   if axis == :lane { @lane } else { @step }
 }
 
-fn Corner.toward(self, other: Corner, share: F64) -> Corner {
-  Corner { lane: @lane + (other.lane - @lane) * share, step: @step + (other.step - @step) * share }
+fn Vertex.toward(self, other: Vertex, share: F64) -> Vertex {
+  Vertex { lane: @lane + (other.lane - @lane) * share, step: @step + (other.step - @step) * share }
 }
 
 // The lanes or the steps that it lies in.
 pub fn Piece.span(self, axis: Axis) -> Span {
-  var low = @corners[0].on(axis), high = low
-  for corner in @corners {
-    (low, high) = (min(low, corner.on(axis)), max(high, corner.on(axis)))
+  var low = @vertices[0].on(axis), high = low
+  for vertex in @vertices {
+    (low, high) = (min(low, vertex.on(axis)), max(high, vertex.on(axis)))
   }
 
   Span {
@@ -68,30 +68,30 @@ pub fn Piece.span(self, axis: Axis) -> Span {
 pub fn Piece.cut_before(edit self, axis: Axis, index: Int) -> Piece {
   claim result.grains + @grains == old @grains
 
-  var near = List<Corner>(), far = List<Corner>()
-  for at, corner in @corners {
-    next = @corners[(at + 1) % @corners.size]
-    (from, to) = (corner.on(axis) - F64(index), next.on(axis) - F64(index))
-    if from <= 0.0 { near.push(corner) }
-    if from >= 0.0 { far.push(corner) }
+  var near = List<Vertex>(), far = List<Vertex>()
+  for at, vertex in @vertices {
+    next = @vertices[(at + 1) % @vertices.size]
+    (from, to) = (vertex.on(axis) - F64(index), next.on(axis) - F64(index))
+    if from <= 0.0 { near.push(vertex) }
+    if from >= 0.0 { far.push(vertex) }
     if from * to < 0.0 {
-      crossing = corner.toward(next, from / (from - to))
+      crossing = vertex.toward(next, from / (from - to))
       near.push(crossing)
       far.push(crossing)
     }
   }
 
-  share = area_inside(near) / area_inside(@corners)
+  share = area_inside(near) / area_inside(@vertices)
   grains = (share * F64(@grains)).round().to_int_clamped(0, @grains)
-  self = Piece { corners: far, grains: @grains - grains }
-  Piece { corners: near, grains }
+  self = Piece { vertices: far, grains: @grains - grains }
+  Piece { vertices: near, grains }
 }
 
 // This adds up a fan of triangles. Its unit doesn't matter, since it's only used for a share.
-fn area_inside(corners: [Corner]) -> F64 {
+fn area_inside(vertices: [Vertex]) -> F64 {
   var area = 0.0
-  for at in 2..corners.size {
-    (hub, from, to) = (corners[0], corners[at - 1], corners[at])
+  for at in 2..vertices.size {
+    (hub, from, to) = (vertices[0], vertices[at - 1], vertices[at])
     area += (from.lane - hub.lane) * (to.step - hub.step)
       - (from.step - hub.step) * (to.lane - hub.lane)
   }

@@ -3,14 +3,14 @@ import html
 import scan { Scanner }
 
 // A name is given without its prefix, so kml:Polygon is Polygon.
-pub type Piece = start(name: Text) | end(name: Text) | text(Text)
+pub type Token = start(name: Text) | end(name: Text) | text(Text)
 
 const name_ends = ascii_set(" \t\r\n/>")
 const tag_marks = ascii_set("\"'>")
 
 // This is none if the text is cut short, or its tags don't pair up.
-pub fn pieces(text: Str) -> List<Piece>? {
-  var input = scan.new(text), found = List<Piece>(), open = List<Text>()
+pub fn tokens(text: Str) -> List<Token>? {
+  var input = scan.new(text), found = List<Token>(), open = List<Text>()
   while not input.is_at_end() {
     if input.eat("<![CDATA[") {
       found.push(:text(try eat_through(edit input, "]]>")))

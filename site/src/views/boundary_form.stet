@@ -36,9 +36,9 @@ pub view BoundaryForm(on.close) {
 
   fn create() {
     @was_sent = true
-    :ready(name, line) = @offer else return
+    :ready(name, boundary) = @offer else return
     starting_rate = limits.rate.read(@rate) else return
-    field_forms.start_afresh(name, Field.within(line, starting_rate))
+    field_forms.start_afresh(name, Field.within(boundary, starting_rate))
     on.close()
   }
 
@@ -64,8 +64,8 @@ pub view BoundaryForm(on.close) {
       match @offer {
         :nothing_yet => {}
         :refused(reason) => <p class="alert danger" role="alert">{reason}</p>
-        :ready(_, line) => <p role="status">
-          "{label_of(@polygons[@chosen], @chosen)}, in {line.columns} by {line.rows} cells of {line.cell_meters} m"
+        :ready(_, boundary) => <p role="status">
+          "{label_of(@polygons[@chosen], @chosen)}, in {boundary.columns} by {boundary.rows} cells of {boundary.cell_meters} m"
         </p>
       }
       <FormEntry

@@ -5,9 +5,10 @@ import ../drawing/shapes
 import ../rules/boundary { Boundary }
 import ../rules/field { Field, Rate }
 
-// A picture of the field with its boundary and a scale. The children are SVG, drawn in meters.
+// A picture of the field with its crop's outline, any boundary and a scale. The children are SVG,
+// drawn in meters.
 pub view FieldMap(field: Field, picture: Picture, readout: Text?, children: view(), ...div) {
-  live boundary = shapes.outline(field, field.crop_places())
+  live crop_outline = shapes.outline(field, field.crop_places())
 
   (width, height) = (field.width_meters(), field.height_meters())
   bar = shapes.scale_bar_meters(field)
@@ -15,8 +16,8 @@ pub view FieldMap(field: Field, picture: Picture, readout: Text?, children: view
     <div class="map" ...>
       <Raster picture={picture}/>
       <svg viewBox="0 0 {width} {height}" aria-hidden="true">
-        <path class="boundary" d={@boundary}/>
-        if field.boundary is some(line) { <TrueLine line={line}/> }
+        <path class="crop-outline" d={@crop_outline}/>
+        if field.boundary is some(boundary) { <TrueLine boundary={boundary}/> }
         children()
       </svg>
       <span class="compass" aria-hidden="true">"N ↑"</span>
@@ -29,8 +30,8 @@ pub view FieldMap(field: Field, picture: Picture, readout: Text?, children: view
 }
 
 // As a view of its own, this isn't worked out again each time that the field is painted.
-view TrueLine(line: Frozen<Boundary>) {
-  <path class="true-line" d={shapes.true_line(line.region)}/>
+view TrueLine(boundary: Frozen<Boundary>) {
+  <path class="true-line" d={shapes.true_line(boundary.region)}/>
 }
 
 view Raster(picture: Picture) {

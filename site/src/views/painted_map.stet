@@ -49,14 +49,14 @@ pub view PaintedMap() {
       <Cursor/>
     </FieldMap>
     <Inks/>
-    if desk.field.boundary is some(line) { <BoundaryArea line={line}/> }
+    if desk.field.boundary is some(boundary) { <BoundaryArea boundary={boundary}/> }
   </section>
 }
 
-view BoundaryArea(line: Frozen<Boundary>) {
+view BoundaryArea(boundary: Frozen<Boundary>) {
   <p class="note" id="boundary-area">
-    "The boundary has " <b>{words.hectares(line.polygon.hectares())}</b>
-    ", with " <b>{words.hectares(line.hectares_left_out())}</b> " left out in part cells."
+    "The boundary has " <b>{words.hectares(boundary.polygon.hectares())}</b>
+    ", with " <b>{words.hectares(boundary.hectares_left_out())}</b> " left out in part cells."
   </p>
 }
 
