@@ -1,6 +1,6 @@
 import test_tabs { BrowserTab, css, open_tab }
 import ./pages { color_on, draw_stroke, open_job, sketched_job }
-import ./rules/field
+import ./rules/grid { Grid }
 import ./rules/job
 
 with test_tabs
@@ -39,7 +39,7 @@ test "the example can be painted, turned and driven" {
 
 test "the largest field can be planned" {
   set_time_limit(8m)
-  tab = open_job(job.Job { name: "Large", field: field.Field.of_size(5000, 5000, 100) })
+  tab = open_job(job.Job { name: "Large", field: Grid(5000, 5000).field_at(100) })
   expect tab.is_visible("250,000 kg painted")
   pages.enter(tab, "Direction", "45")
   expect tab.is_visible("250,000 kg painted")

@@ -15,7 +15,6 @@ pub type Ink = crop(Rate) | excluded | back_to_crop(Rate)
 
 pub const max_cells_a_side = 100
 
-pub type Side = Int where limits.field_side.least <= it <= limits.field_side.most
 pub type CellCount = Int where 1 <= it <= max_cells_a_side
 pub type CellMeters = Int where 5 <= it <= 50
 
@@ -85,13 +84,6 @@ pub fn Field.new(
   fill: Cell,
 ) -> Field {
   Field { columns, rows, cell_meters, cells: List.filled(columns * rows, fill) }
-}
-
-// A rectangle of crop, in the finest cells that it has room for. What's left of a side after the
-// last whole cell is dropped, so that the map is never larger than what was asked for.
-pub fn Field.of_size(width: Side, height: Side, rate: Rate) -> Field {
-  size = [5, 10, 20, 25].first_where(it => max(width, height) / it <= max_cells_a_side) else 50
-  Field(width / size, height / size, size, :crop(rate))
 }
 
 // Crop in every cell that's wholly inside the boundary.

@@ -19,13 +19,6 @@ test "the area and the product leave out excluded cells, but a rate of 0 is stil
   expect field.highest_rate() == 500
 }
 
-test "a new field is never larger than was asked for, and its product is to the nearest kilogram" {
-  // That's 2,750 m² at 150 and at 152 kg/ha, which are 41.25 and 41.8 kg.
-  field = Field.of_size(54, 59, 150)
-  expect (field.width_meters(), field.height_meters()) == (50, 55)
-  expect field.painted_kilograms() == 41 and Field.of_size(54, 59, 152).painted_kilograms() == 42
-}
-
 test "paint beyond the edge doesn't wrap round to the next row" {
   var field = sketch(["11", "11"])
   field.paint(Place { column: 2, row: 0 }, :excluded)

@@ -1,5 +1,6 @@
 import ./field { Cell, CellMeters }
 import ./geometry { Footprint }
+import ./grid { Grid }
 import ./sketches { SmallCount, sketch, small, tiled }
 
 fn kg_per_hectare(run: Run, east_meters: Int, south_meters: Int) -> F64 {
@@ -202,6 +203,6 @@ test "at any angle and any size, a section aims at the mean of the paint under i
 }
 
 test "10 ha at 125 kg/ha is 1,250 kg, even if no pass is a whole number of grams" {
-  run = Run(Field.of_size(400, 250, 125), Spreader { width_meters: 12.5, sections: 2 }, 0)
+  run = Run(Grid(400, 250).field_at(125), Spreader { width_meters: 12.5, sections: 2 }, 0)
   expect run.kilograms() == 1250
 }

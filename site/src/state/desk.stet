@@ -1,7 +1,9 @@
 // The job that's open, which is saved in the browser after every change.
 import storage
 import extra/undo
+import widgets/toasts
 import ../rules/example
+import ../rules/field { Field }
 import ../rules/job { Job }
 
 var history = undo.History<Job>.new(max_steps: 200)
@@ -30,6 +32,24 @@ pub fn change(make_change: fn(edit Job)) {
 }
 
 pub fn open(other: Job) { change(it => it = other) }
+
+// Replaces the open field and clears its samples. The other settings stay.
+pub fn start_afresh(name: Str, field: Field) {
+  open(Job { ..@current, name: or_default(name, "New field"), field, samples: [] })
+  toasts.show("Undo brings back the field that was open.")
+}
+
+// A name that's left blank stays as it was.
+pub fn rename(name: Str, product: Str) {
+  change(job => {
+    job.name = or_default(name, job.name)
+    job.product = or_default(product, job.product)
+  })
+}
+
+fn or_default(typed: Str, default: Str) -> Text {
+  if typed.is_blank() { default } else { typed.trim() }
+}
 
 pub fn step_back() {
   var next = copy @current

@@ -7,8 +7,8 @@ import ../rules/boundary { Boundary }
 import ../rules/field { Field }
 import ../rules/kml { Named }
 import ../rules/limits
+import ../state/desk
 import ./entry { FormEntry }
-import ./field_forms
 
 type Offer = nothing_yet | refused(reason: Text) | ready(name: Text, boundary: Boundary)
 
@@ -38,7 +38,7 @@ pub view BoundaryForm(on.close) {
     @was_sent = true
     :ready(name, boundary) = @offer else return
     starting_rate = limits.rate.read(@rate) else return
-    field_forms.start_afresh(name, Field.within(boundary, starting_rate))
+    desk.start_afresh(name, Field.within(boundary, starting_rate))
     on.close()
   }
 

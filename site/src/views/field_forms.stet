@@ -1,9 +1,7 @@
 // The forms that start a new field, and that rename the open one.
 import widgets/dialog
-import widgets/toasts
 import ../drawing/words
-import ../rules/field { Field }
-import ../rules/job { Job }
+import ../rules/grid { Grid }
 import ../rules/limits
 import ../state/desk
 import ./entry { FormEntry }
@@ -11,12 +9,13 @@ import ./entry { FormEntry }
 pub view NewFieldForm(on.close) {
   var name = "", width = "800", height = "600", rate = "150"
   var was_sent = false
-  live blank = blank_field(@width, @height, @rate)
+  live grid = read_grid(@width, @height)
+  live starting_rate = limits.rate.read(@rate)
 
   fn create() {
     @was_sent = true
-    created = @blank else return
-    start_afresh(@name, created)
+    (some(cells), some(first_rate)) = (@grid, @starting_rate) else return
+    desk.start_afresh(@name, cells.field_at(first_rate))
     on.close()
   }
 
@@ -50,12 +49,14 @@ pub view NewFieldForm(on.close) {
         text={edit @rate}
         was_sent={@was_sent}
       />
-      if @blank is some(it) {
-        <p role="status">
-          "{it.columns} by {it.rows} cells of {it.cell_meters} m, {words.hectares(it.crop_hectares())}"
-        </p>
+      if @grid is some(grid) {
+        if @starting_rate is not none {
+          <p role="status">
+            "{grid.columns} by {grid.rows} cells of {grid.cell_meters} m, {words.hectares(grid.hectares())}"
+          </p>
+        }
+        if grid.hectares_left_out > 0.0 { <CutShort grid={grid}/> }
       }
-      <CutShort width={@width} height={@height}/>
       <footer>
         <button class="primary">"Create field"</button>
         <button type="button" on.click={on.close()}>"Cancel"</button>
@@ -64,49 +65,23 @@ pub view NewFieldForm(on.close) {
   </dialog.Dialog>
 }
 
-// Warns if the sides that are typed don't come to whole cells.
-view CutShort(width: Str, height: Str) {
-  wide = limits.field_side.read(width) else return
-  high = limits.field_side.read(height) else return
-  made = Field.of_size(wide, high, 0)
-  square_meters = wide * high - made.width_meters() * made.height_meters()
-
-  if square_meters > 0 {
-    <p class="alert warning" role="alert">
-      "Only whole cells are kept, so this will make "
-      "{made.width_meters().with_commas()} by {made.height_meters().with_commas()} m, "
-      "and leave out {words.hectares(F64(square_meters) / 10_000.0)}."
-    </p>
-  }
+fn read_grid(width: Str, height: Str) -> Grid? {
+  Grid(try limits.field_side.read(width), try limits.field_side.read(height))
 }
 
-// Replaces the open field and clears its samples. The other settings stay.
-pub fn start_afresh(name: Str, field: Field) {
-  desk.open(Job { ..desk.current, name: or_default(name, "New field"), field, samples: [] })
-  toasts.show("Undo brings back the field that was open.")
-}
-
-fn blank_field(width: Str, height: Str, rate: Str) -> Field? {
-  Field.of_size(
-    try limits.field_side.read(width),
-    try limits.field_side.read(height),
-    try limits.rate.read(rate),
-  )
-}
-
-fn or_default(typed: Str, default: Str) -> Text {
-  if typed.is_blank() { default } else { typed.trim() }
+view CutShort(grid: Grid) {
+  <p class="alert warning" role="alert">
+    "Only whole cells are kept, so this will make "
+    "{grid.width_meters().with_commas()} by {grid.height_meters().with_commas()} m, "
+    "and leave out {words.hectares(grid.hectares_left_out)}."
+  </p>
 }
 
 pub view RenameForm(on.close) {
   var name = desk.current.name, product = desk.current.product
 
   fn rename() {
-    desk.change(job => {
-      job.name = or_default(@name, job.name)
-      job.product = or_default(@product, job.product)
-    })
-
+    desk.rename(@name, @product)
     on.close()
   }
 

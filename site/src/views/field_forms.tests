@@ -1,7 +1,7 @@
 import test_tabs { BrowserTab, css, open_tab }
 import ../pages { choose_in_field_menu, color_on, open_job, saved_job, two_halves }
 import ../rules/farm
-import ../rules/field { Field }
+import ../rules/grid { Grid }
 
 with test_tabs
 
@@ -72,7 +72,7 @@ test "whatever its sides, all of a new field's ground is either made or warned o
   sides = [50, 51, 504, 505, 1000, 1009, 2019, 2524, 2525, 4999, 5000]
   for width in sides {
     for height in sides {
-      made = Field.of_size(width, height, 150)
+      made = Grid(width, height).field_at(150)
       (wide, high) = (made.width_meters(), made.height_meters())
       lost = width * height - wide * high
       warnings = warnings_for(tab, width, height)
