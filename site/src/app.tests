@@ -1,5 +1,5 @@
-import test_tabs { BrowserTab, css, open_tab }
-import ./pages { color_on, draw_stroke, open_job, sketched_job }
+import test_tabs { BrowserTab, becomes_true, css, open_tab, role }
+import ./pages { color_on, draw_stroke, open_job, refill_table, sketched_job }
 import ./rules/grid { Grid }
 import ./rules/job
 
@@ -35,6 +35,37 @@ test "the example can be painted, turned and driven" {
   test_tabs.wait(1s)
   tab.click("Drive it")
   test_tabs.wait(2s)
+}
+
+fn score_and_patches(tab: BrowserTab) -> (Text, Int) {
+  (tab.texts(css(".share .figure"))[0], tab.count(css(".patch-list li")))
+}
+
+test "README.md's worked example is what the page shows" {
+  set_time_limit(4m)
+  tab = open_tab("/")
+  expect tab.texts(css(".job-title")) == ["Fazenda Boa Vista, field 7 · 35.78 ha"]
+  expect ["Width", "Sections", "Direction"].map(label => tab.value(role(:field, label)))
+    == ["30", "4", "0"]
+  expect tab.is_visible("4,555 kg painted") and score_and_patches(tab) == ("67.4%", 9)
+  expect becomes_true(10s, () => tab.is_visible("Use the best, 60°"))
+  tab.click("Use the best, 60°")
+  expect score_and_patches(tab) == ("76.3%", 5)
+  tab.click("Merge all")
+  expect tab.texts(css("dialog p"))
+    == ["This changes the rate on 0.75 ha. The painted total goes from 4,555 kg to 4,545 kg."]
+  tab.click("Merge")
+  expect score_and_patches(tab) == ("79.6%", 0)
+  tab.click("Far end")
+  expect refill_table(tab) == [
+    "1", "34 m E, 436 m N", "1–7", "1,305 kg",
+    "2", "678 m E, 566 m N", "8–11", "955 kg",
+    "3", "776 m E, 510 m N", "12–13", "811 kg",
+    "4", "776 m E, 440 m N", "14–20", "1,359 kg",
+  ]
+  expect tab.texts(css(".total b, #product .figure")) == ["4,430 kg"; 2]
+  expect tab.texts(css(".order-line > *"))
+    == ["5,000 kg", "5 bags", "570 kg to spare", "R$ 13,000.00"]
 }
 
 test "the largest field can be planned" {
@@ -112,7 +143,7 @@ test "if the browser's copy of the field can't be read, the page says so" {
 
 test "an entry shows its hint when the keyboard comes to it" {
   tab = open_job(sketched_job(["11"]))
-  tab.press_in(test_tabs.role(:field, "Hopper"), "tab")
+  tab.press_in(role(:field, "Hopper"), "tab")
   test_tabs.wait(1s)
   expect tab.texts(css("[role=tooltip]")) == ["A change of 100 kg/ha takes 10 m at this speed"]
 }
