@@ -1,8 +1,6 @@
 // A patch is a connected group of cells that are all painted alike.
 import ./field { Field, Place, Rate }
 
-pub data Patch { rate: Rate, places: List<Place> }
-
 // The cells that can be reached from `start` by their sides, without crossing a different cell or
 // one that the boundary fences off. So a cell that's fenced off is a patch by itself.
 pub fn patch_at(field: Field, start: Place) -> List<Place> {
@@ -15,14 +13,12 @@ pub fn patch_at(field: Field, start: Place) -> List<Place> {
   flood(field, start, edit is_seen)
 }
 
-// Every patch of crop, in the order of their first cells.
-pub fn crop_patches(field: Field) -> List<Patch> {
-  claim every patch in result { is_whole(field, patch.places) }
-
-  var found = List<Patch>(), is_seen = List.filled(field.cells.size, false)
+// Visits every patch of crop, with its rate, in the order of their first cells. Listing them all
+// first made Chromium collect so much garbage that a large Merge all took twice as long.
+pub fn each_crop_patch(field: Field, visit: fn(Rate, List<Place>)) {
+  var is_seen = List.filled(field.cells.size, false)
   for index, cell in field.cells {
     invariant is_seen.size == field.cells.size
-    invariant every patch in found { is_whole(field, patch.places) }
     invariant every one: Place {
       every other: Place {
         if are_joined(field, one, other) {
@@ -33,10 +29,8 @@ pub fn crop_patches(field: Field) -> List<Patch> {
 
     rate = cell.rate() else continue
     if is_seen[index] { continue }
-    found.push(Patch { rate, places: flood(field, field.place_of(index), edit is_seen) })
+    visit(rate, flood(field, field.place_of(index), edit is_seen))
   }
-
-  found
 }
 
 // Finds the patch at `start`, and marks it as seen. The patches that are seen already are left out.

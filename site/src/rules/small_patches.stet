@@ -13,18 +13,20 @@ pub fn too_small(run: Run, tolerance: Tolerance) -> List<SmallPatch> {
   claim every patch in result { patches.is_whole(run.field, patch.places) }
 
   var found = List<SmallPatch>()
-  for patch in patches.crop_patches(run.field) {
-    tally = coverage.tally_places(run, patch.places, tolerance).under_open_sections()
-    if tally.on_target * 2 >= tally.total() { continue }
+  patches.each_crop_patch(run.field, (rate, places) => {
+    invariant every patch in found { patches.is_whole(run.field, patch.places) }
+
+    tally = coverage.tally_places(run, places, tolerance).under_open_sections()
+    if tally.on_target * 2 >= tally.total() { return }
     cause =
       Cause.all.max_by(each_cause => tally.caused_by(each_cause)) else panic("there are causes")
     found.push(SmallPatch {
-      rate: patch.rate,
-      places: patch.places,
+      rate,
+      places,
       percent_on_target: tally.percent(tally.on_target),
       cause,
     })
-  }
+  })
 
   found.sorted_by(patch => -patch.places.size)
 }
