@@ -18,7 +18,6 @@ pub fn patch_at(field: Field, start: Place) -> List<Place> {
 pub fn each_crop_patch(field: Field, visit: fn(Rate, List<Place>)) {
   var is_seen = List.filled(field.cells.size, false)
   for index, cell in field.cells {
-    invariant is_seen.size == field.cells.size
     invariant every one: Place {
       every other: Place {
         if are_joined(field, one, other) {
